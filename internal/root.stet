@@ -1,0 +1,101 @@
+// The root says how the card is laid out, and which of each segment's two copies is current.
+//
+//   blocks 0 and 1   the root, twice
+//   from block 2     two blocks for each segment
+//   the rest         the data area
+//
+// After its seal, a root has:
+//
+//   16       "onerun01"
+//   24  u32  how many blocks the card has
+//   28  u16  how many files it may hold
+//   30  u16  how many segments have ever been used
+//   32  u16  the first of a chain of segments that are no longer used, or 0
+//   36  u32  the digest
+//   40       a bit for each segment, which is set if its second copy is current
+
+import ../card { Blocks }
+import ./seal
+import ./segment { Block, SegmentId, max_runs, max_segments }
+
+pub const root_copies = 2
+
+// Every segment of the directory but the last has at least this many runs.
+pub const min_runs = max_runs / 2
+
+// The most files that `max_segments` can hold, in round figures.
+pub const file_limit = 2000
+
+const magic = "onerun01"
+const root_tag: u16 = 0xffff
+const bitmap_size = max_segments / 8
+
+pub type FileCount = Int where 1 <= it <= file_limit
+
+// Gaps never touch, so n files make at most 2n + 1 runs, and this many segments always hold them.
+pub fn segments_for(max_files: FileCount) -> Int { 2 * max_files / min_runs + 1 }
+
+fn directory_blocks(max_files: FileCount) -> Blocks { root_copies + 2 * segments_for(max_files) }
+
+pub type Layout { pub readonly card_blocks: Blocks, pub readonly max_files: FileCount }
+  where directory_blocks(max_files) < card_blocks
+
+Layout is Equal
+
+// Returns none if the directory would leave no room for data.
+pub fn Layout.of(card_blocks: Blocks, max_files: FileCount) -> Layout? {
+  if directory_blocks(max_files) < card_blocks { Layout { card_blocks, max_files } } else { none }
+}
+
+pub fn Layout.segments(self) -> Int { segments_for(@max_files) }
+
+pub fn Layout.data_start(self) -> Blocks { directory_blocks(@max_files) }
+
+// Names one state of a directory. The generation counts the changes to the card, and the digest is
+// a hash of them all, which tells apart two cards that have had equally many.
+pub data Version { generation: u64, digest: u32 }
+
+pub data Root {
+  layout: Layout,
+  version: Version = Version { generation: 0, digest: 0 },
+  used_segments: u16 = 0,
+  spare: SegmentId? = none,
+  second_copies: [u8; bitmap_size] = [0; bitmap_size],
+}
+
+// Returns the block that has the current copy of a segment.
+pub fn Root.block_of(self, id: SegmentId) -> Blocks {
+  root_copies + 2 * Int(id) + Int((@second_copies[id / 8] >> (id % 8)) & 1)
+}
+
+pub fn Root.switch_copy(edit self, id: SegmentId) { @second_copies[id / 8] ^= u8(1) << (id % 8) }
+
+pub fn encode(root: Root, edit block: Block) {
+  block.fill(0)
+  block[16..24].copy_from(magic)
+  block.store_le32(24, u32(root.layout.card_blocks))
+  block.store_le16(28, u16(root.layout.max_files))
+  block.store_le16(30, root.used_segments)
+  block.store_le16(32, segment.encode_link(root.spare))
+  block.store_le32(36, root.version.digest)
+  block[40..40 + bitmap_size].copy_from(root.second_copies)
+  _ = seal.apply(edit block, root_tag, root.version.generation)
+}
+
+// Whether a block was meant as a root, even if it's damaged.
+pub fn has_magic(block: Block) -> Bool { block[16..24] == magic.bytes }
+
+pub fn decode(block: Block) -> Root? {
+  generation = try seal.generation_of(block, root_tag)
+  if not has_magic(block) { return none }
+  layout = try Layout.of(block.load_le32(24), try FileCount.of(block.load_le16(28)))
+  var root = Root {
+    layout,
+    version: Version { generation, digest: block.load_le32(36) },
+    used_segments: block.load_le16(30),
+    spare: segment.decode_link(block.load_le16(32)) catch _ { return none },
+  }
+
+  root.second_copies.copy_from(block[40..40 + bitmap_size])
+  if root.used_segments <= layout.segments() { root } else { none }
+}
