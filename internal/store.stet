@@ -1,0 +1,175 @@
+// Reads and writes the card through a single block of memory, and makes a change to any number of
+// segments happen all at once or not at all.
+//
+// A change never writes over the current copy of a segment. It writes the other copy, and then a
+// root that points there. The root is written twice, one copy after the other, so that losing
+// either copy to a power cut or to wear loses nothing else.
+
+import ../card { Blocks, Card, CardError, block_size }
+import ./problem { Problem }
+import ./root { Layout, Root, Version, root_copies }
+import ./seal
+import ./segment { Block, SegmentId }
+
+// What the buffer has in it. An unsaved segment is written out before the buffer is reused.
+type Buffered = nothing | segment(SegmentId) | unsaved(SegmentId)
+
+pub unique type Store {
+  pub readonly buffer: Block = [0; block_size],
+  buffered: Buffered = :nothing,
+
+  // The root that's on the card, and the one that the change in progress will put there.
+  pub readonly saved: Root,
+  pub readonly draft: Root,
+
+  // Whether the card failed at a point that leaves it unknown which of those it has.
+  pub readonly is_in_doubt: Bool = false,
+}
+
+// Returns the store of a card that has no root yet.
+pub fn Store.blank(layout: Layout) -> Store {
+  Store { saved: Root { layout }, draft: Root { layout } }
+}
+
+// Finds the newest root. It only writes to the card if one copy of that needs mending.
+pub fn Store.open() -> Store {
+  if Card.block_count() < root_copies { fail Problem.not_formatted }
+
+  var buffer = [u8(0); block_size]
+  Card.read(0, edit buffer)
+  first = root.decode(buffer)
+  first_has_magic = root.has_magic(buffer)
+  Card.read(1, edit buffer)
+  second = root.decode(buffer)
+
+  // The first copy is written first, so if it's whole, it's at least as new as the second.
+  newest = first else second else {
+    fail if first_has_magic or root.has_magic(buffer) { Problem.damaged } else { :not_formatted }
+  }
+
+  if first != second {
+    Card.sync()  // The good copy may still be in the card's cache.
+    root.encode(newest, edit buffer)
+    Card.write(if first is none { 0 } else { 1 }, buffer)
+    Card.sync()
+  }
+
+  Store { buffer, saved: newest, draft: newest }
+}
+
+pub fn Store.layout(self) -> Layout { @draft.layout }
+
+pub fn Store.version(self) -> Version { @saved.version }
+
+// The generation that the change in progress will have.
+pub fn Store.next_generation(self) -> u64 { @saved.version.generation + 1 }
+
+// Runs `work` and saves what it did. If it fails, the card's directory stays as it was.
+pub fn Store.change(edit self, work: fn(edit Store) fails Problem | CardError) {
+  if @is_in_doubt { fail Problem.needs_mount }
+
+  {
+    work(edit self)
+    @flush()
+  } catch e {
+    @draft = @saved
+    @buffered = :nothing
+    fail e
+  }
+
+  @commit()
+}
+
+fn Store.commit(edit self) {
+  @draft.version.generation = @next_generation()
+  @buffered = :nothing
+  root.encode(@draft, edit @buffer)
+
+  @is_in_doubt = true
+  Card.sync()
+  for block in 0..root_copies {
+    Card.write(block, @buffer)
+    Card.sync()
+  }
+
+  @is_in_doubt = false
+  @saved = @draft
+}
+
+// Puts a segment in the buffer.
+pub fn Store.load(edit self, id: SegmentId) {
+  if @is_in_doubt { fail Problem.needs_mount }
+  if @buffered == :segment(id) or @buffered == :unsaved(id) { return }
+  if id >= @draft.used_segments { fail Problem.damaged }
+
+  @flush()
+  @buffered = :nothing
+  block = @draft.block_of(id)
+  Card.read(block, edit @buffer)
+
+  // A segment that's newer than its root was written by some later change, which has been lost.
+  generation = seal.generation_of(@buffer, id) else fail Problem.damaged
+  if block == @saved.block_of(id) and generation > @saved.version.generation {
+    fail Problem.damaged
+  }
+
+  @buffered = :segment(id)
+}
+
+// Edits a segment, as part of a change.
+pub fn Store.update(edit self, id: SegmentId, apply: fn(edit Block) fails Problem) {
+  @load(id)
+  @buffered = :unsaved(id)
+  apply(edit @buffer)
+}
+
+// Overwrites a segment with a copy of another, as part of a change.
+pub fn Store.duplicate(edit self, from: SegmentId, to: SegmentId) {
+  @load(from)
+  @flush()
+  @buffered = :unsaved(to)
+}
+
+// Overwrites a segment with one that has no runs, as part of a change.
+fn Store.clear(edit self, id: SegmentId) {
+  if @buffered != :unsaved(id) { @flush() }
+  @buffer.fill(0)
+  @buffered = :unsaved(id)
+}
+
+// Begins the directory again with one empty segment, as part of a change.
+pub fn Store.reset(edit self, layout: Layout) {
+  @draft = Root { ..@draft, layout, used_segments: 1, spare: none }
+  @clear(segment.first_segment)
+}
+
+// Returns a segment that isn't in the directory. It has to be overwritten before it's loaded.
+pub fn Store.claim_segment(edit self) -> SegmentId {
+  if @draft.spare is some(id) {
+    @load(id)
+    if segment.count(@buffer) != 0 { fail Problem.damaged }
+    @draft.spare = segment.next(@buffer)
+    return id
+  }
+
+  // A sound directory can't run out, since it was sized for the most files that it may hold.
+  id = @draft.used_segments
+  if id >= @layout().segments() { fail Problem.damaged }
+  @draft.used_segments += 1
+  id
+}
+
+pub fn Store.release_segment(edit self, id: SegmentId) {
+  @clear(id)
+  segment.set_next(edit @buffer, @draft.spare)
+  @draft.spare = id
+}
+
+fn Store.flush(edit self) {
+  :unsaved(id) = @buffered else return
+  if @draft.block_of(id) == @saved.block_of(id) { @draft.switch_copy(id) }
+  checksum = seal.apply(edit @buffer, id, @next_generation())
+  @draft.version.digest = (@draft.version.digest ^ checksum) *% 0x9e37_79b1
+  Card.write(@draft.block_of(id), @buffer)
+  @buffered = :segment(id)
+}

@@ -1,0 +1,97 @@
+import ../tests/test_card { Fault, TestCard }
+
+with Card = TestCard.new(64)
+
+// Makes three segments, each with a 1 as its last byte.
+fn three_segments() -> Store {
+  layout = Layout.of(64, 10) else panic("that's room enough")
+  var store = Store.blank(layout)
+  store.change((edit draft) => {
+    draft.reset(layout)
+    for _ in 0..2 { draft.duplicate(0, draft.claim_segment()) }
+    draft.mark_all(1)
+  })
+
+  store
+}
+
+fn Store.mark_all(edit self, mark: u8) {
+  for id in 0..3 {
+    @update(u16(id), (edit block) => { block[511] = mark })
+  }
+}
+
+fn Store.marks(edit self) -> List<u8> {
+  var marks = List<u8>()
+  for id in 0..3 {
+    @load(u16(id))
+    marks.push(@buffer[511])
+  }
+
+  marks
+}
+
+fn marks_on_card() -> List<u8> {
+  var store = Store.open()
+  store.marks()
+}
+
+test "a blank card has no store" { expect Store.open() fails :not_formatted }
+
+test "a change that fails part way leaves no trace" {
+  var store = three_segments()
+  expect store.change((edit draft) => {
+    draft.mark_all(2)
+    fail Problem.no_room
+  }) fails :no_room
+
+  expect store.marks() == [1, 1, 1] and marks_on_card() == [1, 1, 1]
+}
+
+test "wherever the battery dies, a change is saved whole or not at all" {
+  var store = three_segments(), is_saved = true
+  Card.fail_after(each(0..16), :flat_battery)
+  store.change((edit draft) => draft.mark_all(2)) catch CardError(_) { is_saved = false }
+  Card.cycle_power(each(0..12))
+
+  marks = marks_on_card()
+  expect marks == [2, 2, 2] or (marks == [1, 1, 1] and not is_saved)
+}
+
+test "a store that can't tell whether its change was saved refuses to go on" {
+  var store = three_segments()
+  Card.fail_after(each(0..5), :glitch)
+  expect store.change((edit _) => {}) fails CardError { .. }
+  expect store.load(0) fails :needs_mount
+  expect store.change((edit _) => {}) fails :needs_mount
+  expect marks_on_card() == [1, 1, 1]
+}
+
+test "either copy of the root can rot, and is mended from the other" {
+  _ = three_segments()
+  for block in [0, 1, 0] {
+    Card.flip_bit(block, 100)
+    expect marks_on_card() == [1, 1, 1]
+  }
+
+  for block in [0, 1] { Card.flip_bit(block, 100) }
+  expect Store.open() fails :damaged
+}
+
+test "a rotten segment is noticed" {
+  var store = three_segments()
+  Card.flip_bit(store.saved.block_of(1), 300)
+  expect marks_on_card() fails :damaged
+}
+
+test "a released segment is the next to be claimed" {
+  var store = three_segments()
+  store.change((edit draft) => {
+    draft.release_segment(1)
+    draft.release_segment(2)
+  })
+
+  store = Store.open()
+  for id in [2, 1, 3, 4] { expect store.claim_segment() == id }
+  expect store.claim_segment() fails :damaged
+}

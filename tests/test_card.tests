@@ -1,0 +1,98 @@
+// A card that counts its transfers, can be told when to fail, and loses or garbles unsynced
+// blocks when its power is cut. It only stores the blocks that were written, so it can be huge.
+
+import random
+import ../card { Blocks, Card, CardError }
+
+// A glitch fails one call. After a flat battery, every call fails until the power is cycled.
+pub type Fault = glitch | flat_battery
+
+pub shared type TestCard {
+  pub size: Blocks,
+  pub blocks: Map<Int, [u8; 512]> = Map(),
+
+  // What each block that was written since the last sync had before.
+  unsynced: Map<Int, [u8; 512]> = Map(),
+  fault: Fault? = none,
+  calls_before_fault: Int = 0,
+  pub reads: Int = 0,
+  pub writes: Int = 0,
+}
+
+pub fn TestCard.new(size: Blocks) -> TestCard { TestCard { size } }
+
+pub fn TestCard.fail_after(edit self, calls: Int, fault: Fault) {
+  @calls_before_fault = calls
+  @fault = fault
+}
+
+pub fn TestCard.stop_failing(edit self) { @fault = none }
+
+pub fn TestCard.cycle_power(edit self, seed: Int) {
+  var rng = random.new(seed)
+  for block, before in @unsynced {
+    match rng.below(3) {
+      0 => @blocks[block] = before
+      1 => @blocks.get_or_insert(block, before)[rng.below(512)..].fill(0xa5)
+      else => {}
+    }
+  }
+
+  @unsynced = Map()
+  @fault = none
+}
+
+pub fn TestCard.flip_bit(edit self, block: Int, at: Int) {
+  @blocks.get_or_insert(block, [0; 512])[at] ^= 1
+}
+
+fn TestCard.fails_now(edit self) -> Bool {
+  fault = @fault else return false
+  @calls_before_fault -= 1
+  if @calls_before_fault >= 0 { return false }
+  if fault is :glitch { @fault = none }
+  true
+}
+
+fn TestCard.check_transfer(self, first: Int, bytes: Int) {
+  if bytes == 0 or bytes % 512 != 0 or first + bytes / 512 > @size {
+    panic("a transfer of {bytes} bytes at block {first} breaks the port's rules")
+  }
+}
+
+pub TestCard is Card {
+  fn block_count(self) -> Blocks { @size }
+
+  fn read(edit self, first: Blocks, edit into: [u8]) fails CardError {
+    @check_transfer(first, into.size)
+    @reads += 1
+    if @fails_now() {
+      into.fill(0x5a)
+      fail CardError { code: 5 }
+    }
+
+    for i in 0..into.size / 512 {
+      into[i * 512..(i + 1) * 512].copy_from(@blocks.get(first + i) else [0; 512])
+    }
+  }
+
+  // A write that fails leaves garbage in its blocks, or else gets through after all.
+  fn write(edit self, first: Blocks, bytes: [u8]) fails CardError {
+    @check_transfer(first, bytes.size)
+    @writes += 1
+    has_failed = @fails_now()
+    for i in 0..bytes.size / 512 {
+      edit block = @blocks.get_or_insert(first + i, [0; 512])
+      _ = @unsynced.get_or_insert(first + i, block)
+      block.copy_from(bytes[i * 512..(i + 1) * 512])
+      if has_failed and @reads % 2 == 0 { block.fill(0xa5) }
+    }
+
+    if has_failed { fail CardError { code: 5 } }
+  }
+
+  fn sync(edit self) fails CardError {
+    if @fails_now() { fail CardError { code: 5 } }
+    @unsynced = Map()
+  }
+}
