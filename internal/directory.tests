@@ -1,0 +1,57 @@
+import ../tests/test_card { TestCard }
+import ./run { Name }
+import ../card { Card }
+
+with Card = TestCard.new(100)
+
+fn file(start: Int, end: Int) -> Run {
+  Run { start, end, content: :unfinished(Name.of("a") else panic("that's a name")), stamp: 1 }
+}
+
+// Writes a chain of segments as given, however wrong. The data area is blocks 12 to 99.
+fn forged(segments: [List<Run>], last_link: SegmentId? = none) -> Store {
+  layout = Layout.of(100, 10) else panic("that's room enough")
+  var store = Store.blank(layout)
+  store.change((edit draft) => {
+    draft.reset(layout)
+    for _ in 1..segments.size { draft.duplicate(0, draft.claim_segment()) }
+    for id, runs in segments {
+      draft.update(u16(id), (edit block) => {
+        for index, run in runs { segment.put(edit block, index, index, run) }
+        segment.set_next(edit block, if id + 1 < segments.size { u16(id + 1) } else { last_link })
+      })
+    }
+  })
+
+  store
+}
+
+fn runs_of(take store: Store) -> List<Run> {
+  var runs = List<Run>(), walked = store
+  each_run(edit walked, run => runs.push(run))
+  runs
+}
+
+fn five_files(start: Int) -> List<Run> { List.filled_by(5, i => file(start + i, start + i + 1)) }
+
+test "a walk follows the chain from segment to segment" {
+  last: List<Run> = [Run.gap(22, 100)]
+  expect runs_of(forged([five_files(12), five_files(17), last]))
+    == five_files(12) + five_files(17) + last
+}
+
+test "runs that don't cover the data area exactly are damage" {
+  expect runs_of(forged([[]])) fails :damaged
+  expect runs_of(forged([[file(11, 100)]])) fails :damaged
+  expect runs_of(forged([[file(12, 99)]])) fails :damaged
+  expect runs_of(forged([[file(12, 101)]])) fails :damaged
+  expect runs_of(forged([[file(12, 50), file(49, 100)]])) fails :damaged
+  expect runs_of(forged([[file(12, 50), file(51, 100)]])) fails :damaged
+}
+
+test "so are gaps that touch, a thin segment, and a chain that loops or leads nowhere" {
+  expect runs_of(forged([[Run.gap(12, 50), Run.gap(50, 100)]])) fails :damaged
+  expect runs_of(forged([[file(12, 50)], [file(50, 100)]])) fails :damaged
+  expect runs_of(forged([five_files(12), five_files(17)], 1)) fails :damaged
+  expect runs_of(forged([five_files(12)], 3)) fails :damaged
+}
