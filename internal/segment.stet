@@ -51,15 +51,6 @@ pub fn get(block: Block, index: Int) -> Run fails Problem {
   run.decode(block[offset_of(index)..offset_of(index + 1)]) else fail :damaged
 }
 
-// Returns the index of the run that starts at a given block of the card.
-pub fn find(block: Block, start: Int) -> Int? fails Problem {
-  for index in 0..count(block) {
-    if block.load_le32(offset_of(index)) == start { return index }
-  }
-
-  none
-}
-
 // Returns the stored form of the segment's runs.
 pub fn entries(block: Block) -> [u8] fails Problem { block[entries_at..offset_of(count(block))] }
 

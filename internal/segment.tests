@@ -23,9 +23,7 @@ test "a segment's runs behave like a list" (edits: List<Edit>) {
     }
 
     expect count(block) == model.size
-    for index, expected in model {
-      expect get(block, index) == expected and find(block, expected.start) == index
-    }
+    for index, expected in model { expect get(block, index) == expected }
   }
 }
 
