@@ -1,6 +1,8 @@
 // The directory is a chain of segments that lists every run of the data area in order. Free space
 // is just the runs that are gaps, and two gaps never touch.
 
+import ../card { Blocks }
+import ./chain { Place }
 import ./problem { Problem }
 import ./root { Layout, min_runs }
 import ./run { Run }
@@ -15,10 +17,9 @@ pub fn reset(edit store: Store, layout: Layout) {
   })
 }
 
-// A place in the chain, for reading the runs in order.
+// Reads the runs in order.
 pub type Cursor {
-  // The segment that the latest run came from.
-  pub readonly segment: SegmentId = first_segment,
+  segment: SegmentId = first_segment,
   index: Size = 0,
 
   // The block at which the next run has to start.
@@ -56,4 +57,67 @@ pub fn Cursor.next(edit self, edit store: Store) -> Run? {
 pub fn each_run<E>(edit store: Store, visit: fn(Run) fails E) {
   var cursor = Cursor(store)
   while cursor.next(edit store) is some(run) { visit(run) }
+}
+
+// Where the run that `next` has just returned is stored.
+pub fn Cursor.place(self) -> Place { Place { segment: @segment, index: @index - 1 } }
+
+// A run together with any gap on either side of it, which make up the blocks `start..end`. It only
+// describes the directory until that's next edited.
+pub data Site { start: Blocks, start_place: Place, run: Run, place: Place, end: Blocks }
+  where start <= run.start and run.end <= end
+
+// The site of a run that has no gap beside it, as a gap never has.
+pub fn Site.alone(run: Run, place: Place) -> Site {
+  Site { start: run.start, start_place: place, run, place, end: run.end }
+}
+
+// Returns the site of the first run that matches.
+pub fn find(edit store: Store, matches: fn(Run) -> Bool) -> Site? {
+  var cursor = Cursor(store), gap_before: (Blocks, Place)? = none
+  while cursor.next(edit store) is some(run) {
+    place = cursor.place()
+    if matches(run) {
+      (start, start_place) = gap_before else (run.start, place)
+      end = if cursor.next(edit store) is some(after) and after.is_gap() {
+        after.end
+      } else {
+        run.end
+      }
+
+      return Site { start, start_place, run, place, end }
+    }
+
+    gap_before = if run.is_gap() { (run.start, place) } else { none }
+  }
+
+  none
+}
+
+// Replaces the site's run with a file that starts at the same block. The file may reach into the
+// gap behind it, and whatever it doesn't take becomes a gap.
+pub fn occupy(edit store: Store, site: Site, file: Run) {
+  require file.start == site.run.start, file.end <= site.end, file.is_trimmed()
+
+  overwrite(edit store, site.place, file, site.end)
+  if file.end < site.end {
+    chain.insert_after(edit store, site.place, Run.gap(file.end, site.end))
+  }
+}
+
+// Turns the whole site into one gap.
+pub fn release(edit store: Store, site: Site) {
+  overwrite(edit store, site.start_place, Run.gap(site.start, site.end), site.end)
+}
+
+// Replaces the runs from `place` up to the block `end` with one run.
+fn overwrite(edit store: Store, place: Place, run: Run, end: Blocks) {
+  require run.is_trimmed()
+
+  var reached = chain.exchange(edit store, place, run).end
+  while reached < end {
+    removed = chain.remove_after(edit store, place)
+    if removed.start != reached { fail Problem.damaged }
+    reached = removed.end
+  }
 }

@@ -55,3 +55,24 @@ test "so are gaps that touch, a thin segment, and a chain that loops or leads no
   expect runs_of(forged([five_files(12), five_files(17)], 1)) fails :damaged
   expect runs_of(forged([five_files(12)], 3)) fails :damaged
 }
+
+fn site_at(edit store: Store, start: Int) -> Site {
+  find(edit store, run => run.start == start) else panic("no run starts at {start}")
+}
+
+test "a file takes the front of a gap, and can shrink and grow into the one behind it" {
+  var store = forged([[Run.gap(12, 90), file(90, 100)]])
+  for end in [20, 15, 90, 89] {
+    store.change((edit draft) => occupy(edit draft, site_at(edit draft, 12), file(12, end)))
+    gap: List<Run> = if end < 90 { [Run.gap(end, 90)] } else { [] }
+    expect runs_of(Store.open()) == [file(12, end)] + gap + [file(90, 100)]
+  }
+}
+
+test "a released file joins the gaps on both sides, wherever the segments end" {
+  runs = five_files(12) + [Run.gap(17, 30), file(30, 40), Run.gap(40, 95)] + five_files(95)
+  cut = each(5..=11)
+  var store = forged([copy runs[..cut], copy runs[cut..]])
+  store.change((edit draft) => release(edit draft, site_at(edit draft, 30)))
+  expect runs_of(store) == five_files(12) + [Run.gap(17, 95)] + five_files(95)
+}
