@@ -12,7 +12,7 @@ import ./seal
 import ./segment { Block, SegmentId }
 
 // What the buffer has in it. An unsaved segment is written out before the buffer is reused.
-type Buffered = nothing | segment(SegmentId) | unsaved(SegmentId)
+type Buffered = nothing | segment(SegmentId) | unsaved(SegmentId) | data(Blocks)
 
 pub unique type Store {
   pub readonly buffer: Block = [0; block_size],
@@ -65,12 +65,13 @@ pub fn Store.version(self) -> Version { @saved.version }
 pub fn Store.next_generation(self) -> u64 { @saved.version.generation + 1 }
 
 // Runs `work` and saves what it did. If it fails, the card's directory stays as it was.
-pub fn Store.change(edit self, work: fn(edit Store) fails Problem | CardError) {
+pub fn Store.change<T: Owned>(edit self, work: fn(edit Store) -> T fails Problem | CardError) -> T {
   if @is_in_doubt { fail Problem.needs_mount }
 
-  {
-    work(edit self)
+  outcome = {
+    done = work(edit self)
     @flush()
+    done
   } catch e {
     @draft = @saved
     @buffered = :nothing
@@ -78,6 +79,7 @@ pub fn Store.change(edit self, work: fn(edit Store) fails Problem | CardError) {
   }
 
   @commit()
+  outcome
 }
 
 fn Store.commit(edit self) {
@@ -172,4 +174,34 @@ fn Store.flush(edit self) {
   @draft.version.digest = (@draft.version.digest ^ checksum) *% 0x9e37_79b1
   Card.write(@draft.block_of(id), @buffer)
   @buffered = :segment(id)
+}
+
+// Puts a block of the data area in the buffer.
+pub fn Store.load_data(edit self, block: Blocks) {
+  if @buffered == :data(block) { return }
+  @flush()
+  @buffered = :nothing
+  Card.read(block, edit @buffer)
+  @buffered = :data(block)
+}
+
+// Writes part of a data block. The bytes before `at` are kept, and those after the part are zeros.
+pub fn Store.write_part(edit self, block: Blocks, at: Size, part: [u8]) {
+  require at + part.size <= block_size
+
+  if at > 0 { @load_data(block) } else { @flush() }
+  @buffered = :nothing
+  @buffer[at..at + part.size].copy_from(part)
+  @buffer[at + part.size..].fill(0)
+  Card.write(block, @buffer)
+  @buffered = :data(block)
+}
+
+// Writes whole data blocks straight from the caller's memory.
+pub fn Store.write_blocks(edit self, first: Blocks, bytes: [u8]) {
+  if @buffered is :data(block) and 0 <= (block - first) * block_size < bytes.size {
+    @buffered = :nothing
+  }
+
+  Card.write(first, bytes)
 }

@@ -1,0 +1,60 @@
+// Moves a file's bytes. Whole blocks go between the card and the caller's memory in one transfer,
+// and only a part block at either end passes through the store's buffer.
+
+import ../card { Card, block_size }
+import ./run { Run }
+import ./store { Store }
+
+// Adds bytes to the `size` that a run already has. If the card fails, `size` is how many are safe.
+pub fn append(edit store: Store, run: Run, edit size: Size, bytes: [u8]) {
+  require size + bytes.size <= run.blocks() * block_size
+
+  used = size % block_size
+  (head, body_end) = split_points(size, bytes.size)
+  if head > 0 {
+    block = run.start + size / block_size
+    store.load_data(block)
+
+    // A write that fails can spoil the bytes that the block already had.
+    size -= used
+    store.write_part(block, used, bytes[..head])
+    size += used + head
+  }
+
+  if body_end > head {
+    store.write_blocks(run.start + size / block_size, bytes[head..body_end])
+    size += body_end - head
+  }
+
+  if bytes.size > body_end {
+    store.write_part(run.start + size / block_size, 0, bytes[body_end..])
+    size += bytes.size - body_end
+  }
+}
+
+// Fills `into` with a run's bytes from `offset` on.
+pub fn read(edit store: Store, run: Run, offset: Size, edit into: [u8]) {
+  require offset + into.size <= run.blocks() * block_size
+
+  (head, body_end) = split_points(offset, into.size)
+  if head > 0 {
+    store.load_data(run.start + offset / block_size)
+    into[..head].copy_from(store.buffer[offset % block_size..][..head])
+  }
+
+  if body_end > head {
+    Card.read(run.start + (offset + head) / block_size, edit into[head..body_end])
+  }
+
+  tail = into.size - body_end
+  if tail > 0 {
+    store.load_data(run.start + (offset + body_end) / block_size)
+    into[body_end..].copy_from(store.buffer[..tail])
+  }
+}
+
+// Returns where the whole blocks begin and end, in a transfer of `size` bytes at `offset`.
+fn split_points(offset: Size, size: Size) -> (Size, Size) {
+  head = min((block_size - offset % block_size) % block_size, size)
+  (head, size - (size - head) % block_size)
+}
