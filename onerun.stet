@@ -5,12 +5,14 @@
 
 pub module
 
-import ./card { Card, CardError }
+import ./card { Blocks, Card, CardError }
 import ./internal/directory
+import ./internal/files
 import ./internal/problem
-import ./internal/root { Layout }
+import ./internal/root { Layout, Version }
 import ./internal/run
 import ./internal/store { Store }
+import ./internal/transfer
 
 pub type Content = run.Content
 pub type FileCount = root.FileCount
@@ -44,3 +46,26 @@ pub fn Volume.each_run<E>(edit self, visit: fn(Run) fails E) fails E | Problem |
     uses Card {
   directory.each_run(edit @store, visit)
 }
+
+// Stores a file in the smallest gap that holds it. Any old file of that name is kept until the new
+// one is safely on the card, so there has to be room for both.
+pub fn Volume.save(edit self, name: Str, bytes: [u8]) fails Problem | CardError uses Card {
+  checked = check_name(name)
+  @store.change((edit draft) => {
+    var size: Size = 0
+    file = files.begin(edit draft, checked, bytes.size)
+    transfer.append(edit draft, file, edit size, bytes)
+    files.finish(edit draft, file, size)
+  })
+}
+
+// Turns a finished file into a gap. A recording of that name that's still open isn't affected.
+pub fn Volume.remove(edit self, name: Str) fails Problem | CardError uses Card {
+  checked = check_name(name)
+  @store.change((edit draft) => {
+    site = files.named(edit draft, checked) else fail Problem.not_found
+    directory.release(edit draft, site)
+  })
+}
+
+fn check_name(name: Str) -> Name { run.Name.of(name) else fail Problem.bad_name }

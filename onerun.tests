@@ -1,4 +1,4 @@
-import ./tests/helpers { picture }
+import ./tests/helpers { audio, picture }
 import ./tests/test_card { TestCard }
 
 // With room for 10 files, the directory takes 12 blocks and leaves 100.
@@ -31,4 +31,68 @@ test "a card has to be large enough" {
   _ = Volume.format(10)
   Card.size = 111
   expect Volume.mount() fails :card_too_small
+}
+
+// Lays out files of the given numbers of blocks, and then removes those whose names begin with "-".
+fn volume_with(layout: [(Str, Int)]) -> Volume {
+  var volume = Volume.format(10)
+  for (name, blocks) in layout { volume.save(name, audio(blocks, blocks * 512)) }
+  for (name, _) in layout {
+    if name.starts_with("-") { volume.remove(name) }
+  }
+
+  volume
+}
+
+fn four_gaps() -> Volume {
+  volume_with([("-1", 30), ("a", 1), ("-2", 10), ("b", 1), ("-3", 10), ("c", 1)])
+}
+
+test "a file takes the smallest gap that holds it, and the first of two that are equal" {
+  var volume = four_gaps()
+  (size, expected) = each(
+    (0, "-:30 a:1 x:1 -:9 b:1 -:10 c:1 -:47"),
+    (10 * 512, "-:30 a:1 x:10 b:1 -:10 c:1 -:47"),
+    (10 * 512 + 1, "x:11 -:19 a:1 -:10 b:1 -:10 c:1 -:47"),
+    (47 * 512, "-:30 a:1 -:10 b:1 -:10 c:1 x:47"),
+  )
+
+  volume.save("x", audio(1, size))
+  expect picture(edit volume) == expected
+}
+
+test "a file that fits in no one gap is refused, and nothing is written" {
+  var volume = four_gaps()
+  writes = Card.writes
+  expect volume.save("x", audio(1, 47 * 512 + 1)) fails :no_room
+  expect Card.writes == writes
+}
+
+test "a removed file joins the gaps beside it" {
+  var volume = four_gaps()
+  volume.remove("b")
+  expect picture(edit volume) == "-:30 a:1 -:21 c:1 -:47"
+  expect volume.remove("b") fails :not_found
+}
+
+test "saving over a name never uses the old take's blocks" {
+  var volume = volume_with([("a", 40)])
+  expect volume.save("a", audio(1, 61 * 512)) fails :no_room
+  volume.save("a", audio(1, 20 * 512))
+  expect picture(edit volume) == "-:40 a:20 -:40"
+}
+
+test "a volume holds as many files as it was formatted for" {
+  var volume = Volume.format(10)
+  for number in 0..10 { volume.save("{number}", []) }
+  expect volume.save("one more", []) fails :too_many_files
+  volume.remove("3")
+  expect volume.save("one more", []) succeeds
+}
+
+test "a name that's empty or too long is refused" {
+  var volume = Volume.format(10)
+  name = each("", "this name has 25 letters!")
+  expect volume.save(name, []) fails :bad_name
+  expect volume.remove(name) fails :bad_name
 }

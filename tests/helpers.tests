@@ -1,3 +1,4 @@
+import random
 import ../onerun { Run, Volume }
 
 pub fn runs_of(edit volume: Volume) -> List<Run> {
@@ -16,4 +17,10 @@ pub fn picture(edit volume: Volume) -> Text {
       :finished(name, _) => "{name}:{run.blocks()}"
     })
     .join(" ")
+}
+
+// Returns bytes that are different for each seed.
+pub fn audio(seed: Int, size: Size) -> List<u8> {
+  var rng = random.new(seed)
+  rng.bytes(size)
 }

@@ -1,0 +1,42 @@
+// The steps in a file's life. Those that edit the directory are parts of a change.
+
+import ./directory { Site }
+import ./placement
+import ./problem { Problem }
+import ./run { Name, Run, blocks_for }
+import ./store { Store }
+
+// Sets blocks aside for a new file, which is unfinished until `finish`.
+pub fn begin(edit store: Store, name: Name, size: Size) -> Run {
+  site = placement.choose_gap(edit store, size)
+  file = Run {
+    start: site.run.start,
+    end: site.run.start + blocks_for(size),
+    content: :unfinished(name),
+    stamp: store.next_generation(),
+  }
+
+  directory.occupy(edit store, site, file)
+  file
+}
+
+// Finishes a file in place of any other of its name, and gives back the blocks that it didn't use.
+pub fn finish(edit store: Store, file: Run, size: Size) {
+  require blocks_for(size) <= file.blocks()
+
+  :unfinished(name) = file.content else fail Problem.stale
+  if named(edit store, name) is some(old_take) { directory.release(edit store, old_take) }
+  finished = Run { ..file, end: file.start + blocks_for(size), content: :finished(name, size) }
+  site = site_of(edit store, file)
+  directory.occupy(edit store, site, finished)
+}
+
+// Finds the finished file that has a name.
+pub fn named(edit store: Store, name: Name) -> Site? {
+  directory.find(edit store, run => run.content is :finished(found, _) and found == name)
+}
+
+// Finds a file that was seen earlier, and fails if it's no longer there.
+pub fn site_of(edit store: Store, file: Run) -> Site {
+  directory.find(edit store, run => run == file) else fail Problem.stale
+}
