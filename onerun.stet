@@ -5,7 +5,7 @@
 
 pub module
 
-import ./card { Blocks, Card, CardError }
+import ./card { Card, CardError, block_size }
 import ./internal/directory
 import ./internal/files
 import ./internal/problem
@@ -66,6 +66,38 @@ pub fn Volume.remove(edit self, name: Str) fails Problem | CardError uses Card {
     site = files.named(edit draft, checked) else fail Problem.not_found
     directory.release(edit draft, site)
   })
+}
+
+// A finished file that's open for reading. It needs no closing, and goes stale if its take is
+// replaced or removed.
+pub type File {
+  // The blocks that it's in, for a player that streams them from the card by itself.
+  pub readonly run: Run,
+  pub readonly size: Size,
+  pub readonly position: Size = 0,
+  seen: Version,
+} where position <= size and size <= run.blocks() * block_size
+
+pub fn Volume.open(edit self, name: Str) -> File fails Problem | CardError uses Card {
+  site = files.named(edit @store, check_name(name)) else fail Problem.not_found
+  :finished(_, size) = site.run.content else panic("only a finished file is found by name")
+  File { run: site.run, size, seen: @store.version() }
+}
+
+// Fills `into` with the file's next bytes, and returns how many there were. That's fewer only at
+// the end of the file. If it fails, the position hasn't moved.
+pub fn Volume.read(edit self, edit file: File, edit into: [u8]) -> Size fails Problem | CardError
+    uses Card {
+  files.confirm(edit @store, file.run, edit file.seen)
+  count = min(into.size, file.size - file.position)
+  transfer.read(edit @store, file.run, file.position, edit into[..count])
+  file.position += count
+  count
+}
+
+pub fn File.seek(edit self, position: Size) fails Problem {
+  if position > @size { fail :past_end }
+  @position = position
 }
 
 fn check_name(name: Str) -> Name { run.Name.of(name) else fail Problem.bad_name }

@@ -1,4 +1,4 @@
-import ./tests/helpers { audio, picture }
+import ./tests/helpers { audio, contents, picture }
 import ./tests/test_card { TestCard }
 
 // With room for 10 files, the directory takes 12 blocks and leaves 100.
@@ -95,4 +95,43 @@ test "a name that's empty or too long is refused" {
   name = each("", "this name has 25 letters!")
   expect volume.save(name, []) fails :bad_name
   expect volume.remove(name) fails :bad_name
+}
+
+test "a file reads back after a mount, and lies in consecutive blocks of the card" {
+  bytes = audio(1, each(0, 1, 512, 5000))
+  var volume = four_gaps()
+  volume.save("jeté", bytes)
+  volume = Volume.mount()
+  expect contents(edit volume, "jeté") == bytes
+  expect volume.open("jete") fails :not_found
+
+  place = volume.open("jeté").run
+  var raw = List.filled(place.blocks() * 512, u8(0))
+  Card.read(place.start, edit raw)
+  expect raw.starts_with(bytes)
+}
+
+test "reading goes on from where it was, and stops at the end" {
+  bytes = audio(1, 1000)
+  var volume = Volume.format(10)
+  volume.save("a", bytes)
+  var file = volume.open("a"), piece = [u8(0); 600]
+  expect volume.read(edit file, edit piece) == 600 and piece[..] == bytes[..600]
+  expect volume.read(edit file, edit piece) == 400 and piece[..400] == bytes[600..]
+  expect volume.read(edit file, edit piece) == 0
+
+  file.seek(990)
+  expect volume.read(edit file, edit piece) == 10 and piece[..10] == bytes[990..]
+  expect file.seek(1001) fails :past_end
+}
+
+test "an open file outlives other changes, but never plays a take that took its place" {
+  var volume = volume_with([("a", 2)]), file = volume.open("a"), piece = [u8(0); 10]
+  volume.save("b", [])
+  expect volume.read(edit file, edit piece) == 10
+
+  if each(true, false) { volume = Volume.format(10) } else { volume.remove("a") }
+  volume.save("a", audio(9, 1024))
+  expect volume.open("a").run.start == file.run.start
+  expect volume.read(edit file, edit piece) fails :stale
 }

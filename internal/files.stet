@@ -3,6 +3,7 @@
 import ./directory { Site }
 import ./placement
 import ./problem { Problem }
+import ./root { Version }
 import ./run { Name, Run, blocks_for }
 import ./store { Store }
 
@@ -39,4 +40,13 @@ pub fn named(edit store: Store, name: Name) -> Site? {
 // Finds a file that was seen earlier, and fails if it's no longer there.
 pub fn site_of(edit store: Store, file: Run) -> Site {
   directory.find(edit store, run => run == file) else fail Problem.stale
+}
+
+// Fails if a file has gone since the directory was at version `seen`. It only has to look if the
+// directory has changed, so streaming doesn't read the directory.
+pub fn confirm(edit store: Store, file: Run, edit seen: Version) {
+  if store.is_in_doubt { fail Problem.needs_mount }
+  if seen == store.version() { return }
+  _ = site_of(edit store, file)
+  seen = store.version()
 }

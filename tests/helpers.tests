@@ -24,3 +24,9 @@ pub fn audio(seed: Int, size: Size) -> List<u8> {
   var rng = random.new(seed)
   rng.bytes(size)
 }
+
+pub fn contents(edit volume: Volume, name: Str) -> List<u8> {
+  var file = volume.open(name), bytes = List.filled(file.size, u8(0))
+  expect volume.read(edit file, edit bytes) == bytes.size
+  bytes
+}
