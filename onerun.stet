@@ -8,6 +8,7 @@ pub module
 import ./card { Card, CardError, block_size }
 import ./internal/directory
 import ./internal/files
+import ./internal/placement { Length }
 import ./internal/problem
 import ./internal/root { Layout, Version }
 import ./internal/run
@@ -21,7 +22,12 @@ pub type Problem = problem.Problem
 pub type Run = run.Run
 
 // A mounted card, which holds all of the file system's working memory. Keep one for each card.
-pub unique type Volume { store: Store }
+pub unique type Volume {
+  store: Store,
+
+  // How many recordings were found unfinished when the card was mounted, and so were lost.
+  pub readonly dropped_takes: Int = 0,
+}
 
 // Erases the card's directory, and makes one with room for `max_files` files, finished or not.
 pub fn Volume.format(max_files: FileCount) -> Volume fails Problem | CardError uses Card {
@@ -33,12 +39,24 @@ pub fn Volume.format(max_files: FileCount) -> Volume fails Problem | CardError u
   Volume { store }
 }
 
-// Opens a card that has been formatted, and checks its whole directory.
+// Opens a card that has been formatted, and checks its whole directory. Recordings that were never
+// closed become gaps, and their handles go stale.
 pub fn Volume.mount() -> Volume fails Problem | CardError uses Card {
   var store = Store.open()
   if Card.block_count() < store.layout().card_blocks { fail Problem.card_too_small }
-  directory.each_run(edit store, _ => {})
-  Volume { store }
+
+  var has_unfinished = false
+  directory.each_run(edit store, found => if found.content is :unfinished(_) {
+    has_unfinished = true
+  })
+
+  dropped_takes = if has_unfinished {
+    store.change((edit draft) => files.drop_unfinished(edit draft))
+  } else {
+    0
+  }
+
+  Volume { store, dropped_takes }
 }
 
 // Calls `visit` with every file and gap, in the order of their blocks.
@@ -53,9 +71,74 @@ pub fn Volume.save(edit self, name: Str, bytes: [u8]) fails Problem | CardError 
   checked = check_name(name)
   @store.change((edit draft) => {
     var size: Size = 0
-    file = files.begin(edit draft, checked, bytes.size)
+    file = files.begin(edit draft, checked, :known(bytes.size))
     transfer.append(edit draft, file, edit size, bytes)
     files.finish(edit draft, file, size)
+  })
+}
+
+// An unfinished file that's being written. Close it or discard it, or its blocks stay set aside
+// until the next mount. After any of those, it's stale.
+pub unique type Recording {
+  // The blocks that it has been lent so far.
+  pub readonly run: Run,
+
+  // How many bytes it holds.
+  pub readonly size: Size = 0,
+  length: Length,
+  seen: Version,
+} where size <= run.blocks() * block_size
+
+// Starts a recording of unknown length, in the first half of the largest gap.
+pub fn Volume.record(edit self, name: Str) -> Recording fails Problem | CardError uses Card {
+  @begin(check_name(name), :unknown)
+}
+
+// Starts a file of up to `size` bytes, in the smallest gap that holds it. Unlike `save`, this
+// doesn't need the whole file to be in memory.
+pub fn Volume.create(edit self, name: Str, size: Size) -> Recording fails Problem | CardError
+    uses Card {
+  @begin(check_name(name), :known(size))
+}
+
+fn Volume.begin(edit self, name: Name, length: Length) -> Recording {
+  file = @store.change((edit draft) => files.begin(edit draft, name, length))
+  Recording { run: file, length, seen: @store.version() }
+}
+
+// Adds bytes to a recording. They go straight to the card, so multiples of `block_size` are
+// fastest.
+//
+// If they don't all fit, none are added. If the card fails, the recording's `size` says how many
+// bytes are safe, which can be up to a block fewer than before. Either way, it can still be closed.
+pub fn Volume.append(edit self, edit recording: Recording, bytes: [u8]) fails Problem | CardError
+    uses Card {
+  files.confirm(edit @store, recording.run, edit recording.seen)
+  total = recording.size + bytes.size
+  if recording.length is :known(size) and total > size { fail Problem.past_end }
+  if total > recording.run.blocks() * block_size { fail Problem.no_room }
+
+  var written = recording.size
+  transfer.append(edit @store, recording.run, edit written, bytes) catch e {
+    recording.size = written
+    fail e
+  }
+
+  recording.size = written
+}
+
+// Makes a recording the finished file of its name, and gives back the blocks that it didn't use
+// and those of the old take, all in one step. If the card fails, it can be tried again, unless the
+// volume then needs mounting.
+pub fn Volume.close(edit self, recording: Recording) fails Problem | CardError uses Card {
+  @store.change((edit draft) => files.finish(edit draft, recording.run, recording.size))
+}
+
+// Gives back all of a recording's blocks, and keeps the old take.
+pub fn Volume.discard(edit self, recording: Recording) fails Problem | CardError uses Card {
+  @store.change((edit draft) => {
+    site = files.site_of(edit draft, recording.run)
+    directory.release(edit draft, site)
   })
 }
 

@@ -135,3 +135,97 @@ test "an open file outlives other changes, but never plays a take that took its 
   expect volume.open("a").run.start == file.run.start
   expect volume.read(edit file, edit piece) fails :stale
 }
+
+test "a recording borrows half of the largest gap, and returns what it didn't use" {
+  var volume = four_gaps(), take_one = volume.record("x")
+  expect picture(edit volume) == "-:30 a:1 -:10 b:1 -:10 c:1 (x):24 -:23"
+  expect volume.open("x") fails :not_found
+
+  volume.append(edit take_one, audio(1, 1025))
+  volume.close(take_one)
+  expect picture(edit volume) == "-:30 a:1 -:10 b:1 -:10 c:1 x:3 -:44"
+  expect contents(edit volume, "x") == audio(1, 1025)
+}
+
+test "a file that's created with its size takes the tightest fit, and no more bytes" {
+  var volume = four_gaps(), song = volume.create("x", 11 * 512 - 1)
+  expect picture(edit volume) == "(x):11 -:19 a:1 -:10 b:1 -:10 c:1 -:47"
+  expect volume.append(edit song, audio(1, 11 * 512)) fails :past_end
+  volume.append(edit song, audio(1, 11 * 512 - 1))
+  volume.close(song)
+  expect contents(edit volume, "x") == audio(1, 11 * 512 - 1)
+}
+
+test "the old take stays until the new one is closed" {
+  var volume = volume_with([("a", 4)]), retake = volume.record("a")
+  volume.append(edit retake, audio(9, 700))
+  expect picture(edit volume) == "a:4 (a):48 -:48"
+  expect contents(edit volume, "a") == audio(4, 4 * 512)
+
+  volume.close(retake)
+  expect picture(edit volume) == "-:4 a:2 -:94"
+  expect contents(edit volume, "a") == audio(9, 700)
+}
+
+test "the old take stays for good if the new one is discarded or never closed" {
+  var volume = volume_with([("a", 4)]), retake = volume.record("a")
+  volume.append(edit retake, audio(9, 700))
+  if each(true, false) {
+    volume.discard(retake)
+  } else {
+    volume = Volume.mount()
+    expect volume.dropped_takes == 1
+  }
+
+  expect picture(edit volume) == "a:4 -:96"
+  expect contents(edit volume, "a") == audio(4, 4 * 512)
+}
+
+test "of two recordings of one name, the last to be closed wins" {
+  var volume = Volume.format(10), first = volume.record("a"), second = volume.record("a")
+  for _ in 0..3 {
+    volume.append(edit first, "1")
+    volume.append(edit second, "2")
+  }
+
+  volume.close(second)
+  expect contents(edit volume, "a") == "222".bytes
+  volume.close(first)
+  expect contents(edit volume, "a") == "111".bytes
+}
+
+test "a recording that has ended can't touch the one that took its place" {
+  var volume = Volume.format(10), ended = volume.record("a")
+  match each("close", "discard", "mount", "format") {
+    "close" => {
+      volume.close(ended)
+      volume.remove("a")
+    }
+    "discard" => volume.discard(ended)
+    "mount" => volume = Volume.mount()
+    else => volume = Volume.format(10)
+  }
+
+  var current = volume.record("a")
+  volume.append(edit current, "new")
+  expect volume.append(edit ended, "old") fails :stale
+  expect volume.close(ended) fails :stale
+  expect volume.discard(ended) fails :stale
+  volume.close(current)
+  expect contents(edit volume, "a") == "new".bytes
+}
+
+test "a recording can't write to another card that has had as many changes" {
+  var volume = Volume.format(10), recording = volume.record("a")
+  Card.blocks = Map()
+  volume = Volume.format(10)
+  volume.save("b", "precious")
+  expect volume.append(edit recording, "noise") fails :stale
+}
+
+test "streaming takes one transfer for each piece" {
+  var volume = Volume.format(10), recording = volume.record("a")
+  (reads, writes) = (Card.reads, Card.writes)
+  for piece in 0..10 { volume.append(edit recording, audio(piece, 2048)) }
+  expect Card.reads == reads and Card.writes == writes + 10
+}

@@ -1,18 +1,23 @@
 // The steps in a file's life. Those that edit the directory are parts of a change.
 
 import ./directory { Site }
-import ./placement
+import ./placement { Length }
 import ./problem { Problem }
 import ./root { Version }
 import ./run { Name, Run, blocks_for }
 import ./store { Store }
 
 // Sets blocks aside for a new file, which is unfinished until `finish`.
-pub fn begin(edit store: Store, name: Name, size: Size) -> Run {
-  site = placement.choose_gap(edit store, size)
+pub fn begin(edit store: Store, name: Name, length: Length) -> Run {
+  site = placement.choose_gap(edit store, length)
+  blocks = match length {
+    :known(size) => blocks_for(size)
+    :unknown => placement.loan(site.run.blocks())
+  }
+
   file = Run {
     start: site.run.start,
-    end: site.run.start + blocks_for(size),
+    end: site.run.start + blocks,
     content: :unfinished(name),
     stamp: store.next_generation(),
   }
@@ -30,6 +35,17 @@ pub fn finish(edit store: Store, file: Run, size: Size) {
   finished = Run { ..file, end: file.start + blocks_for(size), content: :finished(name, size) }
   site = site_of(edit store, file)
   directory.occupy(edit store, site, finished)
+}
+
+// Turns every unfinished file into a gap, and returns how many there were.
+pub fn drop_unfinished(edit store: Store) -> Int {
+  var dropped = 0
+  while directory.find(edit store, run => run.content is :unfinished(_)) is some(site) {
+    directory.release(edit store, site)
+    dropped += 1
+  }
+
+  dropped
 }
 
 // Finds the finished file that has a name.
