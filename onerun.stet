@@ -89,7 +89,8 @@ pub unique type Recording {
   seen: Version,
 } where size <= run.blocks() * block_size
 
-// Starts a recording of unknown length, in the first half of the largest gap.
+// Starts a recording of unknown length, in the first half of the largest gap. If it outgrows
+// that, it borrows more from the gap behind it.
 pub fn Volume.record(edit self, name: Str) -> Recording fails Problem | CardError uses Card {
   @begin(check_name(name), :unknown)
 }
@@ -114,9 +115,12 @@ fn Volume.begin(edit self, name: Name, length: Length) -> Recording {
 pub fn Volume.append(edit self, edit recording: Recording, bytes: [u8]) fails Problem | CardError
     uses Card {
   files.confirm(edit @store, recording.run, edit recording.seen)
-  total = recording.size + bytes.size
+  total = Size.of(recording.size + bytes.size) else fail Problem.no_room
   if recording.length is :known(size) and total > size { fail Problem.past_end }
-  if total > recording.run.blocks() * block_size { fail Problem.no_room }
+  if total > recording.run.blocks() * block_size {
+    recording.run = @store.change((edit draft) => files.extend(edit draft, recording.run, total))
+    recording.seen = @store.version()
+  }
 
   var written = recording.size
   transfer.append(edit @store, recording.run, edit written, bytes) catch e {

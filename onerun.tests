@@ -1,4 +1,4 @@
-import ./tests/helpers { audio, contents, picture }
+import ./tests/helpers { audio, contents, picture, runs_of }
 import ./tests/test_card { TestCard }
 
 // With room for 10 files, the directory takes 12 blocks and leaves 100.
@@ -228,4 +228,38 @@ test "streaming takes one transfer for each piece" {
   (reads, writes) = (Card.reads, Card.writes)
   for piece in 0..10 { volume.append(edit recording, audio(piece, 2048)) }
   expect Card.reads == reads and Card.writes == writes + 10
+}
+
+test "a recording that outgrows its loan borrows more, until the gap is used up" {
+  bytes = audio(1, 100 * 512)
+  var volume = Volume.format(10), recording = volume.record("a")
+  for (blocks, expected) in [(50, "(a):50 -:50"), (51, "(a):76 -:24"), (100, "(a):100")] {
+    volume.append(edit recording, bytes[recording.size..blocks * 512])
+    expect picture(edit volume) == expected
+  }
+
+  expect volume.append(edit recording, "!") fails :no_room
+  expect volume.record("b") fails :no_room
+  volume.close(recording)
+  expect contents(edit volume, "a") == bytes
+}
+
+test "a recording stops at the next file, and keeps what it had" {
+  var volume = Volume.format(10), recording = volume.record("a")
+  volume.save("b", "next")
+  volume.append(edit recording, audio(1, 49 * 512))
+  expect volume.append(edit recording, audio(2, 513)) fails :no_room
+  volume.close(recording)
+  expect picture(edit volume) == "a:49 -:1 b:1 -:49"
+  expect contents(edit volume, "a") == audio(1, 49 * 512)
+  expect contents(edit volume, "b") == "next".bytes
+}
+
+test "a directory that's full of recordings can still close them all" {
+  Card.size = 0xffff_ffff  // Each recording halves what's left for the next.
+  var volume = Volume.format(30), recordings = List<Recording>()
+  for number in 0..30 { recordings.push(volume.record("{number}")) }
+  expect volume.record("one more") fails :too_many_files
+  for recording in recordings { volume.close(recording) }
+  expect runs_of(edit volume).size == 60
 }

@@ -26,6 +26,18 @@ pub fn begin(edit store: Store, name: Name, length: Length) -> Run {
   file
 }
 
+// Lends an unfinished file enough of the gap behind it to hold `size` bytes, and then some.
+pub fn extend(edit store: Store, file: Run, size: Size) -> Run {
+  require file.content is :unfinished(_)
+
+  site = site_of(edit store, file)
+  needed_end = file.start + blocks_for(size)
+  if needed_end > site.end { fail Problem.no_room }
+  longer = Run { ..file, end: needed_end + placement.loan(site.end - needed_end) }
+  directory.occupy(edit store, site, longer)
+  longer
+}
+
 // Finishes a file in place of any other of its name, and gives back the blocks that it didn't use.
 pub fn finish(edit store: Store, file: Run, size: Size) {
   require blocks_for(size) <= file.blocks()

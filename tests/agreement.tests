@@ -1,0 +1,27 @@
+import random
+import ../card { Card }
+import ./session { Session, Step, has_same_runs, has_same_takes, random_step }
+import ./test_card { TestCard }
+
+test "a cramped card agrees with the model after every step" (steps: List<Step>)
+    with Card = TestCard.new(30) {
+  var session = Session.new(4)
+  for step in steps {
+    session.perform(step)
+    expect has_same_takes(edit session.volume, session.model)
+  }
+}
+
+test "so does a directory of many segments, as it fills and empties" (seed: u32)
+    with Card = TestCard.new(240) {
+  set_time_limit(120s)
+  var session = Session.new(40), rng = random.new(seed)
+  for is_filling in [true, false, true] {
+    for _ in 0..150 {
+      session.perform(random_step(edit rng, is_filling))
+      expect has_same_runs(edit session.volume, session.model)
+    }
+
+    expect has_same_takes(edit session.volume, session.model)
+  }
+}

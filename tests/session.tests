@@ -1,0 +1,136 @@
+// Takes the same steps on a real volume and on the model.
+
+import random
+import ../card { Card }
+import ../onerun { FileCount, Problem, Recording, Volume }
+import ./helpers { audio, contents, picture, runs_of }
+import ./model { Model }
+
+pub type Length = Int where 0 <= it <= 3000
+
+// Each u8 picks a name, or one of the open recordings.
+pub type Step =
+  | save(u8, Length)
+  | create(u8, Length)
+  | record(u8)
+  | append(u8, Length)
+  | close(u8)
+  | discard(u8)
+  | remove(u8)
+  | mount
+
+pub unique type Session {
+  pub volume: Volume,
+  pub model: Model,
+
+  // The open recordings, and the model's id for each.
+  recordings: List<Recording> = [],
+  ids: List<Int> = [],
+  steps_taken: Int = 0,
+}
+
+pub fn Session.new(max_files: FileCount) -> Session {
+  var volume = Volume.format(max_files)
+  data_blocks = runs_of(edit volume)[0].blocks()
+  Session { volume, model: Model { owners: List.filled(data_blocks, none), max_files } }
+}
+
+// Mostly adds files while `is_filling`, and mostly removes them otherwise.
+pub fn random_step(edit rng: random.Rng, is_filling: Bool) -> Step {
+  pick = u8(rng.below(256))
+  length = if rng.chance(0.3) { 512 * rng.below(5) } else { rng.below(3000) }
+  match rng.below(if is_filling { 50 } else { 120 }) {
+    0 => :mount
+    1..=16 => :save(pick, length)
+    17..=20 => :create(pick, length)
+    21..=24 => :record(pick)
+    25..=36 => :append(pick, length)
+    37..=43 => :close(pick)
+    44 => :discard(pick)
+    else => :remove(pick)
+  }
+}
+
+fn Session.name_of(self, pick: u8) -> Text { "take{Int(pick) % (@model.max_files + 2)}" }
+
+fn Session.slot_of(self, pick: u8) -> Int? {
+  if @ids.is_empty() { none } else { Int(pick) % @ids.size }
+}
+
+// Takes a step on both, and expects the same answer. The model goes first, so if the card fails,
+// the model shows how the step would have ended.
+pub fn Session.perform(edit self, step: Step) {
+  @steps_taken += 1
+  var expected: Problem? = none, actual: Problem? = none
+  @step_model(step) catch problem { expected = problem }
+  @step_volume(step) catch Problem(problem) { actual = problem }
+  expect actual == expected
+
+  if expected is not none { return }
+  match step {
+    :create(_, _) | :record(_) => @ids.push(@model.next_id - 1)
+    :close(pick) | :discard(pick) => if @slot_of(pick) is some(slot) {
+      _ = @ids.remove(slot)
+      _ = @recordings.remove(slot)
+    }
+    :mount => {
+      @ids.clear()
+      @recordings.clear()
+    }
+    :save(_, _) | :append(_, _) | :remove(_) => {}
+  }
+}
+
+fn Session.step_model(edit self, step: Step) {
+  match step {
+    :save(pick, length) => {
+      id = @model.begin(@name_of(pick), length)
+      @model.append(id, audio(@steps_taken, length))
+      @model.close(id)
+    }
+    :create(pick, length) => _ = @model.begin(@name_of(pick), length)
+    :record(pick) => _ = @model.begin(@name_of(pick), none)
+    :append(pick, length) => if @slot_of(pick) is some(slot) {
+      @model.append(@ids[slot], audio(@steps_taken, length))
+    }
+    :close(pick) => if @slot_of(pick) is some(slot) { @model.close(@ids[slot]) }
+    :discard(pick) => if @slot_of(pick) is some(slot) { @model.forget(@ids[slot]) }
+    :remove(pick) => @model.forget(@model.finished(@name_of(pick)) else fail Problem.not_found)
+    :mount => @model.forget_unfinished()
+  }
+}
+
+fn Session.step_volume(edit self, step: Step) {
+  match step {
+    :save(pick, length) => @volume.save(@name_of(pick), audio(@steps_taken, length))
+    :create(pick, length) => @recordings.push(@volume.create(@name_of(pick), length))
+    :record(pick) => @recordings.push(@volume.record(@name_of(pick)))
+    :append(pick, length) => if @slot_of(pick) is some(slot) {
+      @volume.append(edit @recordings[slot], audio(@steps_taken, length))
+    }
+    :close(pick) => if @slot_of(pick) is some(slot) { @volume.close(@recordings[slot]) }
+    :discard(pick) => if @slot_of(pick) is some(slot) { @volume.discard(@recordings[slot]) }
+    :remove(pick) => @volume.remove(@name_of(pick))
+    :mount => @volume = Volume.mount()
+  }
+}
+
+// Whether the runs cover the data area exactly, and are the model's.
+pub fn has_same_runs(edit volume: Volume, model: Model) -> Bool {
+  var reached = Card.block_count() - model.owners.size
+  for run in runs_of(edit volume) {
+    if run.start != reached { return false }
+    reached = run.end
+  }
+
+  reached == Card.block_count() and picture(edit volume) == model.picture()
+}
+
+pub fn has_same_takes(edit volume: Volume, model: Model) -> Bool {
+  if not has_same_runs(edit volume, model) { return false }
+  for _, kept in model.takes {
+    if kept.is_finished and contents(edit volume, kept.name) != kept.bytes { return false }
+  }
+
+  true
+}
