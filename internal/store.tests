@@ -95,3 +95,11 @@ test "a released segment is the next to be claimed" {
   for id in [2, 1, 3, 4] { expect store.claim_segment() == id }
   expect store.claim_segment() fails :damaged
 }
+
+test "an old root isn't believed once its segments have been reused" {
+  var store = three_segments()
+  old_root = Card.blocks[0]
+  for mark in [u8(2), 3] { store.change((edit draft) => draft.mark_all(mark)) }
+  Card.blocks[0] = old_root
+  expect marks_on_card() fails :damaged
+}

@@ -35,6 +35,11 @@ pub fn Session.new(max_files: FileCount) -> Session {
   Session { volume, model: Model { owners: List.filled(data_blocks, none), max_files } }
 }
 
+// Carries on after a power cut.
+pub fn Session.restart(edit self, take volume: Volume, take model: Model) {
+  self = Session { volume, model, steps_taken: @steps_taken }
+}
+
 // Mostly adds files while `is_filling`, and mostly removes them otherwise.
 pub fn random_step(edit rng: random.Rng, is_filling: Bool) -> Step {
   pick = u8(rng.below(256))

@@ -1,0 +1,165 @@
+import random
+import ../card { Card, CardError }
+import ../internal/seal
+import ../onerun { Problem, Volume }
+import ./helpers { audio, contents, picture, runs_of }
+import ./session { Session, has_same_takes, random_step }
+import ./test_card { Fault, TestCard }
+
+with Card = TestCard.new(240)
+
+// Returns a session whose directory takes several segments.
+fn busy_session(edit rng: random.Rng) -> Session {
+  var session = Session.new(40)
+  for _ in 0..100 { session.perform(random_step(edit rng, true)) }
+  session
+}
+
+// Mounts the card, with the battery dying again at each point of the mount in turn.
+fn mount_despite_cuts(seed: Int) -> Volume {
+  var calls = 0
+  loop {
+    Card.fail_after(calls, :flat_battery)
+    volume = Volume.mount() catch CardError(_) {
+      Card.cycle_power(seed + calls)
+      calls += 1
+      continue
+    }
+
+    Card.stop_failing()
+    return volume
+  }
+}
+
+test "wherever the battery dies, each step is done or undone and every closed take is whole" (
+  seed: u32,
+) {
+  set_time_limit(120s)
+  var rng = random.new(seed), session = busy_session(edit rng)
+  for round in 0..40 {
+    var before = session.model
+    Card.fail_after(rng.below(60), :flat_battery)
+    loop {
+      before = session.model
+      session.perform(random_step(edit rng, round % 10 < 8)) catch CardError(_) { break }
+    }
+
+    Card.cycle_power(rng.below(1000))
+    var volume = mount_despite_cuts(rng.below(1000)), after = session.model
+    before.forget_unfinished()
+    after.forget_unfinished()
+    var survivor = if has_same_takes(edit volume, after) { after } else { before }
+    expect has_same_takes(edit volume, survivor)
+    session.restart(volume, survivor)
+  }
+}
+
+test "a cut at any point of closing a retake leaves the old take or the new one" {
+  // The two takes are in different segments, and closing has to merge the old one's with the next.
+  var volume = Volume.format(40)
+  for number in 0..21 { volume.save("{number}", audio(number, 600)) }
+  for name in ["1", "3"] { volume.remove(name) }
+  var retake = volume.record("2"), is_closed = true
+  volume.append(edit retake, audio(99, 1500))
+
+  calls = each(0..30)
+  Card.fail_after(calls, :flat_battery)
+  volume.close(retake) catch CardError(_) { is_closed = false }
+  expect is_closed or calls < 29
+  Card.cycle_power(each(0..4))
+
+  volume = Volume.mount()
+  found = contents(edit volume, "2")
+  expect found == audio(99, 1500) or (found == audio(2, 600) and not is_closed)
+  expect volume.dropped_takes == if found.size == 600 { 1 } else { 0 }
+  for number in 0..21 {
+    if number is not 1..=3 {
+      expect contents(edit volume, "{number}") == audio(number, 600)
+    }
+  }
+}
+
+test "after a glitch, closing can be tried again unless the volume asks to be mounted" {
+  var volume = Volume.format(40)
+  for number in 0..21 { volume.save("{number}", "old") }
+  var retake = volume.record("2")
+  volume.append(edit retake, "new")
+
+  Card.fail_after(each(0..30), :glitch)
+  volume.close(retake) catch CardError(_) {
+    volume.close(retake) catch :needs_mount {
+      expect volume.append(edit retake, "more") fails :needs_mount
+      volume = Volume.mount()
+      expect contents(edit volume, "2")
+        == if volume.dropped_takes == 0 { "new".bytes } else { "old".bytes }
+      return
+    }
+  }
+
+  Card.stop_failing()
+  volume = Volume.mount()
+  expect contents(edit volume, "2") == "new".bytes
+}
+
+test "a cut while formatting leaves the old volume or the new one" {
+  var volume = Volume.format(10), is_formatted = true
+  volume.save("a", "old")
+  Card.fail_after(each(0..10), :flat_battery)
+  _ = Volume.format(20) catch CardError(_) {
+    is_formatted = false
+    volume
+  }
+
+  Card.cycle_power(each(0..6))
+  volume = Volume.mount()
+  expect picture(edit volume) == "-:220"
+    or (not is_formatted and contents(edit volume, "a") == "old".bytes)
+}
+
+test "a flipped bit in the directory is harmless or is reported" (seed: u32) {
+  set_time_limit(120s)
+  var rng = random.new(seed), session = busy_session(edit rng), reported = 0
+  session.perform(:mount)
+  sound = copy Card.blocks
+  for block in 0..36 {
+    Card.blocks = sound
+    Card.flip_bit(block, rng.below(512))
+    var volume = Volume.mount() catch :damaged {
+      reported += 1
+      continue
+    }
+
+    expect has_same_takes(edit volume, session.model)
+  }
+
+  expect reported > 0
+}
+
+test "a forged directory is refused, or else its runs go on covering the data area" (seed: u32) {
+  set_time_limit(120s)
+  var rng = random.new(seed)
+  _ = busy_session(edit rng)
+  sound = copy Card.blocks
+  for _ in 0..100 {
+    // Changes a byte of the root or of a segment, and gives the block a checksum to match.
+    Card.blocks = sound
+    number = rng.below(14)
+    var block = Card.blocks.get(number) else continue
+    block[if rng.chance(0.5) { rng.between(14, 48) } else { rng.between(14, 511) }] =
+      u8(rng.below(8))
+    _ = seal.apply(edit block, block.load_le16(12), block.load_le64(4))
+    Card.blocks[number] = block
+
+    var volume = Volume.mount() catch Problem(_) { continue }
+    for _ in 0..10 {
+      name = "take{rng.below(42)}"
+      {
+        if rng.chance(0.5) { volume.remove(name) } else { volume.save(name, "x") }
+      } catch Problem(_) {}
+    }
+
+    runs = runs_of(edit volume)
+    expect runs.last()?.end == 240
+    for index in 1..runs.size { expect runs[index].start == runs[index - 1].end }
+  }
+}
