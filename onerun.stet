@@ -34,7 +34,7 @@ pub fn Volume.format(max_files: FileCount) -> Volume fails Problem | CardError u
   layout = Layout.of(Card.block_count(), max_files) else fail Problem.card_too_small
 
   // Going on from the old root makes this one more change, which a power cut can't leave half done.
-  var store = Store.open() catch :not_formatted | :damaged { Store.blank(layout) }
+  var store = Store.open() catch Problem.not_formatted | Problem.damaged { Store.blank(layout) }
   store.change((edit draft) => directory.reset(edit draft, layout))
   Volume { store }
 }

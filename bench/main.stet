@@ -1,0 +1,89 @@
+// Times the largest directory and a long recording, on a card that's kept in memory.
+
+import onerun { Volume }
+import ../card { Blocks, Card, CardError, block_size }
+import ../memory_card { MemoryCard }
+
+const files = 2000
+
+// An hour of stereo at CD quality, in whole pieces.
+const piece_size = 8 * block_size
+const pieces = 3600 * 44_100 * 4 / piece_size
+
+type Counts { reads: Int = 0, writes: Int = 0 }
+
+Counts is Card {
+  forward block_count, sync
+
+  fn read(edit self, first: Blocks, edit into: [u8]) fails CardError {
+    @reads += 1
+    Card.read(first, edit into)
+  }
+
+  fn write(edit self, first: Blocks, bytes: [u8]) fails CardError {
+    @writes += 1
+    Card.write(first, bytes)
+  }
+}
+
+fn report(job: Str, times: Int, began: MonotonicTime, counts: Counts) {
+  micros = (Clock.monotonic() - began).micros()
+  Console.print(
+    "{job.pad_end(28)}{per(micros, times)} us{per(counts.reads, times)} reads{per(counts.writes, times)} writes"
+  )
+}
+
+fn per(total: Int, times: Int) -> Text { (F64(total) / F64(times)).to_fixed(1).pad_start(8) }
+
+fn run_all() {
+  var volume = Volume.format(files), piece = [u8(0); piece_size]
+
+  var counts = Counts {}, began = Clock.monotonic()
+  with Card = edit counts {
+    for number in 0..files - 1 { volume.save("take {number}", piece) }
+  }
+
+  report("save, up to {files} files", files - 1, began, counts)
+
+  (counts, began) = (Counts {}, Clock.monotonic())
+  with Card = edit counts { volume = Volume.mount() }
+  report("mount", 1, began, counts)
+
+  (counts, began) = (Counts {}, Clock.monotonic())
+  with Card = edit counts {
+    var recording = volume.record("rehearsal")
+    for number in 0..pieces {
+      piece.store_le32(0, u32(number))
+      volume.append(edit recording, piece)
+    }
+
+    volume.close(recording)
+  }
+
+  report("record 4 KiB, for an hour", pieces, began, counts)
+
+  (counts, began) = (Counts {}, Clock.monotonic())
+  with Card = edit counts {
+    var file = volume.open("rehearsal")
+    for number in 0..pieces {
+      count = volume.read(edit file, edit piece)
+      if count != piece_size or piece.load_le32(0) != number { panic("piece {number} is wrong") }
+    }
+  }
+
+  report("play 4 KiB", pieces, began, counts)
+
+  // The even files go first, which leaves as many runs as there can be.
+  (counts, began) = (Counts {}, Clock.monotonic())
+  with Card = edit counts {
+    for first in [0, 1] {
+      for number in first..files - 1 by 2 { volume.remove("take {number}") }
+    }
+  }
+
+  report("remove", files - 1, began, counts)
+}
+
+fn main() {
+  with Card = MemoryCard.new(1_300_000) { run_all() }
+}
