@@ -7,7 +7,7 @@ pub module
 
 import ./card { Card, CardError, block_size }
 import ./internal/directory
-import ./internal/files
+import ./internal/files { Bookmark }
 import ./internal/placement { Length }
 import ./internal/problem
 import ./internal/root { Layout, Version }
@@ -72,7 +72,7 @@ pub fn Volume.save(edit self, name: Str, bytes: [u8]) fails Problem | CardError 
   @store.change((edit draft) => {
     var size: Size = 0
     file = files.begin(edit draft, checked, :known(bytes.size))
-    transfer.append(edit draft, file, edit size, bytes)
+    transfer.append(edit draft, file.run, edit size, bytes)
     files.finish(edit draft, file, size)
   })
 }
@@ -80,14 +80,16 @@ pub fn Volume.save(edit self, name: Str, bytes: [u8]) fails Problem | CardError 
 // An unfinished file that's being written. Close it or discard it, or its blocks stay set aside
 // until the next mount. After any of those, it's stale.
 pub unique type Recording {
-  // The blocks that it has been lent so far.
-  pub readonly run: Run,
+  bookmark: Bookmark,
 
   // How many bytes it holds.
   pub readonly size: Size = 0,
   length: Length,
   seen: Version,
-} where size <= run.blocks() * block_size
+} where size <= bookmark.run.blocks() * block_size
+
+// The blocks that it has been lent so far.
+pub fn Recording.run(self) -> Run { @bookmark.run }
 
 // Starts a recording of unknown length, in the first half of the largest gap. If it outgrows
 // that, it borrows more from the gap behind it.
@@ -103,8 +105,8 @@ pub fn Volume.create(edit self, name: Str, size: Size) -> Recording fails Proble
 }
 
 fn Volume.begin(edit self, name: Name, length: Length) -> Recording {
-  file = @store.change((edit draft) => files.begin(edit draft, name, length))
-  Recording { run: file, length, seen: @store.version() }
+  bookmark = @store.change((edit draft) => files.begin(edit draft, name, length))
+  Recording { bookmark, length, seen: @store.version() }
 }
 
 // Adds bytes to a recording. They go straight to the card, so multiples of `block_size` are
@@ -114,16 +116,18 @@ fn Volume.begin(edit self, name: Name, length: Length) -> Recording {
 // bytes are safe, which can be up to a block fewer than before. Either way, it can still be closed.
 pub fn Volume.append(edit self, edit recording: Recording, bytes: [u8]) fails Problem | CardError
     uses Card {
-  files.confirm(edit @store, recording.run, edit recording.seen)
+  recording.bookmark.segment = files.confirm(edit @store, recording.bookmark, recording.seen)
+  recording.seen = @store.version()
   total = Size.of(recording.size + bytes.size) else fail Problem.no_room
   if recording.length is :known(size) and total > size { fail Problem.past_end }
-  if total > recording.run.blocks() * block_size {
-    recording.run = @store.change((edit draft) => files.extend(edit draft, recording.run, total))
+  if total > recording.run().blocks() * block_size {
+    recording.bookmark =
+      @store.change((edit draft) => files.extend(edit draft, recording.bookmark, total))
     recording.seen = @store.version()
   }
 
   var written = recording.size
-  transfer.append(edit @store, recording.run, edit written, bytes) catch e {
+  transfer.append(edit @store, recording.run(), edit written, bytes) catch e {
     recording.size = written
     fail e
   }
@@ -135,15 +139,12 @@ pub fn Volume.append(edit self, edit recording: Recording, bytes: [u8]) fails Pr
 // and those of the old take, all in one step. If the card fails, it can be tried again, unless the
 // volume then needs mounting.
 pub fn Volume.close(edit self, recording: Recording) fails Problem | CardError uses Card {
-  @store.change((edit draft) => files.finish(edit draft, recording.run, recording.size))
+  @store.change((edit draft) => files.finish(edit draft, recording.bookmark, recording.size))
 }
 
 // Gives back all of a recording's blocks, and keeps the old take.
 pub fn Volume.discard(edit self, recording: Recording) fails Problem | CardError uses Card {
-  @store.change((edit draft) => {
-    site = files.site_of(edit draft, recording.run)
-    directory.release(edit draft, site)
-  })
+  @store.change((edit draft) => files.discard(edit draft, recording.bookmark))
 }
 
 // Turns a finished file into a gap. A recording of that name that's still open isn't affected.
@@ -158,26 +159,29 @@ pub fn Volume.remove(edit self, name: Str) fails Problem | CardError uses Card {
 // A finished file that's open for reading. It needs no closing, and goes stale if its take is
 // replaced or removed.
 pub type File {
-  // The blocks that it's in, for a player that streams them from the card by itself.
-  pub readonly run: Run,
+  bookmark: Bookmark,
   pub readonly size: Size,
   pub readonly position: Size = 0,
   seen: Version,
-} where position <= size and size <= run.blocks() * block_size
+} where position <= size and size <= bookmark.run.blocks() * block_size
+
+// The blocks that it's in, for a player that streams them from the card by itself.
+pub fn File.run(self) -> Run { @bookmark.run }
 
 pub fn Volume.open(edit self, name: Str) -> File fails Problem | CardError uses Card {
   site = files.named(edit @store, check_name(name)) else fail Problem.not_found
   :finished(_, size) = site.run.content else panic("only a finished file is found by name")
-  File { run: site.run, size, seen: @store.version() }
+  File { bookmark: Bookmark.at(site), size, seen: @store.version() }
 }
 
 // Fills `into` with the file's next bytes, and returns how many there were. That's fewer only at
 // the end of the file. If it fails, the position hasn't moved.
 pub fn Volume.read(edit self, edit file: File, edit into: [u8]) -> Size fails Problem | CardError
     uses Card {
-  files.confirm(edit @store, file.run, edit file.seen)
+  file.bookmark.segment = files.confirm(edit @store, file.bookmark, file.seen)
+  file.seen = @store.version()
   count = min(into.size, file.size - file.position)
-  transfer.read(edit @store, file.run, file.position, edit into[..count])
+  transfer.read(edit @store, file.run(), file.position, edit into[..count])
   file.position += count
   count
 }

@@ -105,7 +105,7 @@ test "a file reads back after a mount, and lies in consecutive blocks of the car
   expect contents(edit volume, "jeté") == bytes
   expect volume.open("jete") fails :not_found
 
-  place = volume.open("jeté").run
+  place = volume.open("jeté").run()
   var raw = List.filled(place.blocks() * 512, u8(0))
   Card.read(place.start, edit raw)
   expect raw.starts_with(bytes)
@@ -132,7 +132,7 @@ test "an open file outlives other changes, but never plays a take that took its 
 
   if each(true, false) { volume = Volume.format(10) } else { volume.remove("a") }
   volume.save("a", audio(9, 1024))
-  expect volume.open("a").run.start == file.run.start
+  expect volume.open("a").run().start == file.run().start
   expect volume.read(edit file, edit piece) fails :stale
 }
 
@@ -262,4 +262,32 @@ test "a directory that's full of recordings can still close them all" {
   expect volume.record("one more") fails :too_many_files
   for recording in recordings { volume.close(recording) }
   expect runs_of(edit volume).size == 60
+}
+
+test "a stream isn't stalled by a walk through a long directory" {
+  Card.size = 1000
+  var volume = Volume.format(200)
+  for number in 0..190 { volume.save("{number}", "x") }
+  var recording = volume.record("a"), file = volume.open("189"), piece = [u8(0); 1]
+  volume.remove("0")
+
+  // Both have to be found again, and the recording has to borrow more.
+  reads = Card.reads
+  volume.append(edit recording, audio(1, 500 * 512))
+  expect volume.read(edit file, edit piece) == 1
+  expect Card.reads - reads <= 4
+}
+
+test "an open file is still found after its segment has been merged away" {
+  Card.size = 1000
+  var volume = Volume.format(40)
+  for number in 0..30 { volume.save("{number}", "{number}") }
+  kept = each(0..30)
+  var file = volume.open("{kept}"), piece = [u8(0); 2]
+  for number in 0..30 {
+    if number != kept { volume.remove("{number}") }
+  }
+
+  count = volume.read(edit file, edit piece)
+  expect piece[..count] == "{kept}".bytes
 }

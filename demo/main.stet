@@ -56,7 +56,7 @@ fn practice() {
 
   var file = volume.open("solo"), piece = [u8(0); 2 * block_size], played = 0
   while file.position < file.size { played += volume.read(edit file, edit piece) }
-  Console.print("played {played} bytes from blocks {file.run.start} to {file.run.end - 1}")
+  Console.print("played {played} bytes from blocks {file.run().start} to {file.run().end - 1}")
 }
 
 fn main() {

@@ -29,6 +29,20 @@ pub type Cursor {
 
 pub fn Cursor.new(store: Store) -> Cursor { Cursor { position: store.layout().data_start() } }
 
+// Starts at the segment `hint` if the chain still leads from there to a given block, and otherwise
+// at the beginning. A segment that has left the chain has no runs.
+fn Cursor.near(edit store: Store, hint: SegmentId, block: Blocks) -> Cursor {
+  if hint >= store.draft.used_segments { return Cursor(store) }
+  store.load(hint)
+  if segment.count(store.buffer) == 0 { return Cursor(store) }
+  position = segment.get(store.buffer, 0).start
+  if store.layout().data_start() <= position <= block {
+    Cursor { segment: hint, position }
+  } else {
+    Cursor(store)
+  }
+}
+
 // Returns the next run, and fails if the directory breaks any of its rules.
 pub fn Cursor.next(edit self, edit store: Store) -> Run? {
   store.load(@segment)
@@ -74,7 +88,19 @@ pub fn Site.alone(run: Run, place: Place) -> Site {
 
 // Returns the site of the first run that matches.
 pub fn find(edit store: Store, matches: fn(Run) -> Bool) -> Site? {
-  var cursor = Cursor(store), gap_before: (Blocks, Place)? = none
+  find_from(edit store, Cursor(store), matches)
+}
+
+// Finds a run that was last seen in the segment `hint`, usually with one read. The site may leave
+// out a gap before the run, so it's not for `release`.
+pub fn find_again(edit store: Store, run: Run, hint: SegmentId) -> Site? {
+  cursor = Cursor.near(edit store, hint, run.start)
+  site = try find_from(edit store, cursor, found => found.start >= run.start)
+  if site.run == run { site } else { none }
+}
+
+fn find_from(edit store: Store, from: Cursor, matches: fn(Run) -> Bool) -> Site? {
+  var cursor = from, gap_before: (Blocks, Place)? = none
   while cursor.next(edit store) is some(run) {
     place = cursor.place()
     if matches(run) {

@@ -5,10 +5,19 @@ import ./placement { Length }
 import ./problem { Problem }
 import ./root { Version }
 import ./run { Name, Run, blocks_for }
+import ./segment { SegmentId }
 import ./store { Store }
 
+// A file's run, and the segment that it was last seen in. That spares an open file a walk through
+// the whole directory, which could stall its stream.
+pub data Bookmark { run: Run, segment: SegmentId }
+
+pub fn Bookmark.at(site: Site) -> Bookmark {
+  Bookmark { run: site.run, segment: site.place.segment }
+}
+
 // Sets blocks aside for a new file, which is unfinished until `finish`.
-pub fn begin(edit store: Store, name: Name, length: Length) -> Run {
+pub fn begin(edit store: Store, name: Name, length: Length) -> Bookmark {
   site = placement.choose_gap(edit store, length)
   blocks = match length {
     :known(size) => blocks_for(size)
@@ -23,30 +32,39 @@ pub fn begin(edit store: Store, name: Name, length: Length) -> Run {
   }
 
   directory.occupy(edit store, site, file)
-  file
+  Bookmark { run: file, segment: site.place.segment }
 }
 
 // Lends an unfinished file enough of the gap behind it to hold `size` bytes, and then some.
-pub fn extend(edit store: Store, file: Run, size: Size) -> Run {
-  require file.content is :unfinished(_)
-
+pub fn extend(edit store: Store, file: Bookmark, size: Size) -> Bookmark {
   site = site_of(edit store, file)
-  needed_end = file.start + blocks_for(size)
+  needed_end = file.run.start + blocks_for(size)
   if needed_end > site.end { fail Problem.no_room }
-  longer = Run { ..file, end: needed_end + placement.loan(site.end - needed_end) }
+  longer = Run { ..file.run, end: needed_end + placement.loan(site.end - needed_end) }
   directory.occupy(edit store, site, longer)
-  longer
+  Bookmark { run: longer, segment: site.place.segment }
 }
 
 // Finishes a file in place of any other of its name, and gives back the blocks that it didn't use.
-pub fn finish(edit store: Store, file: Run, size: Size) {
-  require blocks_for(size) <= file.blocks()
+pub fn finish(edit store: Store, file: Bookmark, size: Size) {
+  require blocks_for(size) <= file.run.blocks()
 
-  :unfinished(name) = file.content else fail Problem.stale
+  :unfinished(name) = file.run.content else panic("a file is only finished once")
   if named(edit store, name) is some(old_take) { directory.release(edit store, old_take) }
-  finished = Run { ..file, end: file.start + blocks_for(size), content: :finished(name, size) }
+  finished = Run {
+    ..file.run,
+    end: file.run.start + blocks_for(size),
+    content: :finished(name, size),
+  }
+
   site = site_of(edit store, file)
   directory.occupy(edit store, site, finished)
+}
+
+// Turns an unfinished file into a gap.
+pub fn discard(edit store: Store, file: Bookmark) {
+  site = directory.find(edit store, run => run == file.run) else fail Problem.stale
+  directory.release(edit store, site)
 }
 
 // Turns every unfinished file into a gap, and returns how many there were.
@@ -66,15 +84,13 @@ pub fn named(edit store: Store, name: Name) -> Site? {
 }
 
 // Finds a file that was seen earlier, and fails if it's no longer there.
-pub fn site_of(edit store: Store, file: Run) -> Site {
-  directory.find(edit store, run => run == file) else fail Problem.stale
+fn site_of(edit store: Store, file: Bookmark) -> Site {
+  directory.find_again(edit store, file.run, file.segment) else fail Problem.stale
 }
 
-// Fails if a file has gone since the directory was at version `seen`. It only has to look if the
-// directory has changed, so streaming doesn't read the directory.
-pub fn confirm(edit store: Store, file: Run, edit seen: Version) {
+// Fails if a file has gone since the directory was at version `seen`, and otherwise returns the
+// segment that it's in. It only has to look if the directory has changed.
+pub fn confirm(edit store: Store, file: Bookmark, seen: Version) -> SegmentId {
   if store.is_in_doubt { fail Problem.needs_mount }
-  if seen == store.version() { return }
-  _ = site_of(edit store, file)
-  seen = store.version()
+  if seen == store.version() { file.segment } else { site_of(edit store, file).place.segment }
 }
