@@ -1,7 +1,8 @@
 // A tiny file system that stores each file as one unbroken run of blocks.
 //
 // Provide the Card port, and then format or mount a Volume. Every change is on the card by the time
-// that its call returns, so there's nothing to unmount.
+// that its call returns, so there's nothing to unmount. A change that fails is undone, though if
+// the card is mounted again before anything else is written, it may turn out to have been made.
 
 pub module
 
@@ -116,6 +117,7 @@ fn Volume.begin(edit self, name: Name, length: Length) -> Recording {
 // bytes are safe, which can be up to a block fewer than before. Either way, it can still be closed.
 pub fn Volume.append(edit self, edit recording: Recording, bytes: [u8]) fails Problem | CardError
     uses Card {
+  @store.settle()
   recording.bookmark.segment = files.confirm(edit @store, recording.bookmark, recording.seen)
   recording.seen = @store.version()
   total = Size.of(recording.size + bytes.size) else fail Problem.no_room
@@ -136,8 +138,7 @@ pub fn Volume.append(edit self, edit recording: Recording, bytes: [u8]) fails Pr
 }
 
 // Makes a recording the finished file of its name, and gives back the blocks that it didn't use
-// and those of the old take, all in one step. If the card fails, it can be tried again, unless the
-// volume then needs mounting.
+// and those of the old take, all in one step. If the card fails, the recording stays open.
 pub fn Volume.close(edit self, recording: Recording) fails Problem | CardError uses Card {
   @store.change((edit draft) => files.finish(edit draft, recording.bookmark, recording.size))
 }

@@ -28,7 +28,7 @@ pub fn begin(edit store: Store, name: Name, length: Length) -> Bookmark {
     start: site.run.start,
     end: site.run.start + blocks,
     content: :unfinished(name),
-    stamp: store.next_generation(),
+    stamp: store.draft.version.generation,
   }
 
   directory.occupy(edit store, site, file)
@@ -91,6 +91,5 @@ fn site_of(edit store: Store, file: Bookmark) -> Site {
 // Fails if a file has gone since the directory was at version `seen`, and otherwise returns the
 // segment that it's in. It only has to look if the directory has changed.
 pub fn confirm(edit store: Store, file: Bookmark, seen: Version) -> SegmentId {
-  if store.is_in_doubt { fail Problem.needs_mount }
   if seen == store.version() { file.segment } else { site_of(edit store, file).place.segment }
 }

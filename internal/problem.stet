@@ -4,7 +4,6 @@ pub type Problem =
   | not_formatted
   | damaged
   | card_too_small
-  | needs_mount
   | bad_name
   | not_found
   | too_many_files
@@ -18,7 +17,6 @@ pub Problem is Shown {
       :not_formatted => "the card hasn't been formatted"
       :damaged => "the card's directory is damaged"
       :card_too_small => "the card is too small for its directory and data area"
-      :needs_mount => "the card failed while a change was being saved, so mount it again"
       :bad_name => "a name has to be 1 to {max_name_size} bytes"
       :not_found => "there's no file of that name"
       :too_many_files => "the card has as many files as it was formatted for"

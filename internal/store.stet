@@ -14,6 +14,8 @@ import ./segment { Block, SegmentId }
 // What the buffer has in it. An unsaved segment is written out before the buffer is reused.
 type Buffered = nothing | segment(SegmentId) | unsaved(SegmentId) | data(Blocks)
 
+type RootCopy = Int where 0 <= it < root_copies
+
 pub unique type Store {
   pub readonly buffer: Block = [0; block_size],
   buffered: Buffered = :nothing,
@@ -22,8 +24,9 @@ pub unique type Store {
   pub readonly saved: Root,
   pub readonly draft: Root,
 
-  // Whether the card failed at a point that leaves it unknown which of those it has.
-  pub readonly is_in_doubt: Bool = false,
+  // The copy of the root that was being written when the card failed. Until that's been settled,
+  // the card may have the change that failed, and nothing else may be written.
+  unsettled: RootCopy? = none,
 }
 
 // Returns the store of a card that has no root yet.
@@ -42,7 +45,7 @@ pub fn Store.open() -> Store {
   Card.read(1, edit buffer)
   second = root.decode(buffer)
 
-  // The first copy is written first, so if it's whole, it's at least as new as the second.
+  // A change reaches the first copy first, so if that's whole, it's at least as new as the second.
   newest = first else second else {
     fail if first_has_magic or root.has_magic(buffer) { Problem.damaged } else { :not_formatted }
   }
@@ -61,46 +64,49 @@ pub fn Store.layout(self) -> Layout { @draft.layout }
 
 pub fn Store.version(self) -> Version { @saved.version }
 
-// The generation that the change in progress will have.
-pub fn Store.next_generation(self) -> u64 { @saved.version.generation + 1 }
-
-// Runs `work` and saves what it did. If it fails, the card's directory stays as it was.
+// Runs `work` and saves what it did. If it fails, the store carries on as if it had never begun.
 pub fn Store.change<T: Owned>(edit self, work: fn(edit Store) -> T fails Problem | CardError) -> T {
-  if @is_in_doubt { fail Problem.needs_mount }
+  @settle()
+  @draft.version.generation += 1
 
-  outcome = {
-    done = work(edit self)
-    @flush()
-    done
+  {
+    outcome = work(edit self)
+    @commit()
+    outcome
   } catch e {
     @draft = @saved
     @buffered = :nothing
     fail e
   }
-
-  @commit()
-  outcome
 }
 
 fn Store.commit(edit self) {
-  @draft.version.generation = @next_generation()
-  @buffered = :nothing
-  root.encode(@draft, edit @buffer)
-
-  @is_in_doubt = true
+  @flush()
   Card.sync()
-  for block in 0..root_copies {
+  @write_root(@draft, 0)
+  @saved = @draft
+}
+
+// Takes a failed change off the card, if it may have got there. The copy that may be torn is
+// written first, since the other is the only good one.
+pub fn Store.settle(edit self) {
+  if @unsettled is some(torn) { @write_root(@saved, torn) }
+}
+
+fn Store.write_root(edit self, written: Root, first: RootCopy) {
+  @buffered = :nothing
+  root.encode(written, edit @buffer)
+  for block in [first, 1 - first] {
+    @unsettled = block
     Card.write(block, @buffer)
     Card.sync()
   }
 
-  @is_in_doubt = false
-  @saved = @draft
+  @unsettled = none
 }
 
 // Puts a segment in the buffer.
 pub fn Store.load(edit self, id: SegmentId) {
-  if @is_in_doubt { fail Problem.needs_mount }
   if @buffered == :segment(id) or @buffered == :unsaved(id) { return }
   if id >= @draft.used_segments { fail Problem.damaged }
 
@@ -170,7 +176,7 @@ pub fn Store.release_segment(edit self, id: SegmentId) {
 fn Store.flush(edit self) {
   :unsaved(id) = @buffered else return
   if @draft.block_of(id) == @saved.block_of(id) { @draft.switch_copy(id) }
-  checksum = seal.apply(edit @buffer, id, @next_generation())
+  checksum = seal.apply(edit @buffer, id, @draft.version.generation)
   @draft.version.digest = (@draft.version.digest ^ checksum) *% 0x9e37_79b1
   Card.write(@draft.block_of(id), @buffer)
   @buffered = :segment(id)

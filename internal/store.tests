@@ -50,6 +50,7 @@ test "a change that fails part way leaves no trace" {
 
 test "wherever the battery dies, a change is saved whole or not at all" {
   var store = three_segments(), is_saved = true
+  Card.keeps_failed_writes = each(true, false)
   Card.fail_after(each(0..16), :flat_battery)
   store.change((edit draft) => draft.mark_all(2)) catch CardError(_) { is_saved = false }
   Card.cycle_power(each(0..12))
@@ -58,13 +59,24 @@ test "wherever the battery dies, a change is saved whole or not at all" {
   expect marks == [2, 2, 2] or (marks == [1, 1, 1] and not is_saved)
 }
 
-test "a store that can't tell whether its change was saved refuses to go on" {
-  var store = three_segments()
-  Card.fail_after(each(0..5), :glitch)
-  expect store.change((edit _) => {}) fails CardError { .. }
-  expect store.load(0) fails :needs_mount
-  expect store.change((edit _) => {}) fails :needs_mount
-  expect marks_on_card() == [1, 1, 1]
+test "a change that fails while its root is written is undone, wherever the battery then dies" {
+  var store = three_segments(), is_saved = true
+  Card.keeps_failed_writes = each(true, false)
+
+  // Three loads, three writes and a sync come before the root.
+  Card.fail_after(each(7..11), :glitch)
+  expect store.change((edit draft) => draft.mark_all(2)) fails CardError { .. }
+  expect store.marks() == [1, 1, 1]
+
+  calls = each(0..18)
+  Card.fail_after(calls, :flat_battery)
+  store.change((edit draft) => draft.mark_all(3)) catch CardError(_) { is_saved = false }
+  Card.cycle_power(each(0..4))
+
+  marks = marks_on_card()
+  expect marks == [3, 3, 3]
+    or (not is_saved and marks == [1, 1, 1])
+    or (calls < 4 and marks == [2, 2, 2])
 }
 
 test "either copy of the root can rot, and is mended from the other" {

@@ -38,6 +38,7 @@ test "wherever the battery dies, each step is done or undone and every closed ta
   var rng = random.new(seed), session = busy_session(edit rng)
   for round in 0..40 {
     var before = session.model
+    Card.keeps_failed_writes = rng.chance(0.5)
     Card.fail_after(rng.below(60), :flat_battery)
     loop {
       before = session.model
@@ -63,6 +64,7 @@ test "a cut at any point of closing a retake leaves the old take or the new one"
   volume.append(edit retake, audio(99, 1500))
 
   calls = each(0..30)
+  Card.keeps_failed_writes = each(true, false)
   Card.fail_after(calls, :flat_battery)
   volume.close(retake) catch CardError(_) { is_closed = false }
   expect is_closed or calls < 29
@@ -79,31 +81,46 @@ test "a cut at any point of closing a retake leaves the old take or the new one"
   }
 }
 
-test "after a glitch, closing can be tried again unless the volume asks to be mounted" {
+test "a glitch at any point of growing or closing a recording costs nothing" {
   var volume = Volume.format(40)
   for number in 0..21 { volume.save("{number}", "old") }
   var retake = volume.record("2")
-  volume.append(edit retake, "new")
+  bytes = audio(1, retake.run().blocks() * 512 + 700)
 
-  Card.fail_after(each(0..30), :glitch)
-  volume.close(retake) catch CardError(_) {
-    volume.close(retake) catch :needs_mount {
-      expect volume.append(edit retake, "more") fails :needs_mount
-      volume = Volume.mount()
-      expect contents(edit volume, "2")
-        == if volume.dropped_takes == 0 { "new".bytes } else { "old".bytes }
-      return
-    }
+  Card.fail_after(each(0..40), :glitch)
+  volume.append(edit retake, bytes) catch CardError(_) {
+    volume.append(edit retake, bytes[retake.size..])
   }
 
-  Card.stop_failing()
+  volume.close(retake) catch CardError(_) {
+    expect contents(edit volume, "2") == "old".bytes
+    volume.close(retake)
+  }
+
+  Card.cycle_power(0)
   volume = Volume.mount()
-  expect contents(edit volume, "2") == "new".bytes
+  expect contents(edit volume, "2") == bytes
+}
+
+test "recording on after a failed close can't spoil a take that the card has as closed" {
+  var volume = Volume.format(10)
+  volume.save("a", "old")
+  var retake = volume.record("a")
+  volume.append(edit retake, "new")
+  Card.keeps_failed_writes = true
+  Card.fail_after(each(0..7), :glitch)
+  expect volume.close(retake) fails CardError { .. }
+
+  volume.append(edit retake, " and more")
+  Card.cycle_power(each(0..6))
+  volume = Volume.mount()
+  expect contents(edit volume, "a") == "old".bytes
 }
 
 test "a cut while formatting leaves the old volume or the new one" {
   var volume = Volume.format(10), is_formatted = true
   volume.save("a", "old")
+  Card.keeps_failed_writes = each(true, false)
   Card.fail_after(each(0..10), :flat_battery)
   _ = Volume.format(20) catch CardError(_) {
     is_formatted = false

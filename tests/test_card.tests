@@ -15,6 +15,9 @@ pub shared type TestCard {
   unsynced: Map<Int, [u8; 512]> = Map(),
   fault: Fault? = none,
   calls_before_fault: Int = 0,
+
+  // Whether a write that fails gets through after all, rather than leaving garbage.
+  pub keeps_failed_writes: Bool = false,
   pub reads: Int = 0,
   pub writes: Int = 0,
 }
@@ -76,7 +79,6 @@ pub TestCard is Card {
     }
   }
 
-  // A write that fails leaves garbage in its blocks, or else gets through after all.
   fn write(edit self, first: Blocks, bytes: [u8]) fails CardError {
     @check_transfer(first, bytes.size)
     @writes += 1
@@ -85,7 +87,7 @@ pub TestCard is Card {
       edit block = @blocks.get_or_insert(first + i, [0; 512])
       _ = @unsynced.get_or_insert(first + i, block)
       block.copy_from(bytes[i * 512..(i + 1) * 512])
-      if has_failed and @reads % 2 == 0 { block.fill(0xa5) }
+      if has_failed and not @keeps_failed_writes { block.fill(0xa5) }
     }
 
     if has_failed { fail CardError { code: 5 } }
