@@ -2,8 +2,6 @@
 
 pub module
 
-must not panic
-
 pub const block_size = 512
 
 // A block's number, or a number of blocks.

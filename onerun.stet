@@ -6,6 +6,9 @@
 
 pub module
 
+// Nothing on a card, however damaged, may break an index or overflow a sum.
+must only panic explicitly
+
 import ./card { Card, CardError, block_size }
 import ./internal/directory
 import ./internal/files { Bookmark }
@@ -87,7 +90,7 @@ pub unique type Recording {
   pub readonly size: Size = 0,
   length: Length,
   seen: Version,
-} where size <= bookmark.run.blocks() * block_size
+} where bookmark.run.content is :unfinished(_) and size <= bookmark.run.blocks() * block_size
 
 // The blocks that it has been lent so far.
 pub fn Recording.run(self) -> Run { @bookmark.run }
@@ -171,7 +174,7 @@ pub fn File.run(self) -> Run { @bookmark.run }
 
 pub fn Volume.open(edit self, name: Str) -> File fails Problem | CardError uses Card {
   site = files.named(edit @store, check_name(name)) else fail Problem.not_found
-  :finished(_, size) = site.run.content else panic("only a finished file is found by name")
+  :finished(_, size) = site.run.content else never
   File { bookmark: Bookmark.at(site), size, seen: @store.version() }
 }
 

@@ -78,6 +78,7 @@ pub fn remove_after(edit store: Store, place: Place) -> Run {
 // Takes a run out of a segment, and leaves that segment in the buffer.
 fn cut(edit store: Store, id: SegmentId, index: Int) -> Run {
   require 0 <= index <= max_runs
+  claim if succeeds { result.is_trimmed() }
 
   store.load(id)
   run = segment.get(store.buffer, index)

@@ -6,7 +6,7 @@ import ./chain { Place }
 import ./problem { Problem }
 import ./root { Layout, min_runs }
 import ./run { Run }
-import ./segment { SegmentId, first_segment }
+import ./segment { SegmentId, first_segment, max_runs }
 import ./store { Store }
 
 // Makes the whole data area one gap, as part of a change.
@@ -20,7 +20,7 @@ pub fn reset(edit store: Store, layout: Layout) {
 // Reads the runs in order.
 pub type Cursor {
   segment: SegmentId = first_segment,
-  index: Size = 0,
+  pub readonly index: Size = 0,
 
   // The block at which the next run has to start.
   pub readonly position: Size,
@@ -45,6 +45,14 @@ fn Cursor.near(edit store: Store, hint: SegmentId, block: Blocks) -> Cursor {
 
 // Returns the next run, and fails if the directory breaks any of its rules.
 pub fn Cursor.next(edit self, edit store: Store) -> Run? {
+  // Each run begins where the last one ended, and the walk only stops at the end of the card.
+  claim if succeeds {
+    match result {
+      some(run) => run.start == old @position and run.end == @position and 1 <= @index <= max_runs
+      none => @position == old @position and @position == store.layout().card_blocks
+    }
+  }
+
   store.load(@segment)
   if @index == segment.count(store.buffer) {
     following = segment.next(store.buffer) else {
@@ -74,7 +82,11 @@ pub fn each_run<E>(edit store: Store, visit: fn(Run) fails E) {
 }
 
 // Where the run that `next` has just returned is stored.
-pub fn Cursor.place(self) -> Place { Place { segment: @segment, index: @index - 1 } }
+pub fn Cursor.place(self) -> Place {
+  require 1 <= @index <= max_runs
+
+  Place { segment: @segment, index: @index - 1 }
+}
 
 // A run together with any gap on either side of it, which make up the blocks `start..end`. It only
 // describes the directory until that's next edited.
@@ -87,19 +99,23 @@ pub fn Site.alone(run: Run, place: Place) -> Site {
 }
 
 // Returns the site of the first run that matches.
-pub fn find(edit store: Store, matches: fn(Run) -> Bool) -> Site? {
+pub fn find(edit store: Store, matches: pure fn(Run) -> Bool) -> Site? {
   find_from(edit store, Cursor(store), matches)
 }
 
 // Finds a run that was last seen in the segment `hint`, usually with one read. The site may leave
 // out a gap before the run, so it's not for `release`.
 pub fn find_again(edit store: Store, run: Run, hint: SegmentId) -> Site? {
+  claim if succeeds and result is some(site) { site.run == run }
+
   cursor = Cursor.near(edit store, hint, run.start)
   site = try find_from(edit store, cursor, found => found.start >= run.start)
   if site.run == run { site } else { none }
 }
 
-fn find_from(edit store: Store, from: Cursor, matches: fn(Run) -> Bool) -> Site? {
+fn find_from(edit store: Store, from: Cursor, matches: pure fn(Run) -> Bool) -> Site? {
+  claim if succeeds and result is some(site) { matches(site.run) }
+
   var cursor = from, gap_before: (Blocks, Place)? = none
   while cursor.next(edit store) is some(run) {
     place = cursor.place()

@@ -3,7 +3,7 @@
 import ./directory { Site }
 import ./placement { Length }
 import ./problem { Problem }
-import ./root { Version }
+import ./root { Version, file_limit }
 import ./run { Name, Run, blocks_for }
 import ./segment { SegmentId }
 import ./store { Store }
@@ -37,6 +37,8 @@ pub fn begin(edit store: Store, name: Name, length: Length) -> Bookmark {
 
 // Lends an unfinished file enough of the gap behind it to hold `size` bytes, and then some.
 pub fn extend(edit store: Store, file: Bookmark, size: Size) -> Bookmark {
+  require file.run.content is :unfinished(_)
+
   site = site_of(edit store, file)
   needed_end = file.run.start + blocks_for(size)
   if needed_end > site.end { fail Problem.no_room }
@@ -47,9 +49,9 @@ pub fn extend(edit store: Store, file: Bookmark, size: Size) -> Bookmark {
 
 // Finishes a file in place of any other of its name, and gives back the blocks that it didn't use.
 pub fn finish(edit store: Store, file: Bookmark, size: Size) {
-  require blocks_for(size) <= file.run.blocks()
+  require file.run.content is :unfinished(_), blocks_for(size) <= file.run.blocks()
 
-  :unfinished(name) = file.run.content else panic("a file is only finished once")
+  :unfinished(name) = file.run.content else never
   if named(edit store, name) is some(old_take) { directory.release(edit store, old_take) }
   finished = Run {
     ..file.run,
@@ -71,6 +73,8 @@ pub fn discard(edit store: Store, file: Bookmark) {
 pub fn drop_unfinished(edit store: Store) -> Int {
   var dropped = 0
   while directory.find(edit store, run => run.content is :unfinished(_)) is some(site) {
+    // A card that silently ignores writes would otherwise keep this going forever.
+    if dropped >= file_limit { fail Problem.damaged }
     directory.release(edit store, site)
     dropped += 1
   }
@@ -80,11 +84,17 @@ pub fn drop_unfinished(edit store: Store) -> Int {
 
 // Finds the finished file that has a name.
 pub fn named(edit store: Store, name: Name) -> Site? {
+  claim if succeeds and result is some(site) {
+    site.run.content is :finished(found, _) and found == name
+  }
+
   directory.find(edit store, run => run.content is :finished(found, _) and found == name)
 }
 
 // Finds a file that was seen earlier, and fails if it's no longer there.
 fn site_of(edit store: Store, file: Bookmark) -> Site {
+  claim if succeeds { result.run == file.run }
+
   directory.find_again(edit store, file.run, file.segment) else fail Problem.stale
 }
 

@@ -1,6 +1,6 @@
 // Decides where a new file goes, and how many blocks it gets.
 
-import ../card { Blocks }
+import ../card { Blocks, block_size }
 import ./directory { Cursor, Site }
 import ./problem { Problem }
 import ./run { Run, blocks_for }
@@ -12,8 +12,48 @@ pub type Length = known(Size) | unknown
 // Returns the smallest gap that holds a file of known length, or the largest gap for a recording.
 // Of equal gaps, the first wins.
 pub fn choose_gap(edit store: Store, length: Length) -> Site {
+  // The answer is a gap that the walk passed, and the walk went all the way.
+  claim if succeeds {
+    result.run.is_gap() and result.end == result.run.end and last Cursor.next returned none
+  }
+
+  claim if succeeds {
+    any Cursor.next returned some(run) { run == result.run }
+  }
+
+  // A file of known size fits there, and in no smaller gap.
+  claim if succeeds and length is :known(size) { size <= result.run.blocks() * block_size }
+  claim if succeeds and length is :known(size) {
+    every Cursor.next returned found {
+      if found is some(run) and run.is_gap() and size <= run.blocks() * block_size {
+        result.run.blocks() <= run.blocks()
+      }
+    }
+  }
+
+  // It's only refused for lack of room if no gap holds it.
+  claim if fails Problem.no_room {
+    last Cursor.next returned none
+      and every Cursor.next returned found {
+        if found is some(run) and run.is_gap() {
+          length is :known(size) and size > run.blocks() * block_size
+        }
+      }
+  }
+
+  // No gap is larger than a recording's.
+  claim if succeeds and length is :unknown {
+    every Cursor.next returned found {
+      if found is some(run) and run.is_gap() { run.blocks() <= result.run.blocks() }
+    }
+  }
+
   var cursor = Cursor(store), best: Site? = none, files = 0
   while cursor.next(edit store) is some(run) {
+    invariant every Cursor.next returned found {
+      if found is some(gap) and gap.is_gap() { not is_better(gap, best?.run, length) }
+    }
+
     if not run.is_gap() {
       files += 1
     } else if is_better(run, best?.run, length) {

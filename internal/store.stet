@@ -125,7 +125,7 @@ pub fn Store.load(edit self, id: SegmentId) {
 }
 
 // Edits a segment, as part of a change.
-pub fn Store.update(edit self, id: SegmentId, apply: fn(edit Block) fails Problem) {
+pub inline fn Store.update(edit self, id: SegmentId, apply: fn(edit Block) fails Problem) {
   @load(id)
   @buffered = :unsaved(id)
   apply(edit @buffer)

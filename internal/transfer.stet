@@ -8,6 +8,7 @@ import ./store { Store }
 // Adds bytes to the `size` that a run already has. If the card fails, `size` is how many are safe.
 pub fn append(edit store: Store, run: Run, edit size: Size, bytes: [u8]) {
   require size + bytes.size <= run.blocks() * block_size
+  claim size <= old size + bytes.size
 
   used = size % block_size
   (head, body_end) = split_points(size, bytes.size)
