@@ -109,6 +109,10 @@ pub fn Volume.create(edit self, name: Str, size: Size) -> Recording fails Proble
 }
 
 fn Volume.begin(edit self, name: Name, length: Length) -> Recording {
+  // No file is freed, and only a gap is taken.
+  claim directory.release never called
+  claim before directory.occupy(_, site, _) { site.run.is_gap() and site.end == site.run.end }
+
   bookmark = @store.change((edit draft) => files.begin(edit draft, name, length))
   Recording { bookmark, length, seen: @store.version() }
 }
@@ -120,6 +124,12 @@ fn Volume.begin(edit self, name: Name, length: Length) -> Recording {
 // bytes are safe, which can be up to a block fewer than before. Either way, it can still be closed.
 pub fn Volume.append(edit self, edit recording: Recording, bytes: [u8]) fails Problem | CardError
     uses Card {
+  // No file is freed, and data only goes to the recording's own blocks.
+  claim directory.release never called
+  claim before transfer.append(_, target, _, _) {
+    target.start == (old recording.bookmark.run).start
+  }
+
   @store.settle()
   recording.bookmark.segment = files.confirm(edit @store, recording.bookmark, recording.seen)
   recording.seen = @store.version()
@@ -153,6 +163,10 @@ pub fn Volume.discard(edit self, recording: Recording) fails Problem | CardError
 
 // Turns a finished file into a gap. A recording of that name that's still open isn't affected.
 pub fn Volume.remove(edit self, name: Str) fails Problem | CardError uses Card {
+  claim before directory.release(_, site) {
+    site.run.content is :finished(found, _) and found.bytes() == name.bytes
+  }
+
   checked = check_name(name)
   @store.change((edit draft) => {
     site = files.named(edit draft, checked) else fail Problem.not_found

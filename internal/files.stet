@@ -51,6 +51,13 @@ pub fn extend(edit store: Store, file: Bookmark, size: Size) -> Bookmark {
 pub fn finish(edit store: Store, file: Bookmark, size: Size) {
   require file.run.content is :unfinished(_), blocks_for(size) <= file.run.blocks()
 
+  // The only file that's freed is a finished one of the same name.
+  claim before directory.release(_, site) {
+    site.run.content is :finished(name, _) and file.run.content == :unfinished(name)
+  }
+
+  claim before directory.occupy(_, site, _) { site.run == file.run }
+
   :unfinished(name) = file.run.content else never
   if named(edit store, name) is some(old_take) { directory.release(edit store, old_take) }
   finished = Run {
@@ -65,12 +72,16 @@ pub fn finish(edit store: Store, file: Bookmark, size: Size) {
 
 // Turns an unfinished file into a gap.
 pub fn discard(edit store: Store, file: Bookmark) {
+  claim before directory.release(_, site) { site.run == file.run }
+
   site = directory.find(edit store, run => run == file.run) else fail Problem.stale
   directory.release(edit store, site)
 }
 
 // Turns every unfinished file into a gap, and returns how many there were.
 pub fn drop_unfinished(edit store: Store) -> Int {
+  claim before directory.release(_, site) { site.run.content is :unfinished(_) }
+
   var dropped = 0
   while directory.find(edit store, run => run.content is :unfinished(_)) is some(site) {
     // A card that silently ignores writes would otherwise keep this going forever.

@@ -174,6 +174,13 @@ pub fn Store.release_segment(edit self, id: SegmentId) {
 }
 
 fn Store.flush(edit self) {
+  // The directory that's on the card is never written over.
+  claim before Card.write(block, bytes) {
+    block >= root_copies
+      and bytes.size == block_size
+      and every id: SegmentId { block != (old @saved).block_of(id) }
+  }
+
   :unsaved(id) = @buffered else return
   if @draft.block_of(id) == @saved.block_of(id) { @draft.switch_copy(id) }
   checksum = seal.apply(edit @buffer, id, @draft.version.generation)

@@ -8,6 +8,14 @@ import ./store { Store }
 // Adds bytes to the `size` that a run already has. If the card fails, `size` is how many are safe.
 pub fn append(edit store: Store, run: Run, edit size: Size, bytes: [u8]) {
   require size + bytes.size <= run.blocks() * block_size
+
+  // Nothing is written outside the run.
+  claim before Store.write_part(_, block, _, _) { run.start <= block < run.end }
+  claim before Store.write_blocks(_, first, whole) {
+    run.start <= first and first * block_size + whole.size <= run.end * block_size
+  }
+
+  claim if succeeds { size == old size + bytes.size }
   claim size <= old size + bytes.size
 
   used = size % block_size
