@@ -291,3 +291,14 @@ test "an open file is still found after its segment has been merged away" {
   count = volume.read(edit file, edit piece)
   expect piece[..count] == "{kept}".bytes
 }
+
+test "a file can lie in the last blocks of the largest card" {
+  Card.size = 0xffff_ffff
+  var volume = Volume.format(10)
+  expect volume.create("too large", 1 << 56) fails :no_room
+  _ = volume.create("filler", (0xffff_ffff - 12 - 3) * 512)
+  volume.save("a", audio(1, 1500))
+  volume = Volume.mount()
+  expect volume.open("a").run().end == 0xffff_ffff
+  expect contents(edit volume, "a") == audio(1, 1500)
+}

@@ -73,7 +73,7 @@ fn run_all() {
 
   report("play 4 KiB", pieces, began, counts)
 
-  // The even files go first, which leaves as many runs as there can be.
+  // The even files go first, so that each odd one then has two gaps to join.
   (counts, began) = (Counts {}, Clock.monotonic())
   with Card = edit counts {
     for first in [0, 1] {
