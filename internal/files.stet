@@ -18,6 +18,13 @@ pub fn Bookmark.at(site: Site) -> Bookmark {
 
 // Sets blocks aside for a new file, which is unfinished until `finish`.
 pub fn begin(edit store: Store, name: Name, length: Length) -> Bookmark {
+  // The file goes in the gap that was chosen for its length.
+  claim before directory.occupy(_, site, file) {
+    last placement.choose_gap(_, length) returned chosen
+      and chosen == site
+      and file.start == site.run.start
+  }
+
   site = placement.choose_gap(edit store, length)
   blocks = match length {
     :known(size) => blocks_for(size)

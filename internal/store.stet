@@ -202,6 +202,11 @@ pub fn Store.load_data(edit self, block: Blocks) {
 pub fn Store.write_part(edit self, block: Blocks, at: Size, part: [u8]) {
   require at + part.size <= block_size
 
+  // Any other write is of a segment, to make room in the buffer.
+  claim if succeeds {
+    last Card.write(first, sent) returned _ and first == block and sent.size == block_size
+  }
+
   if at > 0 { @load_data(block) } else { @flush() }
   @buffered = :nothing
   @buffer[at..at + part.size].copy_from(part)
@@ -212,6 +217,8 @@ pub fn Store.write_part(edit self, block: Blocks, at: Size, part: [u8]) {
 
 // Writes whole data blocks straight from the caller's memory.
 pub fn Store.write_blocks(edit self, first: Blocks, bytes: [u8]) {
+  claim before Card.write(to, sent) { to == first and sent == bytes }
+
   if @buffered is :data(block) and 0 <= (block - first) * block_size < bytes.size {
     @buffered = :nothing
   }
