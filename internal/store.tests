@@ -115,3 +115,15 @@ test "an old root isn't believed once its segments have been reused" {
   Card.blocks[0] = old_root
   expect marks_on_card() fails :damaged
 }
+
+test "mending a root can't lose both copies, even if the good one was never synced" {
+  var store = three_segments()
+  Card.fail_after(8, :glitch)  // The sync after the first copy.
+  expect store.change((edit draft) => draft.mark_all(2)) fails CardError { .. }
+
+  Card.fail_after(each(0..5), :flat_battery)
+  expect Store.open() fails CardError { .. }
+  Card.cycle_power(each(0..12))
+  marks = marks_on_card()
+  expect marks == [1, 1, 1] or marks == [2, 2, 2]
+}
