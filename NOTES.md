@@ -14,3 +14,16 @@
 5. A recording borrows part of the largest gap, and gives back what it didn't use. A full card or a full directory never stops it from being closed.
 6. A flat battery costs at most the takes that weren't closed yet.
 7. The file system runs in two blocks of memory.
+
+## Other rules that a user would notice
+- Even an empty file takes one block.
+- Of gaps that are the same size, the first is chosen. Half of an odd gap is rounded up.
+- A recording that outgrows its loan takes what it needs of the gap behind it, and half of what's then left. It can't grow past another file.
+- An append that doesn't fit adds nothing, and the recording stays open.
+- `max_files` counts unfinished files too. So replacing a file needs a free place in the directory, as well as room for both takes.
+- A file that was created with a size refuses more bytes than that. It can be closed with fewer.
+- A recording can't be opened or removed by name until it's closed. Of two recordings of one name, the last to be closed wins.
+- Names are compared byte for byte, so case matters.
+- A change that the card fails is undone. But if the card is mounted again before anything else is written, the change may turn out to have been made, whole.
+- Mounting only writes to the card to drop unfinished takes, or to mend one copy of the root from the other.
+- The directory takes about 0.8 blocks for each file that it has room for. A card can have up to 2^32 - 1 blocks, which is 2 TiB.
