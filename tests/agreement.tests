@@ -1,6 +1,6 @@
 import random
 import ../card { Card }
-import ./session { Session, Step, has_same_runs, has_same_takes, random_step }
+import ./session { Session, Step, has_same_runs, has_same_takes, random_playback, random_step }
 import ./test_card { TestCard }
 
 test "a cramped card agrees with the model after every step" (steps: List<Step>)
@@ -23,5 +23,17 @@ test "so does a directory of many segments, as it fills and empties" (seed: u32)
     }
 
     expect has_same_takes(edit session.volume, session.model)
+  }
+}
+
+test "files that stay open play their own takes, or go stale, as others come and go" (seed: u32)
+    with Card = TestCard.new(240) {
+  set_time_limit(120s)
+  var session = Session.new(each(4, 40)), rng = random.new(seed)
+  for is_filling in [true, false, true] {
+    for _ in 0..100 {
+      session.perform(random_step(edit rng, is_filling))
+      for _ in 0..rng.below(4) { session.perform(random_playback(edit rng)) }
+    }
   }
 }

@@ -2,13 +2,13 @@
 
 import random
 import ../card { Card }
-import ../onerun { FileCount, Problem, Recording, Volume }
+import ../onerun { File, FileCount, Problem, Recording, Volume }
 import ./helpers { audio, contents, picture, runs_of }
 import ./model { Model }
 
 pub type Length = Int where 0 <= it <= 3000
 
-// Each u8 picks a name, or one of the open recordings.
+// Each u8 picks a name, or one of the open recordings or files.
 pub type Step =
   | save(u8, Length)
   | create(u8, Length)
@@ -18,6 +18,15 @@ pub type Step =
   | discard(u8)
   | remove(u8)
   | mount
+  | open(u8)
+  | seek(u8, Length)
+  | read(u8, Length)
+
+// An open file, with the model's id for its take and the place that it should have reached.
+type Player { file: File, id: Int, size: Size, position: Size = 0 }
+
+// With only a few, a file is often read twice between two changes.
+const max_players = 3
 
 pub unique type Session {
   pub volume: Volume,
@@ -26,6 +35,7 @@ pub unique type Session {
   // The open recordings, and the model's id for each.
   recordings: List<Recording> = [],
   ids: List<Int> = [],
+  players: List<Player> = [],
   steps_taken: Int = 0,
 }
 
@@ -56,10 +66,25 @@ pub fn random_step(edit rng: random.Rng, is_filling: Bool) -> Step {
   }
 }
 
+// Opens a file or plays one.
+pub fn random_playback(edit rng: random.Rng) -> Step {
+  pick = u8(rng.below(256))
+  match rng.below(8) {
+    0 | 1 => :open(pick)
+    2 => :seek(pick, rng.below(1500))
+    3 => :read(pick, rng.below(3000))
+    else => :read(pick, rng.below(100))
+  }
+}
+
 fn Session.name_of(self, pick: u8) -> Text { "take{Int(pick) % (@model.max_files + 2)}" }
 
 fn Session.slot_of(self, pick: u8) -> Int? {
   if @ids.is_empty() { none } else { Int(pick) % @ids.size }
+}
+
+fn Session.player_of(self, pick: u8) -> Int? {
+  if @players.is_empty() { none } else { Int(pick) % @players.size }
 }
 
 // Takes a step on both, and expects the same answer. The model goes first, so if the card fails,
@@ -82,7 +107,7 @@ pub fn Session.perform(edit self, step: Step) {
       @ids.clear()
       @recordings.clear()
     }
-    :save(_, _) | :append(_, _) | :remove(_) => {}
+    :save(_, _) | :append(_, _) | :remove(_) | :open(_) | :seek(_, _) | :read(_, _) => {}
   }
 }
 
@@ -102,6 +127,13 @@ fn Session.step_model(edit self, step: Step) {
     :discard(pick) => if @slot_of(pick) is some(slot) { @model.forget(@ids[slot]) }
     :remove(pick) => @model.forget(@model.finished(@name_of(pick)) else fail Problem.not_found)
     :mount => @model.forget_unfinished()
+    :open(pick) => if @model.finished(@name_of(pick)) is none { fail Problem.not_found }
+    :seek(pick, position) => if @player_of(pick) is some(slot) {
+      if position > @players[slot].size { fail Problem.past_end }
+    }
+    :read(pick, _) => if @player_of(pick) is some(slot) {
+      if not @model.takes.has(@players[slot].id) { fail Problem.stale }
+    }
   }
 }
 
@@ -117,7 +149,28 @@ fn Session.step_volume(edit self, step: Step) {
     :discard(pick) => if @slot_of(pick) is some(slot) { @volume.discard(@recordings[slot]) }
     :remove(pick) => @volume.remove(@name_of(pick))
     :mount => @volume = Volume.mount()
+    :open(pick) => @open(@name_of(pick))
+    :seek(pick, position) => if @player_of(pick) is some(slot) {
+      @players[slot].file.seek(position)
+      @players[slot].position = position
+    }
+    :read(pick, length) => if @player_of(pick) is some(slot) { @play(slot, length) }
   }
+}
+
+fn Session.open(edit self, name: Str) {
+  file = @volume.open(name)
+  id = @model.finished(name) else panic("{name} was opened, but the model doesn't have it")
+  if @players.size == max_players { _ = @players.remove(0) }
+  @players.push(Player { file, id, size: @model.takes[id].bytes.size })
+}
+
+fn Session.play(edit self, slot: Int, length: Length) {
+  edit player = @players[slot]
+  var piece = List.filled(length, u8(0))
+  count = @volume.read(edit player.file, edit piece)
+  expect piece[..count] == @model.takes[player.id].bytes[player.position..].first_items(length)
+  player.position += count
 }
 
 // Whether the runs cover the data area exactly, and are the model's.
