@@ -1,7 +1,7 @@
 // Takes the same steps on a real volume and on the model.
 
 import random
-import ../card { Card }
+import ../card { Card, CardError }
 import ../onerun { File, FileCount, Problem, Recording, Volume }
 import ./helpers { audio, contents, picture, runs_of }
 import ./model { Model }
@@ -48,6 +48,10 @@ pub fn Session.new(max_files: FileCount) -> Session {
 // Carries on after a power cut.
 pub fn Session.restart(edit self, take volume: Volume, take model: Model) {
   self = Session { volume, model, steps_taken: @steps_taken }
+}
+
+pub fn Session.close_all(edit self) {
+  while not @ids.is_empty() { @perform(:close(0)) }
 }
 
 // Mostly adds files while `is_filling`, and mostly removes them otherwise.
@@ -111,6 +115,29 @@ pub fn Session.perform(edit self, step: Step) {
   }
 }
 
+// Takes a step that the card may fail, and returns whether it did. The step then has to be undone,
+// except that an append may keep a longer loan, and any bytes up to a block's end.
+pub fn Session.attempt(edit self, step: Step) -> Bool {
+  var undone = @model
+  @perform(step) catch CardError(_) {
+    if step is :append(pick, _) and @slot_of(pick) is some(slot) {
+      id = @ids[slot]
+      size = @recordings[slot].size
+      had = undone.takes[id].bytes.size
+      expect size == had or (size % 512 == 0 and size > had - 512)
+      undone.takes[id].bytes = copy @model.takes[id].bytes[..size]
+      if @recordings[slot].run().blocks() > undone.owners.count(owner => owner == id) {
+        undone.owners = @model.owners
+      }
+    }
+
+    @model = undone
+    return true
+  }
+
+  false
+}
+
 fn Session.step_model(edit self, step: Step) {
   match step {
     :save(pick, length) => {
@@ -168,6 +195,7 @@ fn Session.open(edit self, name: Str) {
 fn Session.play(edit self, slot: Int, length: Length) {
   edit player = @players[slot]
   var piece = List.filled(length, u8(0))
+  expect player.file.position == player.position
   count = @volume.read(edit player.file, edit piece)
   expect piece[..count] == @model.takes[player.id].bytes[player.position..].first_items(length)
   player.position += count
