@@ -17,6 +17,7 @@
 
 ## Other rules that a user would notice
 - Even an empty file takes one block.
+- The rest of a finished file's last block is zeros, as is all of an empty file's block. So a player that streams the blocks itself never gets leftovers.
 - Of gaps that are the same size, the first is chosen. Half of an odd gap is rounded up.
 - A recording that outgrows its loan takes what it needs of the gap behind it, and half of what's then left. It can't grow past another file.
 - An append that doesn't fit adds nothing, and the recording stays open.

@@ -183,7 +183,8 @@ pub type File {
   seen: Version,
 } where position <= size and size <= bookmark.run.blocks() * block_size
 
-// The blocks that it's in, for a player that streams them from the card by itself.
+// The blocks that it's in, for a player that streams them from the card by itself. After the file's
+// bytes, they hold only zeros.
 pub fn File.run(self) -> Run { @bookmark.run }
 
 pub fn Volume.open(edit self, name: Str) -> File fails Problem | CardError uses Card {

@@ -1,4 +1,4 @@
-import ./tests/helpers { audio, contents, picture, runs_of }
+import ./tests/helpers { audio, contents, padded, picture, runs_of, streamed }
 import ./tests/test_card { TestCard }
 
 // With room for 10 files, the directory takes 12 blocks and leaves 100.
@@ -109,6 +109,20 @@ test "a file reads back after a mount, and lies in consecutive blocks of the car
   var raw = List.filled(place.blocks() * 512, u8(0))
   Card.read(place.start, edit raw)
   expect raw.starts_with(bytes)
+}
+
+test "a file's blocks hold nothing of the directory, or of the take that was there before" {
+  var volume = volume_with([("-1", 100)])
+  bytes = audio(1, each(0, 1, 511, 512, 700))
+  if each(true, false) {
+    volume.save("a", bytes)
+  } else {
+    var recording = volume.record("a")
+    for piece in bytes.chunks(100) { volume.append(edit recording, piece) }
+    volume.close(recording)
+  }
+
+  expect streamed(edit volume, "a") == padded(bytes)
 }
 
 test "reading goes on from where it was, and stops at the end" {

@@ -75,6 +75,9 @@ pub fn finish(edit store: Store, file: Bookmark, size: Size) {
 
   site = site_of(edit store, file)
   directory.occupy(edit store, site, finished)
+
+  // An empty file still has a block, which would otherwise hold whatever was there before.
+  if size == 0 { store.write_part(finished.start, 0, []) }
 }
 
 // Turns an unfinished file into a gap.

@@ -4,7 +4,7 @@
 import random
 import ../card { Card, CardError }
 import ../onerun { Volume }
-import ./helpers { audio, contents }
+import ./helpers { audio, contents, padded, streamed }
 import ./session { Session, has_same_takes, random_playback, random_step }
 import ./test_card { TestCard }
 
@@ -100,4 +100,13 @@ test "a take that's closed after a failed append has just the bytes that were sa
   volume.close(recording)
   volume = Volume.mount()
   expect contents(edit volume, "a") == bytes[..safe]
+}
+
+test "a take whose only block was torn is closed empty, with no garbage in that block" {
+  var volume = Volume.format(10), recording = volume.record("a")
+  volume.append(edit recording, "first")
+  Card.fail_after(0, :glitch)
+  expect volume.append(edit recording, "second") fails CardError { .. }
+  volume.close(recording)
+  expect recording.size == 0 and streamed(edit volume, "a") == padded([])
 }

@@ -1,4 +1,5 @@
 import random
+import ../card { Card }
 import ../onerun { Run, Volume }
 
 pub fn runs_of(edit volume: Volume) -> List<Run> {
@@ -29,4 +30,19 @@ pub fn contents(edit volume: Volume, name: Str) -> List<u8> {
   var file = volume.open(name), bytes = List.filled(file.size, u8(0))
   expect volume.read(edit file, edit bytes) == bytes.size
   bytes
+}
+
+// Returns what a player gets if it streams a file's blocks from the card by itself.
+pub fn streamed(edit volume: Volume, name: Str) -> List<u8> {
+  run = volume.open(name).run()
+  var bytes = List.filled(run.blocks() * 512, u8(0))
+  Card.read(run.start, edit bytes)
+  bytes
+}
+
+// Adds zeros to make whole blocks, of which there's always at least one.
+pub fn padded(bytes: [u8]) -> List<u8> {
+  var blocks = copy bytes
+  blocks.grow_to(max(bytes.size.round_up(512), 512), 0)
+  blocks
 }
