@@ -3,7 +3,6 @@
 ## Open questions about the spec
 - **How much does a recording borrow?** The spec says "part of a large gap". It takes the first half of the largest one. If it fills that, it borrows more from the gap right behind it, for as long as there is one.
 - **What becomes of a take that was never closed,** as when the battery dies? Its length was never written down, so the next mount turns its run back into a gap. The old take of that name stays.
-- **What counts as working memory?** Here it's all that the package keeps between calls, buffers and bookkeeping together: at most 1,024 bytes, and no heap. The call stack, the caller's audio buffers and the handle of each open file come on top.
 - **Should files be moved to join scattered gaps?** The spec doesn't ask for it, so they never move. A file can be refused although the gaps add up to enough.
 
 ## Rules that always hold
@@ -13,7 +12,7 @@
 4. Recording over a name leaves the old take intact until the new one is closed.
 5. A recording borrows part of the largest gap, and gives back what it didn't use. A full card or a full directory never stops it from being closed.
 6. A flat battery costs at most the takes that weren't closed yet.
-7. The file system runs in two blocks of memory.
+7. The file system runs in two blocks of memory, with no heap. That's the Volume and every buffer that a call sets aside. The rest of the call frames, the caller's audio buffers and the handles of open files don't count.
 
 ## Other rules that a user would notice
 - Even an empty file takes one block.

@@ -5,7 +5,7 @@
 
 import ./problem { Problem }
 import ./root { min_runs }
-import ./run { Run, entry_size }
+import ./run { Name, Run, entry_size }
 import ./segment { SegmentId, max_runs }
 import ./store { Store }
 
@@ -92,19 +92,30 @@ fn refill(edit store: Store, id: SegmentId) {
   count = segment.count(store.buffer)
   if count >= min_runs { return }
   following = segment.next(store.buffer) else return
+  if merge(edit store, id, count, following) { return }
+
+  run = cut(edit store, following, 0)
+  store.update(id, (edit block) => segment.put(edit block, count, count, run))
+}
+
+// Gives the thin segment that's in the buffer all of the next one's runs, unless they don't fit.
+fn merge(edit store: Store, id: SegmentId, count: Int, following: SegmentId) -> Bool {
+  require 0 <= count < min_runs
+
+  // `aside` fills what a Volume leaves of two blocks, so no other buffer may be set aside
+  // meanwhile.
+  claim never uses segment.put
+  claim never uses Name.of
 
   // The buffer can only hold one of the two segments, so the thin one's runs are set aside.
   var aside = [u8(0); (min_runs - 1) * entry_size]
   size = count * entry_size
-  aside[..size].copy_from(segment.entries(store.buffer))
+  aside[..size].copy_from(segment.entries(store.buffer, count))
 
   store.load(following)
-  if count + segment.count(store.buffer) <= max_runs {
-    store.duplicate(following, id)
-    store.update(id, (edit block) => segment.splice(edit block, 0, 0, aside[..size]))
-    store.release_segment(following)
-  } else {
-    run = cut(edit store, following, 0)
-    store.update(id, (edit block) => segment.put(edit block, count, count, run))
-  }
+  if count + segment.count(store.buffer) > max_runs { return false }
+  store.duplicate(following, id)
+  store.update(id, (edit block) => segment.splice(edit block, 0, 0, aside[..size]))
+  store.release_segment(following)
+  true
 }

@@ -47,6 +47,10 @@ pub fn Layout.of(card_blocks: Blocks, max_files: FileCount) -> Layout? {
   if directory_blocks(max_files) < card_blocks { Layout { card_blocks, max_files } } else { none }
 }
 
+pub fn Layout.smallest() -> Layout {
+  Layout { card_blocks: directory_blocks(1) + 1, max_files: 1 }
+}
+
 pub fn Layout.segments(self) -> Int { segments_for(@max_files) }
 
 pub fn Layout.data_start(self) -> Blocks { directory_blocks(@max_files) }

@@ -51,8 +51,12 @@ pub fn get(block: Block, index: Int) -> Run fails Problem {
   run.decode(block[offset_of(index)..offset_of(index + 1)]) else fail :damaged
 }
 
-// Returns the stored form of the segment's runs.
-pub fn entries(block: Block) -> [u8] fails Problem { block[entries_at..offset_of(count(block))] }
+// Returns the stored form of the segment's first few runs.
+pub fn entries(block: Block, wanted: Int) -> [u8] {
+  require 0 <= wanted <= max_runs
+
+  block[entries_at..offset_of(wanted)]
+}
 
 // Replaces the runs in `from..to` with others, which are given in their stored form. The indexes
 // come from what was read off the card, so if they're out of range, the card is at fault.

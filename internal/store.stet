@@ -38,26 +38,30 @@ pub fn Store.blank(layout: Layout) -> Store {
 pub fn Store.open() -> Store {
   if Card.block_count() < root_copies { fail Problem.not_formatted }
 
-  var buffer = [u8(0); block_size]
-  Card.read(0, edit buffer)
-  first = root.decode(buffer)
-  first_has_magic = root.has_magic(buffer)
-  Card.read(1, edit buffer)
-  second = root.decode(buffer)
+  // There's no room for a second buffer, so the store is made before its layout is known.
+  var store = Store.blank(Layout.smallest())
+  Card.read(0, edit store.buffer)
+  first = root.decode(store.buffer)
+  first_has_magic = root.has_magic(store.buffer)
+  Card.read(1, edit store.buffer)
+  second = root.decode(store.buffer)
 
   // A change reaches the first copy first, so if that's whole, it's at least as new as the second.
   newest = first else second else {
-    fail if first_has_magic or root.has_magic(buffer) { Problem.damaged } else { :not_formatted }
+    has_magic = first_has_magic or root.has_magic(store.buffer)
+    fail if has_magic { Problem.damaged } else { :not_formatted }
   }
 
   if first != second {
     Card.sync()  // The good copy may still be in the card's cache.
-    root.encode(newest, edit buffer)
-    Card.write(if first is none { 0 } else { 1 }, buffer)
+    root.encode(newest, edit store.buffer)
+    Card.write(if first is none { 0 } else { 1 }, store.buffer)
     Card.sync()
   }
 
-  Store { buffer, saved: newest, draft: newest }
+  store.saved = newest
+  store.draft = newest
+  store
 }
 
 pub fn Store.layout(self) -> Layout { @draft.layout }
