@@ -17,6 +17,8 @@ pub const max_name_size = 24
 
 // A file's name, which is 1 to 24 bytes of UTF-8 and is compared byte for byte.
 pub type Name { padded: [u8; max_name_size], size: u8 } where 1 <= size <= max_name_size
+  claim is_utf8(@padded[..@size])
+  claim every at in @size..max_name_size { @padded[at] == 0 }
 
 Name is Equal
 
@@ -62,8 +64,16 @@ pub fn Run.is_trimmed(self) -> Bool {
   if @content is :finished(_, size) { blocks_for(size) == @blocks() } else { true }
 }
 
+// The run that an entry holds. Nothing relies on what this gives for one that can't be decoded.
+pub spec fn stored_in(entry: [u8]) -> Run {
+  opaque
+
+  if entry.size == entry_size and decode(entry) is some(run) { run } else { Run.gap(0, 1) }
+}
+
 pub fn encode(run: Run, edit entry: [u8]) {
   require entry.size == entry_size, run.is_trimmed()
+  claim decode(entry) == run
 
   entry.fill(0)
   entry.store_le32(0, u32(run.start))

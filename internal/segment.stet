@@ -21,6 +21,34 @@ pub type Block = [u8; block_size]
 // The directory always begins here, so no segment links to this one.
 pub const first_segment: SegmentId = 0
 
+// What a segment holds, for proofs. `next` is `first_segment` at the end of a chain.
+pub spec data Segment { runs: List<Run>, next: Int }
+
+spec fn run_at(block: Block, index: Int) -> Run {
+  if 0 <= index < max_runs {
+    run.stored_in(block[entries_at + index * entry_size..entries_at + (index + 1) * entry_size])
+  } else {
+    Run.gap(0, 1)
+  }
+}
+
+pub spec fn stored_in(block: Block) -> Segment {
+  opaque
+
+  claim result.runs.size == block[16] and result.next == block.load_le16(14)
+
+  Segment {
+    runs: range_list(0, block[16]).map(index => run_at(block, index)),
+    next: block.load_le16(14),
+  }
+}
+
+// The runs that some entries hold.
+pub spec fn runs_in(bytes: [u8]) -> [Run] {
+  range_list(0, bytes.size / entry_size)
+    .map(index => run.stored_in(bytes[index * entry_size..(index + 1) * entry_size]))
+}
+
 pub fn encode_link(link: SegmentId?) -> u16 { link else first_segment }
 
 pub fn decode_link(number: u16) -> SegmentId? fails Problem {
@@ -31,7 +59,11 @@ pub fn decode_link(number: u16) -> SegmentId? fails Problem {
 
 pub fn next(block: Block) -> SegmentId? fails Problem { decode_link(block.load_le16(14)) }
 
-pub fn set_next(edit block: Block, link: SegmentId?) { block.store_le16(14, encode_link(link)) }
+pub fn set_next(edit block: Block, link: SegmentId?) {
+  claim stored_in(block) == Segment { ..stored_in(old block), next: encode_link(link) }
+
+  block.store_le16(14, encode_link(link))
+}
 
 pub fn count(block: Block) -> Int fails Problem {
   claim if succeeds { 0 <= result <= max_runs }
@@ -47,6 +79,8 @@ fn offset_of(index: Int) -> Size {
 }
 
 pub fn get(block: Block, index: Int) -> Run fails Problem {
+  claim if succeeds { stored_in(block).runs.get(index) == result }
+
   if not 0 <= index < count(block) { fail :damaged }
   run.decode(block[offset_of(index)..offset_of(index + 1)]) else fail :damaged
 }
@@ -54,14 +88,23 @@ pub fn get(block: Block, index: Int) -> Run fails Problem {
 // Returns the stored form of the segment's first few runs.
 pub fn entries(block: Block, wanted: Int) -> [u8] {
   require 0 <= wanted <= max_runs
+  claim if wanted <= block[16] { runs_in(result) == stored_in(block).runs[..wanted] }
 
   block[entries_at..offset_of(wanted)]
+}
+
+pub spec fn is_spliced(was: Segment, from: Int, to: Int, added: [Run], now: Segment) -> Bool {
+  0 <= from <= to <= was.runs.size
+    and now == Segment { ..was, runs: was.runs[..from] + added + was.runs[to..] }
 }
 
 // Replaces the runs in `from..to` with others, which are given in their stored form. The indexes
 // come from what was read off the card, so if they're out of range, the card is at fault.
 pub fn splice(edit block: Block, from: Int, to: Int, added: [u8]) fails Problem {
   require added.size % entry_size == 0
+  claim if succeeds {
+    is_spliced(stored_in(old block), from, to, runs_in(added), stored_in(block))
+  }
 
   before = count(block)
   if not 0 <= from <= to <= before { fail :damaged }
@@ -77,6 +120,9 @@ pub fn splice(edit block: Block, from: Int, to: Int, added: [u8]) fails Problem 
 // Replaces the runs in `from..to` with one run.
 pub fn put(edit block: Block, from: Int, to: Int, added: Run) fails Problem {
   require added.is_trimmed()
+  claim if succeeds {
+    is_spliced(stored_in(old block), from, to, [added], stored_in(block))
+  }
 
   var entry = [u8(0); entry_size]
   run.encode(added, edit entry)
