@@ -1,6 +1,7 @@
 // This file is only here for its proofs, and the package's users can't import it.
 
 import ./card { Blocks, Card, CardError }
+import ./internal/medium { Medium }
 import ./onerun { FileCount, Volume }
 
 // Makes every call that the package has. A provider may well allocate, so this uses one that
@@ -8,6 +9,9 @@ import ./onerun { FileCount, Volume }
 pub fn use_everything(edit card: ArrayCard, max_files: FileCount, name: Str, edit bytes: [u8]) {
   claim never allocates
   claim terminates
+
+  // The proofs' record of the card has every write.
+  claim never uses Card.write except [Medium.write]
 
   with Card = edit card {
     var volume = Volume.format(max_files)

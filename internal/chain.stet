@@ -101,6 +101,7 @@ fn refill(edit store: Store, id: SegmentId) {
 // Gives the thin segment that's in the buffer all of the next one's runs, unless they don't fit.
 fn merge(edit store: Store, id: SegmentId, count: Int, following: SegmentId) -> Bool {
   require 0 <= count < min_runs
+  proved require id < store.draft.used_segments
 
   // `aside` fills what a Volume leaves of two blocks, so no other buffer may be set aside
   // meanwhile.

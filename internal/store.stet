@@ -6,6 +6,7 @@
 // either copy to a power cut or to wear loses nothing else.
 
 import ../card { Blocks, Card, CardError, block_size }
+import ./medium { Medium }
 import ./problem { Problem }
 import ./root { Layout, Root, Version, root_copies }
 import ./seal
@@ -27,7 +28,21 @@ pub unique type Store {
   // The copy of the root that was being written when the card failed. Until that's been settled,
   // the card may have the change that failed, and nothing else may be written.
   unsettled: RootCopy? = none,
+  pub readonly medium: Medium = Medium.new(),
 }
+  // The buffer is never taken for a block that it doesn't hold, even after a transfer has failed.
+  claim if @medium.is_faithful {
+    match @buffered {
+      :segment(id) => @medium.agrees(@draft.block_of(id), @buffer)
+      :data(block) => @medium.agrees(block, @buffer)
+      :nothing | :unsaved(_) => true
+    }
+  }
+
+  // Every segment lies before the data area.
+  claim @saved.used_segments <= @saved.layout.segments()
+  claim @draft.used_segments <= @draft.layout.segments()
+  claim if @buffered is :segment(id) | :unsaved(id) { id < @draft.used_segments }
 
 // Returns the store of a card that has no root yet.
 pub fn Store.blank(layout: Layout) -> Store {
@@ -40,10 +55,10 @@ pub fn Store.open() -> Store {
 
   // There's no room for a second buffer, so the store is made before its layout is known.
   var store = Store.blank(Layout.smallest())
-  Card.read(0, edit store.buffer)
+  store.medium.read(0, edit store.buffer)
   first = root.decode(store.buffer)
   first_has_magic = root.has_magic(store.buffer)
-  Card.read(1, edit store.buffer)
+  store.medium.read(1, edit store.buffer)
   second = root.decode(store.buffer)
 
   // A change reaches the first copy first, so if that's whole, it's at least as new as the second.
@@ -55,7 +70,7 @@ pub fn Store.open() -> Store {
   if first != second {
     Card.sync()  // The good copy may still be in the card's cache.
     root.encode(newest, edit store.buffer)
-    Card.write(if first is none { 0 } else { 1 }, store.buffer)
+    store.medium.write(if first is none { 0 } else { 1 }, store.buffer)
     Card.sync()
   }
 
@@ -102,7 +117,7 @@ fn Store.write_root(edit self, written: Root, first: RootCopy) {
   root.encode(written, edit @buffer)
   for block in [first, 1 - first] {
     @unsettled = block
-    Card.write(block, @buffer)
+    @medium.write(block, @buffer)
     Card.sync()
   }
 
@@ -117,7 +132,7 @@ pub fn Store.load(edit self, id: SegmentId) {
   @flush()
   @buffered = :nothing
   block = @draft.block_of(id)
-  Card.read(block, edit @buffer)
+  @medium.read(block, edit @buffer)
 
   // A segment that's newer than its root was written by some later change, which has been lost.
   generation = seal.generation_of(@buffer, id) else fail Problem.damaged
@@ -137,6 +152,8 @@ pub inline fn Store.update(edit self, id: SegmentId, apply: fn(edit Block) fails
 
 // Overwrites a segment with a copy of another, as part of a change.
 pub fn Store.duplicate(edit self, from: SegmentId, to: SegmentId) {
+  proved require to < @draft.used_segments
+
   @load(from)
   @flush()
   @buffered = :unsaved(to)
@@ -144,6 +161,8 @@ pub fn Store.duplicate(edit self, from: SegmentId, to: SegmentId) {
 
 // Overwrites a segment with one that has no runs, as part of a change.
 fn Store.clear(edit self, id: SegmentId) {
+  proved require id < @draft.used_segments
+
   if @buffered != :unsaved(id) { @flush() }
   @buffer.fill(0)
   @buffered = :unsaved(id)
@@ -151,6 +170,7 @@ fn Store.clear(edit self, id: SegmentId) {
 
 // Begins the directory again with one empty segment, as part of a change.
 pub fn Store.reset(edit self, layout: Layout) {
+  @buffered = :nothing
   @draft = Root { ..@draft, layout, used_segments: 1, spare: none }
   @clear(segment.first_segment)
 }
@@ -172,6 +192,8 @@ pub fn Store.claim_segment(edit self) -> SegmentId {
 }
 
 pub fn Store.release_segment(edit self, id: SegmentId) {
+  proved require id < @draft.used_segments
+
   @clear(id)
   segment.set_next(edit @buffer, @draft.spare)
   @draft.spare = id
@@ -189,7 +211,7 @@ fn Store.flush(edit self) {
   if @draft.block_of(id) == @saved.block_of(id) { @draft.switch_copy(id) }
   checksum = seal.apply(edit @buffer, id, @draft.version.generation)
   @draft.version.digest = (@draft.version.digest ^ checksum) *% 0x9e37_79b1
-  Card.write(@draft.block_of(id), @buffer)
+  @medium.write(@draft.block_of(id), @buffer)
   @buffered = :segment(id)
 }
 
@@ -198,7 +220,7 @@ pub fn Store.load_data(edit self, block: Blocks) {
   if @buffered == :data(block) { return }
   @flush()
   @buffered = :nothing
-  Card.read(block, edit @buffer)
+  @medium.read(block, edit @buffer)
   @buffered = :data(block)
 }
 
@@ -211,11 +233,12 @@ pub fn Store.write_part(edit self, block: Blocks, at: Size, part: [u8]) {
     last Card.write(first, sent) returned _ and first == block and sent.size == block_size
   }
 
+  @check_is_data(block)
   if at > 0 { @load_data(block) } else { @flush() }
   @buffered = :nothing
   @buffer[at..at + part.size].copy_from(part)
   @buffer[at + part.size..].fill(0)
-  Card.write(block, @buffer)
+  @medium.write(block, @buffer)
   @buffered = :data(block)
 }
 
@@ -223,9 +246,15 @@ pub fn Store.write_part(edit self, block: Blocks, at: Size, part: [u8]) {
 pub fn Store.write_blocks(edit self, first: Blocks, bytes: [u8]) {
   claim before Card.write(to, sent) { to == first and sent == bytes }
 
+  @check_is_data(first)
   if @buffered is :data(block) and 0 <= (block - first) * block_size < bytes.size {
     @buffered = :nothing
   }
 
-  Card.write(first, bytes)
+  @medium.write(first, bytes)
+}
+
+// A run that reached into the directory could only come from a damaged card, or from another one.
+fn Store.check_is_data(self, block: Blocks) {
+  if block < @layout().data_start() { fail Problem.damaged }
 }

@@ -127,3 +127,12 @@ test "mending a root can't lose both copies, even if the good one was never sync
   marks = marks_on_card()
   expect marks == [1, 1, 1] or marks == [2, 2, 2]
 }
+
+test "a file's bytes are never written before the data area" {
+  var store = three_segments()
+  start = store.layout().data_start()
+  expect store.write_part(start - 1, 0, "x") fails :damaged
+  expect store.write_blocks(start - 1, [0; 1024]) fails :damaged
+  expect store.write_part(start, 0, "x") succeeds
+  expect store.write_blocks(start, [0; 1024]) succeeds
+}

@@ -1,0 +1,74 @@
+// The card, with a record of what has been written to it. The record only exists in proofs, so a
+// Medium takes no memory.
+//
+// A proof can't know that a card keeps its bytes. So the claims that need it to are conditional on
+// `is_faithful`, which stays true for as long as each read gives what was last written there.
+
+import ../card { Blocks, Card, block_size }
+
+spec data Write { first: Int, bytes: List<u8>, is_done: Bool }
+
+pub type Medium {
+  writes: ProofOnly<List<Write>> = proof_only([]),
+  pub readonly is_faithful: ProofOnly<Bool> = proof_only(true),
+}
+
+pub fn Medium.new() -> Medium { Medium {} }
+
+// What a block was last given. That's none if it hasn't been written, or if the write failed.
+pub spec fn Medium.at(self, block: Int) -> [u8]? { latest(@writes, block) }
+
+spec fn latest(writes: [Write], block: Int) -> [u8]? {
+  opaque
+
+  claim if result is some(bytes) { bytes.size == block_size }
+
+  write = writes.last() else return none
+  bytes =
+    block_in(write.bytes, block - write.first) else return latest(writes[..writes.size - 1], block)
+
+  if write.is_done { bytes } else { none }
+}
+
+// One of the blocks of a transfer.
+pub spec fn block_in(bytes: [u8], index: Int) -> [u8]? {
+  if 0 <= index and (index + 1) * block_size <= bytes.size {
+    bytes[index * block_size..(index + 1) * block_size]
+  } else {
+    none
+  }
+}
+
+// Whether some bytes are the ones that a block was last given, as far as that's known.
+pub spec fn Medium.agrees(self, block: Int, bytes: [u8]) -> Bool {
+  if @at(block) is some(written) { bytes == written } else { true }
+}
+
+pub inline fn Medium.read(edit self, first: Blocks, edit into: [u8]) {
+  claim Card.read.calls.size == 1 and Card.read(first) called
+  claim if succeeds { Card.read returned _ }
+  claim if succeeds and @is_faithful and into.size == block_size { @agrees(first, into) }
+
+  Card.read(first, edit into)
+  @is_faithful = proof_only(
+    @is_faithful and every index in 0..into.size / block_size {
+      @agrees(first + index, into[index * block_size..(index + 1) * block_size])
+    }
+  )
+}
+
+pub inline fn Medium.write(edit self, first: Blocks, bytes: [u8]) {
+  claim before Card.write(to, sent) { to == first and sent == bytes }
+  claim if succeeds { Card.write returned _ }
+  claim every block: Int {
+    @at(block) == match block_in(bytes, block - first) {
+      some(written) => if succeeds { written } else { none }
+      none => (old self).at(block)
+    }
+  }
+
+  spec earlier = @writes
+  @writes = proof_only(earlier + [Write { first, bytes, is_done: false }])
+  Card.write(first, bytes)
+  @writes = proof_only(earlier + [Write { first, bytes, is_done: true }])
+}
