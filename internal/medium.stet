@@ -6,10 +6,10 @@
 
 import ../card { Blocks, Card, block_size }
 
-spec data Write { first: Int, bytes: List<u8>, is_done: Bool }
+pub spec data Write { first: Int, bytes: List<u8>, is_done: Bool }
 
 pub type Medium {
-  writes: ProofOnly<List<Write>> = proof_only([]),
+  pub readonly writes: ProofOnly<List<Write>> = proof_only([]),
   pub readonly is_faithful: ProofOnly<Bool> = proof_only(true),
 }
 
@@ -18,7 +18,7 @@ pub fn Medium.new() -> Medium { Medium {} }
 // What a block was last given. That's none if it hasn't been written, or if the write failed.
 pub spec fn Medium.at(self, block: Int) -> [u8]? { latest(@writes, block) }
 
-spec fn latest(writes: [Write], block: Int) -> [u8]? {
+pub spec fn latest(writes: [Write], block: Int) -> [u8]? {
   opaque
 
   claim if result is some(bytes) { bytes.size == block_size }

@@ -69,10 +69,18 @@ pub data Root {
 
 // Returns the block that has the current copy of a segment.
 pub fn Root.block_of(self, id: SegmentId) -> Blocks {
+  claim root_copies + 2 * id <= result <= root_copies + 2 * id + 1
+
   root_copies + 2 * Int(id) + Int((@second_copies[id / 8] >> (id % 8)) & 1)
 }
 
-pub fn Root.switch_copy(edit self, id: SegmentId) { @second_copies[id / 8] ^= u8(1) << (id % 8) }
+pub fn Root.switch_copy(edit self, id: SegmentId) {
+  claim every other: SegmentId {
+    (@block_of(other) == (old self).block_of(other)) == (other != id)
+  }
+
+  @second_copies[id / 8] ^= u8(1) << (id % 8)
+}
 
 pub fn encode(root: Root, edit block: Block) {
   block.fill(0)

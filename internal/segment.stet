@@ -24,6 +24,11 @@ pub const first_segment: SegmentId = 0
 // What a segment holds, for proofs. `next` is `first_segment` at the end of a chain.
 pub spec data Segment { runs: List<Run>, next: Int }
 
+// Stands for a segment that the proofs haven't seen written.
+pub spec fn unknown() -> Segment { Segment { runs: [], next: -1 } }
+
+pub spec fn Segment.is_known(self) -> Bool { @next >= 0 }
+
 spec fn run_at(block: Block, index: Int) -> Run {
   if 0 <= index < max_runs {
     run.stored_in(block[entries_at + index * entry_size..entries_at + (index + 1) * entry_size])

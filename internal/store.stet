@@ -5,12 +5,14 @@
 // root that points there. The root is written twice, one copy after the other, so that losing
 // either copy to a power cut or to wear loses nothing else.
 
+part store_view
+
 import ../card { Blocks, Card, CardError, block_size }
-import ./medium { Medium }
+import ./medium { Medium, Write }
 import ./problem { Problem }
 import ./root { Layout, Root, Version, root_copies }
 import ./seal
-import ./segment { Block, SegmentId }
+import ./segment { Block, Segment, SegmentId }
 
 // What the buffer has in it. An unsaved segment is written out before the buffer is reused.
 type Buffered = nothing | segment(SegmentId) | unsaved(SegmentId) | data(Blocks)
@@ -85,21 +87,42 @@ pub fn Store.version(self) -> Version { @saved.version }
 
 // Runs `work` and saves what it did. If it fails, the store carries on as if it had never begun.
 pub fn Store.change<T: Owned>(edit self, work: fn(edit Store) -> T fails Problem | CardError) -> T {
-  @settle()
-  @draft.version.generation += 1
+  @begin()
 
   {
     outcome = work(edit self)
     @commit()
     outcome
   } catch e {
-    @draft = @saved
-    @buffered = :nothing
+    @roll_back()
     fail e
   }
 }
 
+fn Store.begin(edit self) {
+  claim @follows(old self)
+  claim if (old self).is_idle() {
+    @segments() == (old self).segments() and (succeeds or @is_idle())
+  }
+
+  @settle()
+  @draft.version.generation += 1
+}
+
+fn Store.roll_back(edit self) {
+  claim @is_idle() and @is_faithful() == (old self).is_faithful()
+  claim if old @saved.layout == old @draft.layout { @follows(old self) }
+
+  @draft = @saved
+  @buffered = :nothing
+}
+
 fn Store.commit(edit self) {
+  claim @segments() == (old self).segments() and @draft.layout == old @draft.layout
+  claim @data() == (old self).data() and @is_faithful() == (old self).is_faithful()
+  claim if succeeds { @is_idle() }
+  claim if fails { @follows(old self) }
+
   @flush()
   Card.sync()
   @write_root(@draft, 0)
@@ -109,23 +132,43 @@ fn Store.commit(edit self) {
 // Takes a failed change off the card, if it may have got there. The copy that may be torn is
 // written first, since the other is the only good one.
 pub fn Store.settle(edit self) {
+  claim @follows(old self)
+  claim if (old self).is_idle() { @keeps_segments(old self) }
+
   if @unsettled is some(torn) { @write_root(@saved, torn) }
 }
 
 fn Store.write_root(edit self, written: Root, first: RootCopy) {
+  claim @follows(old self)
+  claim if (old @buffered) is not :unsaved(_) { @keeps_segments(old self) }
+
   @buffered = :nothing
   root.encode(written, edit @buffer)
   for block in [first, 1 - first] {
     @unsettled = block
-    @medium.write(block, @buffer)
+    @write_root_copy(block)
     Card.sync()
   }
 
   @unsettled = none
 }
 
+inline fn Store.write_root_copy(edit self, block: RootCopy) {
+  proved require @buffered is :nothing
+  claim @follows(old self) and @keeps_segments(old self)
+
+  @medium.write(block, @buffer)
+}
+
 // Puts a segment in the buffer.
 pub fn Store.load(edit self, id: SegmentId) {
+  claim @follows(old self) and @keeps_segments(old self)
+  claim if succeeds {
+    id < @segments().size and (@buffered == :segment(id) or @buffered == :unsaved(id))
+  }
+
+  claim if succeeds and @trusts(@segments()[id]) { segment.stored_in(@buffer) == @segments()[id] }
+
   if @buffered == :segment(id) or @buffered == :unsaved(id) { return }
   if id >= @draft.used_segments { fail Problem.damaged }
 
@@ -133,6 +176,7 @@ pub fn Store.load(edit self, id: SegmentId) {
   @buffered = :nothing
   block = @draft.block_of(id)
   @medium.read(block, edit @buffer)
+  prove @segments()[id] == segment_on_card(@medium.writes, @draft, id)
 
   // A segment that's newer than its root was written by some later change, which has been lost.
   generation = seal.generation_of(@buffer, id) else fail Problem.damaged
@@ -145,6 +189,12 @@ pub fn Store.load(edit self, id: SegmentId) {
 
 // Edits a segment, as part of a change.
 pub inline fn Store.update(edit self, id: SegmentId, apply: fn(edit Block) fails Problem) {
+  claim @follows(old self)
+  claim if succeeds {
+    id < @segments().size
+      and @segments() == (old self).segments().with_item_at(id, segment.stored_in(@buffer))
+  }
+
   @load(id)
   @buffered = :unsaved(id)
   apply(edit @buffer)
@@ -153,6 +203,15 @@ pub inline fn Store.update(edit self, id: SegmentId, apply: fn(edit Block) fails
 // Overwrites a segment with a copy of another, as part of a change.
 pub fn Store.duplicate(edit self, from: SegmentId, to: SegmentId) {
   proved require to < @draft.used_segments
+  claim @follows(old self)
+  claim if succeeds {
+    from < @segments().size
+      and @segments() == (old self).segments().with_item_at(to, segment.stored_in(@buffer))
+  }
+
+  claim if succeeds and @trusts((old self).segments()[from]) {
+    segment.stored_in(@buffer) == (old self).segments()[from]
+  }
 
   @load(from)
   @flush()
@@ -162,6 +221,12 @@ pub fn Store.duplicate(edit self, from: SegmentId, to: SegmentId) {
 // Overwrites a segment with one that has no runs, as part of a change.
 fn Store.clear(edit self, id: SegmentId) {
   proved require id < @draft.used_segments
+  claim @follows(old self)
+  claim if succeeds {
+    @buffered == :unsaved(id)
+      and segment.stored_in(@buffer) == Segment { runs: [], next: 0 }
+      and @segments() == (old self).segments().with_item_at(id, Segment { runs: [], next: 0 })
+  }
 
   if @buffered != :unsaved(id) { @flush() }
   @buffer.fill(0)
@@ -170,6 +235,10 @@ fn Store.clear(edit self, id: SegmentId) {
 
 // Begins the directory again with one empty segment, as part of a change.
 pub fn Store.reset(edit self, layout: Layout) {
+  claim if succeeds {
+    @segments() == [Segment { runs: [], next: 0 }] and @layout() == layout
+  }
+
   @buffered = :nothing
   @draft = Root { ..@draft, layout, used_segments: 1, spare: none }
   @clear(segment.first_segment)
@@ -177,6 +246,20 @@ pub fn Store.reset(edit self, layout: Layout) {
 
 // Returns a segment that isn't in the directory. It has to be overwritten before it's loaded.
 pub fn Store.claim_segment(edit self) -> SegmentId {
+  spec before = (old self).segments()
+
+  claim @follows(old self)
+  claim if succeeds { result < @segments().size }
+
+  // It's either a new one, or one that has no runs.
+  claim if succeeds and result >= before.size {
+    result == before.size and @segments() == before + [@segments()[result]]
+  }
+
+  claim if succeeds and result < before.size {
+    @segments() == before and (before[result].runs.is_empty() or not @trusts(before[result]))
+  }
+
   if @draft.spare is some(id) {
     @load(id)
     if segment.count(@buffer) != 0 { fail Problem.damaged }
@@ -193,6 +276,11 @@ pub fn Store.claim_segment(edit self) -> SegmentId {
 
 pub fn Store.release_segment(edit self, id: SegmentId) {
   proved require id < @draft.used_segments
+  claim @follows(old self)
+  claim if succeeds {
+    @segments() == (old self).segments()
+      .with_item_at(id, Segment { runs: [], next: segment.encode_link(old @draft.spare) })
+  }
 
   @clear(id)
   segment.set_next(edit @buffer, @draft.spare)
@@ -207,16 +295,34 @@ fn Store.flush(edit self) {
       and every id: SegmentId { block != (old @saved).block_of(id) }
   }
 
+  claim @follows(old self) and @keeps_segments(old self)
+  claim segment.stored_in(@buffer) == segment.stored_in(old @buffer)
+    and @is_faithful() == (old self).is_faithful()
+  claim if succeeds { @buffered is not :unsaved(_) }
+
   :unsaved(id) = @buffered else return
+  spec before = self
   if @draft.block_of(id) == @saved.block_of(id) { @draft.switch_copy(id) }
   checksum = seal.apply(edit @buffer, id, @draft.version.generation)
   @draft.version.digest = (@draft.version.digest ^ checksum) *% 0x9e37_79b1
-  @medium.write(@draft.block_of(id), @buffer)
+  prove @segments() == before.segments()
+  @write_segment(id)
   @buffered = :segment(id)
+}
+
+inline fn Store.write_segment(edit self, id: SegmentId) {
+  proved require @buffered == :unsaved(id) and @draft.block_of(id) != @saved.block_of(id)
+  claim @follows(old self) and @keeps_segments(old self)
+  claim if succeeds { on_card(@medium.writes, @draft) == @segments() }
+
+  @medium.write(@draft.block_of(id), @buffer)
 }
 
 // Puts a block of the data area in the buffer.
 pub fn Store.load_data(edit self, block: Blocks) {
+  claim @follows(old self) and @keeps_segments(old self)
+  claim if succeeds { @buffered == :data(block) }
+
   if @buffered == :data(block) { return }
   @flush()
   @buffered = :nothing
@@ -227,6 +333,9 @@ pub fn Store.load_data(edit self, block: Blocks) {
 // Writes part of a data block. The bytes before `at` are kept, and those after the part are zeros.
 pub fn Store.write_part(edit self, block: Blocks, at: Size, part: [u8]) {
   require at + part.size <= block_size
+
+  claim @keeps_saved(old self) and @keeps_segments(old self)
+  claim @only_wrote(old self, block, block + 1)
 
   // Any other write is of a segment, to make room in the buffer.
   claim if succeeds {
@@ -245,6 +354,8 @@ pub fn Store.write_part(edit self, block: Blocks, at: Size, part: [u8]) {
 // Writes whole data blocks straight from the caller's memory.
 pub fn Store.write_blocks(edit self, first: Blocks, bytes: [u8]) {
   claim before Card.write(to, sent) { to == first and sent == bytes }
+  claim @keeps_saved(old self) and @keeps_segments(old self)
+  claim @only_wrote(old self, first, first + bytes.size / block_size)
 
   @check_is_data(first)
   if @buffered is :data(block) and 0 <= (block - first) * block_size < bytes.size {

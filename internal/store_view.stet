@@ -1,0 +1,88 @@
+// The words that claims use for what a store holds. They're all worked out from its medium's record
+// of the writes, and none of this is built.
+
+part of store
+
+// What each segment holds in the change that's in progress.
+pub spec fn Store.segments(self) -> [Segment] {
+  drafted(@medium.writes, @draft, @buffered, @buffer)
+}
+
+// The same, as the last change left them.
+pub spec fn Store.saved_segments(self) -> [Segment] { on_card(@medium.writes, @saved) }
+
+spec fn on_card(writes: [Write], root: Root) -> [Segment] {
+  opaque
+
+  claim result.size == root.used_segments
+
+  range_list(0, root.used_segments).map(id => segment_on_card(writes, root, id))
+}
+
+spec fn segment_on_card(writes: [Write], root: Root, id: Int) -> Segment {
+  if not 0 <= id < segment.max_segments { return segment.unknown() }
+  bytes = medium.latest(writes, root.block_of(u16(id))) else return segment.unknown()
+  segment.stored_in(bytes)
+}
+
+spec fn drafted(writes: [Write], root: Root, buffered: Buffered, buffer: Block) -> [Segment] {
+  opaque
+
+  claim result.size == root.used_segments
+
+  if buffered is :unsaved(id) and id < root.used_segments {
+    on_card(writes, root).with_item_at(id, segment.stored_in(buffer))
+  } else {
+    on_card(writes, root)
+  }
+}
+
+pub spec fn Store.is_faithful(self) -> Bool { @medium.is_faithful }
+
+// Whether a segment is known to hold what it was last given.
+pub spec fn Store.trusts(self, known: Segment) -> Bool { @is_faithful() and known.is_known() }
+
+// What each block of the card was last given, if that's known and it's in the data area.
+pub spec fn Store.data(self) -> [[u8]?] { data_from(@medium.writes, @draft.layout.data_start()) }
+
+spec fn data_from(writes: [Write], start: Int) -> [[u8]?] {
+  opaque
+
+  claim result.size == 1 << 32
+
+  range_list(0, 1 << 32)
+    .map(block => if block >= start { medium.latest(writes, block) } else { none })
+}
+
+// Whether some steps of a change have left the saved directory alone.
+pub spec fn Store.keeps_saved(self, earlier: Store) -> Bool {
+  (earlier.is_faithful() or not @is_faithful())
+    and @saved == earlier.saved
+    and @draft.layout == earlier.draft.layout
+    and (@saved.layout != @draft.layout or @saved_segments() == earlier.saved_segments())
+}
+
+// Whether they've left the data area alone too.
+pub spec fn Store.follows(self, earlier: Store) -> Bool {
+  @keeps_saved(earlier) and @data() == earlier.data()
+}
+
+// Whether the data area is as it was, apart from the blocks `first..end`.
+pub spec fn Store.only_wrote(self, earlier: Store, first: Int, end: Int) -> Bool {
+  every block in 0..1 << 32 {
+    first <= block < end or @data()[block] == earlier.data()[block]
+  }
+}
+
+// Whether no change is in progress.
+pub spec fn Store.is_idle(self) -> Bool { @draft == @saved and @buffered is not :unsaved(_) }
+
+// Whether some steps have edited no segment.
+pub spec fn Store.keeps_segments(self, earlier: Store) -> Bool {
+  @segments() == earlier.segments() and (@is_idle() or not earlier.is_idle())
+}
+
+proof fn idle_has_saved_segments(store: Store) {
+  about store.saved_segments()
+  claim if store.is_idle() { store.segments() == store.saved_segments() }
+}
