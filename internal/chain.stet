@@ -3,6 +3,7 @@
 // A full segment is split, and one that falls below `min_runs` is refilled from the next. So an
 // edit only touches its neighbors, and the chain never outgrows the segments set aside for it.
 
+import ./outline
 import ./problem { Problem }
 import ./root { min_runs }
 import ./run { Name, Run, entry_size }
@@ -12,22 +13,108 @@ import ./store { Store }
 // Where a run is stored.
 pub data Place { segment: SegmentId, index: Int } where 0 <= index < max_runs
 
+// Whether the store's outline lists the chain's runs, and no segment but the last is too thin.
+pub spec fn is_sound(store: Store) -> Bool { is_sound_but(store, -1) }
+
+spec fn is_sound_but(store: Store, thin: Int) -> Bool {
+  store.outline.describes(store.segments()) and outline.is_filled(store.segments(), thin)
+}
+
+// Where a place comes in the list of runs, or -1 if there's no run there.
+pub spec fn index_of(store: Store, place: Place) -> Int {
+  if place.index >= count_of(store, place.segment) { return -1 }
+  start_of(store, place.segment) + place.index
+}
+
+pub spec fn count_of(store: Store, id: Int) -> Int {
+  if 0 <= id < store.segments().size { store.segments()[id].runs.size } else { 0 }
+}
+
+pub spec fn start_of(store: Store, id: Int) -> Int { store.outline.starts.get(id) else 0 }
+
 // Replaces a run, and returns the one that was there.
 pub fn exchange(edit store: Store, place: Place, run: Run) -> Run {
   require run.is_trimmed()
+  spec was = old store
+  spec at = index_of(was, place)
+
+  claim store.follows(was)
+  claim if succeeds and store.is_faithful() and is_sound(was) {
+    is_sound(store)
+      and index_of(store, place) == at
+      and was.outline.runs.get(at) == result
+      and store.outline.runs == was.outline.runs.with_item_at(at, run)
+  }
 
   store.load(place.segment)
   replaced = segment.get(store.buffer, place.index)
-  store.update(
-    place.segment,
-    (edit block) => segment.put(edit block, place.index, place.index + 1, run),
-  )
+  put(edit store, place.segment, place.index, place.index + 1, run)
   replaced
+}
+
+// Replaces a segment's runs `from..to` with one run.
+inline fn put(edit store: Store, id: SegmentId, from: Int, to: Int, run: Run) {
+  require run.is_trimmed()
+  spec was = old store
+
+  claim store.follows(was)
+  claim if succeeds and store.is_faithful() and was.outline.describes(was.segments()) {
+    has_spliced(was, id, from, to, [run], store)
+  }
+
+  store.update(id, (edit block) => segment.put(edit block, from, to, run))
+  store.outline = proof_only(store.outline.spliced(id, from, to, [run]))
+  proof if store.is_faithful() and was.outline.describes(was.segments()) and count_of(was, id) > 0 {
+    outline.after_splice(was.outline, was.segments(), id, from, to, [run], store.segments())
+  }
+}
+
+// Takes a run out of a segment, and leaves that segment in the buffer.
+fn cut(edit store: Store, id: SegmentId, index: Int) -> Run {
+  require 0 <= index <= max_runs
+  spec was = old store
+
+  claim if succeeds { result.is_trimmed() }
+  claim store.follows(was)
+  claim if succeeds and store.is_faithful() and was.outline.describes(was.segments()) {
+    has_spliced(was, id, index, index + 1, [], store)
+      and result == was.segments()[id].runs[index]
+      and segment.stored_in(store.buffer) == store.segments()[id]
+  }
+
+  store.load(id)
+  run = segment.get(store.buffer, index)
+  store.update(id, (edit block) => segment.splice(edit block, index, index + 1, []))
+  store.outline = proof_only(store.outline.spliced(id, index, index + 1, []))
+  proof if store.is_faithful()
+      and was.outline.describes(was.segments())
+      and count_of(store, id) > 0 {
+    outline.after_splice(was.outline, was.segments(), id, index, index + 1, [], store.segments())
+  }
+
+  run
+}
+
+spec fn has_spliced(was: Store, id: Int, from: Int, to: Int, added: [Run], now: Store) -> Bool {
+  0 <= id < was.segments().size
+    and now.segments().size == was.segments().size
+    and now.segments() == was.segments().with_item_at(id, now.segments()[id])
+    and segment.is_spliced(was.segments()[id], from, to, added, now.segments()[id])
+    and now.outline == was.outline.spliced(id, from, to, added)
+    and (count_of(was, id) == 0 or count_of(now, id) == 0 or now.outline.describes(now.segments()))
 }
 
 // This may move the run at `place` to another segment.
 pub fn insert_after(edit store: Store, place: Place, run: Run) {
   require run.is_trimmed()
+  spec was = old store
+  spec at = index_of(was, place)
+
+  claim store.follows(was)
+  claim if succeeds and store.is_faithful() and is_sound(was) and at >= 0 {
+    is_sound(store)
+      and store.outline.runs == was.outline.runs[..at + 1] + [run] + was.outline.runs[at + 1..]
+  }
 
   var id = place.segment, index = place.index + 1
   store.load(id)
@@ -37,11 +124,23 @@ pub fn insert_after(edit store: Store, place: Place, run: Run) {
     if index > kept { (id, index) = (upper, index - kept) }
   }
 
-  store.update(id, (edit block) => segment.put(edit block, index, index, run))
+  put(edit store, id, index, index, run)
 }
 
 // Moves all but the first few runs of a full segment to a new one, which it returns.
 fn split(edit store: Store, id: SegmentId, kept: Int) -> SegmentId {
+  spec was = old store
+  spec is_ready = is_sound(was) and count_of(was, id) == max_runs and kept == max_runs - min_runs
+
+  claim store.follows(was)
+  claim if succeeds and store.is_faithful() and is_ready {
+    is_sound(store)
+      and store.outline == was.outline.split(id, kept, result)
+      and count_of(store, id) == kept
+      and count_of(store, result) == max_runs - kept
+      and result != id
+  }
+
   upper = store.claim_segment()
   store.duplicate(id, upper)
   store.update(upper, (edit block) => segment.splice(edit block, 0, kept, []))
@@ -50,11 +149,27 @@ fn split(edit store: Store, id: SegmentId, kept: Int) -> SegmentId {
     segment.set_next(edit block, upper)
   })
 
+  store.outline = proof_only(store.outline.split(id, kept, upper))
+  proof if store.is_faithful() and is_ready {
+    outline.after_split(was.outline, was.segments(), id, kept, upper, store.segments())
+  }
+
   upper
 }
 
 // Removes and returns the run that follows `place`. The run at `place` stays where it is.
 pub fn remove_after(edit store: Store, place: Place) -> Run {
+  spec was = old store
+  spec at = index_of(was, place)
+
+  claim store.follows(was)
+  claim if succeeds and store.is_faithful() and is_sound(was) and at >= 0 {
+    is_sound(store)
+      and index_of(store, place) == at
+      and was.outline.runs.get(at + 1) == result
+      and store.outline.runs == was.outline.runs.without(at + 1)
+  }
+
   store.load(place.segment)
   if place.index + 1 < segment.count(store.buffer) {
     removed = cut(edit store, place.segment, place.index + 1)
@@ -70,24 +185,29 @@ pub fn remove_after(edit store: Store, place: Place) -> Run {
     // Only the last segment is ever thin enough to be emptied.
     store.release_segment(following)
     store.update(place.segment, (edit block) => segment.set_next(edit block, none))
+    proof if store.is_faithful() and is_sound(was) and at >= 0 {
+      outline.after_emptying(
+        was.outline,
+        was.segments(),
+        place.segment,
+        following,
+        store.segments(),
+      )
+    }
   }
 
   removed
 }
 
-// Takes a run out of a segment, and leaves that segment in the buffer.
-fn cut(edit store: Store, id: SegmentId, index: Int) -> Run {
-  require 0 <= index <= max_runs
-  claim if succeeds { result.is_trimmed() }
-
-  store.load(id)
-  run = segment.get(store.buffer, index)
-  store.update(id, (edit block) => segment.splice(edit block, index, index + 1, []))
-  run
-}
-
 // If a segment has just become too thin, gives it all of the next one's runs, or else just one.
 fn refill(edit store: Store, id: SegmentId) {
+  spec was = old store
+
+  claim store.follows(was)
+  claim if succeeds and store.is_faithful() and has_lost_a_run(was, id) {
+    keeps_list(was, id, store)
+  }
+
   store.load(id)
   count = segment.count(store.buffer)
   if count >= min_runs { return }
@@ -95,13 +215,44 @@ fn refill(edit store: Store, id: SegmentId) {
   if merge(edit store, id, count, following) { return }
 
   run = cut(edit store, following, 0)
-  store.update(id, (edit block) => segment.put(edit block, count, count, run))
+  put(edit store, id, count, count, run)
+}
+
+// Whether the chain is sound, except that one segment may be a run short.
+spec fn has_lost_a_run(store: Store, id: Int) -> Bool {
+  is_sound_but(store, id)
+    and count_of(store, id) > 0
+    and (count_of(store, id) >= min_runs - 1 or store.segments()[id].next == segment.first_segment)
+}
+
+// Whether the chain is sound again with the same runs, and none up to the end of `id` has moved.
+spec fn keeps_list(was: Store, id: Int, now: Store) -> Bool {
+  is_sound(now) and now.outline.runs == was.outline.runs and every other in 0..was.segments().size {
+    if count_of(was, other) > 0 and start_of(was, other) <= start_of(was, id) {
+      start_of(now, other) == start_of(was, other) and count_of(now, other) >= count_of(was, other)
+    }
+  }
 }
 
 // Gives the thin segment that's in the buffer all of the next one's runs, unless they don't fit.
 fn merge(edit store: Store, id: SegmentId, count: Int, following: SegmentId) -> Bool {
   require 0 <= count < min_runs
   proved require id < store.draft.used_segments
+  spec was = old store
+  spec is_ready = has_lost_a_run(was, id)
+    and segment.stored_in(was.buffer) == was.segments()[id]
+    and count == count_of(was, id)
+    and following == was.segments()[id].next
+    and following != segment.first_segment
+
+  claim store.follows(was)
+  claim if succeeds and store.is_faithful() and is_ready {
+    if result {
+      keeps_list(was, id, store)
+    } else {
+      store.segments() == was.segments() and count + count_of(was, following) > max_runs
+    }
+  }
 
   // `aside` fills what a Volume leaves of two blocks, so no other buffer may be set aside
   // meanwhile.
@@ -118,5 +269,9 @@ fn merge(edit store: Store, id: SegmentId, count: Int, following: SegmentId) -> 
   store.duplicate(following, id)
   store.update(id, (edit block) => segment.splice(edit block, 0, 0, aside[..size]))
   store.release_segment(following)
+  proof if store.is_faithful() and is_ready {
+    outline.after_merge(was.outline, was.segments(), id, following, store.segments())
+  }
+
   true
 }

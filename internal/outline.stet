@@ -87,6 +87,8 @@ pub spec fn Outline.split(self, id: Int, kept: Int, upper: Int) -> Outline {
 
 // What an outline says of one segment.
 pub proof fn locates(outline: Outline, segments: [Segment], id: Int) {
+  about outline.describes(segments), segments[id]
+
   require outline.describes(segments), 0 <= id < segments.size
 
   spec part = segments[id]

@@ -9,6 +9,7 @@ part store_view
 
 import ../card { Blocks, Card, CardError, block_size }
 import ./medium { Medium, Write }
+import ./outline { Outline }
 import ./problem { Problem }
 import ./root { Layout, Root, Version, root_copies }
 import ./seal
@@ -31,6 +32,9 @@ pub unique type Store {
   // the card may have the change that failed, and nothing else may be written.
   unsettled: RootCopy? = none,
   pub readonly medium: Medium = Medium.new(),
+
+  // For proofs, the runs that the draft's chain lists. `chain.is_sound` says whether it's right.
+  pub outline: ProofOnly<Outline> = proof_only(Outline.of([])),
 }
   // The buffer is never taken for a block that it doesn't hold, even after a transfer has failed.
   claim if @medium.is_faithful {
@@ -88,6 +92,7 @@ pub fn Store.version(self) -> Version { @saved.version }
 // Runs `work` and saves what it did. If it fails, the store carries on as if it had never begun.
 pub fn Store.change<T: Owned>(edit self, work: fn(edit Store) -> T fails Problem | CardError) -> T {
   @begin()
+  spec saved_outline = @outline
 
   {
     outcome = work(edit self)
@@ -95,6 +100,7 @@ pub fn Store.change<T: Owned>(edit self, work: fn(edit Store) -> T fails Problem
     outcome
   } catch e {
     @roll_back()
+    @outline = proof_only(saved_outline)
     fail e
   }
 }
