@@ -161,14 +161,14 @@ fn Store.write_root(edit self, written: Root, first: RootCopy) {
 
 inline fn Store.write_root_copy(edit self, block: RootCopy) {
   proved require @buffered is :nothing
-  claim @follows(old self) and @keeps_segments(old self)
+  claim @only_read(old self)
 
   @medium.write(block, @buffer)
 }
 
 // Puts a segment in the buffer.
 pub fn Store.load(edit self, id: SegmentId) {
-  claim @follows(old self) and @keeps_segments(old self)
+  claim @only_read(old self)
   claim if succeeds {
     id < @segments().size and (@buffered == :segment(id) or @buffered == :unsaved(id))
   }
@@ -301,7 +301,7 @@ fn Store.flush(edit self) {
       and every id: SegmentId { block != (old @saved).block_of(id) }
   }
 
-  claim @follows(old self) and @keeps_segments(old self)
+  claim @only_read(old self)
   claim segment.stored_in(@buffer) == segment.stored_in(old @buffer)
     and @is_faithful() == (old self).is_faithful()
   claim if succeeds { @buffered is not :unsaved(_) }
@@ -318,7 +318,7 @@ fn Store.flush(edit self) {
 
 inline fn Store.write_segment(edit self, id: SegmentId) {
   proved require @buffered == :unsaved(id) and @draft.block_of(id) != @saved.block_of(id)
-  claim @follows(old self) and @keeps_segments(old self)
+  claim @only_read(old self)
   claim if succeeds { on_card(@medium.writes, @draft) == @segments() }
 
   @medium.write(@draft.block_of(id), @buffer)
@@ -326,7 +326,7 @@ inline fn Store.write_segment(edit self, id: SegmentId) {
 
 // Puts a block of the data area in the buffer.
 pub fn Store.load_data(edit self, block: Blocks) {
-  claim @follows(old self) and @keeps_segments(old self)
+  claim @only_read(old self)
   claim if succeeds { @buffered == :data(block) }
 
   if @buffered == :data(block) { return }

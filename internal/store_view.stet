@@ -82,6 +82,11 @@ pub spec fn Store.keeps_segments(self, earlier: Store) -> Bool {
   @segments() == earlier.segments() and (@is_idle() or not earlier.is_idle())
 }
 
+// Whether some steps have changed nothing, apart from which block is in the buffer.
+pub spec fn Store.only_read(self, earlier: Store) -> Bool {
+  @follows(earlier) and @keeps_segments(earlier)
+}
+
 proof fn idle_has_saved_segments(store: Store) {
   about store.saved_segments()
   claim if store.is_idle() { store.segments() == store.saved_segments() }
