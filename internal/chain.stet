@@ -7,7 +7,7 @@ import ./outline
 import ./problem { Problem }
 import ./root { min_runs }
 import ./run { Name, Run, entry_size }
-import ./segment { SegmentId, max_runs }
+import ./segment { Segment, SegmentId, max_runs }
 import ./store { Store }
 
 // Where a run is stored.
@@ -53,7 +53,7 @@ pub fn exchange(edit store: Store, place: Place, run: Run) -> Run {
 }
 
 // Replaces a segment's runs `from..to` with one run.
-inline fn put(edit store: Store, id: SegmentId, from: Int, to: Int, run: Run) {
+fn put(edit store: Store, id: SegmentId, from: Int, to: Int, run: Run) {
   require run.is_trimmed()
   spec was = old store
 
@@ -84,7 +84,7 @@ fn cut(edit store: Store, id: SegmentId, index: Int) -> Run {
 
   store.load(id)
   run = segment.get(store.buffer, index)
-  store.update(id, (edit block) => segment.splice(edit block, index, index + 1, []))
+  splice(edit store, id, index, index + 1, [])
   store.outline = proof_only(store.outline.spliced(id, index, index + 1, []))
   proof if store.is_faithful()
       and was.outline.describes(was.segments())
@@ -143,12 +143,9 @@ fn split(edit store: Store, id: SegmentId, kept: Int) -> SegmentId {
 
   upper = store.claim_segment()
   store.duplicate(id, upper)
-  store.update(upper, (edit block) => segment.splice(edit block, 0, kept, []))
-  store.update(id, (edit block) => {
-    segment.splice(edit block, kept, max_runs, [])
-    segment.set_next(edit block, upper)
-  })
-
+  splice(edit store, upper, 0, kept, [])
+  splice(edit store, id, kept, max_runs, [])
+  link(edit store, id, upper)
   store.outline = proof_only(store.outline.split(id, kept, upper))
   proof if store.is_faithful() and is_ready {
     outline.after_split(was.outline, was.segments(), id, kept, upper, store.segments())
@@ -184,7 +181,7 @@ pub fn remove_after(edit store: Store, place: Place) -> Run {
   } else {
     // Only the last segment is ever thin enough to be emptied.
     store.release_segment(following)
-    store.update(place.segment, (edit block) => segment.set_next(edit block, none))
+    link(edit store, place.segment, none)
     proof if store.is_faithful() and is_sound(was) and at >= 0 {
       outline.after_emptying(
         was.outline,
@@ -267,11 +264,39 @@ fn merge(edit store: Store, id: SegmentId, count: Int, following: SegmentId) -> 
   store.load(following)
   if count + segment.count(store.buffer) > max_runs { return false }
   store.duplicate(following, id)
-  store.update(id, (edit block) => segment.splice(edit block, 0, 0, aside[..size]))
+  splice(edit store, id, 0, 0, aside[..size])
   store.release_segment(following)
   proof if store.is_faithful() and is_ready {
     outline.after_merge(was.outline, was.segments(), id, following, store.segments())
   }
 
   true
+}
+
+fn splice(edit store: Store, id: SegmentId, from: Int, to: Int, added: [u8]) {
+  require added.size % entry_size == 0
+  spec was = (old store).segments()
+
+  claim store.follows(old store)
+  claim if succeeds {
+    id < was.size and store.segments() == was.with_item_at(id, segment.stored_in(store.buffer))
+  }
+
+  claim if succeeds and store.trusts(was[id]) {
+    segment.is_spliced(was[id], from, to, segment.runs_in(added), store.segments()[id])
+  }
+
+  store.update(id, (edit block) => segment.splice(edit block, from, to, added))
+}
+
+fn link(edit store: Store, id: SegmentId, next: SegmentId?) {
+  spec was = (old store).segments()
+
+  claim store.follows(old store)
+  claim if succeeds { id < was.size }
+  claim if succeeds and store.trusts(was[id]) {
+    store.segments() == was.with_item_at(id, Segment { ..was[id], next: segment.encode_link(next) })
+  }
+
+  store.update(id, (edit block) => segment.set_next(edit block, next))
 }

@@ -82,6 +82,7 @@ pub fn Cursor.next(edit self, edit store: Store) -> Run? {
   // It gives each of the directory's runs in turn.
   spec passed = (old self).passed(old store)
   claim store.only_read(old store)
+  claim never fails Problem.no_room
   claim if succeeds and store.is_faithful() and is_sound(old store) and passed >= 0 {
     match result {
       some(run) => store.outline.runs.get(passed) == run

@@ -1,5 +1,7 @@
 // The steps in a file's life. Those that edit the directory are parts of a change.
 
+import ../card { block_size }
+import ./coverage { has_file, replaces }
 import ./directory { Site }
 import ./placement { Length }
 import ./problem { Problem }
@@ -16,6 +18,66 @@ pub fn Bookmark.at(site: Site) -> Bookmark {
   Bookmark { run: site.run, segment: site.place.segment }
 }
 
+// Whether the directory is sound, and no two finished files have the same name.
+pub spec fn is_sound(store: Store) -> Bool {
+  directory.is_sound(store) and has_distinct_names(store.outline.runs)
+}
+
+spec fn has_distinct_names(runs: [Run]) -> Bool {
+  opaque
+
+  every one: Run {
+    every other: Run {
+      if has_file(runs, one)
+          and has_file(runs, other)
+          and one.content is :finished(name, _)
+          and is_take(other, name.bytes()) {
+        one == other
+      }
+    }
+  }
+}
+
+// Whether a run is the finished file of a name.
+pub spec fn is_take(run: Run, name: [u8]) -> Bool {
+  run.content is :finished(found, _) and found.bytes() == name
+}
+
+// Whether a store that was sound still is, and has just one file in place of another.
+pub spec fn has_replaced(was: Store, gone: Run, added: Run, now: Store) -> Bool {
+  is_sound(now) and replaces(was.outline.runs, gone, added, now.outline.runs)
+}
+
+// Stands for no file in `has_replaced`.
+pub spec fn nothing() -> Run { Run.gap(0, 1) }
+
+// What an unfinished file becomes when it's closed with `size` bytes.
+pub spec fn is_finished_as(file: Run, size: Int, run: Run) -> Bool {
+  file.content is :unfinished(name)
+    and run.content is :finished(found, bytes)
+    and found == name
+    and bytes == size
+    and run.start == file.start
+    and run.stamp == file.stamp
+    and run.is_trimmed()
+}
+
+// Whether the only difference in the files is that one has been finished, and its old take has
+// gone.
+pub spec fn has_closed(was: [Run], file: Run, size: Int, now: [Run]) -> Bool {
+  file.content is :unfinished(name) and every run: Run {
+    has_file(now, run)
+      == (is_finished_as(file, size, run)
+        or (has_file(was, run) and run != file and not is_take(run, name.bytes())))
+  }
+}
+
+pub spec fn has_only_takes(was: [Run], now: [Run]) -> Bool {
+  every run: Run {
+    has_file(now, run) == (has_file(was, run) and run.content is :finished(_, _))
+  }
+}
+
 // Sets blocks aside for a new file, which is unfinished until `finish`.
 pub fn begin(edit store: Store, name: Name, length: Length) -> Bookmark {
   // The file goes in the gap that was chosen for its length.
@@ -23,6 +85,14 @@ pub fn begin(edit store: Store, name: Name, length: Length) -> Bookmark {
     last placement.choose_gap(_, length) returned chosen
       and chosen == site
       and file.start == site.run.start
+  }
+
+  spec was = old store
+  claim store.follows(was)
+  claim if succeeds { result.run.content == :unfinished(name) }
+  claim if succeeds and store.is_faithful() and is_sound(was) {
+    has_replaced(was, nothing(), result.run, store)
+      and placement.is_placed(was.outline.runs, result.run, length)
   }
 
   site = placement.choose_gap(edit store, length)
@@ -45,6 +115,17 @@ pub fn begin(edit store: Store, name: Name, length: Length) -> Bookmark {
 // Lends an unfinished file enough of the gap behind it to hold `size` bytes, and then some.
 pub fn extend(edit store: Store, file: Bookmark, size: Size) -> Bookmark {
   require file.run.content is :unfinished(_)
+  spec was = old store
+
+  claim store.follows(was)
+  claim if succeeds {
+    result.run == Run { ..file.run, end: result.run.end }
+      and size <= result.run.blocks() * block_size
+  }
+
+  claim if succeeds and store.is_faithful() and is_sound(was) {
+    has_file(was.outline.runs, file.run) and has_replaced(was, file.run, result.run, store)
+  }
 
   site = site_of(edit store, file)
   needed_end = file.run.start + blocks_for(size)
@@ -65,6 +146,19 @@ pub fn finish(edit store: Store, file: Bookmark, size: Size) {
 
   claim before directory.occupy(_, site, _) { site.run == file.run }
 
+  spec was = old store
+  claim store.keeps_saved(was) and store.only_wrote(was, file.run.start, file.run.start + 1)
+  claim if size > 0 { store.data() == was.data() }
+  claim if store.is_faithful() and is_sound(was) and not has_file(was.outline.runs, file.run) {
+    fails and store.data() == was.data()
+  }
+
+  claim if succeeds and store.is_faithful() and is_sound(was) {
+    is_sound(store)
+      and has_file(was.outline.runs, file.run)
+      and has_closed(was.outline.runs, file.run, size, store.outline.runs)
+  }
+
   :unfinished(name) = file.run.content else never
   if named(edit store, name) is some(old_take) { directory.release(edit store, old_take) }
   finished = Run {
@@ -74,7 +168,17 @@ pub fn finish(edit store: Store, file: Bookmark, size: Size) {
   }
 
   site = site_of(edit store, file)
+  spec freed = store
   directory.occupy(edit store, site, finished)
+  prove if store.is_faithful() and is_sound(was) {
+    is_sound(freed) and every run: Run {
+      has_file(freed.outline.runs, run)
+        == (has_file(was.outline.runs, run) and not is_take(run, name.bytes()))
+    }
+  }
+
+  prove every run: Run { is_finished_as(file.run, size, run) == (run == finished) }
+  prove if store.is_faithful() and is_sound(was) { is_sound(store) }
 
   // An empty file still has a block, which would otherwise hold whatever was there before.
   if size == 0 { store.write_part(finished.start, 0, []) }
@@ -83,6 +187,10 @@ pub fn finish(edit store: Store, file: Bookmark, size: Size) {
 // Turns an unfinished file into a gap.
 pub fn discard(edit store: Store, file: Bookmark) {
   claim before directory.release(_, site) { site.run == file.run }
+  claim store.follows(old store)
+  claim if succeeds and store.is_faithful() and is_sound(old store) and not file.run.is_gap() {
+    has_replaced(old store, file.run, nothing(), store)
+  }
 
   site = directory.find(edit store, run => run == file.run) else fail Problem.stale
   directory.release(edit store, site)
@@ -92,8 +200,24 @@ pub fn discard(edit store: Store, file: Bookmark) {
 pub fn drop_unfinished(edit store: Store) -> Int {
   claim before directory.release(_, site) { site.run.content is :unfinished(_) }
 
+  // Every finished file stays, and nothing else does.
+  spec was = old store
+  claim store.follows(was)
+  claim if succeeds and store.is_faithful() and is_sound(was) {
+    is_sound(store) and has_only_takes(was.outline.runs, store.outline.runs)
+  }
+
   var dropped = 0
   while directory.find(edit store, run => run.content is :unfinished(_)) is some(site) {
+    invariant store.follows(was)
+    invariant if store.is_faithful() and is_sound(was) {
+      is_sound(store) and every run: Run {
+        if run.content is :finished(_, _) {
+          has_file(store.outline.runs, run) == has_file(was.outline.runs, run)
+        }
+      }
+    }
+
     // A card that silently ignores writes would otherwise keep this going forever.
     if dropped >= file_limit { fail Problem.damaged }
     directory.release(edit store, site)
@@ -109,12 +233,24 @@ pub fn named(edit store: Store, name: Name) -> Site? {
     site.run.content is :finished(found, _) and found == name
   }
 
+  claim store.only_read(old store)
+  claim if succeeds and store.is_faithful() and directory.is_sound(old store) {
+    match result {
+      some(site) => site.is_whole(store)
+      none => every run in store.outline.runs { not is_take(run, name.bytes()) }
+    }
+  }
+
   directory.find(edit store, run => run.content is :finished(found, _) and found == name)
 }
 
 // Finds a file that was seen earlier, and fails if it's no longer there.
 fn site_of(edit store: Store, file: Bookmark) -> Site {
   claim if succeeds { result.run == file.run }
+  claim store.only_read(old store)
+  claim if succeeds and store.is_faithful() and directory.is_sound(old store) {
+    result.is_in(store)
+  }
 
   directory.find_again(edit store, file.run, file.segment) else fail Problem.stale
 }
@@ -122,5 +258,10 @@ fn site_of(edit store: Store, file: Bookmark) -> Site {
 // Fails if a file has gone since the directory was at version `seen`, and otherwise returns the
 // segment that it's in. It only has to look if the directory has changed.
 pub fn confirm(edit store: Store, file: Bookmark, seen: Version) -> SegmentId {
+  claim store.only_read(old store)
+  claim if succeeds and store.is_faithful() and directory.is_sound(old store) {
+    seen == store.version() or store.outline.runs.has(file.run)
+  }
+
   if seen == store.version() { file.segment } else { site_of(edit store, file).place.segment }
 }

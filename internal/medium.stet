@@ -44,9 +44,10 @@ pub spec fn Medium.agrees(self, block: Int, bytes: [u8]) -> Bool {
   if @at(block) is some(written) { bytes == written } else { true }
 }
 
-pub inline fn Medium.read(edit self, first: Blocks, edit into: [u8]) {
+pub fn Medium.read(edit self, first: Blocks, edit into: [u8]) {
   claim Card.read.calls.size == 1 and Card.read(first) called
   claim if succeeds { Card.read returned _ }
+  claim old @is_faithful or not @is_faithful
   claim if succeeds and @is_faithful and into.size == block_size { @agrees(first, into) }
 
   Card.read(first, edit into)
@@ -57,7 +58,7 @@ pub inline fn Medium.read(edit self, first: Blocks, edit into: [u8]) {
   )
 }
 
-pub inline fn Medium.write(edit self, first: Blocks, bytes: [u8]) {
+pub fn Medium.write(edit self, first: Blocks, bytes: [u8]) {
   claim before Card.write(to, sent) { to == first and sent == bytes }
   claim if succeeds { Card.write returned _ }
   claim every block: Int {

@@ -60,8 +60,6 @@ spec fn are_in_order(
 // Whether every segment of the chain has enough runs, apart from the last and the one called
 // `thin`.
 pub spec fn is_filled(segments: [Segment], thin: Int) -> Bool {
-  opaque
-
   every id in 0..segments.size {
     id == thin or segments[id].next == first_segment or not 0 < segments[id].runs.size < min_runs
   }

@@ -1,6 +1,7 @@
 // Decides where a new file goes, and how many blocks it gets.
 
 import ../card { Blocks, block_size }
+import ./chain
 import ./directory { Cursor, Site }
 import ./problem { Problem }
 import ./run { Run, blocks_for }
@@ -8,6 +9,34 @@ import ./store { Store }
 
 // How many bytes a new file will have.
 pub type Length = known(Size) | unknown
+
+// Whether a gap is one that the spec allows for a new file.
+pub spec fn is_best(runs: [Run], gap: Run, length: Length) -> Bool {
+  gap.is_gap() and runs.has(gap) and match length {
+    :known(size) => holds(gap, size)
+      and every other in runs { not holds(other, size) or gap.blocks() <= other.blocks() }
+    :unknown => every other in runs { not other.is_gap() or other.blocks() <= gap.blocks() }
+  }
+}
+
+pub spec fn has_room(runs: [Run], length: Length) -> Bool {
+  any run in runs {
+    holds(run, if length is :known(size) { size } else { 0 })
+  }
+}
+
+spec fn holds(run: Run, size: Int) -> Bool { run.is_gap() and size <= run.blocks() * block_size }
+
+// Whether a new file is at the front of such a gap, with the blocks it needs or else half of them.
+pub spec fn is_placed(runs: [Run], file: Run, length: Length) -> Bool {
+  any gap in runs {
+    is_best(runs, gap, length) and file.start == gap.start and match length {
+      :known(size) => size <= file.blocks() * block_size
+        and (file.blocks() == 1 or size > (file.blocks() - 1) * block_size)
+      :unknown => file.blocks() == (gap.blocks() + 1) / 2
+    }
+  }
+}
 
 // Returns the smallest gap that holds a file of known length, or the largest gap for a recording.
 // Of equal gaps, the first wins.
@@ -48,10 +77,37 @@ pub fn choose_gap(edit store: Store, length: Length) -> Site {
     }
   }
 
+  // The same goes for all of the directory's gaps, since the walk misses none.
+  spec was = old store
+  spec runs = was.outline.runs
+  claim store.only_read(was)
+  claim if succeeds and store.is_faithful() and directory.is_sound(was) {
+    result.is_in(was) and is_best(runs, result.run, length)
+  }
+
+  claim if fails Problem.no_room and store.is_faithful() and directory.is_sound(was) {
+    not has_room(runs, length)
+  }
+
   var cursor = Cursor(store), best: Site? = none, files = 0
   while cursor.next(edit store) is some(run) {
+    spec passed = cursor.passed(was)
+
     invariant every Cursor.next returned found {
       if found is some(gap) and gap.is_gap() { not is_better(gap, best?.run, length) }
+    }
+
+    invariant store.only_read(was)
+    invariant if store.is_faithful() and directory.is_sound(was) {
+      0 <= passed <= runs.size
+        and (if best is some(site) {
+          runs.get(chain.index_of(was, site.place)) == site.run
+        } else {
+          true
+        })
+        and every at in 0..passed {
+          not runs[at].is_gap() or not is_better(runs[at], best?.run, length)
+        }
     }
 
     if not run.is_gap() {

@@ -50,6 +50,10 @@ pub spec fn stored_in(block: Block) -> Segment {
 
 // The runs that some entries hold.
 pub spec fn runs_in(bytes: [u8]) -> [Run] {
+  opaque
+
+  claim result.size == bytes.size / entry_size
+
   range_list(0, bytes.size / entry_size)
     .map(index => run.stored_in(bytes[index * entry_size..(index + 1) * entry_size]))
 }

@@ -159,7 +159,7 @@ fn Store.write_root(edit self, written: Root, first: RootCopy) {
   @unsettled = none
 }
 
-inline fn Store.write_root_copy(edit self, block: RootCopy) {
+fn Store.write_root_copy(edit self, block: RootCopy) {
   proved require @buffered is :nothing
   claim @only_read(old self)
 
@@ -316,7 +316,7 @@ fn Store.flush(edit self) {
   @buffered = :segment(id)
 }
 
-inline fn Store.write_segment(edit self, id: SegmentId) {
+fn Store.write_segment(edit self, id: SegmentId) {
   proved require @buffered == :unsaved(id) and @draft.block_of(id) != @saved.block_of(id)
   claim @only_read(old self)
   claim if succeeds { on_card(@medium.writes, @draft) == @segments() }

@@ -15,6 +15,8 @@ pub fn append(edit store: Store, run: Run, edit size: Size, bytes: [u8]) {
     run.start <= first and first * block_size + whole.size <= run.end * block_size
   }
 
+  claim store.keeps_saved(old store) and store.keeps_segments(old store)
+  claim store.only_wrote(old store, run.start, run.end)
   claim if succeeds { size == old size + bytes.size }
   claim size <= old size + bytes.size
 
@@ -44,6 +46,7 @@ pub fn append(edit store: Store, run: Run, edit size: Size, bytes: [u8]) {
 // Fills `into` with a run's bytes from `offset` on.
 pub fn read(edit store: Store, run: Run, offset: Size, edit into: [u8]) {
   require offset + into.size <= run.blocks() * block_size
+  claim store.only_read(old store)
 
   (head, body_end) = split_points(offset, into.size)
   if head > 0 {
