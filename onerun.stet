@@ -10,8 +10,9 @@ pub module
 must only panic explicitly
 
 import ./card { Card, CardError, block_size }
+import ./internal/coverage { has_file }
 import ./internal/directory
-import ./internal/files { Bookmark }
+import ./internal/files { Bookmark, has_replaced, nothing }
 import ./internal/placement { Length }
 import ./internal/problem
 import ./internal/root { Layout, Version }
@@ -32,9 +33,44 @@ pub unique type Volume {
   // How many recordings were found unfinished when the card was mounted, and so were lost.
   pub readonly dropped_takes: Int = 0,
 }
+  // Whether a call succeeds or fails, the runs go on covering the data area.
+  claim every pub method {
+    if @goes_on_from(old self) { @is_sound() }
+  }
+
+  // A call that fails leaves every run as it was, though an append may keep a longer loan.
+  claim every pub method except [append] {
+    if fails and @goes_on_from(old self) { @runs() == (old self).runs() }
+  }
+
+  // Listing, opening and reading change no run.
+  claim every pub method except [save, record, create, append, close, discard, remove] {
+    if @goes_on_from(old self) { @runs() == (old self).runs() }
+  }
+
+  // No block of a file is written, except by the two calls that write to their own recording.
+  claim every pub method except [append, close] {
+    if @goes_on_from(old self) { files.keeps_bytes(old @store, nothing(), @store) }
+  }
+
+// The directory, as the proofs see it.
+spec fn Volume.runs(self) -> [Run] { @store.outline.runs }
+
+// Whether the card's chain of segments lists those runs, they cover the data area exactly, and no
+// two finished files have one name.
+spec fn Volume.is_sound(self) -> Bool { @store.is_idle() and files.is_sound(@store) }
+
+// Whether the volume was sound before a call, and each read has given what was last written there.
+spec fn Volume.goes_on_from(self, earlier: Volume) -> Bool {
+  earlier.is_sound() and @store.is_faithful()
+}
 
 // Erases the card's directory, and makes one with room for `max_files` files, finished or not.
 pub fn Volume.format(max_files: FileCount) -> Volume fails Problem | CardError uses Card {
+  claim if succeeds and result.store.is_faithful() {
+    result.is_sound() and result.runs().all(run => run.is_gap())
+  }
+
   layout = Layout.of(Card.block_count(), max_files) else fail Problem.card_too_small
 
   // Going on from the old root makes this one more change, which a power cut can't leave half done.
@@ -46,21 +82,23 @@ pub fn Volume.format(max_files: FileCount) -> Volume fails Problem | CardError u
 // Opens a card that has been formatted, and checks its whole directory. Recordings that were never
 // closed become gaps, and their handles go stale.
 pub fn Volume.mount() -> Volume fails Problem | CardError uses Card {
-  var store = Store.open()
-  if Card.block_count() < store.layout().card_blocks { fail Problem.card_too_small }
+  var volume = Volume { store: Store.open() }
+  volume.recover()
+  volume
+}
 
-  var has_unfinished = false
-  directory.each_run(edit store, found => if found.content is :unfinished(_) {
-    has_unfinished = true
-  })
-
-  dropped_takes = if has_unfinished {
-    store.change((edit draft) => files.drop_unfinished(edit draft))
-  } else {
-    0
+fn Volume.recover(edit self) {
+  // Every finished file stays, with its blocks untouched, and nothing else does.
+  claim if succeeds and @goes_on_from(old self) {
+    @is_sound()
+      and files.has_only_takes((old self).runs(), @runs())
+      and @store.data() == (old @store).data()
   }
 
-  Volume { store, dropped_takes }
+  if Card.block_count() < @store.layout().card_blocks { fail Problem.card_too_small }
+  if files.has_unfinished(edit @store) {
+    @dropped_takes = @store.change((edit draft) => files.drop_unfinished(edit draft))
+  }
 }
 
 // Calls `visit` with every file and gap, in the order of their blocks.
@@ -72,13 +110,12 @@ pub fn Volume.each_run<E>(edit self, visit: fn(Run) fails E) fails E | Problem |
 // Stores a file in the smallest gap that holds it. Any old file of that name is kept until the new
 // one is safely on the card, so there has to be room for both.
 pub fn Volume.save(edit self, name: Str, bytes: [u8]) fails Problem | CardError uses Card {
+  claim if succeeds and @goes_on_from(old self) {
+    files.has_saved((old self).runs(), name.bytes, bytes.size, @runs())
+  }
+
   checked = check_name(name)
-  @store.change((edit draft) => {
-    var size: Size = 0
-    file = files.begin(edit draft, checked, :known(bytes.size))
-    transfer.append(edit draft, file.run, edit size, bytes)
-    files.finish(edit draft, file, size)
-  })
+  @store.change((edit draft) => files.save(edit draft, checked, bytes))
 }
 
 // An unfinished file that's being written. Close it or discard it, or its blocks stay set aside
@@ -98,6 +135,8 @@ pub fn Recording.run(self) -> Run { @bookmark.run }
 // Starts a recording of unknown length, in the first half of the largest gap. If it outgrows
 // that, it borrows more from the gap behind it.
 pub fn Volume.record(edit self, name: Str) -> Recording fails Problem | CardError uses Card {
+  claim if succeeds and @goes_on_from(old self) { @has_begun(old self, result, name, :unknown) }
+
   @begin(check_name(name), :unknown)
 }
 
@@ -105,7 +144,24 @@ pub fn Volume.record(edit self, name: Str) -> Recording fails Problem | CardErro
 // doesn't need the whole file to be in memory.
 pub fn Volume.create(edit self, name: Str, size: Size) -> Recording fails Problem | CardError
     uses Card {
+  claim if succeeds and @goes_on_from(old self) { @has_begun(old self, result, name, :known(size)) }
+
   @begin(check_name(name), :known(size))
+}
+
+// Whether the only difference in the files is an empty recording, in the right gap.
+spec fn Volume.has_begun(
+  self,
+  earlier: Volume,
+  recording: Recording,
+  name: [u8],
+  length: Length,
+) -> Bool {
+  recording.run().content is :unfinished(found)
+    and found.bytes() == name
+    and recording.size == 0
+    and has_replaced(earlier.store, nothing(), recording.run(), @store)
+    and placement.is_placed(earlier.runs(), recording.run(), length)
 }
 
 fn Volume.begin(edit self, name: Name, length: Length) -> Recording {
@@ -130,6 +186,15 @@ pub fn Volume.append(edit self, edit recording: Recording, bytes: [u8]) fails Pr
     target.start == (old recording.bookmark.run).start
   }
 
+  // Only its own run changes, by growing, and no other file's block is written.
+  spec began = (old recording).run()
+  claim recording.run() == Run { ..began, end: recording.run().end }
+    and recording.run().end >= began.end
+  claim if @goes_on_from(old self) and (old self).recognizes(old recording) {
+    (@runs() == (old self).runs() or has_replaced(old @store, began, recording.run(), @store))
+      and files.keeps_bytes(old @store, began, @store)
+  }
+
   @store.settle()
   recording.bookmark.segment = files.confirm(edit @store, recording.bookmark, recording.seen)
   recording.seen = @store.version()
@@ -141,6 +206,18 @@ pub fn Volume.append(edit self, edit recording: Recording, bytes: [u8]) fails Pr
     recording.seen = @store.version()
   }
 
+  prove if @goes_on_from(old self) and (old self).recognizes(old recording) {
+    every other in (old self).runs() {
+      other.is_gap()
+        or other == began
+        or other.end <= began.start
+        or recording.run().end <= other.start
+    }
+  } by {
+    coverage.runs_are_apart(@runs(), @store.layout())
+    coverage.runs_are_apart((old self).runs(), @store.layout())
+  }
+
   var written = recording.size
   transfer.append(edit @store, recording.run(), edit written, bytes) catch e {
     recording.size = written
@@ -150,14 +227,29 @@ pub fn Volume.append(edit self, edit recording: Recording, bytes: [u8]) fails Pr
   recording.size = written
 }
 
+// A handle is only looked up again if the directory's version has changed. This supposes that it
+// isn't from another card whose version happens to be the same.
+spec fn Volume.recognizes(self, recording: Recording) -> Bool {
+  recording.seen != @store.version() or has_file(@runs(), recording.run())
+}
+
 // Makes a recording the finished file of its name, and gives back the blocks that it didn't use
 // and those of the old take, all in one step. If the card fails, the recording stays open.
 pub fn Volume.close(edit self, recording: Recording) fails Problem | CardError uses Card {
+  claim if @goes_on_from(old self) { files.keeps_bytes(old @store, recording.run(), @store) }
+  claim if succeeds and @goes_on_from(old self) {
+    files.has_closed((old self).runs(), recording.run(), recording.size, @runs())
+  }
+
   @store.change((edit draft) => files.finish(edit draft, recording.bookmark, recording.size))
 }
 
 // Gives back all of a recording's blocks, and keeps the old take.
 pub fn Volume.discard(edit self, recording: Recording) fails Problem | CardError uses Card {
+  claim if succeeds and @goes_on_from(old self) {
+    has_replaced(old @store, recording.run(), nothing(), @store)
+  }
+
   @store.change((edit draft) => files.discard(edit draft, recording.bookmark))
 }
 
@@ -167,11 +259,12 @@ pub fn Volume.remove(edit self, name: Str) fails Problem | CardError uses Card {
     site.run.content is :finished(found, _) and found.bytes() == name.bytes
   }
 
+  claim if succeeds and @goes_on_from(old self) {
+    files.has_removed((old self).runs(), name.bytes, @runs())
+  }
+
   checked = check_name(name)
-  @store.change((edit draft) => {
-    site = files.named(edit draft, checked) else fail Problem.not_found
-    directory.release(edit draft, site)
-  })
+  @store.change((edit draft) => files.remove(edit draft, checked))
 }
 
 // A finished file that's open for reading. It needs no closing, and goes stale if its take is
@@ -188,6 +281,10 @@ pub type File {
 pub fn File.run(self) -> Run { @bookmark.run }
 
 pub fn Volume.open(edit self, name: Str) -> File fails Problem | CardError uses Card {
+  claim if succeeds and @goes_on_from(old self) {
+    has_file(@runs(), result.run()) and files.is_take(result.run(), name.bytes)
+  }
+
   site = files.named(edit @store, check_name(name)) else fail Problem.not_found
   :finished(_, size) = site.run.content else never
   File { bookmark: Bookmark.at(site), size, seen: @store.version() }

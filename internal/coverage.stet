@@ -105,3 +105,11 @@ pub proof fn after_releasing(was: [Run], layout: Layout, at: Int, gap: Run, now:
 
   runs_are_apart(was, layout)
 }
+
+// Two files never share a block.
+pub proof fn files_are_apart(runs: [Run], layout: Layout, one: Run, other: Run) {
+  require covers(runs, layout), runs.has(one), runs.has(other)
+  claim one == other or one.end <= other.start or other.end <= one.start
+
+  runs_are_apart(runs, layout)
+}

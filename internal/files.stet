@@ -2,13 +2,14 @@
 
 import ../card { block_size }
 import ./coverage { has_file, replaces }
-import ./directory { Site }
+import ./directory { Cursor, Site }
 import ./placement { Length }
 import ./problem { Problem }
 import ./root { Version, file_limit }
 import ./run { Name, Run, blocks_for }
 import ./segment { SegmentId }
 import ./store { Store }
+import ./transfer
 
 // A file's run, and the segment that it was last seen in. That spares an open file a walk through
 // the whole directory, which could stall its stream.
@@ -75,6 +76,15 @@ pub spec fn has_closed(was: [Run], file: Run, size: Int, now: [Run]) -> Bool {
 pub spec fn has_only_takes(was: [Run], now: [Run]) -> Bool {
   every run: Run {
     has_file(now, run) == (has_file(was, run) and run.content is :finished(_, _))
+  }
+}
+
+// Whether no block has been written of any file that the directory had, apart from one.
+pub spec fn keeps_bytes(was: Store, written: Run, now: Store) -> Bool {
+  every file in was.outline.runs {
+    file.is_gap()
+      or file == written
+      or every block in file.start..file.end { now.data()[block] == was.data()[block] }
   }
 }
 
@@ -149,9 +159,7 @@ pub fn finish(edit store: Store, file: Bookmark, size: Size) {
   spec was = old store
   claim store.keeps_saved(was) and store.only_wrote(was, file.run.start, file.run.start + 1)
   claim if size > 0 { store.data() == was.data() }
-  claim if store.is_faithful() and is_sound(was) and not has_file(was.outline.runs, file.run) {
-    fails and store.data() == was.data()
-  }
+  claim if store.is_faithful() and is_sound(was) { keeps_bytes(was, file.run, store) }
 
   claim if succeeds and store.is_faithful() and is_sound(was) {
     is_sound(store)
@@ -180,8 +188,71 @@ pub fn finish(edit store: Store, file: Bookmark, size: Size) {
   prove every run: Run { is_finished_as(file.run, size, run) == (run == finished) }
   prove if store.is_faithful() and is_sound(was) { is_sound(store) }
 
+  proof if is_sound(was) { coverage.runs_are_apart(was.outline.runs, was.layout()) }
+
   // An empty file still has a block, which would otherwise hold whatever was there before.
   if size == 0 { store.write_part(finished.start, 0, []) }
+}
+
+// Makes a whole file, in place of any other of its name.
+pub fn save(edit store: Store, name: Name, bytes: [u8]) {
+  spec was = old store
+
+  claim store.keeps_saved(was)
+  claim if store.is_faithful() and is_sound(was) { keeps_bytes(was, nothing(), store) }
+  claim if succeeds and store.is_faithful() and is_sound(was) {
+    is_sound(store) and has_saved(was.outline.runs, name.bytes(), bytes.size, store.outline.runs)
+  }
+
+  var size: Size = 0
+  file = begin(edit store, name, :known(bytes.size))
+  proof if store.is_faithful() and is_sound(was) {
+    coverage.runs_are_apart(was.outline.runs, was.layout())
+  }
+
+  prove if store.is_faithful() and is_sound(was) {
+    every other in was.outline.runs {
+      other.is_gap() or other.end <= file.run.start or file.run.end <= other.start
+    }
+  }
+
+  transfer.append(edit store, file.run, edit size, bytes)
+  finish(edit store, file, size)
+  spec finished = Run { ..file.run, content: :finished(name, size) }
+  prove if store.is_faithful() and is_sound(was) { store.outline.runs.has(finished) }
+  prove if store.is_faithful() and is_sound(was) {
+    placement.is_placed(was.outline.runs, finished, :known(size))
+  }
+}
+
+// Whether the only difference in the files is a new take, in the right gap and in place of the old.
+pub spec fn has_saved(was: [Run], name: [u8], size: Size, now: [Run]) -> Bool {
+  any saved in now {
+    saved.content is :finished(found, bytes)
+      and found.bytes() == name
+      and bytes == size
+      and placement.is_placed(was, saved, :known(size))
+      and every run: Run {
+        has_file(now, run) == (run == saved or (has_file(was, run) and not is_take(run, name)))
+      }
+  }
+}
+
+// Turns the finished file of a name into a gap.
+pub fn remove(edit store: Store, name: Name) {
+  claim store.follows(old store)
+  claim if succeeds and store.is_faithful() and is_sound(old store) {
+    is_sound(store) and has_removed((old store).outline.runs, name.bytes(), store.outline.runs)
+  }
+
+  site = named(edit store, name) else fail Problem.not_found
+  directory.release(edit store, site)
+}
+
+pub spec fn has_removed(was: [Run], name: [u8], now: [Run]) -> Bool {
+  every run: Run {
+    has_file(now, run) == (has_file(was, run) and not is_take(run, name))
+  }
 }
 
 // Turns an unfinished file into a gap.
@@ -194,6 +265,32 @@ pub fn discard(edit store: Store, file: Bookmark) {
 
   site = directory.find(edit store, run => run == file.run) else fail Problem.stale
   directory.release(edit store, site)
+}
+
+// This walks to the end of the directory, and so checks all of it.
+pub fn has_unfinished(edit store: Store) -> Bool {
+  spec was = old store
+
+  claim if succeeds { last Cursor.next returned none }
+  claim store.only_read(was)
+  claim if succeeds and store.is_faithful() and is_sound(was) and not result {
+    every run in was.outline.runs { run.content is not :unfinished(_) }
+  }
+
+  var cursor = Cursor(store), is_found = false
+  while cursor.next(edit store) is some(run) {
+    invariant store.only_read(was)
+    invariant if store.is_faithful() and is_sound(was) {
+      0 <= cursor.passed(was) <= was.outline.runs.size
+        and (is_found or every at in 0..cursor.passed(was) {
+          was.outline.runs[at].content is not :unfinished(_)
+        })
+    }
+
+    if run.content is :unfinished(_) { is_found = true }
+  }
+
+  is_found
 }
 
 // Turns every unfinished file into a gap, and returns how many there were.
