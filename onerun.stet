@@ -50,7 +50,7 @@ pub unique type Volume {
 
   // No block of a file is written, except by the two calls that write to their own recording.
   claim every pub method except [append, close] {
-    if @goes_on_from(old self) { files.keeps_bytes(old @store, nothing(), @store) }
+    if @goes_on_from(old self) { files.keeps_others(old @store, nothing(), @store) }
   }
 
 // The directory, as the proofs see it.
@@ -112,6 +112,7 @@ pub fn Volume.each_run<E>(edit self, visit: fn(Run) fails E) fails E | Problem |
 pub fn Volume.save(edit self, name: Str, bytes: [u8]) fails Problem | CardError uses Card {
   claim if succeeds and @goes_on_from(old self) {
     files.has_saved((old self).runs(), name.bytes, bytes.size, @runs())
+      and files.plays(@store, name.bytes, bytes)
   }
 
   checked = check_name(name)
@@ -192,7 +193,13 @@ pub fn Volume.append(edit self, edit recording: Recording, bytes: [u8]) fails Pr
     and recording.run().end >= began.end
   claim if @goes_on_from(old self) and (old self).recognizes(old recording) {
     (@runs() == (old self).runs() or has_replaced(old @store, began, recording.run(), @store))
-      and files.keeps_bytes(old @store, began, @store)
+      and files.keeps_others(old @store, began, @store)
+  }
+
+  // Even after a failure, the card has each byte that `size` counts, and zeros after them.
+  claim if succeeds { recording.size == old recording.size + bytes.size }
+  claim if @goes_on_from(old self) {
+    transfer.has_appended(old @store, began, old recording.size, bytes, recording.size, @store)
   }
 
   @store.settle()
@@ -236,10 +243,15 @@ spec fn Volume.recognizes(self, recording: Recording) -> Bool {
 // Makes a recording the finished file of its name, and gives back the blocks that it didn't use
 // and those of the old take, all in one step. If the card fails, the recording stays open.
 pub fn Volume.close(edit self, recording: Recording) fails Problem | CardError uses Card {
-  claim if @goes_on_from(old self) { files.keeps_bytes(old @store, recording.run(), @store) }
+  claim if @goes_on_from(old self) { files.keeps_others(old @store, recording.run(), @store) }
   claim if succeeds and @goes_on_from(old self) {
     files.has_closed((old self).runs(), recording.run(), recording.size, @runs())
   }
+
+  // The bytes are left as they were recorded, and an empty file's block is zeros.
+  spec start = recording.run().start * block_size
+  claim if recording.size > 0 and (old self).is_sound() { @store.data() == (old @store).data() }
+  claim if succeeds and recording.size == 0 { @store.has_zeros(start, start + block_size) }
 
   @store.change((edit draft) => files.finish(edit draft, recording.bookmark, recording.size))
 }
@@ -285,6 +297,10 @@ pub fn Volume.open(edit self, name: Str) -> File fails Problem | CardError uses 
     has_file(@runs(), result.run()) and files.is_take(result.run(), name.bytes)
   }
 
+  claim if succeeds {
+    result.run().content is :finished(_, size) and result.size == size and result.position == 0
+  }
+
   site = files.named(edit @store, check_name(name)) else fail Problem.not_found
   :finished(_, size) = site.run.content else never
   File { bookmark: Bookmark.at(site), size, seen: @store.version() }
@@ -294,6 +310,15 @@ pub fn Volume.open(edit self, name: Str) -> File fails Problem | CardError uses 
 // the end of the file. If it fails, the position hasn't moved.
 pub fn Volume.read(edit self, edit file: File, edit into: [u8]) -> Size fails Problem | CardError
     uses Card {
+  // It gives the bytes that were last written to those places in the file's blocks.
+  spec start = (old file).run().start * block_size + old file.position
+  claim if succeeds and @store.is_faithful() {
+    result <= into.size and @store.agrees(start, into[..result])
+  }
+
+  claim if succeeds { result == min(into.size, file.size - old file.position) }
+  claim file.position == old file.position + if succeeds { result } else { 0 }
+
   file.bookmark.segment = files.confirm(edit @store, file.bookmark, file.seen)
   file.seen = @store.version()
   count = min(into.size, file.size - file.position)

@@ -80,7 +80,7 @@ pub spec fn has_only_takes(was: [Run], now: [Run]) -> Bool {
 }
 
 // Whether no block has been written of any file that the directory had, apart from one.
-pub spec fn keeps_bytes(was: Store, written: Run, now: Store) -> Bool {
+pub spec fn keeps_others(was: Store, written: Run, now: Store) -> Bool {
   every file in was.outline.runs {
     file.is_gap()
       or file == written
@@ -159,7 +159,11 @@ pub fn finish(edit store: Store, file: Bookmark, size: Size) {
   spec was = old store
   claim store.keeps_saved(was) and store.only_wrote(was, file.run.start, file.run.start + 1)
   claim if size > 0 { store.data() == was.data() }
-  claim if store.is_faithful() and is_sound(was) { keeps_bytes(was, file.run, store) }
+  claim if succeeds and size == 0 {
+    store.has_zeros(file.run.start * block_size, (file.run.start + 1) * block_size)
+  }
+
+  claim if store.is_faithful() and is_sound(was) { keeps_others(was, file.run, store) }
 
   claim if succeeds and store.is_faithful() and is_sound(was) {
     is_sound(store)
@@ -199,10 +203,12 @@ pub fn save(edit store: Store, name: Name, bytes: [u8]) {
   spec was = old store
 
   claim store.keeps_saved(was)
-  claim if store.is_faithful() and is_sound(was) { keeps_bytes(was, nothing(), store) }
+  claim if store.is_faithful() and is_sound(was) { keeps_others(was, nothing(), store) }
   claim if succeeds and store.is_faithful() and is_sound(was) {
     is_sound(store) and has_saved(was.outline.runs, name.bytes(), bytes.size, store.outline.runs)
   }
+
+  claim if succeeds and store.is_faithful() and is_sound(was) { plays(store, name.bytes(), bytes) }
 
   var size: Size = 0
   file = begin(edit store, name, :known(bytes.size))
@@ -222,6 +228,16 @@ pub fn save(edit store: Store, name: Name, bytes: [u8]) {
   prove if store.is_faithful() and is_sound(was) { store.outline.runs.has(finished) }
   prove if store.is_faithful() and is_sound(was) {
     placement.is_placed(was.outline.runs, finished, :known(size))
+  }
+}
+
+// Whether the blocks of a name's take have some bytes, and then only zeros.
+pub spec fn plays(store: Store, name: [u8], bytes: [u8]) -> Bool {
+  every run in store.outline.runs {
+    start = run.start * block_size
+    if is_take(run, name) {
+      store.has_bytes(start, bytes) and store.has_zeros(start + bytes.size, run.end * block_size)
+    }
   }
 }
 

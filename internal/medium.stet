@@ -44,18 +44,21 @@ pub spec fn Medium.agrees(self, block: Int, bytes: [u8]) -> Bool {
   if @at(block) is some(written) { bytes == written } else { true }
 }
 
+// The same for each block of a transfer.
+pub spec fn Medium.agrees_all(self, first: Int, bytes: [u8]) -> Bool {
+  every block in first..first + bytes.size / block_size {
+    @agrees(block, bytes[(block - first) * block_size..(block - first + 1) * block_size])
+  }
+}
+
 pub fn Medium.read(edit self, first: Blocks, edit into: [u8]) {
   claim Card.read.calls.size == 1 and Card.read(first) called
   claim if succeeds { Card.read returned _ }
-  claim old @is_faithful or not @is_faithful
+  claim @is_faithful == (old @is_faithful and (fails or @agrees_all(first, into)))
   claim if succeeds and @is_faithful and into.size == block_size { @agrees(first, into) }
 
   Card.read(first, edit into)
-  @is_faithful = proof_only(
-    @is_faithful and every index in 0..into.size / block_size {
-      @agrees(first + index, into[index * block_size..(index + 1) * block_size])
-    }
-  )
+  @is_faithful = proof_only(@is_faithful and @agrees_all(first, into))
 }
 
 pub fn Medium.write(edit self, first: Blocks, bytes: [u8]) {

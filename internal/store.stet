@@ -328,6 +328,7 @@ fn Store.write_segment(edit self, id: SegmentId) {
 pub fn Store.load_data(edit self, block: Blocks) {
   claim @only_read(old self)
   claim if succeeds { @buffered == :data(block) }
+  claim if succeeds and @is_faithful() { @agrees(block * block_size, @buffer) }
 
   if @buffered == :data(block) { return }
   @flush()
@@ -343,6 +344,13 @@ pub fn Store.write_part(edit self, block: Blocks, at: Size, part: [u8]) {
   claim @keeps_saved(old self) and @keeps_segments(old self)
   claim @only_wrote(old self, block, block + 1)
 
+  spec start = block * block_size
+  claim if succeeds {
+    @has_bytes(start + at, part) and @has_zeros(start + at + part.size, start + block_size)
+  }
+
+  claim if succeeds and @is_faithful() { @keeps_bytes(old self, start, start + at) }
+
   // Any other write is of a segment, to make room in the buffer.
   claim if succeeds {
     last Card.write(first, sent) returned _ and first == block and sent.size == block_size
@@ -353,8 +361,19 @@ pub fn Store.write_part(edit self, block: Blocks, at: Size, part: [u8]) {
   @buffered = :nothing
   @buffer[at..at + part.size].copy_from(part)
   @buffer[at + part.size..].fill(0)
-  @medium.write(block, @buffer)
+  @write_data(block)
   @buffered = :data(block)
+}
+
+fn Store.write_data(edit self, block: Blocks) {
+  proved require @buffered is :nothing and block >= @layout().data_start()
+  claim @keeps_saved(old self) and @keeps_segments(old self)
+  claim @only_wrote(old self, block, block + 1)
+  claim if succeeds {
+    @medium.at(block) == @buffer[..] and @has_bytes(block * block_size, @buffer)
+  }
+
+  @medium.write(block, @buffer)
 }
 
 // Writes whole data blocks straight from the caller's memory.
@@ -362,6 +381,11 @@ pub fn Store.write_blocks(edit self, first: Blocks, bytes: [u8]) {
   claim before Card.write(to, sent) { to == first and sent == bytes }
   claim @keeps_saved(old self) and @keeps_segments(old self)
   claim @only_wrote(old self, first, first + bytes.size / block_size)
+  claim if succeeds
+      and bytes.size % block_size == 0
+      and first * block_size + bytes.size <= 1 << 41 {
+    @has_bytes(first * block_size, bytes)
+  }
 
   @check_is_data(first)
   if @buffered is :data(block) and 0 <= (block - first) * block_size < bytes.size {
@@ -369,6 +393,16 @@ pub fn Store.write_blocks(edit self, first: Blocks, bytes: [u8]) {
   }
 
   @medium.write(first, bytes)
+}
+
+// Reads whole data blocks straight into the caller's memory.
+pub fn Store.read_blocks(edit self, first: Blocks, edit into: [u8]) {
+  claim @only_read(old self)
+  claim if succeeds and @is_faithful() and into.size % block_size == 0 {
+    @agrees(first * block_size, into)
+  }
+
+  @medium.read(first, edit into)
 }
 
 // A run that reached into the directory could only come from a damaged card, or from another one.

@@ -54,6 +54,42 @@ spec fn data_from(writes: [Write], start: Int) -> [[u8]?] {
     .map(block => if block >= start { medium.latest(writes, block) } else { none })
 }
 
+// The same for one byte, whose offset is from the start of the card.
+pub spec fn Store.byte_at(self, offset: Int) -> u8? { byte_in(@data(), offset) }
+
+spec fn byte_in(data: [[u8]?], offset: Int) -> u8? {
+  if not 0 <= offset < data.size * block_size { return none }
+  (try data[offset / block_size]).get(offset % block_size)
+}
+
+// Whether some bytes have been written at an offset.
+pub spec fn Store.has_bytes(self, start: Int, bytes: [u8]) -> Bool {
+  every offset in start..start + bytes.size { @byte_at(offset) == bytes[offset - start] }
+}
+
+// Whether they're the bytes at an offset, as far as those are known.
+pub spec fn Store.agrees(self, start: Int, bytes: [u8]) -> Bool {
+  every offset in start..start + bytes.size {
+    @byte_at(offset) is none or @byte_at(offset) == bytes[offset - start]
+  }
+}
+
+pub spec fn Store.has_zeros(self, start: Int, end: Int) -> Bool {
+  every offset in start..end { @byte_at(offset) == 0 }
+}
+
+// Whether any block that an offset is part way through has only zeros from there on.
+pub spec fn Store.is_padded(self, offset: Int) -> Bool {
+  offset % block_size == 0 or @has_zeros(offset, offset - offset % block_size + block_size)
+}
+
+// Whether each byte in `start..end` that was known is still there.
+pub spec fn Store.keeps_bytes(self, earlier: Store, start: Int, end: Int) -> Bool {
+  every offset in start..end {
+    earlier.byte_at(offset) is none or @byte_at(offset) == earlier.byte_at(offset)
+  }
+}
+
 // Whether some steps of a change have left the saved directory alone.
 pub spec fn Store.keeps_saved(self, earlier: Store) -> Bool {
   (earlier.is_faithful() or not @is_faithful())

@@ -1,9 +1,26 @@
 // Moves a file's bytes. Whole blocks go between the card and the caller's memory in one transfer,
 // and only a part block at either end passes through the store's buffer.
 
-import ../card { Card, block_size }
+import ../card { block_size }
 import ./run { Run }
 import ./store { Store }
+
+// Whether a run that had `was_size` bytes now has `size`, which are those and then the ones that
+// were added. It may have lost a part block, but no more.
+pub spec fn has_appended(
+  was: Store,
+  run: Run,
+  was_size: Int,
+  added: [u8],
+  size: Int,
+  now: Store,
+) -> Bool {
+  start = run.start * block_size
+  was_size - was_size % block_size <= size <= was_size + added.size
+    and now.keeps_bytes(was, start, start + min(was_size, size))
+    and (size <= was_size or now.has_bytes(start + was_size, added[..size - was_size]))
+    and (now.is_padded(start + size) or not was.is_padded(start + was_size))
+}
 
 // Adds bytes to the `size` that a run already has. If the card fails, `size` is how many are safe.
 pub fn append(edit store: Store, run: Run, edit size: Size, bytes: [u8]) {
@@ -19,6 +36,7 @@ pub fn append(edit store: Store, run: Run, edit size: Size, bytes: [u8]) {
   claim store.only_wrote(old store, run.start, run.end)
   claim if succeeds { size == old size + bytes.size }
   claim size <= old size + bytes.size
+  claim if store.is_faithful() { has_appended(old store, run, old size, bytes, size, store) }
 
   used = size % block_size
   (head, body_end) = split_points(size, bytes.size)
@@ -47,6 +65,7 @@ pub fn append(edit store: Store, run: Run, edit size: Size, bytes: [u8]) {
 pub fn read(edit store: Store, run: Run, offset: Size, edit into: [u8]) {
   require offset + into.size <= run.blocks() * block_size
   claim store.only_read(old store)
+  claim if succeeds and store.is_faithful() { store.agrees(run.start * block_size + offset, into) }
 
   (head, body_end) = split_points(offset, into.size)
   if head > 0 {
@@ -55,7 +74,7 @@ pub fn read(edit store: Store, run: Run, offset: Size, edit into: [u8]) {
   }
 
   if body_end > head {
-    Card.read(run.start + (offset + head) / block_size, edit into[head..body_end])
+    store.read_blocks(run.start + (offset + head) / block_size, edit into[head..body_end])
   }
 
   tail = into.size - body_end

@@ -1,5 +1,5 @@
 import random
-import ../card { CardError }
+import ../card { Card, CardError }
 import ../tests/test_card { TestCard }
 import ./root { Layout }
 
