@@ -33,9 +33,19 @@ pub unique type Volume {
   // How many recordings were found unfinished when the card was mounted, and so were lost.
   pub readonly dropped_takes: Int = 0,
 }
+  claim every pub method { (old self).is_faithful() or not @is_faithful() }
+
   // Whether a call succeeds or fails, the runs go on covering the data area.
   claim every pub method {
     if @goes_on_from(old self) { @is_sound() }
+  }
+
+  // Once a call has succeeded, the next mount will find the directory as the call left it.
+  claim every pub method {
+    if succeeds and old @store.is_rooted { @store.is_rooted }
+  }
+  claim every pub method except [each_run, append, open, read] {
+    if succeeds { @store.is_rooted }
   }
 
   // A call that fails leaves every run as it was, though an append may keep a longer loan.
@@ -54,21 +64,22 @@ pub unique type Volume {
   }
 
 // The directory, as the proofs see it.
-spec fn Volume.runs(self) -> [Run] { @store.outline.runs }
+internal spec fn Volume.runs(self) -> [Run] { @store.outline.runs }
 
 // Whether the card's chain of segments lists those runs, they cover the data area exactly, and no
 // two finished files have one name.
-spec fn Volume.is_sound(self) -> Bool { @store.is_idle() and files.is_sound(@store) }
+internal spec fn Volume.is_sound(self) -> Bool { @store.is_idle() and files.is_sound(@store) }
 
-// Whether the volume was sound before a call, and each read has given what was last written there.
-spec fn Volume.goes_on_from(self, earlier: Volume) -> Bool {
-  earlier.is_sound() and @store.is_faithful()
-}
+// Whether each read of the card has given what was last written there.
+internal spec fn Volume.is_faithful(self) -> Bool { @store.is_faithful() }
+
+// What the claims about a call suppose.
+spec fn Volume.goes_on_from(self, earlier: Volume) -> Bool { earlier.is_sound() and @is_faithful() }
 
 // Erases the card's directory, and makes one with room for `max_files` files, finished or not.
 pub fn Volume.format(max_files: FileCount) -> Volume fails Problem | CardError uses Card {
-  claim if succeeds and result.store.is_faithful() {
-    result.is_sound() and result.runs().all(run => run.is_gap())
+  claim if succeeds and result.is_faithful() {
+    result.is_sound() and result.store.is_rooted and result.runs().all(run => run.is_gap())
   }
 
   layout = Layout.of(Card.block_count(), max_files) else fail Problem.card_too_small
@@ -82,23 +93,30 @@ pub fn Volume.format(max_files: FileCount) -> Volume fails Problem | CardError u
 // Opens a card that has been formatted, and checks its whole directory. Recordings that were never
 // closed become gaps, and their handles go stale.
 pub fn Volume.mount() -> Volume fails Problem | CardError uses Card {
-  var volume = Volume { store: Store.open() }
-  volume.recover()
-  volume
+  Volume.mount_after(proof_only(Volume { store: Store.blank(Layout.smallest()) }))
 }
 
-fn Volume.recover(edit self) {
+// The same, for a proof that knows which volume last had the card. `earlier` is never built, so it
+// can't change what this does.
+internal fn Volume.mount_after(earlier: ProofOnly<Volume>) -> Volume {
   // Every finished file stays, with its blocks untouched, and nothing else does.
-  claim if succeeds and @goes_on_from(old self) {
-    @is_sound()
-      and files.has_only_takes((old self).runs(), @runs())
-      and @store.data() == (old @store).data()
+  claim if succeeds and result.goes_on_from(earlier) and earlier.store.is_rooted {
+    result.is_sound()
+      and result.store.is_rooted
+      and files.has_only_takes(earlier.runs(), result.runs())
+      and result.store.data() == earlier.store.data()
   }
 
-  if Card.block_count() < @store.layout().card_blocks { fail Problem.card_too_small }
-  if files.has_unfinished(edit @store) {
-    @dropped_takes = @store.change((edit draft) => files.drop_unfinished(edit draft))
+  var store = Store.open_after(proof_only(earlier.store))
+  if Card.block_count() < store.layout().card_blocks { fail Problem.card_too_small }
+
+  dropped_takes = if files.has_unfinished(edit store) {
+    store.change((edit draft) => files.drop_unfinished(edit draft))
+  } else {
+    0
   }
+
+  Volume { store, dropped_takes }
 }
 
 // Calls `visit` with every file and gap, in the order of their blocks.
@@ -312,7 +330,7 @@ pub fn Volume.read(edit self, edit file: File, edit into: [u8]) -> Size fails Pr
     uses Card {
   // It gives the bytes that were last written to those places in the file's blocks.
   spec start = (old file).run().start * block_size + old file.position
-  claim if succeeds and @store.is_faithful() {
+  claim if succeeds and @is_faithful() {
     result <= into.size and @store.agrees(start, into[..result])
   }
 

@@ -32,6 +32,43 @@ pub fn use_everything(edit card: ArrayCard, max_files: FileCount, name: Str, edi
   }
 }
 
+// The claims about single calls add up to what the dancer needs. Whatever a retake is given, and
+// even if that append fails, the old take is there to be played.
+pub fn old_take_outlives_retake(
+  edit volume: Volume,
+  name: Str,
+  old_take: [u8],
+  retake: [u8],
+  edit into: [u8],
+) -> Size uses Card {
+  claim if succeeds and (old volume).is_sound() and volume.is_faithful() {
+    result == min(into.size, old_take.size) and into[..result] == old_take[..result]
+  }
+
+  volume.save(name, old_take)
+  var recording = volume.record(name)
+  volume.append(edit recording, retake) catch _ {}
+
+  var file = volume.open(name)
+  volume.read(edit file, edit into)
+}
+
+// Once it's closed, the retake plays instead, after a mount too.
+pub fn closed_retake_plays(edit volume: Volume, name: Str, retake: [u8], edit into: [u8]) -> Size
+    uses Card {
+  claim if succeeds and (old volume).is_sound() and volume.is_faithful() {
+    result == min(into.size, retake.size) and into[..result] == retake[..result]
+  }
+
+  var recording = volume.record(name)
+  volume.append(edit recording, retake)
+  volume.close(recording)
+  volume = Volume.mount_after(proof_only(volume))
+
+  var file = volume.open(name)
+  volume.read(edit file, edit into)
+}
+
 pub type ArrayCard { bytes: [u8; 16 * 512] }
 
 ArrayCard is Card {

@@ -15,6 +15,11 @@ pub type Medium {
 
 pub fn Medium.new() -> Medium { Medium {} }
 
+// Carries on an earlier record of the same card.
+pub fn Medium.after(earlier: ProofOnly<Medium>) -> Medium {
+  Medium { writes: proof_only(earlier.writes), is_faithful: proof_only(earlier.is_faithful) }
+}
+
 // What a block was last given. That's none if it hasn't been written, or if the write failed.
 pub spec fn Medium.at(self, block: Int) -> [u8]? { latest(@writes, block) }
 

@@ -14,7 +14,7 @@
 //   36  u32  the digest
 //   40       a bit for each segment, which is set if its second copy is current
 
-import ../card { Blocks }
+import ../card { Blocks, block_size }
 import ./seal
 import ./segment { Block, SegmentId, max_runs, max_segments }
 
@@ -82,7 +82,24 @@ pub fn Root.switch_copy(edit self, id: SegmentId) {
   @second_copies[id / 8] ^= u8(1) << (id % 8)
 }
 
+// Whether a block can only be read as a root that has this one's layout and segments.
+pub spec fn leads_to(block: [u8]?, root: Root) -> Bool {
+  opaque
+
+  bytes = block else return false
+  bytes.size == block_size
+    and (if decode(bytes) is some(found) { found.has_segments_of(root) } else { true })
+}
+
+pub spec fn Root.has_segments_of(self, other: Root) -> Bool {
+  @layout == other.layout
+    and @used_segments == other.used_segments
+    and @second_copies == other.second_copies
+}
+
 pub fn encode(root: Root, edit block: Block) {
+  claim leads_to(block[..], root)
+
   block.fill(0)
   block[16..24].copy_from(magic)
   block.store_le32(24, u32(root.layout.card_blocks))

@@ -12,6 +12,7 @@ const max_generation: u64 = 1 << 62
 
 // Seals a block, and returns its checksum.
 pub fn apply(edit block: Block, tag: u16, generation: u64) -> u32 {
+  claim block[14..] == (old block)[14..]
   claim segment.stored_in(block) == segment.stored_in(old block)
 
   block.store_le64(4, generation)

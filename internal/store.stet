@@ -35,7 +35,14 @@ pub unique type Store {
 
   // For proofs, the runs that the draft's chain lists. `chain.is_sound` says whether it's right.
   pub outline: ProofOnly<Outline> = proof_only(Outline.of([])),
+
+  // For proofs, whether both copies of the saved root are known to be on the card.
+  pub readonly is_rooted: ProofOnly<Bool> = proof_only(false),
 }
+  claim if @is_rooted and @medium.is_faithful {
+    root.leads_to(@medium.at(0), @saved) and root.leads_to(@medium.at(1), @saved)
+  }
+
   // The buffer is never taken for a block that it doesn't hold, even after a transfer has failed.
   claim if @medium.is_faithful {
     match @buffered {
@@ -56,11 +63,25 @@ pub fn Store.blank(layout: Layout) -> Store {
 }
 
 // Finds the newest root. It only writes to the card if one copy of that needs mending.
-pub fn Store.open() -> Store {
+pub fn Store.open() -> Store { Store.open_after(proof_only(Store.blank(Layout.smallest()))) }
+
+// The same, for a proof that knows which store last had the card.
+pub fn Store.open_after(earlier: ProofOnly<Store>) -> Store {
+  claim if succeeds and result.is_faithful() and earlier.is_idle() and earlier.is_rooted {
+    earlier.is_faithful()
+      and result.is_idle()
+      and result.is_rooted
+      and result.layout() == earlier.layout()
+      and result.segments() == earlier.segments()
+      and result.outline == earlier.outline
+      and result.data() == earlier.data()
+  }
+
   if Card.block_count() < root_copies { fail Problem.not_formatted }
 
   // There's no room for a second buffer, so the store is made before its layout is known.
   var store = Store.blank(Layout.smallest())
+  store.medium = Medium.after(proof_only(earlier.medium))
   store.medium.read(0, edit store.buffer)
   first = root.decode(store.buffer)
   first_has_magic = root.has_magic(store.buffer)
@@ -73,15 +94,32 @@ pub fn Store.open() -> Store {
     fail if has_magic { Problem.damaged } else { :not_formatted }
   }
 
+  store.saved = newest
+  store.draft = newest
+  store.outline = proof_only(earlier.outline)
+  prove if store.is_faithful() and earlier.is_idle() and earlier.is_rooted {
+    newest.has_segments_of(earlier.saved)
+      and root.leads_to(store.medium.at(0), newest)
+      and root.leads_to(store.medium.at(1), newest)
+  } by {
+    unfold root.leads_to
+  }
+
+  prove if newest.has_segments_of(earlier.saved) {
+    store.segments() == earlier.saved_segments()
+  } by {
+    unfold on_card
+    unfold drafted
+  }
+
   if first != second {
     Card.sync()  // The good copy may still be in the card's cache.
     root.encode(newest, edit store.buffer)
-    store.medium.write(if first is none { 0 } else { 1 }, store.buffer)
+    store.write_root_copy(if first is none { 0 } else { 1 })
     Card.sync()
   }
 
-  store.saved = newest
-  store.draft = newest
+  store.is_rooted = proof_only(earlier.is_rooted)
   store
 }
 
@@ -126,13 +164,14 @@ fn Store.roll_back(edit self) {
 fn Store.commit(edit self) {
   claim @segments() == (old self).segments() and @draft.layout == old @draft.layout
   claim @data() == (old self).data() and @is_faithful() == (old self).is_faithful()
-  claim if succeeds { @is_idle() }
+  claim if succeeds { @is_idle() and @is_rooted }
   claim if fails { @follows(old self) }
 
   @flush()
   Card.sync()
   @write_root(@draft, 0)
   @saved = @draft
+  @is_rooted = proof_only(true)
 }
 
 // Takes a failed change off the card, if it may have got there. The copy that may be torn is
@@ -140,14 +179,22 @@ fn Store.commit(edit self) {
 pub fn Store.settle(edit self) {
   claim @follows(old self)
   claim if (old self).is_idle() { @keeps_segments(old self) }
+  claim if succeeds and old @is_rooted { @is_rooted }
 
-  if @unsettled is some(torn) { @write_root(@saved, torn) }
+  torn = @unsettled else return
+  @write_root(@saved, torn)
+  @is_rooted = proof_only(true)
 }
 
 fn Store.write_root(edit self, written: Root, first: RootCopy) {
   claim @follows(old self)
   claim if (old @buffered) is not :unsaved(_) { @keeps_segments(old self) }
 
+  claim if succeeds {
+    root.leads_to(@medium.at(0), written) and root.leads_to(@medium.at(1), written)
+  }
+
+  @is_rooted = proof_only(false)
   @buffered = :nothing
   root.encode(written, edit @buffer)
   for block in [first, 1 - first] {
@@ -160,7 +207,11 @@ fn Store.write_root(edit self, written: Root, first: RootCopy) {
 }
 
 fn Store.write_root_copy(edit self, block: RootCopy) {
-  proved require @buffered is :nothing
+  proved require @buffered is :nothing and not @is_rooted
+  claim if succeeds {
+    @medium.at(block) == @buffer[..] and @medium.at(1 - block) == (old @medium).at(1 - block)
+  }
+
   claim @only_read(old self)
 
   @medium.write(block, @buffer)
