@@ -292,6 +292,31 @@ test "a stream isn't stalled by a walk through a long directory" {
   expect Card.reads - reads <= 4
 }
 
+test "a stream only looks for its file once after a change" {
+  var volume = volume_with([("a", 10), ("b", 1)]), piece = [u8(0); 100]
+  var file = volume.open("a"), recording = volume.record("c")
+  volume.remove("b")
+
+  // The recording is found again, and may have to borrow more, which is another change.
+  volume.append(edit recording, audio(1, each(1, 46) * 512 + 1))
+  var reads = Card.reads
+  for _ in 0..5 { volume.append(edit recording, piece) }
+  expect Card.reads == reads
+
+  _ = volume.read(edit file, edit piece)
+  reads = Card.reads
+  for _ in 0..4 { _ = volume.read(edit file, edit piece) }
+  expect Card.reads == reads
+}
+
+test "a file is stale, and the card isn't damaged, if a format has done away with its segment" {
+  var volume = Volume.format(20)
+  for number in 0..20 { volume.save("{number}", "x") }
+  var file = volume.open("19"), piece = [u8(0); 1]
+  volume = Volume.format(20)
+  expect volume.read(edit file, edit piece) fails :stale
+}
+
 test "an open file is still found after its segment has been merged away" {
   Card.size = 1000
   var volume = Volume.format(40)

@@ -42,3 +42,16 @@ test "a root with any byte damaged is refused" {
     block[at] ^= 0x10
   }
 }
+
+test "a root is refused if it's of another format, or its count of changes is about to overflow" {
+  var block = [u8(0); 512]
+  encode(sample([]), edit block)
+  _ = seal.apply(edit block, root_tag, 1 << 62)
+  expect decode(block) is not none
+  _ = seal.apply(edit block, root_tag, (1 << 62) + 1)
+  expect decode(block) is none
+
+  block[16..24].copy_from("onerun02")
+  _ = seal.apply(edit block, root_tag, 1)
+  expect decode(block) is none
+}

@@ -96,6 +96,12 @@ test "a rotten segment is noticed" {
   expect marks_on_card() fails :damaged
 }
 
+test "so is a sound segment that's in another's place" {
+  var store = three_segments()
+  Card.blocks[store.saved.block_of(1)] = Card.blocks[store.saved.block_of(2)]
+  expect marks_on_card() fails :damaged
+}
+
 test "a released segment is the next to be claimed" {
   var store = three_segments()
   store.change((edit draft) => {
