@@ -45,34 +45,12 @@ pub proof fn runs_are_apart(runs: [Run], layout: Layout) {
   claim every run in runs {
     layout.data_start() <= run.start and run.end <= layout.card_blocks
   }
-
-  prove every later in 0..runs.size {
-    every earlier in 0..later { runs[earlier].end <= runs[later].start }
-  } by {
-    ends_before(runs, layout, later)
-  }
-}
-
-proof fn ends_before(runs: [Run], layout: Layout, later: Int) {
-  require covers(runs, layout), 0 <= later < runs.size
-  claim every earlier in 0..later { runs[earlier].end <= runs[later].start }
-
-  if later > 0 { ends_before(runs, layout, later - 1) }
 }
 
 // No block is lost.
 pub proof fn has_every_block(runs: [Run], layout: Layout, block: Int) {
   require covers(runs, layout), layout.data_start() <= block < layout.card_blocks
   claim any run in runs { run.start <= block < run.end }
-
-  reaches(runs, layout, block, runs.size - 1)
-}
-
-proof fn reaches(runs: [Run], layout: Layout, block: Int, at: Int) {
-  require covers(runs, layout), 0 <= at < runs.size, layout.data_start() <= block < runs[at].end
-  claim any run in runs { run.start <= block < run.end }
-
-  if block < runs[at].start { reaches(runs, layout, block, at - 1) }
 }
 
 // A file has taken the place of the run at `at` and any gap behind it, and left the rest as a gap.
@@ -110,6 +88,4 @@ pub proof fn after_releasing(was: [Run], layout: Layout, at: Int, gap: Run, now:
 pub proof fn files_are_apart(runs: [Run], layout: Layout, one: Run, other: Run) {
   require covers(runs, layout), runs.has(one), runs.has(other)
   claim one == other or one.end <= other.start or other.end <= one.start
-
-  runs_are_apart(runs, layout)
 }

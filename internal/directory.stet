@@ -79,6 +79,8 @@ pub fn Cursor.next(edit self, edit store: Store) -> Run? {
     }
   }
 
+  claim if succeeds and result is some(run) { run.is_trimmed() }
+
   // It gives each of the directory's runs in turn.
   spec passed = (old self).passed(old store)
   claim store.only_read(old store)
@@ -182,7 +184,7 @@ pub fn find_again(edit store: Store, run: Run, hint: SegmentId) -> Site? {
 }
 
 fn find_from(edit store: Store, from: Cursor, matches: pure fn(Run) -> Bool) -> Site? {
-  claim if succeeds and result is some(site) { matches(site.run) }
+  claim if succeeds and result is some(site) { matches(site.run) and site.run.is_trimmed() }
 
   spec was = old store
   spec runs = was.outline.runs
@@ -247,10 +249,6 @@ pub fn occupy(edit store: Store, site: Site, file: Run) {
 
   spec at = chain.index_of(was, site.place)
   overwrite(edit store, site.place, file, site.end)
-  prove if store.is_faithful() and is_ready {
-    store.outline.runs
-      == was.outline.runs[..at] + [file] + was.outline.runs[coverage.end_of(was.outline.runs, at)..]
-  }
 
   if file.end < site.end {
     chain.insert_after(edit store, site.place, Run.gap(file.end, site.end))

@@ -226,9 +226,6 @@ pub fn save(edit store: Store, name: Name, bytes: [u8]) {
   finish(edit store, file, size)
   spec finished = Run { ..file.run, content: :finished(name, size) }
   prove if store.is_faithful() and is_sound(was) { store.outline.runs.has(finished) }
-  prove if store.is_faithful() and is_sound(was) {
-    placement.is_placed(was.outline.runs, finished, :known(size))
-  }
 }
 
 // Whether the blocks of a name's take have some bytes, and then only zeros.
@@ -343,7 +340,7 @@ pub fn drop_unfinished(edit store: Store) -> Int {
 // Finds the finished file that has a name.
 pub fn named(edit store: Store, name: Name) -> Site? {
   claim if succeeds and result is some(site) {
-    site.run.content is :finished(found, _) and found == name
+    site.run.content is :finished(found, _) and found == name and site.run.is_trimmed()
   }
 
   claim store.only_read(old store)

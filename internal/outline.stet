@@ -101,8 +101,6 @@ pub proof fn locates(outline: Outline, segments: [Segment], id: Int) {
       and segments[part.next].runs.size > 0
       and outline.starts[part.next] == outline.starts[id] + part.runs.size
   }
-
-  unfold outline.describes(segments)
 }
 
 pub proof fn after_splice(
@@ -119,9 +117,6 @@ pub proof fn after_splice(
     now == was.with_item_at(id, now[id])
   require was[id].runs.size > 0, now[id].runs.size > 0
   claim outline.spliced(id, from, to, added).describes(now)
-
-  unfold outline.describes(was)
-  unfold outline.spliced(id, from, to, added).describes(now)
 }
 
 pub proof fn after_split(
@@ -139,9 +134,6 @@ pub proof fn after_split(
   require now[upper] == Segment { runs: was[id].runs[kept..], next: was[id].next }
   require every other in 0..was.size { other == id or other == upper or now[other] == was[other] }
   claim outline.split(id, kept, upper).describes(now)
-
-  unfold outline.describes(was)
-  unfold outline.split(id, kept, upper).describes(now)
 }
 
 pub proof fn after_merge(
@@ -160,9 +152,6 @@ pub proof fn after_merge(
   }
 
   claim outline.describes(now)
-
-  unfold outline.describes(was)
-  unfold outline.describes(now)
 }
 
 // The last segment has lost its only run, and has left the chain.
@@ -174,7 +163,4 @@ pub proof fn after_emptying(outline: Outline, was: [Segment], id: Int, last: Int
   require now[last].runs.is_empty(), now[last].is_known()
   require every other in 0..was.size { other == id or other == last or now[other] == was[other] }
   claim outline.spliced(last, 0, 1, []).describes(now)
-
-  unfold outline.describes(was)
-  unfold outline.spliced(last, 0, 1, []).describes(now)
 }

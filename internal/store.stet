@@ -105,12 +105,7 @@ pub fn Store.open_after(earlier: ProofOnly<Store>) -> Store {
     unfold root.leads_to
   }
 
-  prove if newest.has_segments_of(earlier.saved) {
-    store.segments() == earlier.saved_segments()
-  } by {
-    unfold on_card
-    unfold drafted
-  }
+  prove if newest.has_segments_of(earlier.saved) { store.segments() == earlier.saved_segments() }
 
   if first != second {
     Card.sync()  // The good copy may still be in the card's cache.
