@@ -33,6 +33,7 @@ pub unique type Volume {
   // How many recordings were found unfinished when the card was mounted, and so were lost.
   pub readonly dropped_takes: Int = 0,
 }
+  // A wrong read is never forgotten, so a proof about several calls only has to ask at the end.
   claim every pub method { (old self).is_faithful() or not @is_faithful() }
 
   // Whether a call succeeds or fails, the runs go on covering the data area.
@@ -40,7 +41,7 @@ pub unique type Volume {
     if @goes_on_from(old self) { @is_sound() }
   }
 
-  // Once a call has succeeded, the next mount will find the directory as the call left it.
+  // A mount will find this directory, unless a call has failed since the last change.
   claim every pub method {
     if succeeds and old @store.is_rooted { @store.is_rooted }
   }

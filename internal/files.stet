@@ -1,5 +1,7 @@
 // The steps in a file's life. Those that edit the directory are parts of a change.
 
+part files_view
+
 import ../card { block_size }
 import ./coverage { has_file, replaces }
 import ./directory { Cursor, Site }
@@ -17,75 +19,6 @@ pub data Bookmark { run: Run, segment: SegmentId }
 
 pub fn Bookmark.at(site: Site) -> Bookmark {
   Bookmark { run: site.run, segment: site.place.segment }
-}
-
-// Whether the directory is sound, and no two finished files have the same name.
-pub spec fn is_sound(store: Store) -> Bool {
-  directory.is_sound(store) and has_distinct_names(store.outline.runs)
-}
-
-spec fn has_distinct_names(runs: [Run]) -> Bool {
-  opaque
-
-  every one: Run {
-    every other: Run {
-      if has_file(runs, one)
-          and has_file(runs, other)
-          and one.content is :finished(name, _)
-          and is_take(other, name.bytes()) {
-        one == other
-      }
-    }
-  }
-}
-
-// Whether a run is the finished file of a name.
-pub spec fn is_take(run: Run, name: [u8]) -> Bool {
-  run.content is :finished(found, _) and found.bytes() == name
-}
-
-// Whether a store that was sound still is, and has just one file in place of another.
-pub spec fn has_replaced(was: Store, gone: Run, added: Run, now: Store) -> Bool {
-  is_sound(now) and replaces(was.outline.runs, gone, added, now.outline.runs)
-}
-
-// Stands for no file in `has_replaced`.
-pub spec fn nothing() -> Run { Run.gap(0, 1) }
-
-// What an unfinished file becomes when it's closed with `size` bytes.
-pub spec fn is_finished_as(file: Run, size: Int, run: Run) -> Bool {
-  file.content is :unfinished(name)
-    and run.content is :finished(found, bytes)
-    and found == name
-    and bytes == size
-    and run.start == file.start
-    and run.stamp == file.stamp
-    and run.is_trimmed()
-}
-
-// Whether the only difference in the files is that one has been finished, and its old take has
-// gone.
-pub spec fn has_closed(was: [Run], file: Run, size: Int, now: [Run]) -> Bool {
-  file.content is :unfinished(name) and every run: Run {
-    has_file(now, run)
-      == (is_finished_as(file, size, run)
-        or (has_file(was, run) and run != file and not is_take(run, name.bytes())))
-  }
-}
-
-pub spec fn has_only_takes(was: [Run], now: [Run]) -> Bool {
-  every run: Run {
-    has_file(now, run) == (has_file(was, run) and run.content is :finished(_, _))
-  }
-}
-
-// Whether no block has been written of any file that the directory had, apart from one.
-pub spec fn keeps_others(was: Store, written: Run, now: Store) -> Bool {
-  every file in was.outline.runs {
-    file.is_gap()
-      or file == written
-      or every block in file.start..file.end { now.data()[block] == was.data()[block] }
-  }
 }
 
 // Sets blocks aside for a new file, which is unfinished until `finish`.
@@ -228,29 +161,6 @@ pub fn save(edit store: Store, name: Name, bytes: [u8]) {
   prove if store.is_faithful() and is_sound(was) { store.outline.runs.has(finished) }
 }
 
-// Whether the blocks of a name's take have some bytes, and then only zeros.
-pub spec fn plays(store: Store, name: [u8], bytes: [u8]) -> Bool {
-  every run in store.outline.runs {
-    start = run.start * block_size
-    if is_take(run, name) {
-      store.has_bytes(start, bytes) and store.has_zeros(start + bytes.size, run.end * block_size)
-    }
-  }
-}
-
-// Whether the only difference in the files is a new take, in the right gap and in place of the old.
-pub spec fn has_saved(was: [Run], name: [u8], size: Size, now: [Run]) -> Bool {
-  any saved in now {
-    saved.content is :finished(found, bytes)
-      and found.bytes() == name
-      and bytes == size
-      and placement.is_placed(was, saved, :known(size))
-      and every run: Run {
-        has_file(now, run) == (run == saved or (has_file(was, run) and not is_take(run, name)))
-      }
-  }
-}
-
 // Turns the finished file of a name into a gap.
 pub fn remove(edit store: Store, name: Name) {
   claim store.follows(old store)
@@ -260,12 +170,6 @@ pub fn remove(edit store: Store, name: Name) {
 
   site = named(edit store, name) else fail Problem.not_found
   directory.release(edit store, site)
-}
-
-pub spec fn has_removed(was: [Run], name: [u8], now: [Run]) -> Bool {
-  every run: Run {
-    has_file(now, run) == (has_file(was, run) and not is_take(run, name))
-  }
 }
 
 // Turns an unfinished file into a gap.

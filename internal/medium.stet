@@ -1,5 +1,5 @@
-// The card, with a record of what has been written to it. The record only exists in proofs, so a
-// Medium takes no memory.
+// The card, with a record of what has been written to it. The record only exists in proofs, and
+// is never built.
 //
 // A proof can't know that a card keeps its bytes. So the claims that need it to are conditional on
 // `is_faithful`, which stays true for as long as each read gives what was last written there.

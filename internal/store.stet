@@ -18,7 +18,7 @@ import ./segment { Block, Segment, SegmentId }
 // What the buffer has in it. An unsaved segment is written out before the buffer is reused.
 type Buffered = nothing | segment(SegmentId) | unsaved(SegmentId) | data(Blocks)
 
-type RootCopy = Int where 0 <= it < root_copies
+type RootCopy = u8 where it < root_copies
 
 pub unique type Store {
   pub readonly buffer: Block = [0; block_size],
@@ -39,6 +39,7 @@ pub unique type Store {
   // For proofs, whether both copies of the saved root are known to be on the card.
   pub readonly is_rooted: ProofOnly<Bool> = proof_only(false),
 }
+  // Whichever copy of the root a mount believes, it finds the saved segments.
   claim if @is_rooted and @medium.is_faithful {
     root.leads_to(@medium.at(0), @saved) and root.leads_to(@medium.at(1), @saved)
   }
