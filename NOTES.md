@@ -7,7 +7,7 @@
 
 ## Rules that always hold
 1. No block is lost or given out twice: the directory's runs cover the data area exactly, without overlap.
-2. A take plays back as it was recorded, from consecutive blocks.
+2. A take plays back as it was recorded, from consecutive blocks. A transfer that fails never puts wrong bytes in a take, or in what's played.
 3. A file of known size takes the smallest gap that holds it.
 4. Recording over a name leaves the old take intact until the new one is closed.
 5. A recording borrows part of the largest gap, and gives back what it didn't use. A full card or a full directory never stops it from being closed.
@@ -20,6 +20,7 @@
 - Of gaps that are the same size, the first is chosen. Half of an odd gap is rounded up.
 - A recording that outgrows its loan takes what it needs of the gap behind it, and half of what's then left. It can't grow past another file.
 - An append that doesn't fit adds nothing, and the recording stays open.
+- If the card fails an append, the recording's `size` says how many bytes are safe. That can be fewer than before, by the part block that was being added to.
 - `max_files` counts unfinished files too. So replacing a file needs a free place in the directory, as well as room for both takes.
 - A file that was created with a size refuses more bytes than that. It can be closed with fewer.
 - A recording can't be opened or removed by name until it's closed. Of two recordings of one name, the last to be closed wins.
