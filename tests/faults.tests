@@ -117,6 +117,27 @@ test "recording on after a failed close can't spoil a take that the card has as 
   expect contents(edit volume, "a") == "old".bytes
 }
 
+test "a cut while mounting loses nothing, even if a failed close was only half undone" {
+  var volume = Volume.format(10)
+  volume.save("a", "old")
+  var retake = volume.record("a")
+  volume.append(edit retake, "new")
+
+  // The close fails as it syncs the second root. Undoing it then fails at the very last sync, so
+  // both roots read as the old one, but the first may still have the close on the card.
+  Card.fail_after(5, :glitch)
+  expect volume.close(retake) fails CardError { .. }
+  Card.fail_after(3, :glitch)
+  expect volume.discard(retake) fails CardError { .. }
+
+  Card.fail_after(each(0..9), :flat_battery)
+  expect Volume.mount() fails CardError { .. }
+  Card.cycle_power(each(0..8))
+  volume = Volume.mount()
+  found = contents(edit volume, "a")
+  expect found == "old".bytes or found == "new".bytes
+}
+
 test "a cut while formatting leaves the old volume or the new one" {
   var volume = Volume.format(10), is_formatted = true
   volume.save("a", "old")
