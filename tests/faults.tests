@@ -3,6 +3,7 @@ import ../card { Card, CardError }
 import ../internal/seal
 import ../onerun { Problem, Volume }
 import ./helpers { audio, contents, picture, runs_of }
+import ./model { Model }
 import ./session { Session, has_same_takes, random_step }
 import ./test_card { Fault, TestCard }
 
@@ -52,6 +53,53 @@ test "wherever the battery dies, each step is done or undone and every closed ta
     var survivor = if has_same_takes(edit volume, after) { after } else { before }
     expect has_same_takes(edit volume, survivor)
     session.restart(volume, survivor)
+  }
+}
+
+// Makes one of the card's next few calls fail, more often than not.
+fn maybe_glitch(edit rng: random.Rng) {
+  Card.stop_failing()
+  Card.keeps_failed_writes = rng.chance(0.7)
+  if rng.chance(0.7) { Card.fail_after(rng.below(10), :glitch) }
+}
+
+// Mounts the card, with glitches that may be followed by power cuts.
+fn mount_despite_glitches(edit rng: random.Rng) -> Volume {
+  loop {
+    if rng.chance(0.3) { Card.cycle_power(rng.below(1000)) }
+    maybe_glitch(edit rng)
+    volume = Volume.mount() catch CardError(_) { continue }
+    Card.stop_failing()
+    return volume
+  }
+}
+
+test "in any mix of glitches, mounts and cuts, a mount finds the last change or a failed one" (
+  seed: u32,
+) {
+  set_time_limit(120s)
+  Card.size = 40
+  var rng = random.new(seed), session = Session.new(4), failed = List<Model>()
+  for _ in 0..2000 {
+    step = random_step(edit rng, true)
+    if step is :mount or rng.chance(0.3) {
+      var volume = mount_despite_glitches(edit rng), allowed = [session.model] + failed
+      for edit model in allowed { model.forget_unfinished() }
+      found = allowed.find_where(model => has_same_takes(edit volume, model))
+      session.restart(volume, allowed[found else panic("the card has none of those takes")])
+
+      // What one mount has shown, no later one may take back.
+      failed.clear()
+      continue
+    }
+
+    maybe_glitch(edit rng)
+    before = session.model
+    if session.attempt(step) is some(done) {
+      failed.push(done)
+    } else if session.model != before {
+      failed.clear()
+    }
   }
 }
 

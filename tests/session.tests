@@ -115,9 +115,10 @@ pub fn Session.perform(edit self, step: Step) {
   }
 }
 
-// Takes a step that the card may fail, and returns whether it did. The step then has to be undone,
-// except that an append may keep a longer loan, and any bytes up to a block's end.
-pub fn Session.attempt(edit self, step: Step) -> Bool {
+// Takes a step that the card may fail. If it does, this returns how the step would have ended. The
+// step has to be undone, except that an append may keep a longer loan, and any bytes up to a
+// block's end.
+pub fn Session.attempt(edit self, step: Step) -> Model? {
   var undone = @model
   @perform(step) catch CardError(_) {
     if step is :append(pick, _) and @slot_of(pick) is some(slot) {
@@ -131,11 +132,10 @@ pub fn Session.attempt(edit self, step: Step) -> Bool {
       }
     }
 
-    @model = undone
-    return true
+    return replace(edit @model, undone)
   }
 
-  false
+  none
 }
 
 fn Session.step_model(edit self, step: Step) {

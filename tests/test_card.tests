@@ -11,8 +11,8 @@ pub shared type TestCard {
   pub size: Blocks,
   pub blocks: Map<Int, [u8; 512]> = Map(),
 
-  // What each block that was written since the last sync had before.
-  unsynced: Map<Int, [u8; 512]> = Map(),
+  // All that each block has had since the last sync, apart from what it has now.
+  unsynced: Map<Int, List<[u8; 512]>> = Map(),
   fault: Fault? = none,
   calls_before_fault: Int = 0,
 
@@ -33,7 +33,8 @@ pub fn TestCard.stop_failing(edit self) { @fault = none }
 
 pub fn TestCard.cycle_power(edit self, seed: Int) {
   var rng = random.new(seed)
-  for block, before in @unsynced {
+  for block, versions in @unsynced {
+    before = versions[rng.below(versions.size)]
     match rng.below(3) {
       0 => @blocks[block] = before
       1 => @blocks.get_or_insert(block, before)[rng.below(512)..].fill(0xa5)
@@ -85,7 +86,7 @@ pub TestCard is Card {
     has_failed = @fails_now()
     for i in 0..bytes.size / 512 {
       edit block = @blocks.get_or_insert(first + i, [0; 512])
-      _ = @unsynced.get_or_insert(first + i, block)
+      @unsynced.get_or_insert(first + i, []).push(block)
       block.copy_from(bytes[i * 512..(i + 1) * 512])
       if has_failed and not @keeps_failed_writes { block.fill(0xa5) }
     }
