@@ -46,7 +46,7 @@ pub unique type Volume {
     if succeeds and old @store.is_rooted { @store.is_rooted }
   }
   claim every pub method except [each_run, append, open, read] {
-    if succeeds { @store.is_rooted }
+    if succeeds { @store.is_rooted and @store.is_synced() }
   }
 
   // A call that fails leaves every run as it was, though an append may keep a longer loan.

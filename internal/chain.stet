@@ -35,6 +35,7 @@ pub spec fn start_of(store: Store, id: Int) -> Int { store.outline.starts.get(id
 // Replaces a run, and returns the one that was there.
 pub fn exchange(edit store: Store, place: Place, run: Run) -> Run {
   require run.is_trimmed()
+  proved require store.is_settled()
   spec was = old store
   spec at = index_of(was, place)
 
@@ -55,6 +56,7 @@ pub fn exchange(edit store: Store, place: Place, run: Run) -> Run {
 // Replaces a segment's runs `from..to` with one run.
 fn put(edit store: Store, id: SegmentId, from: Int, to: Int, run: Run) {
   require run.is_trimmed()
+  proved require store.is_settled()
   spec was = old store
 
   claim store.follows(was)
@@ -72,6 +74,7 @@ fn put(edit store: Store, id: SegmentId, from: Int, to: Int, run: Run) {
 // Takes a run out of a segment, and leaves that segment in the buffer.
 fn cut(edit store: Store, id: SegmentId, index: Int) -> Run {
   require 0 <= index <= max_runs
+  proved require store.is_settled()
   spec was = old store
 
   claim if succeeds { result.is_trimmed() }
@@ -107,6 +110,7 @@ spec fn has_spliced(was: Store, id: Int, from: Int, to: Int, added: [Run], now: 
 // This may move the run at `place` to another segment.
 pub fn insert_after(edit store: Store, place: Place, run: Run) {
   require run.is_trimmed()
+  proved require store.is_settled()
   spec was = old store
   spec at = index_of(was, place)
 
@@ -129,6 +133,7 @@ pub fn insert_after(edit store: Store, place: Place, run: Run) {
 
 // Moves all but the first few runs of a full segment to a new one, which it returns.
 fn split(edit store: Store, id: SegmentId, kept: Int) -> SegmentId {
+  proved require store.is_settled()
   spec was = old store
   spec is_ready = is_sound(was) and count_of(was, id) == max_runs and kept == max_runs - min_runs
 
@@ -156,6 +161,7 @@ fn split(edit store: Store, id: SegmentId, kept: Int) -> SegmentId {
 
 // Removes and returns the run that follows `place`. The run at `place` stays where it is.
 pub fn remove_after(edit store: Store, place: Place) -> Run {
+  proved require store.is_settled()
   spec was = old store
   spec at = index_of(was, place)
 
@@ -198,6 +204,7 @@ pub fn remove_after(edit store: Store, place: Place) -> Run {
 
 // If a segment has just become too thin, gives it all of the next one's runs, or else just one.
 fn refill(edit store: Store, id: SegmentId) {
+  proved require store.is_settled()
   spec was = old store
 
   claim store.follows(was)
@@ -235,6 +242,7 @@ spec fn keeps_list(was: Store, id: Int, now: Store) -> Bool {
 fn merge(edit store: Store, id: SegmentId, count: Int, following: SegmentId) -> Bool {
   require 0 <= count < min_runs
   proved require id < store.draft.used_segments
+  proved require store.is_settled()
   spec was = old store
   spec is_ready = has_lost_a_run(was, id)
     and segment.stored_in(was.buffer) == was.segments()[id]
@@ -275,6 +283,7 @@ fn merge(edit store: Store, id: SegmentId, count: Int, following: SegmentId) -> 
 
 fn splice(edit store: Store, id: SegmentId, from: Int, to: Int, added: [u8]) {
   require added.size % entry_size == 0
+  proved require store.is_settled()
   spec was = (old store).segments()
 
   claim store.follows(old store)
@@ -290,6 +299,7 @@ fn splice(edit store: Store, id: SegmentId, from: Int, to: Int, added: [u8]) {
 }
 
 fn link(edit store: Store, id: SegmentId, next: SegmentId?) {
+  proved require store.is_settled()
   spec was = (old store).segments()
 
   claim store.follows(old store)

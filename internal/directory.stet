@@ -18,6 +18,7 @@ pub spec fn is_sound(store: Store) -> Bool {
 
 // Makes the whole data area one gap, as part of a change.
 pub fn reset(edit store: Store, layout: Layout) {
+  proved require store.is_settled()
   claim if succeeds and store.is_faithful() {
     is_sound(store)
       and store.layout() == layout
@@ -238,6 +239,7 @@ fn find_from(edit store: Store, from: Cursor, matches: pure fn(Run) -> Bool) -> 
 // gap behind it, and whatever it doesn't take becomes a gap.
 pub fn occupy(edit store: Store, site: Site, file: Run) {
   require file.start == site.run.start, file.end <= site.end, file.is_trimmed()
+  proved require store.is_settled()
   spec was = old store
   spec is_ready = is_sound(was) and site.is_in(was) and not file.is_gap()
 
@@ -261,6 +263,7 @@ pub fn occupy(edit store: Store, site: Site, file: Run) {
 
 // Turns the whole site into one gap.
 pub fn release(edit store: Store, site: Site) {
+  proved require store.is_settled()
   spec was = old store
   spec is_ready = is_sound(was) and site.is_whole(was) and not site.run.is_gap()
 
@@ -292,6 +295,7 @@ pub fn release(edit store: Store, site: Site) {
 // Replaces the runs from `place` up to the block `end` with one run.
 fn overwrite(edit store: Store, place: Place, run: Run, end: Blocks) {
   require run.is_trimmed()
+  proved require store.is_settled()
   spec was = old store
   spec runs = was.outline.runs
   spec at = chain.index_of(was, place)

@@ -23,6 +23,8 @@ pub fn Bookmark.at(site: Site) -> Bookmark {
 
 // Sets blocks aside for a new file, which is unfinished until `finish`.
 pub fn begin(edit store: Store, name: Name, length: Length) -> Bookmark {
+  proved require store.is_settled()
+
   // The file goes in the gap that was chosen for its length.
   claim before directory.occupy(_, site, file) {
     last placement.choose_gap(_, length) returned chosen
@@ -58,6 +60,7 @@ pub fn begin(edit store: Store, name: Name, length: Length) -> Bookmark {
 // Lends an unfinished file enough of the gap behind it to hold `size` bytes, and then some.
 pub fn extend(edit store: Store, file: Bookmark, size: Size) -> Bookmark {
   require file.run.content is :unfinished(_)
+  proved require store.is_settled()
   spec was = old store
 
   claim store.follows(was)
@@ -81,6 +84,7 @@ pub fn extend(edit store: Store, file: Bookmark, size: Size) -> Bookmark {
 // Finishes a file in place of any other of its name, and gives back the blocks that it didn't use.
 pub fn finish(edit store: Store, file: Bookmark, size: Size) {
   require file.run.content is :unfinished(_), blocks_for(size) <= file.run.blocks()
+  proved require store.is_settled()
 
   // The only file that's freed is a finished one of the same name.
   claim before directory.release(_, site) {
@@ -133,6 +137,7 @@ pub fn finish(edit store: Store, file: Bookmark, size: Size) {
 
 // Makes a whole file, in place of any other of its name.
 pub fn save(edit store: Store, name: Name, bytes: [u8]) {
+  proved require store.is_settled()
   spec was = old store
 
   claim store.keeps_saved(was)
@@ -163,6 +168,7 @@ pub fn save(edit store: Store, name: Name, bytes: [u8]) {
 
 // Turns the finished file of a name into a gap.
 pub fn remove(edit store: Store, name: Name) {
+  proved require store.is_settled()
   claim store.follows(old store)
   claim if succeeds and store.is_faithful() and is_sound(old store) {
     is_sound(store) and has_removed((old store).outline.runs, name.bytes(), store.outline.runs)
@@ -174,6 +180,7 @@ pub fn remove(edit store: Store, name: Name) {
 
 // Turns an unfinished file into a gap.
 pub fn discard(edit store: Store, file: Bookmark) {
+  proved require store.is_settled()
   claim before directory.release(_, site) { site.run == file.run }
   claim store.follows(old store)
   claim if succeeds and store.is_faithful() and is_sound(old store) and not file.run.is_gap() {
@@ -212,6 +219,7 @@ pub fn has_unfinished(edit store: Store) -> Bool {
 
 // Turns every unfinished file into a gap, and returns how many there were.
 pub fn drop_unfinished(edit store: Store) -> Int {
+  proved require store.is_settled()
   claim before directory.release(_, site) { site.run.content is :unfinished(_) }
 
   // Every finished file stays, and nothing else does.

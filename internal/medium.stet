@@ -5,19 +5,39 @@
 // `is_faithful`, which stays true for as long as each read gives what was last written there.
 
 import ../card { Blocks, Card, block_size }
+import ./root { root_copies }
 
 pub spec data Write { first: Int, bytes: List<u8>, is_done: Bool }
+
+// Where the writes since the last sync have gone. The rest is every segment and the data area.
+pub type Unsynced = nowhere | root(Int) | rest | anywhere
 
 pub type Medium {
   pub readonly writes: ProofOnly<List<Write>> = proof_only([]),
   pub readonly is_faithful: ProofOnly<Bool> = proof_only(true),
+  pub readonly unsynced: ProofOnly<Unsynced> = proof_only(:nowhere),
 }
 
+// For a card that has no root, and so nothing that an earlier write could spoil.
 pub fn Medium.new() -> Medium { Medium {} }
 
-// Carries on an earlier record of the same card.
+// Carries on an earlier record of the same card, which a failed call may have left unsynced.
 pub fn Medium.after(earlier: ProofOnly<Medium>) -> Medium {
-  Medium { writes: proof_only(earlier.writes), is_faithful: proof_only(earlier.is_faithful) }
+  Medium {
+    writes: proof_only(earlier.writes),
+    is_faithful: proof_only(earlier.is_faithful),
+    unsynced: proof_only(:anywhere),
+  }
+}
+
+// A power cut can keep any of the unsynced writes and lose the others. So a copy of the root is
+// written alone, or it could point to what was lost, or come back once its segments are reused.
+pub spec fn Medium.may_write(self, block: Blocks) -> Bool {
+  @unsynced is :nowhere or @unsynced == part_of(block)
+}
+
+spec fn part_of(block: Blocks) -> Unsynced {
+  if block < root_copies { :root(block) } else { :rest }
 }
 
 // What a block was last given. That's none if it hasn't been written, or if the write failed.
@@ -67,6 +87,8 @@ pub fn Medium.read(edit self, first: Blocks, edit into: [u8]) {
 }
 
 pub fn Medium.write(edit self, first: Blocks, bytes: [u8]) {
+  proved require @may_write(first) and (first >= root_copies or bytes.size == block_size)
+  claim @unsynced == part_of(first)
   claim before Card.write(to, sent) { to == first and sent == bytes }
   claim if succeeds { Card.write returned _ }
   claim every block: Int {
@@ -77,7 +99,16 @@ pub fn Medium.write(edit self, first: Blocks, bytes: [u8]) {
   }
 
   spec earlier = @writes
+  @unsynced = proof_only(part_of(first))
   @writes = proof_only(earlier + [Write { first, bytes, is_done: false }])
   Card.write(first, bytes)
   @writes = proof_only(earlier + [Write { first, bytes, is_done: true }])
+}
+
+pub fn Medium.sync(edit self) {
+  claim if succeeds { Card.sync returned _ }
+  claim @unsynced == if succeeds { Unsynced.nowhere } else { old @unsynced }
+
+  Card.sync()
+  @unsynced = proof_only(:nowhere)
 }

@@ -53,6 +53,10 @@ pub unique type Store {
     }
   }
 
+  // A copy of the root is only unsynced while it's unsettled, and then nothing else is.
+  claim @medium.may_write(@unsettled else root_copies)
+  claim if @buffered is :unsaved(_) { @unsettled is none }
+
   // Every segment lies before the data area.
   claim @saved.used_segments <= @saved.layout.segments()
   claim @draft.used_segments <= @draft.layout.segments()
@@ -68,6 +72,7 @@ pub fn Store.open() -> Store { Store.open_after(proof_only(Store.blank(Layout.sm
 
 // The same, for a proof that knows which store last had the card.
 pub fn Store.open_after(earlier: ProofOnly<Store>) -> Store {
+  claim if succeeds { result.is_synced() }
   claim if succeeds and result.is_faithful() and earlier.is_idle() and earlier.is_rooted {
     earlier.is_faithful()
       and result.is_idle()
@@ -109,10 +114,9 @@ pub fn Store.open_after(earlier: ProofOnly<Store>) -> Store {
   prove if newest.has_segments_of(earlier.saved) { store.segments() == earlier.saved_segments() }
 
   if first != second {
-    Card.sync()  // The good copy may still be in the card's cache.
+    store.medium.sync()  // The good copy may still be in the card's cache.
     root.encode(newest, edit store.buffer)
     store.write_root_copy(if first is none { 0 } else { 1 })
-    Card.sync()
   }
 
   store.is_rooted = proof_only(earlier.is_rooted)
@@ -140,6 +144,7 @@ pub fn Store.change<T: Owned>(edit self, work: fn(edit Store) -> T fails Problem
 }
 
 fn Store.begin(edit self) {
+  claim if succeeds { @is_settled() }
   claim @follows(old self)
   claim if (old self).is_idle() {
     @segments() == (old self).segments() and (succeeds or @is_idle())
@@ -160,11 +165,11 @@ fn Store.roll_back(edit self) {
 fn Store.commit(edit self) {
   claim @segments() == (old self).segments() and @draft.layout == old @draft.layout
   claim @data() == (old self).data() and @is_faithful() == (old self).is_faithful()
-  claim if succeeds { @is_idle() and @is_rooted }
+  claim if succeeds { @is_idle() and @is_rooted and @is_synced() }
   claim if fails { @follows(old self) }
 
   @flush()
-  Card.sync()
+  @medium.sync()
   @write_root(@draft, 0)
   @saved = @draft
   @is_rooted = proof_only(true)
@@ -173,6 +178,7 @@ fn Store.commit(edit self) {
 // Takes a failed change off the card, if it may have got there. The copy that may be torn is
 // written first, since the other is the only good one.
 pub fn Store.settle(edit self) {
+  claim if succeeds { @is_settled() }
   claim @follows(old self)
   claim if (old self).is_idle() { @keeps_segments(old self) }
   claim if succeeds and old @is_rooted { @is_rooted }
@@ -183,6 +189,8 @@ pub fn Store.settle(edit self) {
 }
 
 fn Store.write_root(edit self, written: Root, first: RootCopy) {
+  proved require @medium.may_write(first)
+  claim if succeeds { @is_settled() and @is_synced() }
   claim @follows(old self)
   claim if (old @buffered) is not :unsaved(_) { @keeps_segments(old self) }
 
@@ -193,24 +201,23 @@ fn Store.write_root(edit self, written: Root, first: RootCopy) {
   @is_rooted = proof_only(false)
   @buffered = :nothing
   root.encode(written, edit @buffer)
-  for block in [first, 1 - first] {
-    @unsettled = block
-    @write_root_copy(block)
-    Card.sync()
-  }
-
-  @unsettled = none
+  @write_root_copy(first)
+  @write_root_copy(1 - first)
 }
 
 fn Store.write_root_copy(edit self, block: RootCopy) {
-  proved require @buffered is :nothing and not @is_rooted
+  proved require @buffered is :nothing and not @is_rooted and @medium.may_write(block)
+  claim if succeeds { @is_settled() and @is_synced() }
   claim if succeeds {
     @medium.at(block) == @buffer[..] and @medium.at(1 - block) == (old @medium).at(1 - block)
   }
 
   claim @only_read(old self)
 
+  @unsettled = block
   @medium.write(block, @buffer)
+  @medium.sync()
+  @unsettled = none
 }
 
 // Puts a segment in the buffer.
@@ -242,6 +249,7 @@ pub fn Store.load(edit self, id: SegmentId) {
 
 // Edits a segment, as part of a change.
 pub inline fn Store.update(edit self, id: SegmentId, apply: fn(edit Block) fails Problem) {
+  proved require @is_settled()
   claim @follows(old self)
   claim if succeeds {
     id < @segments().size
@@ -256,6 +264,7 @@ pub inline fn Store.update(edit self, id: SegmentId, apply: fn(edit Block) fails
 // Overwrites a segment with a copy of another, as part of a change.
 pub fn Store.duplicate(edit self, from: SegmentId, to: SegmentId) {
   proved require to < @draft.used_segments
+  proved require @is_settled()
   claim @follows(old self)
   claim if succeeds {
     from < @segments().size
@@ -274,6 +283,7 @@ pub fn Store.duplicate(edit self, from: SegmentId, to: SegmentId) {
 // Overwrites a segment with one that has no runs, as part of a change.
 fn Store.clear(edit self, id: SegmentId) {
   proved require id < @draft.used_segments
+  proved require @is_settled()
   claim @follows(old self)
   claim if succeeds {
     @buffered == :unsaved(id)
@@ -288,6 +298,7 @@ fn Store.clear(edit self, id: SegmentId) {
 
 // Begins the directory again with one empty segment, as part of a change.
 pub fn Store.reset(edit self, layout: Layout) {
+  proved require @is_settled()
   claim if succeeds {
     @segments() == [Segment { runs: [], next: 0 }] and @layout() == layout
   }
@@ -329,6 +340,7 @@ pub fn Store.claim_segment(edit self) -> SegmentId {
 
 pub fn Store.release_segment(edit self, id: SegmentId) {
   proved require id < @draft.used_segments
+  proved require @is_settled()
   claim @follows(old self)
   claim if succeeds {
     @segments() == (old self).segments()
@@ -387,6 +399,7 @@ pub fn Store.load_data(edit self, block: Blocks) {
 // Writes part of a data block. The bytes before `at` are kept, and those after the part are zeros.
 pub fn Store.write_part(edit self, block: Blocks, at: Size, part: [u8]) {
   require at + part.size <= block_size
+  proved require @is_settled()
 
   claim @keeps_saved(old self) and @keeps_segments(old self)
   claim @only_wrote(old self, block, block + 1)
@@ -414,6 +427,7 @@ pub fn Store.write_part(edit self, block: Blocks, at: Size, part: [u8]) {
 
 fn Store.write_data(edit self, block: Blocks) {
   proved require @buffered is :nothing and block >= @layout().data_start()
+  proved require @is_settled()
   claim @keeps_saved(old self) and @keeps_segments(old self)
   claim @only_wrote(old self, block, block + 1)
   claim if succeeds {
@@ -425,6 +439,7 @@ fn Store.write_data(edit self, block: Blocks) {
 
 // Writes whole data blocks straight from the caller's memory.
 pub fn Store.write_blocks(edit self, first: Blocks, bytes: [u8]) {
+  proved require @is_settled()
   claim before Card.write(to, sent) { to == first and sent == bytes }
   claim @keeps_saved(old self) and @keeps_segments(old self)
   claim @only_wrote(old self, first, first + bytes.size / block_size)

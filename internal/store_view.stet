@@ -39,6 +39,12 @@ spec fn drafted(writes: [Write], root: Root, buffered: Buffered, buffer: Block) 
 
 pub spec fn Store.is_faithful(self) -> Bool { @medium.is_faithful }
 
+// Whether the card can't have a change that failed.
+pub spec fn Store.is_settled(self) -> Bool { @unsettled is none }
+
+// Whether every write so far would survive a power cut.
+pub spec fn Store.is_synced(self) -> Bool { @medium.unsynced is :nowhere }
+
 // Whether a segment is known to hold what it was last given.
 pub spec fn Store.trusts(self, known: Segment) -> Bool { @is_faithful() and known.is_known() }
 

@@ -25,6 +25,7 @@ pub spec fn has_appended(
 // Adds bytes to the `size` that a run already has. If the card fails, `size` is how many are safe.
 pub fn append(edit store: Store, run: Run, edit size: Size, bytes: [u8]) {
   require size + bytes.size <= run.blocks() * block_size
+  proved require store.is_settled()
 
   // Nothing is written outside the run.
   claim before Store.write_part(_, block, _, _) { run.start <= block < run.end }
