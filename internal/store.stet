@@ -85,9 +85,14 @@ pub fn Store.open_after(earlier: ProofOnly<Store>) -> Store {
 
   if Card.block_count() < root_copies { fail Problem.not_formatted }
 
+  // A call that failed may have left a root in the card's cache, and a power cut could take that
+  // back after it had been believed.
+  var medium = Medium.after(proof_only(earlier.medium))
+  medium.sync()
+
   // There's no room for a second buffer, so the store is made before its layout is known.
   var store = Store.blank(Layout.smallest())
-  store.medium = Medium.after(proof_only(earlier.medium))
+  store.medium = medium
   store.medium.read(0, edit store.buffer)
   first = root.decode(store.buffer)
   first_has_magic = root.has_magic(store.buffer)
@@ -114,7 +119,6 @@ pub fn Store.open_after(earlier: ProofOnly<Store>) -> Store {
   prove if newest.has_segments_of(earlier.saved) { store.segments() == earlier.saved_segments() }
 
   if first != second {
-    store.medium.sync()  // The good copy may still be in the card's cache.
     root.encode(newest, edit store.buffer)
     store.write_root_copy(if first is none { 0 } else { 1 })
   }

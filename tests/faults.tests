@@ -178,7 +178,7 @@ test "a cut while mounting loses nothing, even if a failed close was only half u
   Card.fail_after(3, :glitch)
   expect volume.discard(retake) fails CardError { .. }
 
-  Card.fail_after(each(0..9), :flat_battery)
+  Card.fail_after(each(0..10), :flat_battery)
   expect Volume.mount() fails CardError { .. }
   Card.cycle_power(each(0..8))
   volume = Volume.mount()
@@ -190,7 +190,7 @@ test "a cut while formatting leaves the old volume or the new one" {
   var volume = Volume.format(10), is_formatted = true
   volume.save("a", "old")
   Card.keeps_failed_writes = each(true, false)
-  Card.fail_after(each(0..10), :flat_battery)
+  Card.fail_after(each(0..11), :flat_battery)
   _ = Volume.format(20) catch CardError(_) {
     is_formatted = false
     volume
