@@ -202,6 +202,23 @@ test "a cut while formatting leaves the old volume or the new one" {
     or (not is_formatted and contents(edit volume, "a") == "old".bytes)
 }
 
+test "a cut during a card's first format leaves it formatted, or free to be formatted" {
+  Card.keeps_failed_writes = true
+  Card.fail_after(each(0..9), :flat_battery)
+  expect Volume.format(10) fails CardError { .. }
+  Card.cycle_power(each(0..12))
+
+  var volume = Volume.mount() catch :not_formatted { Volume.format(10) }
+  expect picture(edit volume) == "-:228"
+}
+
+test "a card that has takes isn't called blank when both of its roots have been wiped" {
+  var volume = Volume.format(10)
+  volume.save("a", "precious")
+  Card.write(0, [u8(0xff); 1024])
+  expect Volume.mount() fails :damaged
+}
+
 test "a flipped bit in the directory is harmless or is reported" (seed: u32) {
   set_time_limit(120s)
   var rng = random.new(seed), session = busy_session(edit rng), reported = 0
