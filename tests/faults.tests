@@ -219,6 +219,43 @@ test "a card that has takes isn't called blank when both of its roots have been 
   expect Volume.mount() fails :damaged
 }
 
+// Fills a block with zeros, ones or noise, from some byte on.
+fn spoil(edit rng: random.Rng, number: Int, from: Size) {
+  var block = Card.blocks.get(number) else [u8(0); 512]
+  match rng.below(3) {
+    0 => block[from..].fill(0)
+    1 => block[from..].fill(0xff)
+    else => block[from..].copy_from(rng.bytes(512 - from))
+  }
+
+  Card.blocks[number] = block
+}
+
+test "whatever a new card holds, no series of cuts while formatting makes it damaged" (seed: u32) {
+  var rng = random.new(seed)
+  for block in 0..8 { spoil(edit rng, block, 0) }
+  for _ in 0..20 {
+    Card.keeps_failed_writes = rng.chance(0.7)
+    Card.fail_after(rng.below(14), :flat_battery)
+    { _ = Volume.format(rng.between(1, 40)) } catch CardError(_) {}
+    Card.cycle_power(rng.below(1000))
+
+    var volume = Volume.mount() catch :not_formatted { continue }
+    expect runs_of(edit volume).size == 1
+  }
+}
+
+test "however its roots are spoiled, a card that has takes is never called blank" (seed: u32) {
+  var rng = random.new(seed), session = Session.new(40)
+  session.perform(:save(0, 100))
+  for _ in 0..each(0, 1, 60) { session.perform(random_step(edit rng, true)) }
+  session.perform(:mount)
+  for block in [0, 1] { spoil(edit rng, block, rng.below(40)) }
+
+  var volume = Volume.mount() catch :damaged { return }
+  expect has_same_takes(edit volume, session.model)
+}
+
 test "a flipped bit in the directory is harmless or is reported" (seed: u32) {
   set_time_limit(120s)
   var rng = random.new(seed), session = busy_session(edit rng), reported = 0
