@@ -13,7 +13,7 @@ test "a new volume is one gap, and mounting it writes nothing" {
 }
 
 test "a blank card isn't mistaken for a damaged one" {
-  Card.size = each(0, 1, 112)
+  Card.size = each(0, 1, 2, 3, 112)
   expect Volume.mount() fails :not_formatted
 }
 

@@ -95,14 +95,14 @@ pub fn Store.open_after(earlier: ProofOnly<Store>) -> Store {
   store.medium = medium
   store.medium.read(0, edit store.buffer)
   first = root.decode(store.buffer)
-  first_has_magic = root.has_magic(store.buffer)
   store.medium.read(1, edit store.buffer)
   second = root.decode(store.buffer)
 
   // A change reaches the first copy first, so if that's whole, it's at least as new as the second.
   newest = first else second else {
-    has_magic = first_has_magic or root.has_magic(store.buffer)
-    fail if has_magic { Problem.damaged } else { :not_formatted }
+    // The first copy's magic shows nothing, since a cut in the card's first format can leave it.
+    is_used = root.has_magic(store.buffer) or has_had_files(edit store.medium, edit store.buffer)
+    fail if is_used { Problem.damaged } else { :not_formatted }
   }
 
   store.saved = newest
@@ -125,6 +125,19 @@ pub fn Store.open_after(earlier: ProofOnly<Store>) -> Store {
 
   store.is_rooted = proof_only(earlier.is_rooted)
   store
+}
+
+// Whether either copy of the first segment is from after the card's first change, which was its
+// format. The first file is always listed there.
+fn has_had_files(edit medium: Medium, edit buffer: Block) -> Bool {
+  for block in root_copies..min(root_copies + 2, Card.block_count()) {
+    medium.read(block, edit buffer)
+    if seal.generation_of(buffer, segment.first_segment) is some(generation) and generation > 1 {
+      return true
+    }
+  }
+
+  false
 }
 
 pub fn Store.layout(self) -> Layout { @draft.layout }

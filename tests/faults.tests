@@ -204,7 +204,7 @@ test "a cut while formatting leaves the old volume or the new one" {
 
 test "a cut during a card's first format leaves it formatted, or free to be formatted" {
   Card.keeps_failed_writes = true
-  Card.fail_after(each(0..9), :flat_battery)
+  Card.fail_after(each(0..11), :flat_battery)
   expect Volume.format(10) fails CardError { .. }
   Card.cycle_power(each(0..12))
 
@@ -250,7 +250,7 @@ test "however its roots are spoiled, a card that has takes is never called blank
   session.perform(:save(0, 100))
   for _ in 0..each(0, 1, 60) { session.perform(random_step(edit rng, true)) }
   session.perform(:mount)
-  for block in [0, 1] { spoil(edit rng, block, rng.below(40)) }
+  for block in [0, 1] { spoil(edit rng, block, rng.below(each(24, 512))) }
 
   var volume = Volume.mount() catch :damaged { return }
   expect has_same_takes(edit volume, session.model)
