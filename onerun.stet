@@ -54,6 +54,14 @@ pub unique type Volume {
     if fails and @goes_on_from(old self) { @runs() == (old self).runs() }
   }
 
+  // A handle trusts a version that it has seen, so the version never comes back with other runs.
+  claim every pub method {
+    if @goes_on_from(old self) {
+      @store.version().generation > (old @store).version().generation
+        or (@store.version() == (old @store).version() and @runs() == (old self).runs())
+    }
+  }
+
   // Listing, opening and reading change no run.
   claim every pub method except [save, record, create, append, close, discard, remove] {
     if @goes_on_from(old self) { @runs() == (old self).runs() }
@@ -180,6 +188,7 @@ spec fn Volume.has_begun(
   recording.run().content is :unfinished(found)
     and found.bytes() == name
     and recording.size == 0
+    and recording.seen == @store.version()
     and has_replaced(earlier.store, nothing(), recording.run(), @store)
     and placement.is_placed(earlier.runs(), recording.run(), length)
 }
@@ -213,6 +222,10 @@ pub fn Volume.append(edit self, edit recording: Recording, bytes: [u8]) fails Pr
   claim if @goes_on_from(old self) and (old self).recognizes(old recording) {
     (@runs() == (old self).runs() or has_replaced(old @store, began, recording.run(), @store))
       and files.keeps_others(old @store, began, @store)
+  }
+
+  claim if @goes_on_from(old self) and (old self).recognizes(old recording) {
+    @recognizes(recording)
   }
 
   // Even after a failure, the card has each byte that `size` counts, and zeros after them.
@@ -253,8 +266,8 @@ pub fn Volume.append(edit self, edit recording: Recording, bytes: [u8]) fails Pr
   recording.size = written
 }
 
-// A handle is only looked up again if the directory's version has changed. This supposes that it
-// isn't from another card whose version happens to be the same.
+// A handle is only looked up again if the directory's version has changed. So this has to hold of
+// it, as it does of any that this volume made.
 spec fn Volume.recognizes(self, recording: Recording) -> Bool {
   recording.seen != @store.version() or has_file(@runs(), recording.run())
 }
@@ -333,6 +346,11 @@ pub fn Volume.read(edit self, edit file: File, edit into: [u8]) -> Size fails Pr
   spec start = (old file).run().start * block_size + old file.position
   claim if succeeds and @is_faithful() {
     result <= into.size and @store.agrees(start, into[..result])
+  }
+
+  // If the directory has changed, it only plays a take that's still there.
+  claim if succeeds and @goes_on_from(old self) and old file.seen != @store.version() {
+    @runs().has(file.run())
   }
 
   claim if succeeds { result == min(into.size, file.size - old file.position) }

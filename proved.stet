@@ -69,6 +69,27 @@ pub fn closed_retake_plays(edit volume: Volume, name: Str, retake: [u8], edit in
   volume.read(edit file, edit into)
 }
 
+// A recording that has been discarded can't harm a take that may have been given its blocks.
+pub fn ended_recording_is_harmless(
+  edit volume: Volume,
+  name: Str,
+  kept: [u8],
+  noise: [u8],
+  edit into: [u8],
+) -> Size uses Card {
+  claim if succeeds and (old volume).is_sound() and volume.is_faithful() {
+    result == min(into.size, kept.size) and into[..result] == kept[..result]
+  }
+
+  var ended = volume.record(name)
+  volume.discard(ended)
+  volume.save(name, kept)
+  volume.append(edit ended, noise) catch _ {}
+
+  var file = volume.open(name)
+  volume.read(edit file, edit into)
+}
+
 pub type ArrayCard { bytes: [u8; 16 * 512] }
 
 ArrayCard is Card {

@@ -161,7 +161,10 @@ pub fn Store.change<T: Owned>(edit self, work: fn(edit Store) -> T fails Problem
 }
 
 fn Store.begin(edit self) {
-  claim if succeeds { @is_settled() }
+  claim if succeeds {
+    @is_settled() and @draft.version.generation > old @draft.version.generation
+  }
+
   claim @follows(old self)
   claim if (old self).is_idle() {
     @segments() == (old self).segments() and (succeeds or @is_idle())
@@ -173,7 +176,9 @@ fn Store.begin(edit self) {
 
 fn Store.roll_back(edit self) {
   claim @is_idle() and @is_faithful() == (old self).is_faithful()
-  claim if old @saved.layout == old @draft.layout { @follows(old self) }
+  claim if old @saved.layout == old @draft.layout {
+    @saved_segments() == (old self).saved_segments() and @data() == (old self).data()
+  }
 
   @draft = @saved
   @buffered = :nothing
@@ -183,6 +188,7 @@ fn Store.commit(edit self) {
   claim @segments() == (old self).segments() and @draft.layout == old @draft.layout
   claim @data() == (old self).data() and @is_faithful() == (old self).is_faithful()
   claim if succeeds { @is_idle() and @is_rooted and @is_synced() }
+  claim if succeeds { @saved.version.generation >= old @draft.version.generation }
   claim if fails { @follows(old self) }
 
   @flush()

@@ -101,6 +101,7 @@ pub spec fn Store.keeps_saved(self, earlier: Store) -> Bool {
   (earlier.is_faithful() or not @is_faithful())
     and @saved == earlier.saved
     and @draft.layout == earlier.draft.layout
+    and @draft.version.generation >= earlier.draft.version.generation
     and (@saved.layout != @draft.layout or @saved_segments() == earlier.saved_segments())
 }
 
