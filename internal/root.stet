@@ -33,7 +33,12 @@ const bitmap_size = max_segments / 8
 pub type FileCount = Int where 1 <= it <= file_limit
 
 // Gaps never touch, so n files make at most 2n + 1 runs, and this many segments always hold them.
-pub fn segments_for(max_files: FileCount) -> Int { 2 * max_files / min_runs + 1 }
+pub fn segments_for(max_files: FileCount) -> Int {
+  // One more segment would take more runs than that, even if all of them were as thin as can be.
+  claim result * min_runs + 1 > 2 * max_files + 1
+
+  2 * max_files / min_runs + 1
+}
 
 fn directory_blocks(max_files: FileCount) -> Blocks { root_copies + 2 * segments_for(max_files) }
 

@@ -37,3 +37,16 @@ test "files that stay open play their own takes, or go stale, as others come and
     }
   }
 }
+
+test "a card that's formatted again keeps nothing of its old directory" (seed: u32)
+    with Card = TestCard.new(240) {
+  set_time_limit(120s)
+  var rng = random.new(seed)
+  for _ in 0..3 {
+    var session = Session.new(rng.between(10, 40))
+    for is_filling in [true, false] {
+      for _ in 0..100 { session.perform(random_step(edit rng, is_filling)) }
+      expect has_same_takes(edit session.volume, session.model)
+    }
+  }
+}

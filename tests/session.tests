@@ -108,6 +108,7 @@ pub fn Session.perform(edit self, step: Step) {
       _ = @recordings.remove(slot)
     }
     :mount => {
+      expect @volume.dropped_takes == @ids.size
       @ids.clear()
       @recordings.clear()
     }
