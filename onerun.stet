@@ -87,6 +87,7 @@ spec fn Volume.goes_on_from(self, earlier: Volume) -> Bool { earlier.is_sound() 
 
 // Erases the card's directory, and makes one with room for `max_files` files, finished or not.
 pub fn Volume.format(max_files: FileCount) -> Volume fails Problem | CardError uses Card {
+  claim if succeeds { result.store.is_synced() }
   claim if succeeds and result.is_faithful() {
     result.is_sound() and result.store.is_rooted and result.runs().all(run => run.is_gap())
   }
@@ -108,6 +109,8 @@ pub fn Volume.mount() -> Volume fails Problem | CardError uses Card {
 // The same, for a proof that knows which volume last had the card. `earlier` is never built, so it
 // can't change what this does.
 internal fn Volume.mount_after(earlier: ProofOnly<Volume>) -> Volume {
+  claim if succeeds { result.store.is_synced() }
+
   // Every finished file stays, with its blocks untouched, and nothing else does.
   claim if succeeds and result.goes_on_from(earlier) and earlier.store.is_rooted {
     result.is_sound()
