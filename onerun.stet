@@ -2,7 +2,7 @@
 //
 // Provide the Card port, and then format or mount a Volume. Every change is on the card by the time
 // that its call returns, so there's nothing to unmount. A change that fails is undone, though if
-// the card is mounted again before anything else is written, it may turn out to have been made.
+// the card is mounted again before another has succeeded, it may turn out to have been made.
 
 pub module
 
@@ -27,6 +27,7 @@ pub type Problem = problem.Problem
 pub type Run = run.Run
 
 // A mounted card, which holds all of the file system's working memory. Keep one for each card.
+// Once `mount` or `format` has been called, even if it failed, an earlier one mustn't be used.
 pub unique type Volume {
   store: Store,
 
@@ -100,8 +101,8 @@ pub fn Volume.format(max_files: FileCount) -> Volume fails Problem | CardError u
   Volume { store }
 }
 
-// Opens a card that has been formatted, and checks its whole directory. Recordings that were never
-// closed become gaps, and their handles go stale.
+// Opens a card that has been formatted, and checks every run in its directory. Recordings that were
+// never closed become gaps, and their handles go stale.
 pub fn Volume.mount() -> Volume fails Problem | CardError uses Card {
   Volume.mount_after(proof_only(Volume { store: Store.blank(Layout.smallest()) }))
 }

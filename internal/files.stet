@@ -14,7 +14,7 @@ import ./store { Store }
 import ./transfer
 
 // A file's run, and the segment that it was last seen in. That spares an open file a walk through
-// the whole directory, which could stall its stream.
+// the whole directory, unless a change has moved its run to an earlier segment.
 pub data Bookmark { run: Run, segment: SegmentId }
 
 pub fn Bookmark.at(site: Site) -> Bookmark {

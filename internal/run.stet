@@ -38,7 +38,8 @@ pub Name is Shown {
 // A finished file has its size in bytes.
 pub type Content = gap | unfinished(Name) | finished(Name, Size)
 
-// The stamp tells a file from every other that has been in the same place. A gap's is 0.
+// The stamp tells a file from every other that has been in the same place, since the card was last
+// blank or damaged. A gap's is 0.
 pub data Run { start: Blocks, end: Blocks, content: Content, stamp: u64 } where start < end
 
 pub fn Run.gap(start: Blocks, end: Blocks) -> Run {

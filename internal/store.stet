@@ -2,8 +2,8 @@
 // segments happen all at once or not at all.
 //
 // A change never writes over the current copy of a segment. It writes the other copy, and then a
-// root that points there. The root is written twice, one copy after the other, so that losing
-// either copy to a power cut or to wear loses nothing else.
+// root that points there. The root is written twice, one copy after the other, so that nothing
+// else is lost if a power cut or wear garbles either copy.
 
 part store_view
 
