@@ -72,7 +72,7 @@ pub fn Store.open() -> Store { Store.open_after(proof_only(Store.blank(Layout.sm
 
 // The same, for a proof that knows which store last had the card.
 pub fn Store.open_after(earlier: ProofOnly<Store>) -> Store {
-  claim if succeeds { result.is_synced() }
+  claim if succeeds { result.is_idle() and result.is_synced() }
   claim if succeeds and result.is_faithful() and earlier.is_idle() and earlier.is_rooted {
     earlier.is_faithful()
       and result.is_idle()
@@ -235,7 +235,7 @@ fn Store.write_root_copy(edit self, block: RootCopy) {
     @medium.at(block) == @buffer[..] and @medium.at(1 - block) == (old @medium).at(1 - block)
   }
 
-  claim @only_read(old self)
+  claim @follows(old self) and @keeps_segments(old self)
 
   @unsettled = block
   @medium.write(block, @buffer)

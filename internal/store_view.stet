@@ -127,7 +127,9 @@ pub spec fn Store.keeps_segments(self, earlier: Store) -> Bool {
 
 // Whether some steps have changed nothing, apart from which block is in the buffer.
 pub spec fn Store.only_read(self, earlier: Store) -> Bool {
-  @follows(earlier) and @keeps_segments(earlier)
+  @follows(earlier)
+    and @keeps_segments(earlier)
+    and (@is_synced() or not earlier.is_synced() or not earlier.is_idle())
 }
 
 proof fn idle_has_saved_segments(store: Store) {
