@@ -1,0 +1,96 @@
+// A mount or a format fails, and the recorder goes on with the volume that it had.
+
+import ../card { Card, CardError }
+import ../onerun { Problem, Recording, Volume }
+import ./helpers { audio, contents, picture }
+import ./test_card { TestCard }
+
+// With room for 100 files, the data area is blocks 84 to 2999.
+with Card = TestCard.new(3000)
+
+fn volume_with_a_and_b() -> Volume {
+  var volume = Volume.format(100)
+  volume.save("a", audio(1, 600))
+  volume.save("b", audio(2, 600))
+  volume
+}
+
+fn record_c(edit volume: Volume) -> Recording {
+  var recording = volume.record("c")
+  volume.append(edit recording, audio(3, 1000))
+  recording
+}
+
+fn plays(edit volume: Volume, name: Str, start: Int, bytes: [u8]) -> Bool {
+  file = volume.open(name) catch :not_found { return false }
+  file.run().start == start and contents(edit volume, name) == bytes
+}
+
+test "wherever a mount fails and the battery then dies, closing with the old volume is safe" {
+  set_time_limit(120s)
+  var volume = volume_with_a_and_b(), is_closed = true
+  recording = record_c(edit volume)
+
+  // The mount makes 10 calls, and the eighth is the sync after its first write of a root.
+  Card.keeps_failed_writes = each(true, false)
+  Card.fail_after(each(0..10), :glitch)
+  expect Volume.mount() fails CardError { .. }
+
+  Card.fail_after(each(0..17), :flat_battery)
+  volume.close(recording) catch CardError(_) | Problem.stale { is_closed = false }
+  Card.cycle_power(each(0..6))
+
+  volume = Volume.mount()
+  expect plays(edit volume, "a", 84, audio(1, 600)) and plays(edit volume, "b", 86, audio(2, 600))
+  expect plays(edit volume, "c", 88, audio(3, 1000))
+    or (not is_closed and picture(edit volume) == "a:2 b:2 -:2912")
+}
+
+test "wherever a format fails and the battery then dies, removing with the old volume is safe" {
+  set_time_limit(120s)
+  var volume = volume_with_a_and_b()
+  Card.keeps_failed_writes = each(true, false)
+  Card.fail_after(each(0..9), :glitch)
+  expect Volume.format(100) fails CardError { .. }
+
+  Card.fail_after(each(0..17), :flat_battery)
+  volume.remove("a") catch CardError(_) | Problem.stale {}
+  Card.cycle_power(each(0..6))
+
+  volume = Volume.mount()
+  found = picture(edit volume)
+  expect found is "a:2 b:2 -:2912" | "-:2 b:2 -:2912" | "-:2916"
+  expect not found.contains("a:") or plays(edit volume, "a", 84, audio(1, 600))
+  expect not found.contains("b:") or plays(edit volume, "b", 86, audio(2, 600))
+}
+
+test "a mount that fails at its first read doesn't stop the old volume from closing its take" {
+  var volume = volume_with_a_and_b()
+  recording = record_c(edit volume)
+  Card.fail_after(1, :glitch)
+  expect Volume.mount() fails CardError { .. }
+
+  volume.close(recording)
+  expect picture(edit volume) == "a:2 b:2 c:2 -:2910"
+  expect plays(edit volume, "c", 88, audio(3, 1000))
+}
+
+test "a failed change isn't undone once a failed mount has written over the directory before it" {
+  set_time_limit(120s)
+  var volume = volume_with_a_and_b(), recording = record_c(edit volume)
+
+  // The removal may reach both roots, and the mount then drops c without touching either.
+  Card.keeps_failed_writes = true
+  Card.fail_after(each(0..8), :glitch)
+  volume.remove("a") catch CardError(_) {}
+  Card.keeps_failed_writes = each(true, false)
+  Card.fail_after(each(0..10), :glitch)
+  expect Volume.mount() fails CardError { .. }
+
+  {
+    if each(true, false) { volume.close(recording) } else { volume.append(edit recording, "more") }
+  } catch :stale {}
+
+  volume = Volume.mount()
+  expect plays(edit volume, "b", 86, audio(2, 600))
+}
