@@ -4,7 +4,7 @@ import ../internal/seal
 import ../onerun { Problem, Volume }
 import ./helpers { audio, contents, picture, runs_of }
 import ./model { Model }
-import ./session { Session, has_same_takes, random_step }
+import ./session { Refused, Session, has_same_takes, random_playback, random_step }
 import ./test_card { Fault, TestCard }
 
 with Card = TestCard.new(240)
@@ -100,6 +100,77 @@ test "in any mix of glitches, mounts and cuts, a mount finds the last change or 
     } else if session.model != before {
       failed.clear()
     }
+  }
+}
+
+// Makes one of the card's next calls fail, in any of the ways that it can.
+fn glitch_within(edit rng: random.Rng, calls: Int) {
+  Card.keeps_failed_writes = rng.chance(0.5)
+  Card.drops_failed_writes = rng.chance(0.2)
+  Card.fail_after(rng.below(calls), :glitch)
+}
+
+// Garbles one copy of the root, if the other is as good.
+fn wear_a_root(edit rng: random.Rng) {
+  Card.sync()
+  if Card.blocks[0] == Card.blocks[1] { Card.flip_bit(rng.below(2), rng.below(512)) }
+}
+
+test "going on after failed mounts and formats, a cut costs only the open takes" (seed: u32) {
+  set_time_limit(120s)
+  max_files = each(4, 40)
+  var rng = random.new(seed), session = Session.new(max_files)
+  for _ in 0..150 {
+    // The next mount may find one of these in place of the last change that succeeded.
+    var failed = List<Model>(), may_be_erased = false
+    for _ in 0..rng.below(20) {
+      Card.stop_failing()
+      if rng.chance(0.03) { wear_a_root(edit rng) }
+      (before, writes) = (copy session.model, Card.writes)
+      if rng.chance(0.3) {
+        is_format = rng.chance(0.1)
+        may_be_erased = may_be_erased or is_format
+        glitch_within(edit rng, if max_files == 4 or is_format { 11 } else { 30 })
+        _ = (if is_format {
+          Volume.format(rng.between(1, 60))
+        } else {
+          Volume.mount()
+        }) catch CardError(_) {
+          if Card.writes > writes { session.may_be_refused = true }
+          continue
+        }
+
+        // This one succeeded, so the old volume mustn't be used.
+        break
+      }
+
+      step = if rng.chance(0.2) { random_playback(edit rng) } else { random_step(edit rng, true) }
+      if step is :mount { continue }
+      if rng.chance(0.5) { glitch_within(edit rng, 20) }
+      undone = session.attempt(step) catch Refused(_) {
+        expect Card.writes == writes
+        continue
+      }
+
+      if undone is some(done) {
+        failed.push(done)
+      } else if session.model != before {
+        failed.clear()
+        may_be_erased = may_be_erased and step is :append(_, _)
+      }
+    }
+
+    Card.stop_failing()
+    if rng.chance(0.8) { Card.cycle_power(rng.below(1000)) }
+    var volume = Volume.mount(), allowed = [session.model] + failed
+    if may_be_erased and runs_of(edit volume).all(run => run.is_gap()) {
+      session = Session.new(max_files)
+      continue
+    }
+
+    for edit model in allowed { model.forget_unfinished() }
+    found = allowed.find_where(model => has_same_takes(edit volume, model))
+    session.restart(volume, allowed[found else panic("the card has none of those takes")])
   }
 }
 

@@ -37,7 +37,13 @@ pub unique type Session {
   ids: List<Int> = [],
   players: List<Player> = [],
   steps_taken: Int = 0,
+
+  // Whether a mount or a format that failed has tried to write to the card.
+  pub may_be_refused: Bool = false,
 }
+
+// The volume has given up on its card, as it then may. The model is left as it was.
+pub data Refused {}
 
 pub fn Session.new(max_files: FileCount) -> Session {
   var volume = Volume.format(max_files)
@@ -96,8 +102,14 @@ fn Session.player_of(self, pick: u8) -> Int? {
 pub fn Session.perform(edit self, step: Step) {
   @steps_taken += 1
   var expected: Problem? = none, actual: Problem? = none
+  before: Model? = if @may_be_refused { @model } else { none }
   @step_model(step) catch problem { expected = problem }
   @step_volume(step) catch Problem(problem) { actual = problem }
+  if actual == :stale and expected != :stale and before is some(model) {
+    @model = model
+    fail Refused {}
+  }
+
   expect actual == expected
 
   if expected is not none { return }

@@ -18,8 +18,12 @@ pub shared type TestCard {
 
   // Whether a write that fails gets through after all, rather than leaving garbage.
   pub keeps_failed_writes: Bool = false,
+
+  // Whether it leaves the old bytes instead, which a power cut can still garble.
+  pub drops_failed_writes: Bool = false,
   pub reads: Int = 0,
   pub writes: Int = 0,
+  pub syncs: Int = 0,
 }
 
 pub fn TestCard.new(size: Blocks) -> TestCard { TestCard { size } }
@@ -87,6 +91,7 @@ pub TestCard is Card {
     for i in 0..bytes.size / 512 {
       edit block = @blocks.get_or_insert(first + i, [0; 512])
       @unsynced.get_or_insert(first + i, []).push(block)
+      if has_failed and @drops_failed_writes { continue }
       block.copy_from(bytes[i * 512..(i + 1) * 512])
       if has_failed and not @keeps_failed_writes { block.fill(0xa5) }
     }
@@ -95,6 +100,7 @@ pub TestCard is Card {
   }
 
   fn sync(edit self) fails CardError {
+    @syncs += 1
     if @fails_now() { fail CardError { code: 5 } }
     @unsynced = Map()
   }
