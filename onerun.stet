@@ -27,7 +27,8 @@ pub type Problem = problem.Problem
 pub type Run = run.Run
 
 // A mounted card, which holds all of the file system's working memory. Keep one for each card.
-// Once `mount` or `format` has been called, even if it failed, an earlier one mustn't be used.
+// Once `mount` or `format` has succeeded, an earlier one mustn't be used. If they fail, it's safe
+// to go on with, though its calls may fail with `:stale` until the card is mounted again.
 pub unique type Volume {
   store: Store,
 
@@ -97,7 +98,7 @@ pub fn Volume.format(max_files: FileCount) -> Volume fails Problem | CardError u
 
   // Going on from the old root makes this one more change, which a power cut can't leave half done.
   var store = Store.open() catch Problem.not_formatted | Problem.damaged { Store.blank(layout) }
-  store.change((edit draft) => directory.reset(edit draft, layout))
+  store.take_over((edit draft) => directory.reset(edit draft, layout))
   Volume { store }
 }
 
@@ -124,7 +125,7 @@ internal fn Volume.mount_after(earlier: ProofOnly<Volume>) -> Volume {
   if Card.block_count() < store.layout().card_blocks { fail Problem.card_too_small }
 
   dropped_takes = if files.has_unfinished(edit store) {
-    store.change((edit draft) => files.drop_unfinished(edit draft))
+    store.take_over((edit draft) => files.drop_unfinished(edit draft))
   } else {
     0
   }

@@ -285,11 +285,12 @@ test "a stream isn't stalled by a walk through a long directory" {
   var recording = volume.record("a"), file = volume.open("189"), piece = [u8(0); 1]
   volume.remove("0")
 
-  // Both have to be found again, and the recording has to borrow more.
+  // Both have to be found again, and the recording has to borrow more. That's a change, which reads
+  // the root, and so the recording's segment again.
   reads = Card.reads
   volume.append(edit recording, audio(1, 500 * 512))
   expect volume.read(edit file, edit piece) == 1
-  expect Card.reads - reads <= 4
+  expect Card.reads - reads <= 6
 }
 
 test "a stream only looks for its file once after a change" {

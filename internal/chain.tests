@@ -31,7 +31,7 @@ test "the chain acts like a list as it fills and empties" (seed: u16, adds: Wher
     with Card = TestCard.new(100) {
   layout = Layout.of(100, 30) else panic("that's room enough")
   var store = Store.blank(layout), model: List<Run> = [numbered(0)], rng = random.new(seed)
-  store.change((edit draft) => {
+  store.take_over((edit draft) => {
     draft.reset(layout)
     draft.update(0, (edit block) => segment.put(edit block, 0, 0, numbered(0)))
   })

@@ -12,7 +12,7 @@ fn file(start: Int, end: Int) -> Run {
 fn forged(segments: [List<Run>], last_link: SegmentId? = none) -> Store {
   layout = Layout.of(100, 10) else panic("that's room enough")
   var store = Store.blank(layout)
-  store.change((edit draft) => {
+  store.take_over((edit draft) => {
     draft.reset(layout)
     for _ in 1..segments.size { draft.duplicate(0, draft.claim_segment()) }
     for id, runs in segments {

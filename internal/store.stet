@@ -4,6 +4,10 @@
 // A change never writes over the current copy of a segment. It writes the other copy, and then a
 // root that points there. The root is written twice, one copy after the other, so that nothing
 // else is lost if a power cut or wear garbles either copy.
+//
+// A mount or a format that fails may have begun a change of its own, behind the back of a store
+// that's still in use. So those write the second copy of the root first, and a store that finds its
+// own root there knows from that one read that its directory is as it left it.
 
 part store_view
 
@@ -67,7 +71,7 @@ pub fn Store.blank(layout: Layout) -> Store {
   Store { saved: Root { layout }, draft: Root { layout } }
 }
 
-// Finds the newest root. It only writes to the card if one copy of that needs mending.
+// Finds the card's root. It only writes to the card if one copy of that needs mending.
 pub fn Store.open() -> Store { Store.open_after(proof_only(Store.blank(Layout.smallest()))) }
 
 // The same, for a proof that knows which store last had the card.
@@ -98,28 +102,28 @@ pub fn Store.open_after(earlier: ProofOnly<Store>) -> Store {
   store.medium.read(1, edit store.buffer)
   second = root.decode(store.buffer)
 
-  // A change reaches the first copy first, so if that's whole, it's at least as new as the second.
-  newest = first else second else {
+  // The copies only differ if a change was left half way, and then either one will do.
+  found = first else second else {
     // The first copy's magic shows nothing, since a cut in the card's first format can leave it.
     is_used = root.has_magic(store.buffer) or has_had_files(edit store.medium, edit store.buffer)
     fail if is_used { Problem.damaged } else { :not_formatted }
   }
 
-  store.saved = newest
-  store.draft = newest
+  store.saved = found
+  store.draft = found
   store.outline = proof_only(earlier.outline)
   prove if store.is_faithful() and earlier.is_idle() and earlier.is_rooted {
-    newest.has_segments_of(earlier.saved)
-      and root.leads_to(store.medium.at(0), newest)
-      and root.leads_to(store.medium.at(1), newest)
+    found.has_segments_of(earlier.saved)
+      and root.leads_to(store.medium.at(0), found)
+      and root.leads_to(store.medium.at(1), found)
   } by {
     unfold root.leads_to
   }
 
-  prove if newest.has_segments_of(earlier.saved) { store.segments() == earlier.saved_segments() }
+  prove if found.has_segments_of(earlier.saved) { store.segments() == earlier.saved_segments() }
 
   if first != second {
-    root.encode(newest, edit store.buffer)
+    root.encode(found, edit store.buffer)
     store.write_root_copy(if first is none { 0 } else { 1 })
   }
 
@@ -146,12 +150,30 @@ pub fn Store.version(self) -> Version { @saved.version }
 
 // Runs `work` and saves what it did. If it fails, the store carries on as if it had never begun.
 pub fn Store.change<T: Owned>(edit self, work: fn(edit Store) -> T fails Problem | CardError) -> T {
+  @restore_root()
+  @apply(0, work)
+}
+
+// The same for a store that has only just been opened, or is blank.
+pub fn Store.take_over<T: Owned>(
+  edit self,
+  work: fn(edit Store) -> T fails Problem | CardError,
+) -> T {
+  // A torn second copy would make a blank card look damaged, unless the first was there.
+  @apply(if @saved.version.generation == 0 { 0 } else { 1 }, work)
+}
+
+fn Store.apply<T: Owned>(
+  edit self,
+  first: RootCopy,
+  work: fn(edit Store) -> T fails Problem | CardError,
+) -> T {
   @begin()
   spec saved_outline = @outline
 
   {
     outcome = work(edit self)
-    @commit()
+    @commit(first)
     outcome
   } catch e {
     @roll_back()
@@ -184,7 +206,7 @@ fn Store.roll_back(edit self) {
   @buffered = :nothing
 }
 
-fn Store.commit(edit self) {
+fn Store.commit(edit self, first: RootCopy) {
   claim @segments() == (old self).segments() and @draft.layout == old @draft.layout
   claim @data() == (old self).data() and @is_faithful() == (old self).is_faithful()
   claim if succeeds { @is_idle() and @is_rooted and @is_synced() }
@@ -193,22 +215,85 @@ fn Store.commit(edit self) {
 
   @flush()
   @medium.sync()
-  @write_root(@draft, 0)
+  @write_root(@draft, first)
   @saved = @draft
   @is_rooted = proof_only(true)
 }
 
-// Takes a failed change off the card, if it may have got there. The copy that may be torn is
-// written first, since the other is the only good one.
+// Takes a failed change off the card, if it may have got there.
 pub fn Store.settle(edit self) {
   claim if succeeds { @is_settled() }
   claim @follows(old self)
   claim if (old self).is_idle() { @keeps_segments(old self) }
   claim if succeeds and old @is_rooted { @is_rooted }
 
-  torn = @unsettled else return
-  @write_root(@saved, torn)
+  if @unsettled is not none { @restore_root() }
+}
+
+// Makes sure that a mount would find the saved directory, even if the first copy of the root were
+// torn. If a failed mount or format has put that out of reach, this fails with `:stale`.
+fn Store.restore_root(edit self) {
+  claim if fails Problem.stale { Card.write never called }
+  claim if succeeds { @is_settled() }
+  claim @follows(old self)
+  claim if (old self).is_idle() { @keeps_segments(old self) }
+  claim if succeeds and old @is_rooted { @is_rooted }
+
+  // What a failed write has left can't be relied on until it's synced.
+  has_failed = @unsettled is not none
+  if has_failed { @medium.sync() }
+  second = @read_root(1)
+  if second == @saved and not has_failed { return }
+  if not @can_replace(second else @read_root(0)) { fail Problem.stale }
+
+  // The copy that was just found good is written last.
+  if not has_failed { @medium.sync() }
+  @write_root(@saved, if second is none { 1 } else { 0 })
   @is_rooted = proof_only(true)
+}
+
+// Whether the saved root can be put back in place of the one that's on the card.
+fn Store.can_replace(edit self, found: Root?) -> Bool {
+  claim @follows(old self)
+  claim if (old self).is_idle() { @keeps_segments(old self) }
+
+  saved = @saved.version.generation
+  later = found else {
+    // Both copies have worn out, so a format would have begun again from generation 1.
+    written = @written_in(segment.first_segment) else return false
+    return written > 1 or saved == 1
+  }
+
+  if later == @saved { return true }
+  if @unsettled is none or later.version.generation.checked_sub(saved) != 1 { return false }
+
+  // This can be the change that failed. A mount may have believed it since, and reused the blocks
+  // that it moved out of. The roots wouldn't show that, so each of those blocks has to be read.
+  for id in 0..@saved.used_segments {
+    if later.block_of(id) == @saved.block_of(id) { continue }
+    if (@written_in(id) else return false) > saved { return false }
+  }
+
+  true
+}
+
+fn Store.read_root(edit self, block: RootCopy) -> Root? {
+  @read_uncached(block)
+  root.decode(@buffer)
+}
+
+// Returns the generation that wrote the saved copy of a segment, or none if that's garbled.
+fn Store.written_in(edit self, id: SegmentId) -> u64? {
+  @read_uncached(@saved.block_of(id))
+  seal.generation_of(@buffer, id)
+}
+
+fn Store.read_uncached(edit self, block: Blocks) {
+  claim @follows(old self) and @buffered is :nothing
+  claim if (old @buffered) is not :unsaved(_) { @only_read(old self) }
+
+  @buffered = :nothing
+  @medium.read(block, edit @buffer)
 }
 
 fn Store.write_root(edit self, written: Root, first: RootCopy) {
@@ -262,12 +347,15 @@ pub fn Store.load(edit self, id: SegmentId) {
   prove @segments()[id] == segment_on_card(@medium.writes, @draft, id)
 
   // A segment that's newer than its root was written by some later change, which has been lost.
-  generation = seal.generation_of(@buffer, id) else fail Problem.damaged
-  if block == @saved.block_of(id) and generation > @saved.version.generation {
-    fail Problem.damaged
+  if seal.generation_of(@buffer, id) is some(generation)
+      and (block != @saved.block_of(id) or generation <= @saved.version.generation) {
+    @buffered = :segment(id)
+    return
   }
 
-  @buffered = :segment(id)
+  // If the card has another root, the block may just have been reused by a mount or a format.
+  found = @read_root(1) else @read_root(0)
+  fail if found is none or found == @saved { Problem.damaged } else { :stale }
 }
 
 // Edits a segment, as part of a change.

@@ -6,7 +6,7 @@ with Card = TestCard.new(64)
 fn three_segments() -> Store {
   layout = Layout.of(64, 10) else panic("that's room enough")
   var store = Store.blank(layout)
-  store.change((edit draft) => {
+  store.take_over((edit draft) => {
     draft.reset(layout)
     for _ in 0..2 { draft.duplicate(0, draft.claim_segment()) }
     draft.mark_all(1)
@@ -63,12 +63,13 @@ test "a change that fails while its root is written is undone, wherever the batt
   var store = three_segments(), is_saved = true
   Card.keeps_failed_writes = each(true, false)
 
-  // Three loads, three writes and a sync come before the root.
-  Card.fail_after(each(7..11), :glitch)
+  // A read of the root, three loads, three writes and a sync come before the root is written.
+  Card.fail_after(each(8..12), :glitch)
   expect store.change((edit draft) => draft.mark_all(2)) fails CardError { .. }
   expect store.marks() == [1, 1, 1]
 
-  calls = each(0..18)
+  // Undoing it takes a sync, up to five reads, and then two writes that are each synced.
+  calls = each(0..24)
   Card.fail_after(calls, :flat_battery)
   store.change((edit draft) => draft.mark_all(3)) catch CardError(_) { is_saved = false }
   Card.cycle_power(each(0..4))
@@ -76,7 +77,7 @@ test "a change that fails while its root is written is undone, wherever the batt
   marks = marks_on_card()
   expect marks == [3, 3, 3]
     or (not is_saved and marks == [1, 1, 1])
-    or (calls < 4 and marks == [2, 2, 2])
+    or (calls < 10 and marks == [2, 2, 2])
 }
 
 test "either copy of the root can rot, and is mended from the other" {
@@ -124,7 +125,7 @@ test "an old root isn't believed once its segments have been reused" {
 
 test "mending a root can't lose both copies, even if the good one was never synced" {
   var store = three_segments()
-  Card.fail_after(8, :glitch)  // The sync after the first copy.
+  Card.fail_after(9, :glitch)  // The sync after the first copy.
   expect store.change((edit draft) => draft.mark_all(2)) fails CardError { .. }
 
   Card.fail_after(each(0..5), :flat_battery)

@@ -94,3 +94,93 @@ test "a failed change isn't undone once a failed mount has written over the dire
   volume = Volume.mount()
   expect plays(edit volume, "b", 86, audio(2, 600))
 }
+
+test "an old volume is only refused if the failed call wrote, and a new mount then works" {
+  var volume = volume_with_a_and_b(), recording = record_c(edit volume)
+  var writes = Card.writes
+  Card.keeps_failed_writes = each(true, false)
+  Card.fail_after(each(0..9), :glitch)
+  if each(true, false) {
+    expect Volume.mount() fails CardError { .. }
+  } else {
+    expect Volume.format(50) fails CardError { .. }
+  }
+
+  has_written = Card.writes > writes
+
+  writes = Card.writes
+  {
+    match each("save", "record", "grow", "close", "discard", "remove") {
+      "save" => volume.save("d", "new")
+      "record" => _ = volume.record("d")
+      "grow" => volume.append(edit recording, List.filled(1500 * 512, u8(1)))
+      "close" => volume.close(recording)
+      "discard" => volume.discard(recording)
+      else => volume.remove("a")
+    }
+  } catch :stale {
+    expect has_written and Card.writes == writes
+  }
+
+  volume = Volume.mount()
+  expect volume.save("e", "new") succeeds
+}
+
+test "an old volume whose segments have been reused is stale, and the card isn't damaged" {
+  var volume = volume_with_a_and_b(), file = volume.open("a"), piece = [u8(0); 10]
+  var recording = record_c(edit volume)
+  volume.remove("b")
+
+  // The mount fails at its last sync, and the format once it has written its segment.
+  Card.fail_after(9, :glitch)
+  expect Volume.mount() fails CardError { .. }
+  Card.fail_after(each(3, 4), :glitch)
+  expect Volume.format(100) fails CardError { .. }
+
+  expect volume.read(edit file, edit piece) fails :stale
+  expect volume.append(edit recording, List.filled(1500 * 512, u8(1))) fails :stale
+  volume = Volume.mount()
+  expect plays(edit volume, "a", 84, audio(1, 600))
+}
+
+test "an old volume mends roots that have both worn out, unless a format has erased its files" {
+  var volume = volume_with_a_and_b()
+
+  // This moves the segment to its other copy.
+  if each(true, false) { volume.save("b", audio(2, 600)) }
+  for block in [0, 1] { Card.flip_bit(block, 200) }
+  expect Volume.mount() fails :damaged
+
+  // A format of a damaged card writes its segment to block 3, with its fifth or sixth call.
+  before = Card.blocks[3]
+  Card.fail_after(each(0..6), :glitch)
+  expect Volume.format(50) fails CardError { .. }
+  writes = Card.writes
+  volume.save("d", "new") catch :stale {
+    expect Card.blocks[3] != before and Card.writes == writes
+    return
+  }
+
+  volume = Volume.mount()
+  expect plays(edit volume, "a", 84, audio(1, 600)) and contents(edit volume, "d") == "new".bytes
+}
+
+fn transfers() -> (Int, Int, Int) { (Card.reads, Card.writes, Card.syncs) }
+
+test "looking out for a failed mount costs a change two reads at most, and a stream nothing" {
+  _ = volume_with_a_and_b()
+  var volume = Volume.mount(), piece = [u8(0); 512]
+
+  // One read is of the root, and the other of the segment that the mount had left in the buffer.
+  (Card.reads, Card.writes, Card.syncs) = (0, 0, 0)
+  var recording = volume.record("c")
+  expect transfers() == (2, 3, 3)
+
+  var file = volume.open("a")
+  Card.fail_after(each(0..10), :glitch)
+  expect Volume.mount() fails CardError { .. }
+  (Card.reads, Card.writes, Card.syncs) = (0, 0, 0)
+  volume.append(edit recording, piece)
+  _ = volume.read(edit file, edit piece)
+  expect transfers() == (1, 1, 0)
+}

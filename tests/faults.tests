@@ -60,7 +60,7 @@ test "wherever the battery dies, each step is done or undone and every closed ta
 fn maybe_glitch(edit rng: random.Rng) {
   Card.stop_failing()
   Card.keeps_failed_writes = rng.chance(0.7)
-  if rng.chance(0.7) { Card.fail_after(rng.below(10), :glitch) }
+  if rng.chance(0.7) { Card.fail_after(rng.below(15), :glitch) }
 }
 
 // Mounts the card, with glitches that may be followed by power cuts.
@@ -227,7 +227,7 @@ test "recording on after a failed close can't spoil a take that the card has as 
   var retake = volume.record("a")
   volume.append(edit retake, "new")
   Card.keeps_failed_writes = true
-  Card.fail_after(each(0..7), :glitch)
+  Card.fail_after(each(0..8), :glitch)
   expect volume.close(retake) fails CardError { .. }
 
   volume.append(edit retake, " and more")
@@ -242,11 +242,11 @@ test "a cut while mounting loses nothing, even if a failed close was only half u
   var retake = volume.record("a")
   volume.append(edit retake, "new")
 
-  // The close fails as it syncs the second root. Undoing it then fails at the very last sync, so
+  // The close fails as it writes the second root. Undoing it then fails at the very last sync, so
   // both roots read as the old one, but the first may still have the close on the card.
-  Card.fail_after(5, :glitch)
+  Card.fail_after(6, :glitch)
   expect volume.close(retake) fails CardError { .. }
-  Card.fail_after(3, :glitch)
+  Card.fail_after(7, :glitch)
   expect volume.discard(retake) fails CardError { .. }
 
   Card.fail_after(each(0..10), :flat_battery)

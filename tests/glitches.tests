@@ -53,7 +53,7 @@ test "whatever a failed call leaves in the buffer is never played or written bac
 
   // The first call fills the buffer, the second fails, and the third may trust what's there.
   for turn, call in [each(Call.all), each(Call.all), each(Call.all)] {
-    if turn == 1 { Card.fail_after(each(0..3), :glitch) }
+    if turn == 1 { Card.fail_after(each(0..4), :glitch) }
     which = if call is :play_other | :append_other { 1 } else { 0 }
     {
       match call {
