@@ -2,7 +2,7 @@ import random
 import ../card { Card, CardError }
 import ../internal/seal
 import ../onerun { Problem, Volume }
-import ./helpers { audio, contents, picture, runs_of }
+import ./helpers { audio, contents, picture, runs_of, unused_blocks }
 import ./model { Model }
 import ./session { Refused, Session, has_same_takes, random_playback, random_step }
 import ./test_card { Fault, TestCard }
@@ -116,11 +116,45 @@ fn wear_a_root(edit rng: random.Rng) {
   if Card.blocks[0] == Card.blocks[1] { Card.flip_bit(rng.below(2), rng.below(512)) }
 }
 
+// Garbles some or all of the directory's blocks that list no run.
+fn wear_unused_blocks(edit rng: random.Rng) {
+  share = if rng.chance(0.5) { 1.0 } else { 0.3 }
+  for block in unused_blocks() {
+    if rng.chance(share) { spoil(edit rng, block, rng.below(512)) }
+  }
+}
+
+test "however the unused parts of the directory wear, a volume agrees with the model" (seed: u32) {
+  set_time_limit(120s)
+  var rng = random.new(seed), session = Session.new(each(10, 40)), is_settled = true
+  for round in 0..1500 {
+    // While the card may have a failed change, two directories are in use.
+    if is_settled and rng.chance(0.2) { wear_unused_blocks(edit rng) }
+    is_filling = round % 300 < 150
+    step = if rng.chance(0.2) {
+      random_playback(edit rng)
+    } else {
+      random_step(edit rng, is_filling)
+    }
+
+    if step is :mount and not is_settled { continue }
+    if step is not :mount and rng.chance(0.3) { glitch_within(edit rng, 30) }
+
+    before = session.model
+    is_settled = session.attempt(step) is none and (is_settled or session.model != before)
+    Card.stop_failing()
+  }
+
+  expect has_same_takes(edit session.volume, session.model)
+}
+
 test "going on after failed mounts and formats, a cut costs only the open takes" (seed: u32) {
   set_time_limit(120s)
   max_files = each(4, 40)
   var rng = random.new(seed), session = Session.new(max_files)
   for _ in 0..150 {
+    if rng.chance(0.3) { wear_unused_blocks(edit rng) }
+
     // The next mount may find one of these in place of the last change that succeeded.
     var failed = List<Model>(), may_be_erased = false
     for _ in 0..rng.below(20) {

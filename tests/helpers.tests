@@ -1,5 +1,7 @@
 import random
 import ../card { Card }
+import ../internal/root
+import ../internal/segment
 import ../onerun { Run, Volume }
 
 pub fn runs_of(edit volume: Volume) -> List<Run> {
@@ -45,4 +47,19 @@ pub fn padded(bytes: [u8]) -> List<u8> {
   var blocks = copy bytes
   blocks.grow_to(max(bytes.size.round_up(512), 512), 0)
   blocks
+}
+
+// Returns the blocks of the directory that list no run, going by the first copy of the root.
+pub fn unused_blocks() -> List<Int> {
+  var block = [u8(0); 512], link: segment.SegmentId? = segment.first_segment
+  Card.read(0, edit block)
+  found = root.decode(block) else panic("the card has no root")
+  var unused = List.filled_by(found.layout.data_start() - 2, index => index + 2)
+  while link is some(id) {
+    unused.retain(number => number != found.block_of(id))
+    Card.read(found.block_of(id), edit block)
+    link = segment.next(block)
+  }
+
+  unused
 }
