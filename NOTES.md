@@ -1,8 +1,7 @@
 # Notes
 
 ## Open questions about the spec
-- **May undoing a failed change cost more than two extra reads?** A change may cost two more reads than it did, and an append within its loan none. But if the card failed a change while its root was being written, the next change or append has to undo it, and a mount may since have written over the old segments without touching a root. Rule 6 comes first, so that one call syncs, reads one or both roots, and reads each segment that the failed change moved, which is a handful at most.
-- **Should a worn block of the directory be survived?** Only a garbled copy of the root is. A mount doesn't check spare segments, so a rotten one fails the calls that later need it with `:damaged`, and that can be a `close`. The alternative is to rebuild the spares.
+- **May undoing a failed change cost more than two extra reads?** A change may cost two more reads than it did, and an append within its loan none. But if the card failed a change while its root was being written, the next change or append has to undo it, and a mount may since have written over the old segments without touching a root. Rule 6 comes first, so that one call syncs, reads one or both roots, and reads each segment that the failed change moved, which is a handful at most. If one of those is garbage, it reads the directory too.
 
 ## Rules that always hold
 1. No block is lost or given out twice: the directory's runs cover the data area exactly, without overlap.
@@ -12,6 +11,7 @@
 5. A recording borrows part of the largest gap, and gives back what it didn't use. A full card or a full directory never stops it from being closed.
 6. A flat battery costs at most the takes that weren't closed yet, even after a mount has failed.
 7. The file system runs in two blocks of memory, with no heap. That's the Volume and every buffer that a call sets aside. The rest of the call frames, the caller's audio buffers and the handles of open files don't count. Decoded roots count as call frames.
+8. Wear in a part of the directory that wasn't in use at mounting never costs a take.
 
 ## Other rules that a user would notice
 - Even an empty file takes one block.
@@ -27,6 +27,7 @@
 - A change that the card fails is undone. But if the card is mounted again before another change has succeeded, the change may turn out to have been made, whole.
 - After a mount or a format has failed, each call that would change the earlier Volume's directory does its usual job, or fails with `:stale` and writes nothing. It's only refused if the failed call tried to write to the card. An append that first has to undo a failed change counts as one of those calls.
 - Listing, opening and playing with that Volume go by the directory that it knew. They fail with `:stale` if they need a segment that has since been reused.
+- Garbage in a block of the directory that lists no run never fails a call, whenever it got there, and the card still holds `max_files`. A mount doesn't look for it. A change that needs a spare segment passes over one that's garbled or can't be read, and may have to read the directory once more to find another. A garbled segment that's in use is `:damaged`.
 - A change mends a copy of the root that has worn out since the mount, or both.
 - A mount turns a take that was never closed back into a gap. The old take of that name stays.
 - A root that can't be read at all fails the call with the card's error, even if the other copy is good.

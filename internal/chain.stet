@@ -7,7 +7,7 @@ import ./outline
 import ./problem { Problem }
 import ./root { min_runs }
 import ./run { Name, Run, entry_size }
-import ./segment { Segment, SegmentId, max_runs }
+import ./segment { Segment, SegmentId, SegmentSet, max_runs }
 import ./store { Store }
 
 // Where a run is stored.
@@ -263,6 +263,7 @@ fn merge(edit store: Store, id: SegmentId, count: Int, following: SegmentId) -> 
   // meanwhile.
   claim never uses segment.put
   claim never uses Name.of
+  claim never uses SegmentSet.add
 
   // The buffer can only hold one of the two segments, so the thin one's runs are set aside.
   var aside = [u8(0); (min_runs - 1) * entry_size]

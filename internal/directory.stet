@@ -54,14 +54,13 @@ pub fn Cursor.new(store: Store) -> Cursor {
 }
 
 // Starts at the segment `hint` if the chain still leads from there to a given block, and otherwise
-// at the beginning. A segment that has left the chain has no runs.
+// at the beginning. A segment that has left the chain has no runs, or has worn out.
 fn Cursor.near(edit store: Store, hint: SegmentId, block: Blocks) -> Cursor {
   claim store.only_read(old store)
   claim if succeeds and store.is_faithful() and is_sound(old store) { result.passed(store) >= 0 }
 
   if hint >= store.draft.used_segments { return Cursor(store) }
-  store.load(hint)
-  if segment.count(store.buffer) == 0 { return Cursor(store) }
+  if not store.try_load(hint) or segment.count(store.buffer) == 0 { return Cursor(store) }
   position = segment.get(store.buffer, 0).start
   if store.layout().data_start() <= position <= block {
     Cursor { segment: hint, position }

@@ -10,7 +10,7 @@
 //   24  u32  how many blocks the card has
 //   28  u16  how many files it may hold
 //   30  u16  how many segments have ever been used
-//   32  u16  the first of a chain of segments that are no longer used, or 0
+//   32  u16  the first of a chain of some or all of the segments that are no longer used, or 0
 //   36  u32  the digest
 //   40       a bit for each segment, which is set if its second copy is current
 

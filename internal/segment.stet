@@ -21,6 +21,28 @@ pub type Block = [u8; block_size]
 // The directory always begins here, so no segment links to this one.
 pub const first_segment: SegmentId = 0
 
+pub data SegmentSet { bits: [u8; max_segments / 8] = [0; max_segments / 8] }
+
+pub fn SegmentSet.has(self, id: SegmentId) -> Bool { ((@bits[id / 8] >> (id % 8)) & 1) == 1 }
+
+pub fn SegmentSet.add(edit self, id: SegmentId) {
+  claim every other: SegmentId { @has(other) == (other == id or (old self).has(other)) }
+
+  @bits[id / 8] |= u8(1) << (id % 8)
+}
+
+// Returns the first segment before `end` that isn't in the set.
+pub fn SegmentSet.first_missing(self, end: u16) -> SegmentId? {
+  require end <= max_segments
+  claim if result is some(id) { id < end and not @has(id) }
+
+  for id in 0..end {
+    if not @has(id) { return id }
+  }
+
+  none
+}
+
 // What a segment holds, for proofs. `next` is `first_segment` at the end of a chain.
 pub spec data Segment { runs: List<Run>, next: Int }
 

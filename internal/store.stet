@@ -17,7 +17,7 @@ import ./outline { Outline }
 import ./problem { Problem }
 import ./root { Layout, Root, Version, root_copies }
 import ./seal
-import ./segment { Block, Segment, SegmentId }
+import ./segment { Block, Segment, SegmentId, SegmentSet }
 
 // What the buffer has in it. An unsaved segment is written out before the buffer is reused.
 type Buffered = nothing | segment(SegmentId) | unsaved(SegmentId) | data(Blocks)
@@ -254,8 +254,9 @@ fn Store.restore_root(edit self) {
 
 // Whether the saved root can be put back in place of the one that's on the card.
 fn Store.can_replace(edit self, found: Root?) -> Bool {
-  claim @follows(old self)
-  claim if (old self).is_idle() { @keeps_segments(old self) }
+  proved require @buffered is :nothing
+  claim Card.write never called
+  claim @only_read(old self) and @only_looked(old self)
 
   saved = @saved.version.generation
   later = found else {
@@ -269,15 +270,29 @@ fn Store.can_replace(edit self, found: Root?) -> Bool {
 
   // This can be the change that failed. A mount may have believed it since, and reused the blocks
   // that it moved out of. The roots wouldn't show that, so each of those blocks has to be read.
+  var has_garbage = false
   for id in 0..@saved.used_segments {
+    invariant @only_read(old self) and @only_looked(old self)
+
     if later.block_of(id) == @saved.block_of(id) { continue }
-    if (@written_in(id) else return false) > saved { return false }
+    match @written_in(id) {
+      some(written) => if written > saved { return false }
+      none => has_garbage = true
+    }
+  }
+
+  // Garbage is harmless if it's in a spare, and then the chain can still be followed.
+  if has_garbage {
+    _ = @find_unlinked() catch Problem(_) { return false }
   }
 
   true
 }
 
 fn Store.read_root(edit self, block: RootCopy) -> Root? {
+  claim @follows(old self) and @only_looked(old self) and @buffered is :nothing
+  claim if (old @buffered) is not :unsaved(_) { @only_read(old self) }
+
   @read_uncached(block)
   root.decode(@buffer)
 }
@@ -337,25 +352,40 @@ pub fn Store.load(edit self, id: SegmentId) {
 
   claim if succeeds and @trusts(@segments()[id]) { segment.stored_in(@buffer) == @segments()[id] }
 
-  if @buffered == :segment(id) or @buffered == :unsaved(id) { return }
-  if id >= @draft.used_segments { fail Problem.damaged }
+  if @try_load(id) { return }
+
+  // If the card has another root, the block may just have been reused by a mount or a format.
+  found = @read_root(1) else @read_root(0)
+  fail if found is none or found == @saved { Problem.damaged } else { :stale }
+}
+
+// The same for a segment that may not be in use, and so may be garbage. It returns false if it is.
+pub fn Store.try_load(edit self, id: SegmentId) -> Bool {
+  claim @only_read(old self)
+  claim if succeeds and not result { @buffered is :nothing }
+  claim if succeeds and result {
+    id < @segments().size and (@buffered == :segment(id) or @buffered == :unsaved(id))
+  }
+
+  claim if succeeds and result and @trusts(@segments()[id]) {
+    segment.stored_in(@buffer) == @segments()[id]
+  }
+
+  if @buffered == :segment(id) or @buffered == :unsaved(id) { return true }
 
   @flush()
   @buffered = :nothing
+  if id >= @draft.used_segments { return false }
   block = @draft.block_of(id)
   @medium.read(block, edit @buffer)
   prove @segments()[id] == segment_on_card(@medium.writes, @draft, id)
 
   // A segment that's newer than its root was written by some later change, which has been lost.
-  if seal.generation_of(@buffer, id) is some(generation)
-      and (block != @saved.block_of(id) or generation <= @saved.version.generation) {
-    @buffered = :segment(id)
-    return
-  }
+  generation = seal.generation_of(@buffer, id) else return false
+  if block == @saved.block_of(id) and generation > @saved.version.generation { return false }
 
-  // If the card has another root, the block may just have been reused by a mount or a format.
-  found = @read_root(1) else @read_root(0)
-  fail if found is none or found == @saved { Problem.damaged } else { :stale }
+  @buffered = :segment(id)
+  true
 }
 
 // Edits a segment, as part of a change.
@@ -432,21 +462,73 @@ pub fn Store.claim_segment(edit self) -> SegmentId {
   }
 
   claim if succeeds and result < before.size {
-    @segments() == before and (before[result].runs.is_empty() or not @trusts(before[result]))
+    @segments() == before and (before[result].runs.is_empty() or not @is_described(before))
   }
 
-  if @draft.spare is some(id) {
-    @load(id)
-    if segment.count(@buffer) != 0 { fail Problem.damaged }
-    @draft.spare = segment.next(@buffer)
+  if @take_spare() is some(id) { return id }
+  id = @draft.used_segments
+  if id < @layout().segments() {
+    @draft.used_segments += 1
     return id
   }
 
-  // A sound directory can't run out, since it was sized for the most files that it may hold.
-  id = @draft.used_segments
-  if id >= @layout().segments() { fail Problem.damaged }
-  @draft.used_segments += 1
+  // A sound directory can't run out, since it was sized for the most files that it may hold. So
+  // what's left are the spares that were let go.
+  @find_unlinked() else fail Problem.damaged
+}
+
+// Takes the first segment off the chain of spares. If that has worn out, the chain is let go.
+fn Store.take_spare(edit self) -> SegmentId? {
+  claim @follows(old self) and @segments() == (old self).segments()
+  claim if succeeds and result is some(id) {
+    id < @segments().size and (@segments()[id].runs.is_empty() or not @trusts(@segments()[id]))
+  }
+
+  id = try @draft.spare
+  @flush()
+  @draft.spare = none
+
+  // No take should depend on a spare, so even one that can't be read is passed over.
+  {
+    if not @try_load(id) or segment.count(@buffer) != 0 { return none }
+    @draft.spare = segment.next(@buffer)
+  } catch _ {
+    return none
+  }
+
   id
+}
+
+// Follows the directory's whole chain, and returns a segment that it doesn't pass through.
+fn Store.find_unlinked(edit self) -> SegmentId? {
+  spec parts = (old self).segments()
+  spec is_flushed = (old @buffered) is not :unsaved(_)
+
+  claim if is_flushed { Card.write never called }
+  claim if is_flushed { @only_looked(old self) }
+  claim @only_read(old self)
+  claim if succeeds and result is some(id) {
+    id < parts.size and (parts[id].runs.is_empty() or not @is_described(parts))
+  }
+
+  var linked = SegmentSet {}, id = segment.first_segment
+  for _ in 0..@draft.used_segments {
+    invariant @only_read(old self)
+    invariant if is_flushed { @only_looked(old self) and Card.write never called }
+    invariant if @is_described(parts) {
+      id < parts.size and parts[id].runs.size > 0 and every other in 0..parts.size {
+        parts[other].runs.is_empty()
+          or @outline.starts[other] >= @outline.starts[id]
+          or linked.has(u16(other))
+      }
+    }
+
+    @load(id)
+    linked.add(id)
+    id = segment.next(@buffer) else return linked.first_missing(@draft.used_segments)
+  }
+
+  fail Problem.damaged
 }
 
 pub fn Store.release_segment(edit self, id: SegmentId) {

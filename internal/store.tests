@@ -111,8 +111,47 @@ test "a released segment is the next to be claimed" {
   })
 
   store = Store.open()
-  for id in [2, 1, 3, 4] { expect store.claim_segment() == id }
+  for id in [2, 1, 3, 4] { expect store.claim_and_link() == id }
   expect store.claim_segment() fails :damaged
+}
+
+// Puts a claimed segment in the chain, right after the first.
+fn Store.claim_and_link(edit self) -> SegmentId {
+  id = @claim_segment()
+  @duplicate(0, id)
+  @update(0, (edit block) => segment.set_next(edit block, id))
+  id
+}
+
+test "the spares behind a worn one are claimed again once the new segments have run out" {
+  var store = three_segments()
+  store.change((edit draft) => {
+    draft.release_segment(1)
+    draft.release_segment(2)
+  })
+
+  if each(true, false) {
+    Card.flip_bit(store.saved.block_of(2), 300)
+  } else {
+    Card.fail_after(0, :glitch)
+  }
+
+  for id in [3, 4, 1, 2] { expect store.claim_and_link() == id }
+  expect store.claim_segment() fails :damaged
+}
+
+test "a change that fails after claiming a worn segment is undone like any other" {
+  var store = three_segments()
+  store.change((edit draft) => draft.release_segment(1))
+  Card.flip_bit(store.saved.block_of(1), 300)
+  store.change((edit draft) => {
+    for _ in 0..2 { _ = draft.claim_and_link() }
+  })
+
+  Card.keeps_failed_writes = each(true, false)
+  Card.fail_after(each(0..13), :glitch)
+  expect store.change((edit draft) => draft.claim_and_link()) fails CardError { .. }
+  expect store.change((edit draft) => draft.claim_and_link()) == 1
 }
 
 test "an old root isn't believed once its segments have been reused" {

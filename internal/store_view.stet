@@ -48,6 +48,11 @@ pub spec fn Store.is_synced(self) -> Bool { @medium.unsynced is :nowhere }
 // Whether a segment is known to hold what it was last given.
 pub spec fn Store.trusts(self, known: Segment) -> Bool { @is_faithful() and known.is_known() }
 
+// Whether the outline is right about some segments, and the card can be trusted to give them.
+pub spec fn Store.is_described(self, segments: [Segment]) -> Bool {
+  @is_faithful() and @outline.describes(segments)
+}
+
 // What each block of the card was last given, if that's known and it's in the data area.
 pub spec fn Store.data(self) -> [[u8]?] { data_from(@medium.writes, @draft.layout.data_start()) }
 
@@ -130,6 +135,13 @@ pub spec fn Store.only_read(self, earlier: Store) -> Bool {
   @follows(earlier)
     and @keeps_segments(earlier)
     and (@is_synced() or not earlier.is_synced() or not earlier.is_idle())
+}
+
+// Whether they've left nothing more to be written, synced or settled.
+spec fn Store.only_looked(self, earlier: Store) -> Bool {
+  @buffered is not :unsaved(_)
+    and @medium.unsynced == earlier.medium.unsynced
+    and @unsettled == earlier.unsettled
 }
 
 proof fn idle_has_saved_segments(store: Store) {

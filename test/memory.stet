@@ -9,6 +9,7 @@ import onerun { Volume }
 import ../card { Card, block_size }
 import ../internal/root { min_runs }
 import ../internal/run { entry_size, max_name_size }
+import ../internal/segment { max_segments }
 import ../memory_card { MemoryCard }
 
 // These are fields of a Volume, and are measured with it.
@@ -20,6 +21,10 @@ const fields: List<Text> = [
 // No two of these exist at once. The claims of `chain.merge` say so for the one that's large.
 const buffers: List<(Text, Int)> = [
   ("var aside = [u8(0); (min_runs - 1) * entry_size]", (min_runs - 1) * entry_size),
+  (
+    "pub data SegmentSet \{ bits: [u8; max_segments / 8] = [0; max_segments / 8] }",
+    max_segments / 8,
+  ),
   ("var entry = [u8(0); entry_size]", entry_size),
   ("var padded = [u8(0); max_name_size]", max_name_size),
 ]

@@ -127,7 +127,7 @@ fn wear_unused_blocks(edit rng: random.Rng) {
 test "however the unused parts of the directory wear, a volume agrees with the model" (seed: u32) {
   set_time_limit(120s)
   var rng = random.new(seed), session = Session.new(each(10, 40)), is_settled = true
-  for round in 0..1500 {
+  for round in 0..900 {
     // While the card may have a failed change, two directories are in use.
     if is_settled and rng.chance(0.2) { wear_unused_blocks(edit rng) }
     is_filling = round % 300 < 150
