@@ -353,13 +353,16 @@ pub fn Store.load(edit self, id: SegmentId) {
   claim if succeeds and @trusts(@segments()[id]) { segment.stored_in(@buffer) == @segments()[id] }
 
   if @try_load(id) { return }
-
-  // If the card has another root, the block may just have been reused by a mount or a format.
-  found = @read_root(1) else @read_root(0)
-  fail if found is none or found == @saved { Problem.damaged } else { :stale }
+  fail if @has_other_root() { Problem.stale } else { :damaged }
 }
 
-// The same for a segment that may not be in use, and so may be garbage. It returns false if it is.
+// Whether a mount or a format has moved on from the saved directory, and may have reused its
+// blocks.
+fn Store.has_other_root(edit self) -> Bool {
+  (@read_root(1) else @read_root(0)) is some(found) and found != @saved
+}
+
+// Like `load`, for a segment that may not be in use. It returns false if that has worn out.
 pub fn Store.try_load(edit self, id: SegmentId) -> Bool {
   claim @only_read(old self)
   claim if succeeds and not result { @buffered is :nothing }
