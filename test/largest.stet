@@ -1,4 +1,5 @@
-// Fills the largest directory with files that have gaps between them, and then empties it.
+// Fills the largest directory with files that have gaps between them, and then empties it. Then it
+// does that again, once all of the spare segments have worn out.
 
 import onerun { Volume }
 import ../card { Card }
@@ -15,8 +16,7 @@ fn count_runs(edit volume: Volume) -> Int {
   count
 }
 
-fn fill_and_empty() {
-  var volume = Volume.format(files)
+fn fill_and_empty(edit volume: Volume) {
   for number in 0..files - 1 {
     spacer = volume.record("spacer")
     volume.close(spacer)
@@ -41,5 +41,14 @@ fn fill_and_empty() {
 }
 
 fn main() {
-  with Card = MemoryCard.new(8000) { fill_and_empty() }
+  with Card = MemoryCard.new(8000) {
+    var volume = Volume.format(files), data_start = 0
+    fill_and_empty(edit volume)
+
+    // The roots and the first segment are in blocks 0 to 3.
+    volume.each_run(run => { data_start = run.start })
+    for block in 4..data_start { Card.write(block, [u8(0x33); 512]) }
+    volume = Volume.mount()
+    fill_and_empty(edit volume)
+  }
 }
