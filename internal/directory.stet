@@ -312,7 +312,6 @@ fn overwrite(edit store: Store, place: Place, run: Run, end: Blocks) {
   spec var taken = at
   proof if is_sound(was) { coverage.runs_are_apart(runs, was.layout()) }
   while reached < end {
-    invariant store.follows(was)
     invariant if store.is_faithful() and is_sound(was) {
       chain.is_sound(store)
         and chain.index_of(store, place) == at

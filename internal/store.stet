@@ -116,8 +116,6 @@ pub fn Store.open_after(earlier: ProofOnly<Store>) -> Store {
     found.has_segments_of(earlier.saved)
       and root.leads_to(store.medium.at(0), found)
       and root.leads_to(store.medium.at(1), found)
-  } by {
-    unfold root.leads_to
   }
 
   prove if found.has_segments_of(earlier.saved) { store.segments() == earlier.saved_segments() }
