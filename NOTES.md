@@ -28,7 +28,7 @@
 - After a mount or a format has failed, each call that would change the earlier Volume's directory does its usual job, or fails with `:stale` and writes nothing. It's only refused if the failed call tried to write to the card. An append that first has to undo a failed change counts as one of those calls.
 - Listing, opening and playing with that Volume go by the directory that it knew. They fail with `:stale` if they need a segment that has since been reused.
 - Garbage in a block of the directory that lists no run never fails a call, whenever it got there, and the card still holds `max_files`. A mount doesn't look for it. A change that needs a spare segment passes over one that's garbled or can't be read, and may have to read the directory once more to find another. A garbled segment that's in use is `:damaged`.
-- A change mends a copy of the root that has worn out since the mount, or both.
+- A change mends a copy of the root that has been torn or has worn out since the mount, or both. For the second copy, it first reads the other and writes both again.
 - A mount turns a take that was never closed back into a gap. The old take of that name stays.
 - A root that can't be read at all fails the call with the card's error, even if the other copy is good.
 - Mounting always syncs the card. It only writes to it to drop unfinished takes, or to mend one copy of the root from the other.
