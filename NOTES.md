@@ -1,17 +1,18 @@
 # Notes
 
 ## Open questions about the spec
-- **May undoing a failed change cost more than two extra reads?** A change may cost two more reads than it did, and an append within its loan none. But if the card failed a change while its root was being written, the next change or append has to undo it, and a mount may since have written over the old segments without touching a root. Rule 6 comes first, so that one call syncs, reads one or both roots, and reads each segment that the failed change moved, which is a handful at most. If one of those is garbage, it reads the directory too.
+None.
 
 ## Rules that always hold
 1. No block is lost or given out twice: the directory's runs cover the data area exactly, without overlap.
 2. A take plays back as it was recorded, from consecutive blocks. A transfer that fails never puts wrong bytes in a take, or in what's played.
-3. A file of known size takes the smallest gap that holds it.
+3. A new file of known size takes the smallest gap that holds it.
 4. Recording over a name leaves the old take intact until the new one is closed.
 5. A recording borrows part of the largest gap, and gives back what it didn't use. A full card or a full directory never stops it from being closed.
 6. A flat battery costs at most the takes that weren't closed yet, even after a mount has failed.
-7. The file system runs in two blocks of memory, with no heap. That's the Volume and every buffer that a call sets aside. The rest of the call frames, the caller's audio buffers and the handles of open files don't count. Decoded roots count as call frames.
+7. The file system runs in two blocks of memory, with no heap. That's the Volume and every buffer that a call sets aside. The rest of the call frames, the caller's audio buffers, the buffer that it lends to a join and the handles of open files don't count. Decoded roots count as call frames.
 8. Wear in a part of the directory that wasn't in use at mounting never costs a take.
+9. Joining gaps never costs a take. Wherever the card fails or the battery dies, each closed take is there once and whole, in its old place or its new one.
 
 ## Other rules that a user would notice
 - Even an empty file takes one block.
@@ -24,9 +25,15 @@
 - A file that was created with a size refuses more bytes than that. It can be closed with fewer.
 - A recording can't be opened or removed by name until it's closed. Of two recordings of one name, the last to be closed wins.
 - Names are compared byte for byte, so case matters.
+- The room counts every gap, even one behind an open recording, and no block that's on loan. Asking for it writes nothing.
+- Only a join moves a file, and it moves at most one finished take, even if the directory is full. A take's one place to go is the front of the smallest gap that holds it without its own blocks. The gap right behind an open recording is never such a place.
+- A join makes the move that leaves the largest gap the largest, and of moves that tie, that of the take that comes first. If none would make the largest gap larger, it writes nothing, not even to undo a failed change or to mend a root.
+- A take that moves keeps its name, size, bytes and zeros, and is still replaced by a retake that was open. A file that's open goes on from its position, and reports its new blocks after its next read.
+- A join copies as many whole blocks at a time as its buffer holds, or one if that's none.
 - A change that the card fails is undone. But if the card is mounted again before another change has succeeded, the change may turn out to have been made, whole.
-- After a mount or a format has failed, each call that would change the earlier Volume's directory does its usual job, or fails with `:stale` and writes nothing. It's only refused if the failed call tried to write to the card. An append that first has to undo a failed change counts as one of those calls.
-- Listing, opening and playing with that Volume go by the directory that it knew. They fail with `:stale` if they need a segment that has since been reused.
+- Undoing a change that failed at its root may cost extra reads, even in an append that's within its loan, since rule 6 comes first. That one call syncs, reads one or both roots, and reads each segment that the failed change moved. If one of those is garbage, it reads the directory too.
+- After a mount or a format has failed, each call that would change the earlier Volume's directory does its usual job, or fails with `:stale` and writes nothing. It's only refused if the failed call tried to write to the card. An append that first has to undo a failed change counts as one of those calls, and so does a join, even if it has nothing to move.
+- Listing, asking for the room, opening and playing with that Volume go by the directory that it knew. They fail with `:stale` if they need a segment that has since been reused.
 - Garbage in a block of the directory that lists no run never fails a call, whenever it got there, and the card still holds `max_files`. A mount doesn't look for it. A change that needs a spare segment passes over one that's garbled or can't be read, and may have to read the directory once more to find another. A garbled segment that's in use is `:damaged`.
 - A change mends a copy of the root that has been torn or has worn out since the mount, or both. For the second copy, it first reads the other and writes both again.
 - A mount turns a take that was never closed back into a gap. The old take of that name stays.
