@@ -15,6 +15,7 @@ import ./internal/directory
 import ./internal/files { Bookmark, has_replaced, nothing }
 import ./internal/placement { Length }
 import ./internal/problem
+import ./internal/room
 import ./internal/root { Layout, Version }
 import ./internal/run
 import ./internal/store { Store }
@@ -24,6 +25,7 @@ pub type Content = run.Content
 pub type FileCount = root.FileCount
 pub type Name = run.Name
 pub type Problem = problem.Problem
+pub type Room = room.Room
 pub type Run = run.Run
 
 // A mounted card, which holds all of the file system's working memory. Keep one for each card.
@@ -47,7 +49,7 @@ pub unique type Volume {
   claim every pub method {
     if succeeds and old @store.is_rooted { @store.is_rooted }
   }
-  claim every pub method except [each_run, append, open, read] {
+  claim every pub method except [each_run, room, append, open, read] {
     if succeeds { @store.is_rooted and @store.is_synced() }
   }
 
@@ -64,7 +66,7 @@ pub unique type Volume {
     }
   }
 
-  // Listing, opening and reading change no run.
+  // Listing, measuring, opening and reading change no run.
   claim every pub method except [save, record, create, append, close, discard, remove] {
     if @goes_on_from(old self) { @runs() == (old self).runs() }
   }
@@ -137,6 +139,11 @@ internal fn Volume.mount_after(earlier: ProofOnly<Volume>) -> Volume {
 pub fn Volume.each_run<E>(edit self, visit: fn(Run) fails E) fails E | Problem | CardError
     uses Card {
   directory.each_run(edit @store, visit)
+}
+
+// Returns the bytes in the largest gap and in all of them, and how many more files there can be.
+pub fn Volume.room(edit self) -> Room fails Problem | CardError uses Card {
+  room.measure(edit @store)
 }
 
 // Stores a file in the smallest gap that holds it. Any old file of that name is kept until the new

@@ -28,6 +28,7 @@ pub fn use_everything(edit card: ArrayCard, max_files: FileCount, name: Str, edi
     file.seek(file.size / 2)
     _ = volume.read(edit file, edit bytes)
     volume.each_run(_ => {})
+    _ = volume.room()
     volume.remove(name)
   }
 }

@@ -53,6 +53,7 @@ const bookkeeping: List<(Text, Int)> = [
   ("onerun.Volume.read", 200),
   ("onerun.Volume.record", 200),
   ("placement.choose_gap", 712),
+  ("room.measure", 216),
   ("root.decode", 352),
   ("run.decode", 280),
   ("store.Store.blank", 936),

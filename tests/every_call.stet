@@ -19,6 +19,7 @@ fn main() {
     file.seek(1)
     _ = volume.read(edit file, edit piece)
     volume.each_run(_ => {})
+    _ = volume.room()
     volume.remove("a")
   }
 }

@@ -1,7 +1,7 @@
 // A slow, plain file system, written from SPEC.md and NOTES.md. It has no directory: it keeps an
 // owner for each block, and works out the runs by looking at them all.
 
-import ../onerun { Problem }
+import ../onerun { Problem, Room }
 
 pub data Take {
   name: Text,
@@ -103,6 +103,11 @@ pub fn Model.forget_unfinished(edit self) {
 
 pub fn Model.finished(self, name: Str) -> Int? {
   @takes.keys().first_where(id => @takes[id].is_finished and @takes[id].name == name)
+}
+
+pub fn Model.room(self) -> Room {
+  gaps = @stretches().filter(stretch => stretch.owner is none).map(gap => gap.blocks * 512)
+  Room { largest_gap: gaps.max() else 0, all_gaps: gaps.sum(), files: @max_files - @takes.size }
 }
 
 // Shows the runs as helpers.picture does.

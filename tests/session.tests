@@ -226,7 +226,7 @@ pub fn has_same_runs(edit volume: Volume, model: Model) -> Bool {
 }
 
 pub fn has_same_takes(edit volume: Volume, model: Model) -> Bool {
-  if not has_same_runs(edit volume, model) { return false }
+  if not has_same_runs(edit volume, model) or volume.room() != model.room() { return false }
   for _, kept in model.takes {
     if not kept.is_finished { continue }
     if contents(edit volume, kept.name) != kept.bytes { return false }
