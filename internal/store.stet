@@ -631,6 +631,16 @@ fn Store.write_data(edit self, block: Blocks) {
   @medium.write(block, @buffer)
 }
 
+// Copies one data block to another, through the buffer.
+pub fn Store.copy_block(edit self, from: Blocks, to: Blocks) {
+  proved require @is_settled()
+
+  @check_is_data(to)
+  @load_data(from)
+  @buffered = :nothing
+  @write_data(to)
+}
+
 // Writes whole data blocks straight from the caller's memory.
 pub fn Store.write_blocks(edit self, first: Blocks, bytes: [u8]) {
   proved require @is_settled()

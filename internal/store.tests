@@ -179,6 +179,7 @@ test "a file's bytes are never written before the data area" {
   start = store.layout().data_start()
   expect store.write_part(start - 1, 0, "x") fails :damaged
   expect store.write_blocks(start - 1, [0; 1024]) fails :damaged
+  expect store.copy_block(start, start - 1) fails :damaged
   expect store.write_part(start, 0, "x") succeeds
   expect store.write_blocks(start, [0; 1024]) succeeds
 }

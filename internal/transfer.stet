@@ -85,6 +85,26 @@ pub fn read(edit store: Store, run: Run, offset: Size, edit into: [u8]) {
   }
 }
 
+// Copies a run's blocks to another that's as long and doesn't overlap it. They go through `buffer`,
+// or through the store's own if that doesn't hold a block.
+pub fn copy_run(edit store: Store, from: Run, to: Run, edit buffer: [u8]) {
+  require from.blocks() == to.blocks()
+  proved require store.is_settled()
+
+  var done = 0
+  while done < from.blocks() {
+    count = min(buffer.size / block_size, from.blocks() - done)
+    if count == 0 {
+      store.copy_block(from.start + done, to.start + done)
+      done += 1
+    } else {
+      store.read_blocks(from.start + done, edit buffer[..count * block_size])
+      store.write_blocks(to.start + done, buffer[..count * block_size])
+      done += count
+    }
+  }
+}
+
 // Returns where the whole blocks begin and end, in a transfer of `size` bytes at `offset`.
 fn split_points(offset: Size, size: Size) -> (Size, Size) {
   head = min((block_size - offset % block_size) % block_size, size)

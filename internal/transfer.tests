@@ -63,3 +63,24 @@ test "after a failed write, the size counts only the bytes that are safe" {
   append(edit store, area, edit size, bytes[safe..])
   expect read_back(edit store, 0, 2500) == bytes
 }
+
+test "a run is copied in as many whole blocks as the buffer holds, or else one at a time" {
+  var store = new_store(), rng = random.new(1), size: Size = 0
+  bytes = rng.bytes(10 * 512)
+  append(edit store, area, edit size, bytes)
+
+  (buffer_size, transfers) = each((0, 10), (511, 10), (512, 10), (1500, 5), (2048, 3), (9000, 1))
+  var buffer = List.filled(buffer_size, u8(0))
+  (Card.reads, Card.writes) = (0, 0)
+  copy_run(edit store, Run.gap(100, 110), Run.gap(110, 120), edit buffer)
+  expect Card.reads == transfers and Card.writes == transfers
+  expect read_back(edit store, 0, 21 * 512) == bytes + bytes + List.filled(512, u8(0))
+}
+
+test "the buffer isn't trusted once its block has been copied over" {
+  var store = new_store(), size: Size = 0, buffer = List.filled(each(0, 512), u8(0))
+  append(edit store, area, edit size, [u8(1); 512])
+  append(edit store, area, edit size, [u8(2); 10])
+  copy_run(edit store, Run.gap(100, 101), Run.gap(101, 102), edit buffer)
+  expect read_back(edit store, 512, 3) == [1, 1, 1]
+}
