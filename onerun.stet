@@ -13,6 +13,7 @@ import ./card { Card, CardError, block_size }
 import ./internal/coverage { has_file }
 import ./internal/directory
 import ./internal/files { Bookmark, has_replaced, nothing }
+import ./internal/joining
 import ./internal/placement { Length }
 import ./internal/problem
 import ./internal/room
@@ -49,7 +50,7 @@ pub unique type Volume {
   claim every pub method {
     if succeeds and old @store.is_rooted { @store.is_rooted }
   }
-  claim every pub method except [each_run, room, append, open, read] {
+  claim every pub method except [each_run, room, append, join_gaps, open, read] {
     if succeeds { @store.is_rooted and @store.is_synced() }
   }
 
@@ -67,7 +68,7 @@ pub unique type Volume {
   }
 
   // Listing, measuring, opening and reading change no run.
-  claim every pub method except [save, record, create, append, close, discard, remove] {
+  claim every pub method except [save, record, create, append, close, discard, remove, join_gaps] {
     if @goes_on_from(old self) { @runs() == (old self).runs() }
   }
 
@@ -321,6 +322,17 @@ pub fn Volume.remove(edit self, name: Str) fails Problem | CardError uses Card {
 
   checked = check_name(name)
   @store.change((edit draft) => files.remove(edit draft, checked))
+}
+
+// Moves the one take that leaves the largest gap the largest, and returns its new run. If no move
+// would make that gap larger, it writes nothing and returns none.
+//
+// The take is copied through `buffer`, so a larger one takes fewer transfers. It may be empty.
+pub fn Volume.join_gaps(edit self, edit buffer: [u8]) -> Run? fails Problem | CardError uses Card {
+  // A change can write as soon as it begins, so the move is chosen first.
+  chosen = try joining.choose_move(edit @store)
+  @store.change((edit draft) => files.move(edit draft, chosen, edit buffer))
+  chosen.moved()
 }
 
 // A finished file that's open for reading. It needs no closing, and goes stale if its take is

@@ -29,6 +29,7 @@ pub fn use_everything(edit card: ArrayCard, max_files: FileCount, name: Str, edi
     _ = volume.read(edit file, edit bytes)
     volume.each_run(_ => {})
     _ = volume.room()
+    _ = volume.join_gaps(edit bytes)
     volume.remove(name)
   }
 }

@@ -5,6 +5,7 @@ part files_view
 import ../card { block_size }
 import ./coverage { has_file, replaces }
 import ./directory { Cursor, Site }
+import ./joining { Move }
 import ./placement { Length }
 import ./problem { Problem }
 import ./root { Version, file_limit }
@@ -188,6 +189,20 @@ pub fn discard(edit store: Store, file: Bookmark) {
   }
 
   site = directory.find(edit store, run => run == file.run) else fail Problem.stale
+  directory.release(edit store, site)
+}
+
+// Copies a finished file to the front of a gap, and frees its old blocks.
+pub fn move(edit store: Store, chosen: Move, edit buffer: [u8]) {
+  proved require store.is_settled()
+
+  moved = chosen.moved()
+  transfer.copy_run(edit store, chosen.file, moved, edit buffer)
+
+  // Freeing the old blocks first could join them to the gap. This way round, the file is listed
+  // twice for a moment, but even a full directory has the segments for one more run.
+  directory.occupy(edit store, chosen.gap, moved)
+  site = directory.find(edit store, run => run == chosen.file) else fail Problem.damaged
   directory.release(edit store, site)
 }
 

@@ -1,4 +1,4 @@
-// Decides where a new file goes, and how many blocks it gets.
+// Decides where a file goes, and how many blocks a new one gets.
 
 import ../card { Blocks, block_size }
 import ./chain
@@ -119,6 +119,23 @@ pub fn choose_gap(edit store: Store, length: Length) -> Site {
 
   if files >= store.layout().max_files { fail Problem.too_many_files }
   best else fail Problem.no_room
+}
+
+// The same choice for a take that's moving, which leaves the gap behind a recording for that to
+// grow into. With an unknown length, it's the largest gap that any take could go to.
+pub fn choose_destination(edit store: Store, length: Length) -> Site? {
+  claim store.only_read(old store)
+
+  var cursor = Cursor(store), best: Site? = none, follows_recording = false
+  while cursor.next(edit store) is some(run) {
+    if run.is_gap() and not follows_recording and is_better(run, best?.run, length) {
+      best = Site.alone(run, cursor.place())
+    }
+
+    follows_recording = run.content is :unfinished(_)
+  }
+
+  best
 }
 
 fn is_better(gap: Run, best: Run?, length: Length) -> Bool {

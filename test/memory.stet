@@ -42,16 +42,21 @@ const bookkeeping: List<(Text, Int)> = [
   ("files.begin", 312),
   ("files.extend", 296),
   ("files.finish", 440),
+  ("files.move", 280),
   ("files.save", 200),
+  ("joining.choose_move", 1192),
+  ("joining.next_candidate", 888),
   ("onerun.Volume.append", 360),
   ("onerun.Volume.begin", 248),
   ("onerun.Volume.create", 216),
   ("onerun.Volume.format", 3400),
+  ("onerun.Volume.join_gaps", 328),
   ("onerun.Volume.mount", 848),
   ("onerun.Volume.mount_after", 3392),
   ("onerun.Volume.open", 424),
   ("onerun.Volume.read", 200),
   ("onerun.Volume.record", 200),
+  ("placement.choose_destination", 712),
   ("placement.choose_gap", 712),
   ("room.measure", 216),
   ("root.decode", 352),

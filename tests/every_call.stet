@@ -20,6 +20,7 @@ fn main() {
     _ = volume.read(edit file, edit piece)
     volume.each_run(_ => {})
     _ = volume.room()
+    _ = volume.join_gaps(edit piece)
     volume.remove("a")
   }
 }

@@ -2,7 +2,7 @@
 
 import ../card { Card }
 import ../onerun { Room, Volume }
-import ./helpers { audio }
+import ./helpers { audio, contents, padded, picture, streamed }
 import ./test_card { TestCard }
 
 // With room for 100 files, the data area is blocks 84 to 183.
@@ -21,6 +21,23 @@ fn volume_with(takes: [(Str, Int)], removed: [Str]) -> Volume {
 // The runs are "-:12 b:30 -:20 d:10 e:13 -:15".
 fn scattered() -> Volume {
   volume_with([("a", 12), ("b", 30), ("c", 20), ("d", 10), ("e", 13)], ["a", "c"])
+}
+
+// Joins once, and shows the take that moved as in "d 84-94".
+fn join(edit volume: Volume, buffer_size: Size = 2048) -> Text {
+  var buffer = List.filled(buffer_size, u8(0))
+  moved = volume.join_gaps(edit buffer) else return "nothing"
+  :finished(name, _) = moved.content else panic("only a finished file moves")
+  expect volume.open("{name}").run() == moved
+  "{name} {moved.start}-{moved.end}"
+}
+
+fn plays_whole(edit volume: Volume, takes: [(Str, Int)]) -> Bool {
+  for (name, blocks) in takes {
+    if contents(edit volume, name) != sound(name, blocks) { return false }
+  }
+
+  true
 }
 
 test "the room is the largest gap, all of the gaps and the files that are left" {
@@ -46,4 +63,108 @@ test "the room of the largest card is counted in full" {
   var volume = Volume.format(100)
   bytes = (0xffff_ffff - 84) * 512
   expect volume.room() == Room { largest_gap: bytes, all_gaps: bytes, files: 100 }
+}
+
+test "joining gaps makes room for a take that didn't fit" {
+  var volume = scattered()
+  expect volume.save("x", sound("x", 40)) fails :no_room
+  for expected in ["d 84-94", "e 169-182", "e 126-139", "nothing"] {
+    expect join(edit volume) == expected
+  }
+
+  expect volume.room() == Room { largest_gap: 23_040, all_gaps: 24_064, files: 97 }
+  volume.save("x", sound("x", 40))
+  expect volume.open("x").run().start == 139 and volume.open("x").run().end == 179
+  if each(false, true) { volume = Volume.mount() }
+  expect plays_whole(edit volume, [("b", 30), ("d", 10), ("e", 13), ("x", 40)])
+}
+
+test "of moves that tie, the first take's is made" {
+  var volume = volume_with([("a", 10), ("b", 20), ("c", 20), ("d", 10), ("e", 40)], ["a", "c"])
+  expect join(edit volume) == "b 114-134"
+  expect join(edit volume) == "nothing"
+}
+
+test "if no move would make the largest gap larger, nothing is written" {
+  var volume = if each(true, false) {
+    volume_with([("a", 10), ("b", 40)], ["a"])
+  } else {
+    volume_with([("a", 100)], [])
+  }
+
+  // Not even a worn root is mended.
+  if each(false, true) { Card.flip_bit(1, 200) }
+  (writes, syncs) = (Card.writes, Card.syncs)
+  expect join(edit volume) == "nothing"
+  expect Card.writes == writes and Card.syncs == syncs
+}
+
+test "a take never slides over its own blocks" {
+  var volume = volume_with([("a", 20), ("b", 60)], ["a"])
+  expect join(edit volume) == "nothing"
+}
+
+test "the gap behind a recording is left for it to grow into" {
+  var volume = volume_with([("a", 20), ("b", 35), ("c", 12), ("d", 8), ("e", 10), ("f", 15)], ["a"])
+  var solo = volume.record("solo")
+  expect solo.run().start == 84 and solo.run().end == 94
+  for name in ["c", "e"] { volume.remove(name) }
+  for expected in ["d 159-167", "d 139-147", "nothing"] { expect join(edit volume) == expected }
+
+  volume.append(edit solo, audio(1, 10_240))
+  volume.close(solo)
+  expect volume.open("solo").run().start == 84 and volume.open("solo").run().end == 104
+  expect contents(edit volume, "solo") == audio(1, 10_240)
+}
+
+test "a file of known size that's still open doesn't move, and keeps the gap behind it too" {
+  var volume = volume_with([("a", 20), ("b", 20), ("c", 20), ("d", 10), ("e", 20)], ["b"])
+  song = volume.create("song", 15 * 512)
+  for name in ["a", "c"] { volume.remove(name) }
+  expect picture(edit volume) == "-:20 (song):15 -:25 d:10 e:20 -:10"
+  for expected in ["d 174-184", "e 84-104", "nothing"] { expect join(edit volume) == expected }
+  expect picture(edit volume) == "e:20 (song):15 -:55 d:10" and song.run().start == 104
+}
+
+test "a take keeps its size and its zeros, and its retake still replaces it" {
+  var volume = volume_with([("a", 2), ("b", 28), ("c", 30)], [])
+  bytes = audio(1, each(0, 1, 700, 1024))
+  volume.save("d", bytes)
+  volume.save("e", sound("e", 5))
+  var retake = volume.record("d")
+  for name in ["a", "c"] { volume.remove(name) }
+
+  expect join(edit volume, each(0, 2048)).starts_with("d 84-")
+  expect contents(edit volume, "d") == bytes and streamed(edit volume, "d") == padded(bytes)
+  volume.append(edit retake, "new")
+  volume.close(retake)
+  expect contents(edit volume, "d") == "new".bytes and picture(edit volume).starts_with("-:2 b:28")
+}
+
+test "each transfer of a take but the last is as many whole blocks as the buffer holds" {
+  var volume = scattered()
+  (buffer_size, blocks) = each(
+    (2048, [4, 4, 2].list()),
+    (2500, [4, 4, 2].list()),
+    (100, List.filled(10, 1)),
+    (0, List.filled(10, 1)),
+  )
+  (reads, writes) = (Card.read.calls.size, Card.write.calls.size)
+  expect join(edit volume, buffer_size) == "d 84-94"
+
+  data_reads = Card.read.calls[reads..].filter(call => call.args.first >= 84)
+  data_writes = Card.write.calls[writes..].filter(call => call.args.first >= 84)
+  expect data_reads.size == blocks.size
+  expect data_writes.map(call => call.args.bytes.size / 512) == blocks
+  expect plays_whole(edit volume, [("d", 10)])
+}
+
+test "a full directory doesn't stop a move" {
+  Card.size = 104
+  var volume = Volume.format(3)
+  for (name, blocks) in [("a", 10), ("b", 10), ("c", 5)] { volume.save(name, sound(name, blocks)) }
+  for name in ["a", "b"] { volume.remove(name) }
+  for name in ["d", "e"] { volume.save(name, sound(name, 6)) }
+  expect volume.room().files == 0
+  expect join(edit volume) == "c 18-23"
 }
