@@ -335,8 +335,8 @@ pub fn Volume.join_gaps(edit self, edit buffer: [u8]) -> Run? fails Problem | Ca
   chosen.moved()
 }
 
-// A finished file that's open for reading. It needs no closing, and goes stale if its take is
-// replaced or removed.
+// A finished file that's open for reading. It needs no closing, follows its take when that
+// moves, and goes stale if it's replaced or removed.
 pub type File {
   bookmark: Bookmark,
   pub readonly size: Size,
@@ -345,7 +345,7 @@ pub type File {
 } where position <= size and size <= bookmark.run.blocks() * block_size
 
 // The blocks that it's in, for a player that streams them from the card by itself. After the file's
-// bytes, they hold only zeros.
+// bytes, they hold only zeros. After a move, these are the old blocks until the next `read`.
 pub fn File.run(self) -> Run { @bookmark.run }
 
 pub fn Volume.open(edit self, name: Str) -> File fails Problem | CardError uses Card {
@@ -367,12 +367,14 @@ pub fn Volume.open(edit self, name: Str) -> File fails Problem | CardError uses 
 pub fn Volume.read(edit self, edit file: File, edit into: [u8]) -> Size fails Problem | CardError
     uses Card {
   // It gives the bytes that were last written to those places in the file's blocks.
-  spec start = (old file).run().start * block_size + old file.position
   claim if succeeds and @is_faithful() {
-    result <= into.size and @store.agrees(start, into[..result])
+    result <= into.size
+      and @store.agrees(file.run().start * block_size + old file.position, into[..result])
   }
 
-  // If the directory has changed, it only plays a take that's still there.
+  // If the directory has changed, it only plays a take that's still there, wherever that is now.
+  claim file.run().is_same_file((old file).run())
+  claim if old file.seen == @store.version() { file.run() == (old file).run() }
   claim if succeeds and @goes_on_from(old self) and old file.seen != @store.version() {
     @runs().has(file.run())
   }
@@ -380,7 +382,7 @@ pub fn Volume.read(edit self, edit file: File, edit into: [u8]) -> Size fails Pr
   claim if succeeds { result == min(into.size, file.size - old file.position) }
   claim file.position == old file.position + if succeeds { result } else { 0 }
 
-  file.bookmark.segment = files.confirm(edit @store, file.bookmark, file.seen)
+  file.bookmark = files.follow(edit @store, file.bookmark, file.seen)
   file.seen = @store.version()
   count = min(into.size, file.size - file.position)
   transfer.read(edit @store, file.run(), file.position, edit into[..count])

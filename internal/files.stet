@@ -204,6 +204,7 @@ pub fn move(edit store: Store, chosen: Move, edit buffer: [u8]) {
   directory.occupy(edit store, chosen.gap, moved)
   site = directory.find(edit store, run => run == chosen.file) else fail Problem.damaged
   directory.release(edit store, site)
+  store.count_move()
 }
 
 // This walks to the end of the directory, and so checks all of it.
@@ -301,4 +302,19 @@ pub fn confirm(edit store: Store, file: Bookmark, seen: Version) -> SegmentId {
   }
 
   if seen == store.version() { file.segment } else { site_of(edit store, file).place.segment }
+}
+
+// The same for a finished file, which may have moved. It's only searched for if some take has, so
+// that one which has gone doesn't otherwise cost a walk through the whole directory.
+pub fn follow(edit store: Store, file: Bookmark, seen: Version) -> Bookmark {
+  claim store.only_read(old store)
+  claim if succeeds { result.run.is_same_file(file.run) }
+
+  if seen == store.version() { return file }
+  var site = directory.find_again(edit store, file.run, file.segment)
+  if site is none and seen.moves != store.version().moves {
+    site = directory.find(edit store, run => run.is_same_file(file.run))
+  }
+
+  Bookmark.at(site else fail Problem.stale)
 }

@@ -13,6 +13,7 @@
 //   32  u16  the first of a chain of some or all of the segments that are no longer used, or 0
 //   36  u32  the digest
 //   40       a bit for each segment, which is set if its second copy is current
+//  144  u32  how many takes have been moved
 
 import ../card { Blocks, block_size }
 import ./seal
@@ -61,8 +62,9 @@ pub fn Layout.segments(self) -> Int { segments_for(@max_files) }
 pub fn Layout.data_start(self) -> Blocks { directory_blocks(@max_files) }
 
 // Names one state of a directory. The generation counts the changes to the card, and the digest is
-// a hash of them all, which tells apart two cards that have had equally many.
-pub data Version { generation: u64, digest: u32 }
+// a hash of them all, which tells apart two cards that have had equally many. `moves` counts those
+// that moved a take. It wraps around, since it's only compared with what a handle saw last.
+pub data Version { generation: u64, digest: u32, moves: u32 = 0 }
 
 pub data Root {
   layout: Layout,
@@ -113,6 +115,7 @@ pub fn encode(root: Root, edit block: Block) {
   block.store_le16(32, segment.encode_link(root.spare))
   block.store_le32(36, root.version.digest)
   block[40..40 + bitmap_size].copy_from(root.second_copies)
+  block.store_le32(144, root.version.moves)
   _ = seal.apply(edit block, root_tag, root.version.generation)
 }
 
@@ -125,7 +128,7 @@ pub fn decode(block: Block) -> Root? {
   layout = try Layout.of(block.load_le32(24), try FileCount.of(block.load_le16(28)))
   var root = Root {
     layout,
-    version: Version { generation, digest: block.load_le32(36) },
+    version: Version { generation, digest: block.load_le32(36), moves: block.load_le32(144) },
     used_segments: block.load_le16(30),
     spare: segment.decode_link(block.load_le16(32)) catch _ { return none },
   }

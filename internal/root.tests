@@ -1,7 +1,7 @@
 fn sample(switched: [SegmentId]) -> Root {
   var root = Root {
     layout: Layout.of(0xffff_ffff, file_limit) else panic("that's room enough"),
-    version: Version { generation: 1 << 40, digest: 77 },
+    version: Version { generation: 1 << 40, digest: 77, moves: 5 },
     used_segments: 9,
     spare: 4,
   }

@@ -38,8 +38,8 @@ pub Name is Shown {
 // A finished file has its size in bytes.
 pub type Content = gap | unfinished(Name) | finished(Name, Size)
 
-// The stamp tells a file from every other that has been in the same place, since the card was last
-// blank or damaged. A gap's is 0.
+// The stamp tells a file from every other that the card has had, since it was last blank or
+// damaged. A gap's is 0.
 pub data Run { start: Blocks, end: Blocks, content: Content, stamp: u64 } where start < end
 
 pub fn Run.gap(start: Blocks, end: Blocks) -> Run {
@@ -51,6 +51,11 @@ pub fn Run.gap(start: Blocks, end: Blocks) -> Run {
 pub fn Run.blocks(self) -> Blocks { @end - @start }
 
 pub fn Run.is_gap(self) -> Bool { @content is :gap }
+
+// Whether two runs only differ in where they are, as a take's do before and after a move.
+pub fn Run.is_same_file(self, other: Run) -> Bool {
+  @stamp == other.stamp and @content == other.content and @blocks() == other.blocks()
+}
 
 // Even an empty file takes a block, so that no two runs start at the same place.
 pub fn blocks_for(size: Size) -> Int {

@@ -450,6 +450,9 @@ pub fn Store.reset(edit self, layout: Layout) {
   @clear(segment.first_segment)
 }
 
+// Tells open files that the change in progress moves a take.
+pub fn Store.count_move(edit self) { @draft.version.moves = @draft.version.moves +% 1 }
+
 // Returns a segment that isn't in the directory. It has to be overwritten before it's loaded.
 pub fn Store.claim_segment(edit self) -> SegmentId {
   spec before = (old self).segments()

@@ -42,6 +42,7 @@ const bookkeeping: List<(Text, Int)> = [
   ("files.begin", 312),
   ("files.extend", 296),
   ("files.finish", 440),
+  ("files.follow", 568),
   ("files.move", 280),
   ("files.save", 200),
   ("joining.choose_move", 1192),

@@ -168,3 +168,49 @@ test "a full directory doesn't stop a move" {
   expect volume.room().files == 0
   expect join(edit volume) == "c 18-23"
 }
+
+test "an open file follows its take, and is stale once another has taken its place" {
+  var volume = scattered(), file = volume.open("d"), piece = [u8(0); 5120]
+  expect volume.read(edit file, edit piece[..1000]) == 1000
+  for _ in 0..2 { _ = join(edit volume) }
+  if each(false, true) { volume = Volume.mount() }
+  expect volume.read(edit file, edit piece) == 4120 and piece[..4120] == sound("d", 10)[1000..]
+  expect file.run().start == 84 and file.run().end == 94
+
+  file.seek(0)
+  volume.remove("d")
+  volume.save("d", sound("d", 10))
+  expect volume.open("d").run().start == 84
+  expect volume.read(edit file, edit piece) fails :stale
+}
+
+test "it follows any number of moves, though its old blocks have been reused" {
+  var volume = scattered(), file = volume.open("e"), piece = [u8(0); 100]
+  _ = volume.read(edit file, edit piece)
+  for _ in 0..3 { _ = join(edit volume) }
+  volume.save("x", sound("x", 40))
+  expect volume.read(edit file, edit piece[..0]) == 0 and file.run().start == 126
+  expect volume.read(edit file, edit piece) == 100 and piece[..] == sound("e", 13)[100..200]
+}
+
+test "it doesn't follow a retake that has moved" {
+  var volume = scattered(), file = volume.open("e"), piece = [u8(0); 100]
+  volume.save("e", sound("e", 13))
+  for expected in ["d 84-94", "e 126-139"] { expect join(edit volume) == expected }
+  expect volume.read(edit file, edit piece) fails :stale
+}
+
+test "a file that has gone isn't searched for, unless a take has moved since it was last read" {
+  Card.size = 1000
+  var volume = Volume.format(200), piece = [u8(0); 1]
+  for number in 0..190 { volume.save("{number}", "x") }
+  for name in ["0", "188"] { volume.remove(name) }
+  expect join(edit volume).starts_with("189 ")
+
+  var file = volume.open("100")
+  volume.remove("100")
+  if each(false, true) { volume = Volume.mount() }
+  reads = Card.reads
+  expect volume.read(edit file, edit piece) fails :stale
+  expect Card.reads - reads <= 2
+}
