@@ -50,3 +50,30 @@ test "a card that's formatted again keeps nothing of its old directory" (seed: u
     }
   }
 }
+
+// Gaps and takes of a few sizes make for ties, and many takes whose place is right beside them.
+test "joins agree with the model until there's nothing to move" (seed: u32)
+    with Card = TestCard.new(240) {
+  set_time_limit(120s)
+  var rng = random.new(seed)
+  longest = rng.between(1, 5)
+  sizes = List.filled_by(40, _ => rng.between(1, longest))
+
+  // The directory takes 36 blocks, and the takes nearly fill the rest.
+  Card.size = 36 + sizes.sum() + rng.below(8)
+  var session = Session.new(40)
+  for pick, size in sizes { session.perform(:save(u8(pick), 512 * size)) }
+  for pick in 0..40 {
+    if rng.chance(0.5) { session.perform(:remove(u8(pick))) }
+    if rng.chance(0.05) { session.perform(:record(u8(pick))) }
+  }
+
+  loop {
+    largest = session.volume.room().largest_gap
+    session.perform(:join(rng.below(3000)))
+    expect has_same_runs(edit session.volume, session.model)
+    if session.volume.room().largest_gap == largest { break }
+  }
+
+  expect has_same_takes(edit session.volume, session.model)
+}

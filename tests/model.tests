@@ -39,6 +39,9 @@ fn Model.stretches(self) -> List<Stretch> {
   found
 }
 
+// The first of a take's blocks.
+pub fn Model.start_of(self, id: Int) -> Int { @stretch_of(id).start }
+
 fn Model.stretch_of(self, id: Int) -> Stretch {
   @stretches().first_where(stretch => stretch.owner == id) else panic("every take has blocks")
 }
@@ -108,6 +111,36 @@ pub fn Model.finished(self, name: Str) -> Int? {
 pub fn Model.room(self) -> Room {
   gaps = @stretches().filter(stretch => stretch.owner is none).map(gap => gap.blocks * 512)
   Room { largest_gap: gaps.max() else 0, all_gaps: gaps.sum(), files: @max_files - @takes.size }
+}
+
+// Tries each take's move on a copy, and makes the best. Returns the id of the take that moved.
+pub fn Model.join_gaps(edit self) -> Int? {
+  stretches = @stretches()
+  var places = List<Stretch>()
+  for index, stretch in stretches {
+    follows_recording = stretches.get(index - 1)?.owner is some(id) and not @takes[id].is_finished
+    if stretch.owner is none and not follows_recording { places.push(stretch) }
+  }
+
+  var best: (Int, List<Int?>)? = none, largest = @room().largest_gap
+  for own in stretches {
+    id = own.owner else continue
+    if not @takes[id].is_finished { continue }
+    fitting = places.filter(gap => gap.blocks >= own.blocks)
+    place = fitting.sorted_by(gap => gap.blocks).first() else continue
+
+    var trial = Model { owners: @owners, max_files: @max_files }
+    trial.assign(own.start, own.blocks, none)
+    trial.assign(place.start, own.blocks, id)
+    if trial.room().largest_gap > largest {
+      largest = trial.room().largest_gap
+      best = (id, trial.owners)
+    }
+  }
+
+  (moved, owners) = try best
+  @owners = owners
+  moved
 }
 
 // Shows the runs as helpers.picture does.

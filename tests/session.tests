@@ -8,7 +8,7 @@ import ./model { Model }
 
 pub type Length = Int where 0 <= it <= 3000
 
-// Each u8 picks a name, or one of the open recordings or files.
+// Each u8 picks a name, or one of the open recordings or files. A join's length is its buffer's.
 pub type Step =
   | save(u8, Length)
   | create(u8, Length)
@@ -17,6 +17,7 @@ pub type Step =
   | close(u8)
   | discard(u8)
   | remove(u8)
+  | join(Length)
   | mount
   | open(u8)
   | seek(u8, Length)
@@ -37,6 +38,9 @@ pub unique type Session {
   ids: List<Int> = [],
   players: List<Player> = [],
   steps_taken: Int = 0,
+
+  // The take that the model's last join moved.
+  moved: Int? = none,
 
   // Whether a mount or a format that failed has tried to write to the card.
   pub may_be_refused: Bool = false,
@@ -64,7 +68,7 @@ pub fn Session.close_all(edit self) {
 pub fn random_step(edit rng: random.Rng, is_filling: Bool) -> Step {
   pick = u8(rng.below(256))
   length = if rng.chance(0.3) { 512 * rng.below(5) } else { rng.below(3000) }
-  match rng.below(if is_filling { 50 } else { 120 }) {
+  match rng.below(if is_filling { 54 } else { 128 }) {
     0 => :mount
     1..=16 => :save(pick, length)
     17..=20 => :create(pick, length)
@@ -72,6 +76,7 @@ pub fn random_step(edit rng: random.Rng, is_filling: Bool) -> Step {
     25..=36 => :append(pick, length)
     37..=43 => :close(pick)
     44 => :discard(pick)
+    45..=48 => :join(length)
     else => :remove(pick)
   }
 }
@@ -124,7 +129,7 @@ pub fn Session.perform(edit self, step: Step) {
       @ids.clear()
       @recordings.clear()
     }
-    :save(_, _) | :append(_, _) | :remove(_) | :open(_) | :seek(_, _) | :read(_, _) => {}
+    :save(_, _) | :append(_, _) | :remove(_) | :join(_) | :open(_) | :seek(_, _) | :read(_, _) => {}
   }
 }
 
@@ -166,6 +171,7 @@ fn Session.step_model(edit self, step: Step) {
     :close(pick) => if @slot_of(pick) is some(slot) { @model.close(@ids[slot]) }
     :discard(pick) => if @slot_of(pick) is some(slot) { @model.forget(@ids[slot]) }
     :remove(pick) => @model.forget(@model.finished(@name_of(pick)) else fail Problem.not_found)
+    :join(_) => @moved = @model.join_gaps()
     :mount => @model.forget_unfinished()
     :open(pick) => if @model.finished(@name_of(pick)) is none { fail Problem.not_found }
     :seek(pick, position) => if @player_of(pick) is some(slot) {
@@ -188,6 +194,7 @@ fn Session.step_volume(edit self, step: Step) {
     :close(pick) => if @slot_of(pick) is some(slot) { @volume.close(@recordings[slot]) }
     :discard(pick) => if @slot_of(pick) is some(slot) { @volume.discard(@recordings[slot]) }
     :remove(pick) => @volume.remove(@name_of(pick))
+    :join(length) => @join(length)
     :mount => @volume = Volume.mount()
     :open(pick) => @open(@name_of(pick))
     :seek(pick, position) => if @player_of(pick) is some(slot) {
@@ -196,6 +203,18 @@ fn Session.step_volume(edit self, step: Step) {
     }
     :read(pick, length) => if @player_of(pick) is some(slot) { @play(slot, length) }
   }
+}
+
+fn Session.first_block_of(self, id: Int) -> Int {
+  Card.block_count() - @model.owners.size + @model.start_of(id)
+}
+
+fn Session.join(edit self, length: Length) {
+  var buffer = List.filled(length, u8(0))
+  writes = Card.write.calls.size
+  moved = @volume.join_gaps(edit buffer)
+  expect moved?.start == @moved.map(id => @first_block_of(id))
+  expect moved is not none or Card.write.calls.size == writes
 }
 
 fn Session.open(edit self, name: Str) {
@@ -212,6 +231,7 @@ fn Session.play(edit self, slot: Int, length: Length) {
   count = @volume.read(edit player.file, edit piece)
   expect piece[..count] == @model.takes[player.id].bytes[player.position..].first_items(length)
   player.position += count
+  expect @players[slot].file.run().start == @first_block_of(@players[slot].id)
 }
 
 // Whether the runs cover the data area exactly, and are the model's.
