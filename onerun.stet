@@ -329,7 +329,9 @@ pub fn Volume.remove(edit self, name: Str) fails Problem | CardError uses Card {
 //
 // The take is copied through `buffer`, so a larger one takes fewer transfers. It may be empty.
 pub fn Volume.join_gaps(edit self, edit buffer: [u8]) -> Run? fails Problem | CardError uses Card {
-  // A change can write as soon as it begins, so the move is chosen first.
+  // A change can write as soon as it begins, so the move is chosen first. That mustn't go by
+  // segments which a failed mount or format has reused.
+  _ = @store.check_root()
   chosen = try joining.choose_move(edit @store)
   @store.change((edit draft) => files.move(edit draft, chosen, edit buffer))
   chosen.moved()

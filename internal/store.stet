@@ -240,14 +240,24 @@ fn Store.restore_root(edit self) {
   // What a failed write has left can't be relied on until it's synced.
   has_failed = @unsettled is not none
   if has_failed { @medium.sync() }
-  second = @read_root(1)
+  second = @check_root()
   if second == @saved and not has_failed { return }
-  if not @can_replace(second else @read_root(0)) { fail Problem.stale }
 
   // The copy that was just found good is written last.
   if not has_failed { @medium.sync() }
   @write_root(@saved, if second is none { 1 } else { 0 })
   @is_rooted = proof_only(true)
+}
+
+// The part of that which only reads. It returns the second copy of the root.
+pub fn Store.check_root(edit self) -> Root? {
+  claim Card.write never called
+  claim @follows(old self) and @only_looked(old self)
+  claim if (old @buffered) is not :unsaved(_) { @only_read(old self) }
+
+  second = @read_root(1)
+  if not @can_replace(second else @read_root(0)) { fail Problem.stale }
+  second
 }
 
 // Whether the saved root can be put back in place of the one that's on the card.

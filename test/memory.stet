@@ -51,7 +51,7 @@ const bookkeeping: List<(Text, Int)> = [
   ("onerun.Volume.begin", 248),
   ("onerun.Volume.create", 216),
   ("onerun.Volume.format", 3400),
-  ("onerun.Volume.join_gaps", 328),
+  ("onerun.Volume.join_gaps", 488),
   ("onerun.Volume.mount", 848),
   ("onerun.Volume.mount_after", 3392),
   ("onerun.Volume.open", 424),
@@ -63,11 +63,12 @@ const bookkeeping: List<(Text, Int)> = [
   ("root.decode", 352),
   ("run.decode", 280),
   ("store.Store.blank", 936),
+  ("store.Store.check_root", 512),
   ("store.Store.find_unlinked", 160),
   ("store.Store.has_other_root", 512),
   ("store.Store.open", 832),
   ("store.Store.open_after", 1208),
-  ("store.Store.restore_root", 688),
+  ("store.Store.restore_root", 368),
 ]
 
 // The runtime rounds a size up, so this measures enough volumes for that not to show.
