@@ -84,6 +84,26 @@ fn run_all() {
   report("remove", files - 1, began, counts)
 }
 
+// Fills a card with takes of some numbers of blocks, removes every other one and joins once.
+fn time_join(job: Str, sizes: [Size]) {
+  with Card = MemoryCard.new(1604 + sizes.sum()) {
+    var volume = Volume.format(files), piece = [u8(0); piece_size]
+    for number, size in sizes {
+      volume.save("take {number}", List.filled(size * block_size, u8(1)))
+    }
+
+    for number in 0..sizes.size by 2 { volume.remove("take {number}") }
+
+    var counts = Counts {}
+    began = Clock.monotonic()
+    with Card = edit counts { _ = volume.join_gaps(edit piece) else panic("nothing moved") }
+    report(job, 1, began, counts)
+  }
+}
+
 fn main() {
   with Card = MemoryCard.new(1_300_000) { run_all() }
+  time_join("join, among equal takes", List.filled(files, 1))
+  time_join("join, among growing takes", List.filled_by(files, number => number + 1))
+  time_join("join, moving 200 MiB", List.filled(5, 200 * 2048))
 }
