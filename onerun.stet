@@ -144,6 +144,11 @@ pub fn Volume.each_run<E>(edit self, visit: fn(Run) fails E) fails E | Problem |
 
 // Returns the bytes in the largest gap and in all of them, and how many more files there can be.
 pub fn Volume.room(edit self) -> Room fails Problem | CardError uses Card {
+  claim @store.only_read(old @store)
+  claim if succeeds and @goes_on_from(old self) {
+    result.is_left_by(@runs(), @store.layout().max_files)
+  }
+
   room.measure(edit @store)
 }
 
@@ -329,11 +334,29 @@ pub fn Volume.remove(edit self, name: Str) fails Problem | CardError uses Card {
 //
 // The take is copied through `buffer`, so a larger one takes fewer transfers. It may be empty.
 pub fn Volume.join_gaps(edit self, edit buffer: [u8]) -> Run? fails Problem | CardError uses Card {
+  // Just one finished take moves, with every byte of its blocks, to the one place that it could go.
+  spec was = (old self).runs()
+  claim if succeeds and @goes_on_from(old self) and result is some(moved) {
+    (any file in was { files.has_moved(old @store, file, moved, @store) })
+      and any at in 0..was.size {
+        was[at].start == moved.start and placement.is_destination(was, at, moved.blocks())
+      }
+  }
+
+  claim if succeeds and result is not none { @store.is_rooted and @store.is_synced() }
+  claim if succeeds and result is none and (old self).is_sound() {
+    @store.only_read(old @store) and @runs() == was
+  }
+
   // A change can write as soon as it begins, so the move is chosen first. That mustn't go by
   // segments which a failed mount or format has reused.
   _ = @store.check_root()
   chosen = try joining.choose_move(edit @store)
   @store.change((edit draft) => files.move(edit draft, chosen, edit buffer))
+  prove if @goes_on_from(old self) {
+    files.has_moved(old @store, chosen.file, chosen.moved(), @store)
+  }
+
   chosen.moved()
 }
 

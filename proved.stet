@@ -71,6 +71,24 @@ pub fn closed_retake_plays(edit volume: Volume, name: Str, retake: [u8], edit in
   volume.read(edit file, edit into)
 }
 
+// Whether a join moves the take, moves another or fails, a file that was open plays all of it.
+pub fn take_outlives_join(
+  edit volume: Volume,
+  name: Str,
+  kept: [u8],
+  edit buffer: [u8],
+  edit into: [u8],
+) -> Size uses Card {
+  claim if succeeds and (old volume).is_sound() and volume.is_faithful() {
+    result == min(into.size, kept.size) and into[..result] == kept[..result]
+  }
+
+  volume.save(name, kept)
+  var file = volume.open(name)
+  _ = volume.join_gaps(edit buffer) catch _ { none }
+  volume.read(edit file, edit into)
+}
+
 // A recording that has been discarded can't harm a take that may have been given its blocks.
 pub fn ended_recording_is_harmless(
   edit volume: Volume,

@@ -194,9 +194,25 @@ pub fn discard(edit store: Store, file: Bookmark) {
 
 // Copies a finished file to the front of a gap, and frees its old blocks.
 pub fn move(edit store: Store, chosen: Move, edit buffer: [u8]) {
+  require chosen.file.is_trimmed()
   proved require store.is_settled()
+  spec was = old store
+  spec is_ready = is_sound(was) and chosen.is_allowed(was)
+
+  claim store.keeps_saved(was)
+  claim if store.is_faithful() and is_ready { keeps_others(was, nothing(), store) }
+  claim if succeeds and store.is_faithful() and is_ready {
+    has_moved(was, chosen.file, chosen.moved(), store)
+  }
 
   moved = chosen.moved()
+  proof if is_ready { coverage.runs_are_apart(was.outline.runs, was.layout()) }
+  prove if is_ready {
+    every other in was.outline.runs {
+      other.is_gap() or other.end <= moved.start or moved.end <= other.start
+    }
+  }
+
   transfer.copy_run(edit store, chosen.file, moved, edit buffer)
 
   // Freeing the old blocks first could join them to the gap. This way round, the file is listed
@@ -309,6 +325,10 @@ pub fn confirm(edit store: Store, file: Bookmark, seen: Version) -> SegmentId {
 pub fn follow(edit store: Store, file: Bookmark, seen: Version) -> Bookmark {
   claim store.only_read(old store)
   claim if succeeds { result.run.is_same_file(file.run) }
+  claim if succeeds and seen == store.version() { result.run == file.run }
+  claim if succeeds and store.is_faithful() and directory.is_sound(old store) {
+    seen == store.version() or store.outline.runs.has(result.run)
+  }
 
   if seen == store.version() { return file }
   var site = directory.find_again(edit store, file.run, file.segment)

@@ -101,3 +101,12 @@ pub spec fn has_removed(was: [Run], name: [u8], now: [Run]) -> Bool {
     has_file(now, run) == (has_file(was, run) and not is_take(run, name))
   }
 }
+
+// Whether the only difference in the files is that a take is somewhere else, with the same bytes.
+pub spec fn has_moved(was: Store, file: Run, moved: Run, now: Store) -> Bool {
+  file.content is :finished(_, _)
+    and was.outline.runs.has(file)
+    and moved.is_same_file(file)
+    and has_replaced(was, file, moved, now)
+    and now.has_copy(was, file.start, moved.start, file.blocks())
+}

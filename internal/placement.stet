@@ -121,13 +121,54 @@ pub fn choose_gap(edit store: Store, length: Length) -> Site {
   best else fail Problem.no_room
 }
 
-// The same choice for a take that's moving, which leaves the gap behind a recording for that to
-// grow into. With an unknown length, it's the largest gap that any take could go to.
+// Whether the run at `at` is a gap that holds some blocks, and isn't right behind a recording.
+spec fn can_receive(runs: [Run], at: Int, blocks: Int) -> Bool {
+  0 <= at < runs.size
+    and runs[at].is_gap()
+    and blocks <= runs[at].blocks()
+    and (at == 0 or runs[at - 1].content is not :unfinished(_))
+}
+
+// Whether it's the smallest such gap and the first of equals, and so the one place to move them to.
+pub spec fn is_destination(runs: [Run], at: Int, blocks: Int) -> Bool {
+  can_receive(runs, at, blocks) and every other in 0..runs.size {
+    if can_receive(runs, other, blocks) {
+      runs[at].blocks() < runs[other].blocks()
+        or (runs[at].blocks() == runs[other].blocks() and at <= other)
+    }
+  }
+}
+
+// Like `choose_gap`, for a take that's moving. It leaves the gap behind a recording for that to
+// grow into. With an unknown length, it returns the largest gap that any take could go to.
 pub fn choose_destination(edit store: Store, length: Length) -> Site? {
-  claim store.only_read(old store)
+  spec was = old store
+  spec runs = was.outline.runs
+  spec is_ready = directory.is_sound(was) and length is :known(_)
+  spec blocks = if length is :known(size) { blocks_for(size) } else { 0 }
+
+  claim store.only_read(was)
+  claim if succeeds and result is some(site) { blocks <= site.run.blocks() }
+  claim if succeeds and store.is_faithful() and is_ready and result is some(site) {
+    site.is_in(was) and is_destination(runs, chain.index_of(was, site.place), blocks)
+  }
 
   var cursor = Cursor(store), best: Site? = none, follows_recording = false
   while cursor.next(edit store) is some(run) {
+    spec passed = cursor.passed(was)
+
+    invariant store.only_read(was)
+    invariant if best is some(site) { blocks <= site.run.blocks() }
+    invariant if store.is_faithful() and is_ready {
+      0 <= passed <= runs.size
+        and follows_recording == (passed > 0 and runs[passed - 1].content is :unfinished(_))
+        and match best {
+          some(site) => site.is_in(was)
+            and is_destination(runs[..passed], chain.index_of(was, site.place), blocks)
+          none => every at in 0..passed { not can_receive(runs, at, blocks) }
+        }
+    }
+
     if run.is_gap() and not follows_recording and is_better(run, best?.run, length) {
       best = Site.alone(run, cursor.place())
     }

@@ -461,7 +461,11 @@ pub fn Store.reset(edit self, layout: Layout) {
 }
 
 // Tells open files that the change in progress moves a take.
-pub fn Store.count_move(edit self) { @draft.version.moves = @draft.version.moves +% 1 }
+pub fn Store.count_move(edit self) {
+  claim @follows(old self) and @segments() == (old self).segments()
+
+  @draft.version.moves = @draft.version.moves +% 1
+}
 
 // Returns a segment that isn't in the directory. It has to be overwritten before it's loaded.
 pub fn Store.claim_segment(edit self) -> SegmentId {
@@ -647,6 +651,9 @@ fn Store.write_data(edit self, block: Blocks) {
 // Copies one data block to another, through the buffer.
 pub fn Store.copy_block(edit self, from: Blocks, to: Blocks) {
   proved require @is_settled()
+  claim @keeps_saved(old self) and @keeps_segments(old self)
+  claim @only_wrote(old self, to, to + 1)
+  claim if succeeds and @is_faithful() { @has_copy(old self, from, to, 1) }
 
   @check_is_data(to)
   @load_data(from)

@@ -101,6 +101,14 @@ pub spec fn Store.keeps_bytes(self, earlier: Store, start: Int, end: Int) -> Boo
   }
 }
 
+// Whether each byte that was known in some blocks is now in others too.
+pub spec fn Store.has_copy(self, earlier: Store, from: Int, to: Int, blocks: Int) -> Bool {
+  every offset in to * block_size..(to + blocks) * block_size {
+    original = earlier.byte_at(offset + (from - to) * block_size)
+    original is none or @byte_at(offset) == original
+  }
+}
+
 // Whether some steps of a change have left the saved directory alone.
 pub spec fn Store.keeps_saved(self, earlier: Store) -> Bool {
   (earlier.is_faithful() or not @is_faithful())

@@ -90,9 +90,24 @@ pub fn read(edit store: Store, run: Run, offset: Size, edit into: [u8]) {
 pub fn copy_run(edit store: Store, from: Run, to: Run, edit buffer: [u8]) {
   require from.blocks() == to.blocks()
   proved require store.is_settled()
+  spec was = old store
+  spec is_apart = from.end <= to.start or to.end <= from.start
+
+  claim store.keeps_saved(was) and store.keeps_segments(was)
+  claim store.only_wrote(was, to.start, to.end)
+  claim if succeeds and store.is_faithful() and is_apart {
+    store.has_copy(was, from.start, to.start, from.blocks())
+  }
 
   var done = 0
   while done < from.blocks() {
+    invariant 0 <= done <= from.blocks()
+    invariant store.keeps_saved(was) and store.keeps_segments(was)
+    invariant store.only_wrote(was, to.start, to.start + done)
+    invariant if store.is_faithful() and is_apart {
+      store.has_copy(was, from.start, to.start, done)
+    }
+
     count = min(buffer.size / block_size, from.blocks() - done)
     if count == 0 {
       store.copy_block(from.start + done, to.start + done)
