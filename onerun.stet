@@ -87,6 +87,21 @@ internal spec fn Volume.is_sound(self) -> Bool { @store.is_idle() and files.is_s
 // Whether each read of the card has given what was last written there.
 internal spec fn Volume.is_faithful(self) -> Bool { @store.is_faithful() }
 
+// Whether a run's blocks have the bytes that another's had earlier.
+internal spec fn Volume.has_copy(self, earlier: Volume, from: Run, to: Run) -> Bool {
+  @store.has_copy(earlier.store, from.start, to.start, from.blocks())
+}
+
+// Whether a run's blocks begin with some bytes.
+internal spec fn Volume.holds(self, run: Run, bytes: [u8]) -> Bool {
+  bytes.size <= run.blocks() * block_size and @store.has_bytes(run.start * block_size, bytes)
+}
+
+internal proof fn copy_holds(earlier: Volume, later: Volume, from: Run, to: Run, bytes: [u8]) {
+  require earlier.holds(from, bytes), later.has_copy(earlier, from, to), to.is_same_file(from)
+  claim later.holds(to, bytes)
+}
+
 // What the claims about a call suppose.
 spec fn Volume.goes_on_from(self, earlier: Volume) -> Bool { earlier.is_sound() and @is_faithful() }
 

@@ -85,8 +85,17 @@ pub fn take_outlives_join(
 
   volume.save(name, kept)
   var file = volume.open(name)
-  _ = volume.join_gaps(edit buffer) catch _ { none }
-  volume.read(edit file, edit into)
+  spec is_sound = (old volume).is_sound()
+  spec before = volume
+  spec began = file.run()
+  moved = volume.join_gaps(edit buffer) catch _ { none }
+  spec now = if moved is some(run) and run.is_same_file(began) { run } else { began }
+  prove if is_sound and volume.is_faithful() { volume.runs().has(now) }
+  proof if is_sound and volume.is_faithful() { onerun.copy_holds(before, volume, began, now, kept) }
+
+  count = volume.read(edit file, edit into)
+  prove if is_sound and volume.is_faithful() { file.run() == now }
+  count
 }
 
 // A recording that has been discarded can't harm a take that may have been given its blocks.
