@@ -388,6 +388,11 @@ pub type File {
 // bytes, they hold only zeros. After a move, these are the old blocks until the next `read`.
 pub fn File.run(self) -> Run { @bookmark.run }
 
+// A file is only looked up again if the directory's version has changed, as a recording is.
+internal spec fn Volume.can_trust(self, file: File) -> Bool {
+  file.seen != @store.version() or @runs().has(file.run())
+}
+
 pub fn Volume.open(edit self, name: Str) -> File fails Problem | CardError uses Card {
   claim if succeeds and @goes_on_from(old self) {
     has_file(@runs(), result.run()) and files.is_take(result.run(), name.bytes)
@@ -412,10 +417,10 @@ pub fn Volume.read(edit self, edit file: File, edit into: [u8]) -> Size fails Pr
       and @store.agrees(file.run().start * block_size + old file.position, into[..result])
   }
 
-  // If the directory has changed, it only plays a take that's still there, wherever that is now.
+  // It only plays its own take, wherever that is now, and only if it's still there.
   claim file.run().is_same_file((old file).run())
   claim if old file.seen == @store.version() { file.run() == (old file).run() }
-  claim if succeeds and @goes_on_from(old self) and old file.seen != @store.version() {
+  claim if succeeds and @goes_on_from(old self) and (old self).can_trust(old file) {
     @runs().has(file.run())
   }
 

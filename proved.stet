@@ -2,7 +2,7 @@
 
 import ./card { Blocks, Card, CardError }
 import ./internal/medium { Medium }
-import ./onerun { FileCount, Volume }
+import ./onerun { FileCount, Run, Volume }
 
 // Makes every call that the package has. A provider may well allocate, so this uses one that
 // doesn't.
@@ -90,12 +90,19 @@ pub fn take_outlives_join(
   spec began = file.run()
   moved = volume.join_gaps(edit buffer) catch _ { none }
   spec now = if moved is some(run) and run.is_same_file(began) { run } else { began }
-  prove if is_sound and volume.is_faithful() { volume.runs().has(now) }
+  prove if is_sound and volume.is_faithful() { volume.runs().has(now) and volume.can_trust(file) }
   proof if is_sound and volume.is_faithful() { onerun.copy_holds(before, volume, began, now, kept) }
 
   count = volume.read(edit file, edit into)
-  prove if is_sound and volume.is_faithful() { file.run() == now }
+  prove if is_sound and volume.is_faithful() { volume.runs().has(file.run()) }
+  proof if is_sound and volume.is_faithful() { take_is_in_one_place(volume, file.run(), now) }
   count
+}
+
+proof fn take_is_in_one_place(volume: Volume, one: Run, other: Run) {
+  require volume.is_sound(), volume.runs().has(one), volume.runs().has(other)
+  require one.content is :finished(_, _), one.content == other.content
+  claim one == other
 }
 
 // A recording that has been discarded can't harm a take that may have been given its blocks.
