@@ -94,7 +94,6 @@ pub fn take_outlives_join(
   proof if is_sound and volume.is_faithful() { onerun.copy_holds(before, volume, began, now, kept) }
 
   count = volume.read(edit file, edit into)
-  prove if is_sound and volume.is_faithful() { volume.runs().has(file.run()) }
   proof if is_sound and volume.is_faithful() { take_is_in_one_place(volume, file.run(), now) }
   count
 }

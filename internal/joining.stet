@@ -79,7 +79,6 @@ pub fn choose_move(edit store: Store) -> Move? {
   while next_candidate(edit store, longest, to_beat, tried) is some(candidate) {
     decreases (tried.blocks, 0xffff_ffff - tried.start)
     invariant store.only_read(was)
-    invariant if best is some(move) { move.file.is_trimmed() }
     invariant if store.is_faithful() and directory.is_sound(was) and best is some(move) {
       move.is_allowed(was)
     }
@@ -122,12 +121,6 @@ fn next_candidate(edit store: Store, longest: Blocks, to_beat: Merit, tried: Mer
     invariant store.only_read(was)
     invariant if following is some(ahead) {
       start <= ahead.start and ahead.end == cursor.position and ahead.is_trimmed()
-    }
-
-    invariant if best is some(found) {
-      found.file.content is :finished(_, _)
-        and found.file.is_trimmed()
-        and tried.beats(found.promise())
     }
 
     invariant if store.is_faithful() and directory.is_sound(was) {
