@@ -32,6 +32,16 @@ pub spec fn count_of(store: Store, id: Int) -> Int {
 
 pub spec fn start_of(store: Store, id: Int) -> Int { store.outline.starts.get(id) else 0 }
 
+// Returns where the run that follows `place` is stored.
+pub fn place_after(edit store: Store, place: Place) -> Place {
+  store.load(place.segment)
+  if place.index + 1 < segment.count(store.buffer) {
+    return Place { ..place, index: place.index + 1 }
+  }
+
+  Place { segment: segment.next(store.buffer) else fail Problem.damaged, index: 0 }
+}
+
 // Replaces a run, and returns the one that was there.
 pub fn exchange(edit store: Store, place: Place, run: Run) -> Run {
   require run.is_trimmed()

@@ -260,6 +260,23 @@ pub fn occupy(edit store: Store, site: Site, file: Run) {
   }
 }
 
+// Like `occupy`, for a file that's no longer than the run. It edits at most two segments, since it
+// never removes a run.
+pub fn shorten(edit store: Store, site: Site, file: Run) {
+  require file.start == site.run.start, file.end <= site.run.end, file.is_trimmed()
+  proved require store.is_settled()
+
+  _ = chain.exchange(edit store, site.place, file)
+  if file.end == site.run.end { return }
+
+  gap = Run.gap(file.end, site.end)
+  if site.end == site.run.end {
+    chain.insert_after(edit store, site.place, gap)
+  } else {
+    _ = chain.exchange(edit store, chain.place_after(edit store, site.place), gap)
+  }
+}
+
 // Turns the whole site into one gap.
 pub fn release(edit store: Store, site: Site) {
   proved require store.is_settled()

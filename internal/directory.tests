@@ -76,3 +76,23 @@ test "a released file joins the gaps on both sides, wherever the segments end" {
   store.change((edit draft) => release(edit draft, site_at(edit draft, 30)))
   expect runs_of(store) == five_files(12) + [Run.gap(17, 95)] + five_files(95)
 }
+
+test "what a shortened file gives up joins any gap behind it, wherever the segments end" {
+  behind = each(Run.gap(40, 95), file(40, 95))
+  runs = five_files(12) + five_files(17) + [file(22, 40), behind] + five_files(95)
+  (cut, end) = (each(6..=11), each(23, 39, 40))
+  var store = forged([copy runs[..cut], copy runs[cut..]])
+  store.change((edit draft) => shorten(edit draft, site_at(edit draft, 22), file(22, end)))
+
+  var after: List<Run> = [if behind.is_gap() { Run.gap(end, 95) } else { behind }]
+  if end < 40 and not behind.is_gap() { after.insert(0, Run.gap(end, 40)) }
+  expect runs_of(store) == runs[..10] + [file(22, end)] + after + five_files(95)
+}
+
+test "shortening a file leaves a third segment alone, however thin the second is" {
+  second: List<Run> = [Run.gap(19, 95)] + five_files(95)[..4]
+  var store = forged([five_files(12) + [file(17, 19)], second, [file(99, 100)]])
+  third = store.saved.block_of(2)
+  store.change((edit draft) => shorten(edit draft, site_at(edit draft, 17), file(17, 18)))
+  expect store.saved.block_of(2) == third
+}
