@@ -14,6 +14,10 @@
 //   36  u32  the digest
 //   40       a bit for each segment, which is set if its second copy is current
 //  144  u32  how many takes have been moved
+//  148  u32  a data block that may need repair, or 0
+//  152  u16  how many of its bytes are kept
+//  154  u16  the segment whose other copy is its backup
+//  156  u32  its checksum
 
 import ../card { Blocks, block_size }
 import ./seal
@@ -81,6 +85,13 @@ pub fn Root.block_of(self, id: SegmentId) -> Blocks {
   root_copies + 2 * Int(id) + Int((@second_copies[id / 8] >> (id % 8)) & 1)
 }
 
+// Returns the block that has the copy of a segment that isn't current.
+pub fn Root.other_block_of(self, id: SegmentId) -> Blocks {
+  claim root_copies + 2 * id <= result <= root_copies + 2 * id + 1 and result != @block_of(id)
+
+  if @block_of(id) % 2 == 0 { @block_of(id) + 1 } else { @block_of(id) - 1 }
+}
+
 pub fn Root.switch_copy(edit self, id: SegmentId) {
   claim every other: SegmentId {
     (@block_of(other) == (old self).block_of(other)) == (other != id)
@@ -88,6 +99,11 @@ pub fn Root.switch_copy(edit self, id: SegmentId) {
 
   @second_copies[id / 8] ^= u8(1) << (id % 8)
 }
+
+// A data block that's being written over, and so may be torn. It should have its first `kept` bytes
+// and then zeros, and `checksum` is of those. The bytes are in the block itself, or else in its
+// backup, which is the other copy of a segment.
+pub data Repair { block: u32, kept: u16, backup: SegmentId, checksum: u32 } where kept <= block_size
 
 // Whether a block can only be read as a root that has this one's layout and segments.
 pub spec fn leads_to(block: [u8]?, root: Root) -> Bool {
@@ -104,7 +120,7 @@ pub spec fn Root.has_segments_of(self, other: Root) -> Bool {
     and @second_copies == other.second_copies
 }
 
-pub fn encode(root: Root, edit block: Block) {
+pub fn encode(root: Root, repair: Repair?, edit block: Block) {
   claim leads_to(block[..], root)
 
   block.fill(0)
@@ -116,6 +132,13 @@ pub fn encode(root: Root, edit block: Block) {
   block.store_le32(36, root.version.digest)
   block[40..40 + bitmap_size].copy_from(root.second_copies)
   block.store_le32(144, root.version.moves)
+  if repair is some(noted) {
+    block.store_le32(148, noted.block)
+    block.store_le16(152, noted.kept)
+    block.store_le16(154, noted.backup)
+    block.store_le32(156, noted.checksum)
+  }
+
   _ = seal.apply(edit block, root_tag, root.version.generation)
 }
 
@@ -135,4 +158,14 @@ pub fn decode(block: Block) -> Root? {
 
   root.second_copies.copy_from(block[40..40 + bitmap_size])
   if root.used_segments <= layout.segments() { root } else { none }
+}
+
+// Returns the repair that's noted in a root's block, unless it's one that no trim could have noted.
+pub fn repair_in(block: Block, layout: Layout) -> Repair? {
+  number = block.load_le32(148)
+  kept = block.load_le16(152)
+  backup = try SegmentId.of(block.load_le16(154))
+  if not layout.data_start() <= number < layout.card_blocks { return none }
+  if kept > block_size or backup >= layout.segments() { return none }
+  Repair { block: number, kept, backup, checksum: block.load_le32(156) }
 }

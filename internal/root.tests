@@ -21,13 +21,30 @@ test "a layout needs at least one block for data" {
 
 test "a root reads back as it was written" (switched: List<SegmentId>) {
   var block = [u8(0xff); 512]
-  encode(sample(switched), edit block)
+  encode(sample(switched), none, edit block)
   expect decode(block) == sample(switched)
+  expect repair_in(block, sample(switched).layout) is none
+}
+
+test "so does a repair that it notes, unless that's outside the data area or the directory" {
+  root = Root { layout: Layout.of(100, 10) else panic("that's room enough") }
+  (number, backup, is_sound) =
+    each((12, 0, true), (99, 4, true), (11, 0, false), (100, 0, false), (12, 5, false))
+  repair = Repair { block: u32(number), kept: u16(each(0, 512)), backup: u16(backup), checksum: 77 }
+  var block = [u8(0); 512]
+  encode(root, repair, edit block)
+  expect decode(block) == root
+  expect repair_in(block, root.layout) == if is_sound { repair } else { none }
+
+  block.store_le16(152, 513)
+  expect repair_in(block, root.layout) is none
 }
 
 test "switching a segment's copy moves no other" (id: SegmentId, other: SegmentId) {
   expect sample([id]).block_of(id) == sample([]).block_of(id) + 1
   expect sample([id, id]) == sample([])
+  expect sample([id]).other_block_of(id) == sample([]).block_of(id)
+  expect sample([]).other_block_of(id) == sample([id]).block_of(id)
   if other != id {
     expect sample([id]).block_of(other) == sample([]).block_of(other)
   }
@@ -35,7 +52,7 @@ test "switching a segment's copy moves no other" (id: SegmentId, other: SegmentI
 
 test "a root with any byte damaged is refused" {
   var block = [u8(0); 512]
-  encode(sample([3]), edit block)
+  encode(sample([3]), none, edit block)
   for at in 0..512 {
     block[at] ^= 0x10
     expect decode(block) is none
@@ -45,7 +62,7 @@ test "a root with any byte damaged is refused" {
 
 test "a root is refused if it's of another format, or its count of changes is about to overflow" {
   var block = [u8(0); 512]
-  encode(sample([]), edit block)
+  encode(sample([]), none, edit block)
   _ = seal.apply(edit block, root_tag, 1 << 62)
   expect decode(block) is not none
   _ = seal.apply(edit block, root_tag, (1 << 62) + 1)

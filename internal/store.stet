@@ -121,7 +121,7 @@ pub fn Store.open_after(earlier: ProofOnly<Store>) -> Store {
   prove if found.has_segments_of(earlier.saved) { store.segments() == earlier.saved_segments() }
 
   if first != second {
-    root.encode(found, edit store.buffer)
+    root.encode(found, none, edit store.buffer)
     store.write_root_copy(if first is none { 0 } else { 1 })
   }
 
@@ -331,7 +331,7 @@ fn Store.write_root(edit self, written: Root, first: RootCopy) {
 
   @is_rooted = proof_only(false)
   @buffered = :nothing
-  root.encode(written, edit @buffer)
+  root.encode(written, none, edit @buffer)
   @write_root_copy(first)
   @write_root_copy(1 - first)
 }
