@@ -47,18 +47,20 @@ pub fn segments_for(max_files: FileCount) -> Int {
 
 fn directory_blocks(max_files: FileCount) -> Blocks { root_copies + 2 * segments_for(max_files) }
 
-pub type Layout { pub readonly card_blocks: Blocks, pub readonly max_files: FileCount }
-  where directory_blocks(max_files) < card_blocks
+// The fields are no wider than on the card, since a Volume holds two of these.
+pub type Layout { pub readonly card_blocks: u32, pub readonly max_files: u16 }
+  where 1 <= max_files <= file_limit and directory_blocks(max_files) < card_blocks
 
 Layout is Equal
 
 // Returns none if the directory would leave no room for data.
 pub fn Layout.of(card_blocks: Blocks, max_files: FileCount) -> Layout? {
-  if directory_blocks(max_files) < card_blocks { Layout { card_blocks, max_files } } else { none }
+  if directory_blocks(max_files) >= card_blocks { return none }
+  Layout { card_blocks: u32(card_blocks), max_files: u16(max_files) }
 }
 
 pub fn Layout.smallest() -> Layout {
-  Layout { card_blocks: directory_blocks(1) + 1, max_files: 1 }
+  Layout { card_blocks: u32(directory_blocks(1) + 1), max_files: 1 }
 }
 
 pub fn Layout.segments(self) -> Int { segments_for(@max_files) }
@@ -125,8 +127,8 @@ pub fn encode(root: Root, repair: Repair?, edit block: Block) {
 
   block.fill(0)
   block[16..24].copy_from(magic)
-  block.store_le32(24, u32(root.layout.card_blocks))
-  block.store_le16(28, u16(root.layout.max_files))
+  block.store_le32(24, root.layout.card_blocks)
+  block.store_le16(28, root.layout.max_files)
   block.store_le16(30, root.used_segments)
   block.store_le16(32, segment.encode_link(root.spare))
   block.store_le32(36, root.version.digest)

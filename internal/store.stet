@@ -20,7 +20,7 @@ import ./seal
 import ./segment { Block, Segment, SegmentId, SegmentSet }
 
 // What the buffer has in it. An unsaved segment is written out before the buffer is reused.
-type Buffered = nothing | segment(SegmentId) | unsaved(SegmentId) | data(Blocks)
+type Buffered = nothing | segment(SegmentId) | unsaved(SegmentId) | data(u32)
 
 type RootCopy = u8 where it < root_copies
 
@@ -597,14 +597,14 @@ fn Store.write_segment(edit self, id: SegmentId) {
 // Puts a block of the data area in the buffer.
 pub fn Store.load_data(edit self, block: Blocks) {
   claim @only_read(old self)
-  claim if succeeds { @buffered == :data(block) }
+  claim if succeeds { @buffered == :data(u32(block)) }
   claim if succeeds and @is_faithful() { @agrees(block * block_size, @buffer) }
 
-  if @buffered == :data(block) { return }
+  if @buffered == :data(u32(block)) { return }
   @flush()
   @buffered = :nothing
   @medium.read(block, edit @buffer)
-  @buffered = :data(block)
+  @buffered = :data(u32(block))
 }
 
 // Writes part of a data block. The bytes before `at` are kept, and those after the part are zeros.
@@ -633,7 +633,7 @@ pub fn Store.write_part(edit self, block: Blocks, at: Size, part: [u8]) {
   @buffer[at..at + part.size].copy_from(part)
   @buffer[at + part.size..].fill(0)
   @write_data(block)
-  @buffered = :data(block)
+  @buffered = :data(u32(block))
 }
 
 fn Store.write_data(edit self, block: Blocks) {
