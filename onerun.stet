@@ -116,6 +116,7 @@ pub fn Volume.format(max_files: FileCount) -> Volume fails Problem | CardError u
 
   // Going on from the old root makes this one more change, which a power cut can't leave half done.
   var store = Store.open() catch Problem.not_formatted | Problem.damaged { Store.blank(layout) }
+  if Card.block_count() >= store.layout().card_blocks { store.finish_repair() }
   store.take_over((edit draft) => directory.reset(edit draft, layout))
   Volume { store }
 }
@@ -141,6 +142,7 @@ internal fn Volume.mount_after(earlier: ProofOnly<Volume>) -> Volume {
 
   var store = Store.open_after(proof_only(earlier.store))
   if Card.block_count() < store.layout().card_blocks { fail Problem.card_too_small }
+  store.finish_repair()
 
   dropped_takes = if files.has_unfinished(edit store) {
     store.take_over((edit draft) => files.drop_unfinished(edit draft))

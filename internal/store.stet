@@ -9,13 +9,14 @@
 // that's still in use. So those write the second copy of the root first, and a store that finds its
 // own root there knows from that one read that its directory is as it left it.
 
-part store_view
+part store_repair, store_view
 
+import crc
 import ../card { Blocks, Card, CardError, block_size }
 import ./medium { Medium, Write }
 import ./outline { Outline }
 import ./problem { Problem }
-import ./root { Layout, Root, Version, root_copies }
+import ./root { Layout, Repair, Root, Version, root_copies }
 import ./seal
 import ./segment { Block, Segment, SegmentId, SegmentSet }
 
@@ -35,6 +36,7 @@ pub unique type Store {
   // The copy of the root that was being written when the card failed. Until that's been settled,
   // the card may have the change that failed, and nothing else may be written.
   unsettled: RootCopy? = none,
+  pending: Pending = :nothing,
   pub readonly medium: Medium = Medium.new(),
 
   // For proofs, the runs that the draft's chain lists. `chain.is_sound` says whether it's right.
@@ -71,7 +73,8 @@ pub fn Store.blank(layout: Layout) -> Store {
   Store { saved: Root { layout }, draft: Root { layout } }
 }
 
-// Finds the card's root. It only writes to the card if one copy of that needs mending.
+// Finds the card's root. It only writes to the card if one copy of that needs mending. Call
+// `finish_repair` next, since a change could write over the backup that a repair needs.
 pub fn Store.open() -> Store { Store.open_after(proof_only(Store.blank(Layout.smallest()))) }
 
 // The same, for a proof that knows which store last had the card.
@@ -99,8 +102,19 @@ pub fn Store.open_after(earlier: ProofOnly<Store>) -> Store {
   store.medium = medium
   store.medium.read(0, edit store.buffer)
   first = root.decode(store.buffer)
+  first_repair = if first is some(found) {
+    root.repair_in(store.buffer, found.layout)
+  } else {
+    none
+  }
+
   store.medium.read(1, edit store.buffer)
   second = root.decode(store.buffer)
+  second_repair = if second is some(found) {
+    root.repair_in(store.buffer, found.layout)
+  } else {
+    none
+  }
 
   // The copies only differ if a change was left half way, and then either one will do.
   found = first else second else {
@@ -111,6 +125,8 @@ pub fn Store.open_after(earlier: ProofOnly<Store>) -> Store {
 
   store.saved = found
   store.draft = found
+  repair = if first is none { second_repair } else { first_repair }
+  store.pending = Pending.saved_with(repair)
   store.outline = proof_only(earlier.outline)
   prove if store.is_faithful() and earlier.is_idle() and earlier.is_rooted {
     found.has_segments_of(earlier.saved)
@@ -120,8 +136,8 @@ pub fn Store.open_after(earlier: ProofOnly<Store>) -> Store {
 
   prove if found.has_segments_of(earlier.saved) { store.segments() == earlier.saved_segments() }
 
-  if first != second {
-    root.encode(found, none, edit store.buffer)
+  if first != second or first_repair != second_repair {
+    root.encode(found, repair, edit store.buffer)
     store.write_root_copy(if first is none { 0 } else { 1 })
   }
 
@@ -149,6 +165,7 @@ pub fn Store.version(self) -> Version { @saved.version }
 // Runs `work` and saves what it did. If it fails, the store carries on as if it had never begun.
 pub fn Store.change<T: Owned>(edit self, work: fn(edit Store) -> T fails Problem | CardError) -> T {
   @restore_root()
+  @finish_repair()
   @apply(0, work)
 }
 
@@ -213,8 +230,10 @@ fn Store.commit(edit self, first: RootCopy) {
 
   @flush()
   @medium.sync()
-  @write_root(@draft, first)
+  repair = @pending.of_draft()
+  @write_root(@draft, repair, first)
   @saved = @draft
+  @pending = Pending.saved_with(repair)
   @is_rooted = proof_only(true)
 }
 
@@ -237,15 +256,16 @@ fn Store.restore_root(edit self) {
   claim if (old self).is_idle() { @keeps_segments(old self) }
   claim if succeeds and old @is_rooted { @is_rooted }
 
-  // What a failed write has left can't be relied on until it's synced.
-  has_failed = @unsettled is not none
+  // What a failed write has left can't be relied on until it's synced. A failed mount may have
+  // taken a repair off the root, and it has to be there while the block is written.
+  has_failed = @unsettled is not none or @pending is not :nothing
   if has_failed { @medium.sync() }
   second = @check_root()
   if second == @saved and not has_failed { return }
 
   // The copy that was just found good is written last.
   if not has_failed { @medium.sync() }
-  @write_root(@saved, if second is none { 1 } else { 0 })
+  @write_root(@saved, @pending.of_saved(), if second is none { 1 } else { 0 })
   @is_rooted = proof_only(true)
 }
 
@@ -257,6 +277,9 @@ pub fn Store.check_root(edit self) -> Root? {
 
   second = @read_root(1)
   if not @can_replace(second else @read_root(0)) { fail Problem.stale }
+
+  // A mount that believed a failed change may have reused the backup that would undo it.
+  if @pending is :saved(repair) and not @can_make(repair) { fail Problem.stale }
   second
 }
 
@@ -319,7 +342,7 @@ fn Store.read_uncached(edit self, block: Blocks) {
   @medium.read(block, edit @buffer)
 }
 
-fn Store.write_root(edit self, written: Root, first: RootCopy) {
+fn Store.write_root(edit self, written: Root, repair: Repair?, first: RootCopy) {
   proved require @medium.may_write(first)
   claim if succeeds { @is_settled() and @is_synced() }
   claim @follows(old self)
@@ -331,7 +354,7 @@ fn Store.write_root(edit self, written: Root, first: RootCopy) {
 
   @is_rooted = proof_only(false)
   @buffered = :nothing
-  root.encode(written, none, edit @buffer)
+  root.encode(written, repair, edit @buffer)
   @write_root_copy(first)
   @write_root_copy(1 - first)
 }

@@ -183,3 +183,76 @@ test "a file's bytes are never written before the data area" {
   expect store.write_part(start, 0, "x") succeeds
   expect store.write_blocks(start, [0; 1024]) succeeds
 }
+
+// Makes one segment, with a 1 as its last byte, and fills block 40 with sevens.
+fn store_with_sevens(max_files: Int) -> Store {
+  layout = Layout.of(64, max_files) else panic("that's room enough")
+  var store = Store.blank(layout)
+  store.take_over((edit draft) => {
+    draft.reset(layout)
+    draft.update(0, (edit block) => { block[511] = 1 })
+    draft.write_blocks(40, [7; 512])
+  })
+
+  store
+}
+
+fn Store.mark_and_pad(edit self) {
+  @change((edit draft) => {
+    draft.update(0, (edit block) => { block[511] = 2 })
+    draft.pad_block(40, 100)
+  })
+
+  @finish_repair()
+}
+
+// Returns the segment's mark, and checks that the block is as that change left it.
+fn Store.checked_mark(edit self) -> u8 {
+  @load(0)
+  var expected = [u8(7); 512]
+  if @buffer[511] == 2 { expected[100..].fill(0) }
+  expect Card.blocks[40] == expected and not @needs_repair(0, 64)
+  @buffer[511]
+}
+
+test "wherever the battery dies, a block is padded along with its change or not at all" {
+  var store = store_with_sevens(each(1, 10)), is_saved = true
+  calls = each(0..20)
+  Card.keeps_failed_writes = each(true, false)
+  Card.fail_after(calls, :flat_battery)
+  store.mark_and_pad() catch CardError(_) { is_saved = false }
+  expect is_saved or calls < 19
+  Card.cycle_power(each(0..12))
+
+  store = Store.open()
+  store.finish_repair()
+  expect store.checked_mark() == 2 or not is_saved
+}
+
+test "padding that fails is undone by a repair, or by the next change" {
+  var store = store_with_sevens(10)
+  Card.keeps_failed_writes = each(true, false)
+  Card.fail_after(each(0..17), :glitch)
+  expect store.mark_and_pad() fails CardError { .. }
+
+  if each(true, false) {
+    store.repair()
+  } else {
+    store.change((edit _) => {})
+  }
+
+  expect store.checked_mark() == 1
+  Card.cycle_power(each(0..4))
+  store = Store.open()
+  expect store.checked_mark() == 1
+}
+
+test "a block isn't padded if the change has left no room for its backup" {
+  var store = store_with_sevens(3)
+  expect store.change((edit draft) => {
+    _ = draft.claim_and_link()
+    draft.pad_block(40, 100)
+  }) fails :damaged
+
+  expect store.checked_mark() == 1
+}

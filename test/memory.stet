@@ -33,7 +33,8 @@ const buffers: List<(Text, Int)> = [
 ]
 
 // A whole frame has to fit in what a Volume leaves of two blocks, apart from the bytes listed here.
-// They hold runs, sites and decoded roots, or the Volume while it's being made, and never a buffer.
+// They hold runs, sites, repairs and decoded roots, or the Volume while it's being made, and never
+// a buffer.
 const bookkeeping: List<(Text, Int)> = [
   ("chain.merge", 96),
   ("directory.find_again", 288),
@@ -64,6 +65,7 @@ const bookkeeping: List<(Text, Int)> = [
   ("run.decode", 280),
   ("store.Store.blank", 936),
   ("store.Store.check_root", 512),
+  ("store.Store.commit", 32),
   ("store.Store.find_unlinked", 160),
   ("store.Store.has_other_root", 512),
   ("store.Store.open", 832),

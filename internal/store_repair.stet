@@ -1,0 +1,126 @@
+// Writes zeros over the end of a block that a finished take is using.
+//
+// That write can be torn like any other, and the take's last bytes would go with it. So the block
+// is first backed up, to a copy of a segment that isn't in use, and the root notes a repair.
+// Whoever finds that note, be it this store or a mount, makes the repair before any other change.
+
+part of store
+
+// A repair belongs to the saved root, or to the one that the change in progress will save. If that
+// change fails, a mount may still make its repair, so the block can't be trusted until it's undone.
+type Pending = nothing | saved(Repair) | drafted(Repair)
+
+fn Pending.saved_with(repair: Repair?) -> Pending {
+  if repair is some(noted) { :saved(noted) } else { :nothing }
+}
+
+fn Pending.of_saved(self) -> Repair? {
+  if self is :saved(repair) { repair } else { none }
+}
+
+fn Pending.of_draft(self) -> Repair? {
+  if self is :drafted(repair) { repair } else { none }
+}
+
+// Whether one of the blocks `first..end` may be torn, or isn't yet as its take should have it.
+pub fn Store.needs_repair(self, first: Int, end: Int) -> Bool {
+  @pending is :saved(repair) | :drafted(repair) and first <= repair.block < end
+}
+
+// Keeps a data block's first bytes and makes the rest zeros, as the last step of a change. The
+// change isn't complete until `finish_repair`.
+pub fn Store.pad_block(edit self, block: Blocks, kept: Size) {
+  require kept < block_size
+  proved require @is_settled()
+
+  @check_is_data(block)
+  @load_data(block)
+  @buffered = :nothing
+
+  // The change is using both copies of a lone segment, so the padding has to wait until it's saved.
+  if @layout().segments() == 1 {
+    @buffer[kept..].fill(0)
+    @pending = :drafted(@describe(block, kept, segment.first_segment))
+    return
+  }
+
+  // Otherwise the repair puts the whole block back, and saving the change calls it off.
+  repair = @describe(block, block_size, @find_unedited() else fail Problem.damaged)
+  @back_up(repair)
+  @pending = :saved(repair)
+  @write_root(@saved, repair, 0)
+  @write_part(block, kept, [])
+}
+
+// Returns the repair that would leave a block with what's in the buffer.
+fn Store.describe(self, block: Blocks, kept: Size, backup: SegmentId) -> Repair {
+  require kept <= block_size
+
+  Repair { block: u32(block), kept: u16(kept), backup, checksum: crc.crc32c(0, @buffer) }
+}
+
+// Returns a segment whose other copy the change in progress hasn't taken.
+fn Store.find_unedited(self) -> SegmentId? {
+  for id in 0..u16(@layout().segments()) {
+    if @draft.block_of(id) == @saved.block_of(id) { return id }
+  }
+
+  none
+}
+
+fn Store.back_up(edit self, repair: Repair) {
+  @medium.write(@saved.other_block_of(repair.backup), @buffer)
+  @medium.sync()
+}
+
+// Makes any repair that a failed change has left.
+pub fn Store.repair(edit self) {
+  if @pending is :nothing { return }
+  @restore_root()
+  @finish_repair()
+}
+
+// The same, for a store that has just been opened, or has just written its root.
+pub fn Store.finish_repair(edit self) {
+  proved require @is_settled()
+
+  if @pending is :saved(repair) {
+    @rewrite(repair)
+    @write_root(@saved, none, 1)
+  }
+
+  @pending = :nothing
+}
+
+// If the block is torn and its backup has worn out, it's left as it is. Failing would keep the card
+// from ever being mounted, and so cost all of its takes.
+fn Store.rewrite(edit self, repair: Repair) {
+  @read_uncached(repair.block)
+  is_padded = @buffer[repair.kept..].all(byte => byte == 0)
+  if @pad_and_check(repair) {
+    if is_padded { return }
+    @back_up(repair)
+  } else if not @has_bytes_for(repair, @saved.other_block_of(repair.backup)) {
+    return
+  }
+
+  @write_data(repair.block)
+  @medium.sync()
+}
+
+// Whether the bytes that a repair needs are still on the card.
+fn Store.can_make(edit self, repair: Repair) -> Bool {
+  @has_bytes_for(repair, repair.block)
+    or @has_bytes_for(repair, @saved.other_block_of(repair.backup))
+}
+
+// Whether a block has them. If so, the buffer is left with what the repair has to write.
+fn Store.has_bytes_for(edit self, repair: Repair, block: Blocks) -> Bool {
+  @read_uncached(block)
+  @pad_and_check(repair)
+}
+
+fn Store.pad_and_check(edit self, repair: Repair) -> Bool {
+  @buffer[repair.kept..].fill(0)
+  crc.crc32c(0, @buffer) == repair.checksum
+}
