@@ -346,6 +346,38 @@ pub fn Volume.remove(edit self, name: Str) fails Problem | CardError uses Card {
   @store.change((edit draft) => files.remove(edit draft, checked))
 }
 
+// Keeps just the first `size` bytes of a finished file, frees the blocks that it no longer needs,
+// and returns its run. If that's the size that it has, nothing is written.
+//
+// If the card fails, the take is whole at its old size. But on a card for one or two files, a trim
+// to part of a block may have been made all the same.
+pub fn Volume.trim(edit self, name: Str, size: Size) -> Run fails Problem | CardError uses Card {
+  // As in a join, the directory is read before a change begins, since that can write.
+  checked = check_name(name)
+  _ = @store.check_root()
+  site = files.named(edit @store, checked) else fail Problem.not_found
+  :finished(_, had) = site.run.content else never
+  if size > had { fail Problem.past_end }
+  if size == had {
+    @repair(site.run)
+    return site.run
+  }
+
+  // A player may be streaming the take's blocks, so a torn one isn't left for the next call.
+  shorter = @store.change((edit draft) => files.trim(edit draft, site, size)) catch e {
+    @repair(site.run) catch _ {}
+    fail e
+  }
+
+  @store.finish_repair() catch _ { @store.repair() }
+  shorter
+}
+
+// Makes a take's blocks fit to be played, if a failed trim has left one that may not be.
+fn Volume.repair(edit self, file: Run) {
+  if @store.needs_repair(file.start, file.end) { @store.repair() }
+}
+
 // Moves the one take that leaves the largest gap the largest, and returns its new run. If no move
 // would make that gap larger, it writes nothing and returns none.
 //
@@ -378,7 +410,7 @@ pub fn Volume.join_gaps(edit self, edit buffer: [u8]) -> Run? fails Problem | Ca
 }
 
 // A finished file that's open for reading. It needs no closing, follows its take when that
-// moves, and goes stale if it's replaced or removed.
+// moves, and goes stale if it's replaced, removed or made shorter.
 pub type File {
   bookmark: Bookmark,
   pub readonly size: Size,
@@ -406,6 +438,7 @@ pub fn Volume.open(edit self, name: Str) -> File fails Problem | CardError uses 
 
   site = files.named(edit @store, check_name(name)) else fail Problem.not_found
   :finished(_, size) = site.run.content else never
+  @repair(site.run)
   File { bookmark: Bookmark.at(site), size, seen: @store.version() }
 }
 
@@ -431,6 +464,7 @@ pub fn Volume.read(edit self, edit file: File, edit into: [u8]) -> Size fails Pr
 
   file.bookmark = files.follow(edit @store, file.bookmark, file.seen)
   file.seen = @store.version()
+  @repair(file.run())
   count = min(into.size, file.size - file.position)
   transfer.read(edit @store, file.run(), file.position, edit into[..count])
   file.position += count

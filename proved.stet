@@ -30,6 +30,7 @@ pub fn use_everything(edit card: ArrayCard, max_files: FileCount, name: Str, edi
     volume.each_run(_ => {})
     _ = volume.room()
     _ = volume.join_gaps(edit bytes)
+    _ = volume.trim(name, bytes.size / 2)
     volume.remove(name)
   }
 }

@@ -261,7 +261,8 @@ pub fn occupy(edit store: Store, site: Site, file: Run) {
 }
 
 // Like `occupy`, for a file that's no longer than the run. It edits at most two segments, since it
-// never removes a run.
+// never removes a run. So a directory always has a copy of a segment left for `Store.pad_block`:
+// one with room for only two segments has too few runs to use the second.
 pub fn shorten(edit store: Store, site: Site, file: Run) {
   require file.start == site.run.start, file.end <= site.run.end, file.is_trimmed()
   proved require store.is_settled()

@@ -179,6 +179,25 @@ pub fn remove(edit store: Store, name: Name) {
   directory.release(edit store, site)
 }
 
+// Cuts a finished file down to `size` bytes and then zeros, and returns its new run.
+pub fn trim(edit store: Store, site: Site, size: Size) -> Run {
+  require site.run.is_trimmed(), site.run.content is :finished(_, had) and size < had
+  proved require store.is_settled()
+
+  :finished(name, _) = site.run.content else never
+  shorter = Run {
+    ..site.run,
+    end: site.run.start + blocks_for(size),
+    content: :finished(name, size),
+  }
+
+  directory.shorten(edit store, site, shorter)
+
+  kept = size - (shorter.blocks() - 1) * block_size
+  if kept < block_size { store.pad_block(shorter.end - 1, kept) }
+  shorter
+}
+
 // Turns an unfinished file into a gap.
 pub fn discard(edit store: Store, file: Bookmark) {
   proved require store.is_settled()

@@ -40,12 +40,14 @@ const bookkeeping: List<(Text, Int)> = [
   ("directory.find_again", 288),
   ("directory.find_from", 600),
   ("directory.overwrite", 248),
+  ("directory.shorten", 112),
   ("files.begin", 312),
   ("files.extend", 296),
   ("files.finish", 440),
   ("files.follow", 568),
   ("files.move", 280),
   ("files.save", 200),
+  ("files.trim", 8),
   ("joining.choose_move", 1192),
   ("joining.next_candidate", 888),
   ("onerun.Volume.append", 360),
@@ -58,6 +60,7 @@ const bookkeeping: List<(Text, Int)> = [
   ("onerun.Volume.open", 424),
   ("onerun.Volume.read", 200),
   ("onerun.Volume.record", 200),
+  ("onerun.Volume.trim", 368),
   ("placement.choose_destination", 712),
   ("placement.choose_gap", 712),
   ("room.measure", 216),
@@ -70,6 +73,7 @@ const bookkeeping: List<(Text, Int)> = [
   ("store.Store.has_other_root", 512),
   ("store.Store.open", 832),
   ("store.Store.open_after", 1208),
+  ("store.Store.pad_block", 32),
   ("store.Store.restore_root", 368),
 ]
 

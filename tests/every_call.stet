@@ -21,6 +21,7 @@ fn main() {
     volume.each_run(_ => {})
     _ = volume.room()
     _ = volume.join_gaps(edit piece)
+    _ = volume.trim("a", 1)
     volume.remove("a")
   }
 }
