@@ -1,0 +1,182 @@
+// The card fails while a take is trimmed to part of a block, which means writing over that block.
+
+import ../card { Card, CardError }
+import ../onerun { Problem, Volume }
+import ./helpers { audio, contents, padded, picture, streamed, unused_blocks }
+import ./test_card { TestCard }
+
+with Card = TestCard.new(100)
+
+// A trim has made all of its calls by this many.
+const trim_calls = 22
+
+// The card hasn't a free block. It has "a", of 1500 bytes, and then "b" or a recording.
+fn full_volume(max_files: Int, is_recording: Bool = false) -> Volume {
+  var volume = Volume.format(max_files)
+  volume.save("a", audio(1, 1500))
+  size = volume.room().largest_gap
+  if is_recording { _ = volume.create("b", size) } else { volume.save("b", audio(2, size)) }
+  volume
+}
+
+// Returns the size of "a", and checks that it plays and streams as if it was recorded at that size.
+fn checked_size(edit volume: Volume) -> Size {
+  size = volume.open("a").size
+  expect streamed(edit volume, "a") == padded(audio(1, 1500)[..size])
+  expect contents(edit volume, "a") == audio(1, 1500)[..size]
+  size
+}
+
+fn keeps_b(edit volume: Volume) -> Bool {
+  found = contents(edit volume, "b")
+  found == audio(2, found.size)
+}
+
+// Tears the block of "a" that has its 700th byte, and has the card fail from then on.
+fn tear_a(edit volume: Volume) {
+  block = volume.open("a").run().start + 1
+
+  // The smallest directory ends at block 4, and there a trim takes one more call to get that far.
+  Card.fail_after(if block == 5 { 14 } else { 13 }, :flat_battery)
+  expect volume.trim("a", 700) fails CardError { .. }
+  expect Card.blocks[block][0] == 0xa5 and Card.blocks[block][511] == 0xa5
+  Card.stop_failing()
+}
+
+test "wherever the battery dies, the take is whole at its old size or its new one" {
+  set_time_limit(120s)
+  var volume = full_volume(each(2, 3, 40)), is_trimmed = true
+  (size, calls) = (each(0, 700, 1024, 1400), each(0..=trim_calls))
+  Card.keeps_failed_writes = each(true, false)
+  Card.fail_after(calls, :flat_battery)
+  { _ = volume.trim("a", size) } catch CardError(_) { is_trimmed = false }
+  expect is_trimmed or calls < trim_calls
+  Card.cycle_power(each(0..6))
+
+  volume = Volume.mount()
+  found = checked_size(edit volume)
+  expect found == size or (found == 1500 and not is_trimmed)
+  expect keeps_b(edit volume)
+}
+
+test "so it is if the battery dies again in the mount or the format that follows" {
+  set_time_limit(120s)
+  var volume = full_volume(each(2, 40), is_recording: true)
+  tear_a(edit volume)
+  Card.cycle_power(each(0..2))
+
+  is_format = each(false, true)
+  Card.keeps_failed_writes = each(true, false)
+  Card.fail_after(each(0..22), :flat_battery)
+  {
+    _ = if is_format { Volume.format(10) } else { Volume.mount() }
+  } catch CardError(_) {}
+
+  Card.cycle_power(each(0..4))
+
+  volume = Volume.mount()
+  if is_format and picture(edit volume) == "-:88" { return }
+  expect checked_size(edit volume) is 700 | 1500
+}
+
+test "a trim that a glitch fails is undone at once, even for a player that's streaming the take" {
+  var volume = full_volume(each(2, 3, 40)), file = volume.open("a"), blocks = [u8(0); 1536]
+  Card.keeps_failed_writes = each(true, false)
+  Card.fail_after(each(0..trim_calls), :glitch)
+  size = {
+    _ = volume.trim("a", 700)
+    700
+  } catch CardError(_) {
+    1500
+  }
+
+  Card.stop_failing()
+
+  Card.read(file.run().start, edit blocks)
+  expect blocks.starts_with(padded(audio(1, 1500)[..size]))
+  if size == 1500 { expect volume.read(edit file, edit blocks) == 1500 }
+  expect checked_size(edit volume) == size
+}
+
+test "if the card goes on failing, the next call that needs the block repairs it" {
+  set_time_limit(120s)
+  max_files = each(2, 3, 40)
+  var volume = full_volume(max_files), file = volume.open("a"), piece = [u8(0); 1536]
+  Card.keeps_failed_writes = each(true, false)
+  Card.fail_after(each(0..trim_calls), :flat_battery)
+  {
+    _ = volume.trim("a", 700)
+    return
+  } catch CardError(_) {}
+
+  Card.stop_failing()
+  writes = Card.writes
+  expect keeps_b(edit volume) and Card.writes == writes
+
+  // Only the smallest directories can have made the trim.
+  size = if picture(edit volume).starts_with("a:3 ") { 1500 } else { 700 }
+  expect size == 1500 or max_files == 2
+  match each("read", "open", "trim", "remove") {
+    "read" => if size == 1500 {
+      expect volume.read(edit file, edit piece) == 1500 and piece[..1500] == audio(1, 1500)
+    } else {
+      expect volume.read(edit file, edit piece) fails :stale
+      return
+    }
+    "open" => _ = volume.open("a")
+    "trim" => _ = volume.trim("a", size)
+    else => volume.remove("b")
+  }
+
+  Card.read(file.run().start, edit piece)
+  expect piece.starts_with(padded(audio(1, 1500)[..size]))
+}
+
+test "a repair never spoils a take that has since been given the block" {
+  var volume = full_volume(each(2, 40))
+  tear_a(edit volume)
+  volume.remove("a")
+  volume.save("c", audio(3, 1536))
+  Card.cycle_power(0)
+  volume = Volume.mount()
+  expect contents(edit volume, "c") == audio(3, 1536)
+}
+
+test "after a failed trim and then a failed mount, the old volume plays the take or is stale" {
+  set_time_limit(120s)
+  var volume = full_volume(each(2, 3), is_recording: true), file = volume.open("a")
+  Card.keeps_failed_writes = each(true, false)
+  Card.fail_after(each(5..trim_calls), :flat_battery)
+  { _ = volume.trim("a", 700) } catch CardError(_) {}
+
+  // Dropping the recording can write over the backup.
+  Card.keeps_failed_writes = each(true, false)
+  Card.fail_after(each(0..24), :glitch)
+  {
+    _ = Volume.mount()
+    return
+  } catch CardError(_) {}
+
+  Card.stop_failing()
+  var piece = [u8(0); 1500]
+  {
+    count = volume.read(edit file, edit piece)
+    expect piece[..count] == audio(1, 1500)
+  } catch Problem.stale {}
+
+  { _ = checked_size(edit volume) } catch Problem.stale {}
+  Card.cycle_power(each(0..2))
+  volume = Volume.mount()
+  expect checked_size(edit volume) is 700 | 1500
+}
+
+test "if a torn block's backup wears out too, a mount keeps every take, and all of the other blocks" {
+  var volume = full_volume(each(2, 40))
+  tear_a(edit volume)
+  for block in unused_blocks() { Card.flip_bit(block, 100) }
+  expect volume.open("a") fails :stale
+
+  volume = Volume.mount()
+  expect contents(edit volume, "a")[..512] == audio(1, 1500)[..512] and keeps_b(edit volume)
+  expect volume.remove("a") succeeds
+}
