@@ -35,7 +35,7 @@
 - A trim that's refused, or that's to the size that the take has, writes nothing, not even to undo a failed change or to mend a root. The exception is a take whose block a failed trim has left to be repaired, since the run that's returned has to be safe to stream.
 - A file that's open goes stale when its take gets shorter. A retake that's open still replaces the trimmed take.
 - A change that the card fails is undone. But if the card is mounted again before another change has succeeded, the change may turn out to have been made, whole. So may a trim to part of a block, with `max_files` of 1 or 2, even with no mount.
-- A trim that the card fails tries at once to repair the block that it was writing. If that fails too, the next change or mount does it, or the next call that opens or reads that take. Such a call may write, and fails if the card does. Other takes play on.
+- A trim that the card fails tries at once to repair the block that it was writing. If that fails too, the next change, append or mount does it, or the next call that opens or reads that take. Such a call may write, and fails if the card does. Other takes play on.
 - If the copy of that block wears out before the repair, the Volume is `:stale`. A mount then keeps every take, and leaves that one block as it is.
 - Undoing a change that failed at its root may cost extra reads, even in an append that's within its loan, since rule 6 comes first. That one call syncs, reads one or both roots, and reads each segment that the failed change moved. If one of those is garbage, it reads the directory too.
 - After a mount or a format has failed, each call that would change the earlier Volume's directory does its usual job, or fails with `:stale` and writes nothing. It's only refused if the failed call tried to write to the card. An append that first has to undo a failed change counts as one of those calls, and so do a join or a trim, even with nothing to do, and a call that has to repair a block.

@@ -269,6 +269,7 @@ pub fn Volume.append(edit self, edit recording: Recording, bytes: [u8]) fails Pr
     transfer.has_appended(old @store, began, old recording.size, bytes, recording.size, @store)
   }
 
+  @store.repair()
   @store.settle()
   recording.bookmark.segment = files.confirm(edit @store, recording.bookmark, recording.seen)
   recording.seen = @store.version()

@@ -5,7 +5,7 @@ import ./test_card { TestCard }
 
 test "a cramped card agrees with the model after every step" (steps: List<Step>)
     with Card = TestCard.new(30) {
-  var session = Session.new(4)
+  var session = Session.new(each(1, 4))
   for step in steps {
     session.perform(step)
     expect has_same_takes(edit session.volume, session.model)

@@ -132,6 +132,18 @@ test "if the card goes on failing, the next call that needs the block repairs it
   expect piece.starts_with(padded(audio(1, 1500)[..size]))
 }
 
+test "so does an append to another take, and then the backup is free to wear out" {
+  var volume = Volume.format(10)
+  volume.save("a", audio(1, 1500))
+  var solo = volume.record("solo")
+  tear_a(edit volume)
+  volume.append(edit solo, "more")
+
+  for block in unused_blocks() { Card.flip_bit(block, 100) }
+  volume.close(solo)
+  expect checked_size(edit volume) == 1500
+}
+
 test "a repair never spoils a take that has since been given the block" {
   var volume = full_volume(each(2, 40))
   tear_a(edit volume)

@@ -4,7 +4,7 @@ import ../internal/seal
 import ../onerun { Problem, Volume }
 import ./helpers { audio, contents, picture, runs_of, unused_blocks }
 import ./model { Model }
-import ./session { Refused, Session, has_same_takes, random_playback, random_step }
+import ./session { Refused, Session, Step, has_same_takes, random_playback, random_step }
 import ./test_card { Fault, TestCard }
 
 with Card = TestCard.new(240)
@@ -63,6 +63,11 @@ fn maybe_glitch(edit rng: random.Rng) {
   if rng.chance(0.7) { Card.fail_after(rng.below(15), :glitch) }
 }
 
+// After one glitch, a trim repairs its block at once. So this may fail the rest of its calls too.
+fn maybe_stop_repair(edit rng: random.Rng, step: Step) {
+  if step is :trim(_, _) and rng.chance(0.5) { Card.fail_after(rng.below(25), :flat_battery) }
+}
+
 // Mounts the card, with glitches that may be followed by power cuts.
 fn mount_despite_glitches(edit rng: random.Rng) -> Volume {
   loop {
@@ -94,6 +99,7 @@ test "in any mix of glitches, mounts and cuts, a mount finds the last change or 
     }
 
     maybe_glitch(edit rng)
+    maybe_stop_repair(edit rng, step)
     before = session.model
     if session.attempt(step) is some(done) {
       failed.push(done)
@@ -139,6 +145,7 @@ test "however the unused parts of the directory wear, a volume agrees with the m
 
     if step is :mount and not is_settled { continue }
     if step is not :mount and rng.chance(0.3) { glitch_within(edit rng, 30) }
+    maybe_stop_repair(edit rng, step)
 
     before = session.model
     is_settled = session.attempt(step) is none and (is_settled or session.model != before)
@@ -150,7 +157,7 @@ test "however the unused parts of the directory wear, a volume agrees with the m
 
 test "going on after failed mounts and formats, a cut costs only the open takes" (seed: u32) {
   set_time_limit(120s)
-  max_files = each(4, 40)
+  max_files = each(2, 4, 40)
   var rng = random.new(seed), session = Session.new(max_files)
   for _ in 0..150 {
     if rng.chance(0.3) { wear_unused_blocks(edit rng) }
@@ -164,7 +171,7 @@ test "going on after failed mounts and formats, a cut costs only the open takes"
       if rng.chance(0.3) {
         is_format = rng.chance(0.1)
         may_be_erased = may_be_erased or is_format
-        glitch_within(edit rng, if max_files == 4 or is_format { 11 } else { 30 })
+        glitch_within(edit rng, if max_files <= 4 or is_format { 11 } else { 30 })
         _ = (if is_format {
           Volume.format(rng.between(1, 60))
         } else {
@@ -181,6 +188,7 @@ test "going on after failed mounts and formats, a cut costs only the open takes"
       step = if rng.chance(0.2) { random_playback(edit rng) } else { random_step(edit rng, true) }
       if step is :mount { continue }
       if rng.chance(0.5) { glitch_within(edit rng, 20) }
+      if max_files > 2 { maybe_stop_repair(edit rng, step) }
       undone = session.attempt(step) catch Refused(_) {
         expect Card.writes == writes
         continue

@@ -92,6 +92,14 @@ pub fn Model.close(edit self, id: Int) {
   @takes[id].is_finished = true
 }
 
+pub fn Model.trim(edit self, name: Str, size: Size) {
+  id = @finished(name) else fail Problem.not_found
+  if size > @takes[id].bytes.size { fail Problem.past_end }
+  own = @stretch_of(id)
+  @assign(own.start + blocks_needed(size), own.blocks - blocks_needed(size), none)
+  @takes[id].bytes.truncate(size)
+}
+
 pub fn Model.forget(edit self, id: Int) {
   own = @stretch_of(id)
   @assign(own.start, own.blocks, none)

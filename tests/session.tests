@@ -17,6 +17,7 @@ pub type Step =
   | close(u8)
   | discard(u8)
   | remove(u8)
+  | trim(u8, Length)
   | join(Length)
   | mount
   | open(u8)
@@ -68,7 +69,7 @@ pub fn Session.close_all(edit self) {
 pub fn random_step(edit rng: random.Rng, is_filling: Bool) -> Step {
   pick = u8(rng.below(256))
   length = if rng.chance(0.3) { 512 * rng.below(5) } else { rng.below(3000) }
-  match rng.below(if is_filling { 54 } else { 128 }) {
+  match rng.below(if is_filling { 62 } else { 136 }) {
     0 => :mount
     1..=16 => :save(pick, length)
     17..=20 => :create(pick, length)
@@ -77,6 +78,7 @@ pub fn random_step(edit rng: random.Rng, is_filling: Bool) -> Step {
     37..=43 => :close(pick)
     44 => :discard(pick)
     45..=48 => :join(length)
+    49..=56 => :trim(pick, length / rng.between(1, 2))
     else => :remove(pick)
   }
 }
@@ -129,7 +131,8 @@ pub fn Session.perform(edit self, step: Step) {
       @ids.clear()
       @recordings.clear()
     }
-    :save(_, _) | :append(_, _) | :remove(_) | :join(_) | :open(_) | :seek(_, _) | :read(_, _) => {}
+    :save(_, _) | :append(_, _) | :remove(_) | :trim(_, _) | :join(_) => {}
+    :open(_) | :seek(_, _) | :read(_, _) => {}
   }
 }
 
@@ -171,6 +174,7 @@ fn Session.step_model(edit self, step: Step) {
     :close(pick) => if @slot_of(pick) is some(slot) { @model.close(@ids[slot]) }
     :discard(pick) => if @slot_of(pick) is some(slot) { @model.forget(@ids[slot]) }
     :remove(pick) => @model.forget(@model.finished(@name_of(pick)) else fail Problem.not_found)
+    :trim(pick, size) => @model.trim(@name_of(pick), size)
     :join(_) => @moved = @model.join_gaps()
     :mount => @model.forget_unfinished()
     :open(pick) => if @model.finished(@name_of(pick)) is none { fail Problem.not_found }
@@ -178,7 +182,8 @@ fn Session.step_model(edit self, step: Step) {
       if position > @players[slot].size { fail Problem.past_end }
     }
     :read(pick, _) => if @player_of(pick) is some(slot) {
-      if not @model.takes.has(@players[slot].id) { fail Problem.stale }
+      kept = @model.takes.get(@players[slot].id) else fail Problem.stale
+      if kept.bytes.size < @players[slot].size { fail Problem.stale }
     }
   }
 }
@@ -194,6 +199,7 @@ fn Session.step_volume(edit self, step: Step) {
     :close(pick) => if @slot_of(pick) is some(slot) { @volume.close(@recordings[slot]) }
     :discard(pick) => if @slot_of(pick) is some(slot) { @volume.discard(@recordings[slot]) }
     :remove(pick) => @volume.remove(@name_of(pick))
+    :trim(pick, size) => @trim(@name_of(pick), size)
     :join(length) => @join(length)
     :mount => @volume = Volume.mount()
     :open(pick) => @open(@name_of(pick))
@@ -207,6 +213,13 @@ fn Session.step_volume(edit self, step: Step) {
 
 fn Session.first_block_of(self, id: Int) -> Int {
   Card.block_count() - @model.owners.size + @model.start_of(id)
+}
+
+fn Session.trim(edit self, name: Str, size: Size) {
+  run = @volume.trim(name, size)
+  id = @model.finished(name) else panic("{name} was trimmed, but the model doesn't have it")
+  expect run.start == @first_block_of(id)
+  expect run.blocks() == @model.owners.count(owner => owner == id)
 }
 
 fn Session.join(edit self, length: Length) {
