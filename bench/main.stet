@@ -84,6 +84,20 @@ fn run_all() {
   report("remove", files - 1, began, counts)
 }
 
+fn time_trims() {
+  var volume = Volume.format(files)
+  for number in 0..files - 1 { volume.save("take {number}", [u8(1); piece_size]) }
+  for (job, size) in [("trim to whole blocks", 2048), ("trim to part of a block", 1000)] {
+    var counts = Counts {}
+    began = Clock.monotonic()
+    with Card = edit counts {
+      for number in 0..files - 1 { _ = volume.trim("take {number}", size) }
+    }
+
+    report(job, files - 1, began, counts)
+  }
+}
+
 // Fills a card with takes of some numbers of blocks, removes every other one and joins once.
 fn time_join(job: Str, sizes: [Size]) {
   with Card = MemoryCard.new(1604 + sizes.sum()) {
@@ -103,6 +117,7 @@ fn time_join(job: Str, sizes: [Size]) {
 
 fn main() {
   with Card = MemoryCard.new(1_300_000) { run_all() }
+  with Card = MemoryCard.new(20_000) { time_trims() }
   time_join("join, among equal takes", List.filled(files, 1))
   time_join("join, among growing takes", List.filled_by(files, number => number + 1))
   time_join("join, moving 200 MiB", List.filled(5, 200 * 2048))

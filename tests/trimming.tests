@@ -125,3 +125,13 @@ test "any size will do, with zeros after it, even if the card hasn't a free bloc
 
   expect volume.open("a").run() == run and plays(edit volume, "a", sound("a", 3)[..size])
 }
+
+test "a take in the last blocks of the largest card can be trimmed" {
+  Card.size = 0xffff_ffff
+  var volume = Volume.format(10)
+  _ = volume.create("filler", (0xffff_ffff - 12 - 3) * 512)
+  volume.save("a", sound("a", 3))
+  expect volume.trim("a", 1100).end == 0xffff_ffff
+  volume = Volume.mount()
+  expect plays(edit volume, "a", sound("a", 3)[..1100])
+}
