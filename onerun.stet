@@ -11,7 +11,7 @@ must only panic explicitly
 
 import ./card { Card, CardError, block_size }
 import ./internal/coverage { has_file }
-import ./internal/directory
+import ./internal/directory { Site }
 import ./internal/files { Bookmark, has_replaced, nothing }
 import ./internal/joining
 import ./internal/placement { Length }
@@ -43,19 +43,20 @@ pub unique type Volume {
 
   // Whether a call succeeds or fails, the runs go on covering the data area.
   claim every pub method {
-    if @goes_on_from(old self) { @is_sound() }
+    if @goes_on_from(old self) { @is_sound() and @store.layout() == (old @store).layout() }
   }
 
   // A mount will find this directory, unless a call has failed since the last change.
   claim every pub method {
     if succeeds and old @store.is_rooted { @store.is_rooted }
   }
-  claim every pub method except [each_run, room, append, join_gaps, open, read] {
+  claim every pub method except [each_run, room, append, trim, join_gaps, open, read] {
     if succeeds { @store.is_rooted and @store.is_synced() }
   }
 
-  // A call that fails leaves every run as it was, though an append may keep a longer loan.
-  claim every pub method except [append] {
+  // A call that fails leaves every run as it was, though an append may keep a longer loan. A trim
+  // has its own claim.
+  claim every pub method except [append, trim] {
     if fails and @goes_on_from(old self) { @runs() == (old self).runs() }
   }
 
@@ -68,13 +69,30 @@ pub unique type Volume {
   }
 
   // Listing, measuring, opening and reading change no run.
-  claim every pub method except [save, record, create, append, close, discard, remove, join_gaps] {
+  claim every pub method except [
+    save,
+    record,
+    create,
+    append,
+    close,
+    discard,
+    remove,
+    trim,
+    join_gaps,
+  ] {
     if @goes_on_from(old self) { @runs() == (old self).runs() }
   }
 
-  // No block of a file is written, except by the two calls that write to their own recording.
-  claim every pub method except [append, close] {
+  // No block of a file is written, except by the three calls that write to their own, or to repair
+  // it.
+  claim every pub method except [append, close, trim] {
     if @goes_on_from(old self) { files.keeps_others(old @store, nothing(), @store) }
+  }
+
+  // Only a trim that fails leaves a block to be repaired, and the next change repairs it.
+  claim every pub method except [trim] { @store.adds_no_repair(old @store) }
+  claim every pub method except [each_run, room, trim, join_gaps, open, read] {
+    if succeeds { @store.is_repaired() }
   }
 
 // The directory, as the proofs see it.
@@ -102,12 +120,16 @@ internal proof fn copy_holds(earlier: Volume, later: Volume, from: Run, to: Run,
   claim later.holds(to, bytes)
 }
 
+internal spec fn Volume.can_undo_trim(self, size: Size) -> Bool {
+  files.can_undo_trim(@store, size)
+}
+
 // What the claims about a call suppose.
 spec fn Volume.goes_on_from(self, earlier: Volume) -> Bool { earlier.is_sound() and @is_faithful() }
 
 // Erases the card's directory, and makes one with room for `max_files` files, finished or not.
 pub fn Volume.format(max_files: FileCount) -> Volume fails Problem | CardError uses Card {
-  claim if succeeds { result.store.is_synced() }
+  claim if succeeds { result.store.is_synced() and result.store.is_repaired() }
   claim if succeeds and result.is_faithful() {
     result.is_sound() and result.store.is_rooted and result.runs().all(run => run.is_gap())
   }
@@ -130,7 +152,7 @@ pub fn Volume.mount() -> Volume fails Problem | CardError uses Card {
 // The same, for a proof that knows which volume last had the card. `earlier` is never built, so it
 // can't change what this does.
 internal fn Volume.mount_after(earlier: ProofOnly<Volume>) -> Volume {
-  claim if succeeds { result.store.is_synced() }
+  claim if succeeds { result.store.is_synced() and result.store.is_repaired() }
 
   // Every finished file stays, with its blocks untouched, and nothing else does.
   claim if succeeds and result.goes_on_from(earlier) and earlier.store.is_rooted {
@@ -265,7 +287,7 @@ pub fn Volume.append(edit self, edit recording: Recording, bytes: [u8]) fails Pr
 
   // Even after a failure, the card has each byte that `size` counts, and zeros after them.
   claim if succeeds { recording.size == old recording.size + bytes.size }
-  claim if @goes_on_from(old self) {
+  claim if @goes_on_from(old self) and not (old @store).needs_repair(began.start, began.end) {
     transfer.has_appended(old @store, began, old recording.size, bytes, recording.size, @store)
   }
 
@@ -318,7 +340,7 @@ pub fn Volume.close(edit self, recording: Recording) fails Problem | CardError u
 
   // The bytes are left as they were recorded, and an empty file's block is zeros.
   spec start = recording.run().start * block_size
-  claim if recording.size > 0 and (old self).is_sound() { @store.data() == (old @store).data() }
+  claim if recording.size > 0 and (old self).is_sound() { @store.only_repaired(old @store) }
   claim if succeeds and recording.size == 0 { @store.has_zeros(start, start + block_size) }
 
   @store.change((edit draft) => files.finish(edit draft, recording.bookmark, recording.size))
@@ -353,15 +375,96 @@ pub fn Volume.remove(edit self, name: Str) fails Problem | CardError uses Card {
 // If the card fails, the take is whole at its old size. But on a card for one or two files, a trim
 // to part of a block may have been made all the same.
 pub fn Volume.trim(edit self, name: Str, size: Size) -> Run fails Problem | CardError uses Card {
+  // Only the take of that name changes, and no other file's block is written.
+  spec was = (old self).runs()
+  claim if succeeds and @goes_on_from(old self) {
+    any file in was {
+      files.is_take(file, name.bytes)
+        and files.is_trimmed_as(file, size, result)
+        and has_replaced(old @store, file, result, @store)
+    }
+  }
+
+  claim if @goes_on_from(old self) {
+    every run: Run {
+      files.is_take(run, name.bytes) or has_file(@runs(), run) == has_file(was, run)
+    }
+  }
+
+  claim if @goes_on_from(old self) { files.keeps_all_but(old @store, name.bytes, @store) }
+
+  // If it gets shorter, that's on the card, and it has its first bytes and then zeros.
+  claim if succeeds and @goes_on_from(old self) and not was.has(result) {
+    @store.is_rooted and @store.is_synced() and @store.is_repaired()
+  }
+
+  spec can_undo = (old self).can_undo_trim(size)
+  claim if succeeds and @goes_on_from(old self) and can_undo and (old @store).is_repaired() {
+    if was.has(result) {
+      @store.data() == (old @store).data()
+    } else {
+      files.has_first_bytes(old @store, result, size, @store)
+    }
+  }
+
+  // If it fails, it's undone, though one of that take's blocks may be left for a repair.
+  claim if fails and @goes_on_from(old self) and can_undo { @runs() == was }
+  claim if @goes_on_from(old self) and not @store.adds_no_repair(old @store) {
+    fails and any file in was {
+      files.is_take(file, name.bytes) and @store.needs_repair(file.start, file.end)
+    }
+  }
+
   // As in a join, the directory is read before a change begins, since that can write.
   checked = check_name(name)
   _ = @store.check_root()
   site = files.named(edit @store, checked) else fail Problem.not_found
   :finished(_, had) = site.run.content else never
   if size > had { fail Problem.past_end }
+  proof if (old self).is_sound() { coverage.runs_are_apart(was, (old @store).layout()) }
   if size == had {
     @repair(site.run)
     return site.run
+  }
+
+  @shorten(site, size)
+}
+
+fn Volume.shorten(edit self, site: Site, size: Size) -> Run {
+  require site.run.is_trimmed(), site.run.content is :finished(_, had) and size < had
+  spec was = old @store
+  spec is_ready = (old self).is_sound() and site.is_in(was)
+
+  claim was.is_faithful() or not @is_faithful()
+  claim @store.adds_no_repair(was) or @store.needs_repair(site.run.start, site.run.end)
+  claim if succeeds { files.is_trimmed_as(site.run, size, result) }
+  claim if succeeds {
+    @store.is_rooted and @store.is_synced() and @store.is_repaired()
+  }
+
+  claim if is_ready and @is_faithful() {
+    @is_sound()
+      and @store.layout() == was.layout()
+      and @store.only_wrote_or_repaired(was, site.run.start, site.run.end)
+  }
+
+  claim if succeeds and is_ready and @is_faithful() { has_replaced(was, site.run, result, @store) }
+  claim if is_ready and @is_faithful() {
+    if @store.version() == was.version() {
+      fails and @runs() == was.outline.runs
+    } else {
+      @store.version().generation > was.version().generation
+        and (succeeds or not files.can_undo_trim(was, size))
+        and has_replaced(was, site.run, files.trimmed(site.run, size), @store)
+    }
+  }
+
+  claim if succeeds
+      and is_ready
+      and @is_faithful()
+      and files.can_undo_trim(was, size)
+      and was.is_repaired() {
+    files.has_first_bytes(was, result, size, @store)
   }
 
   // A player may be streaming the take's blocks, so a torn one isn't left for the next call.
@@ -376,6 +479,11 @@ pub fn Volume.trim(edit self, name: Str, size: Size) -> Run fails Problem | Card
 
 // Makes a take's blocks fit to be played, if a failed trim has left one that may not be.
 fn Volume.repair(edit self, file: Run) {
+  claim @store.has_tried_repair(old @store)
+  claim if succeeds {
+    not @store.needs_repair(file.start, file.end) and (@store.is_rooted or not old @store.is_rooted)
+  }
+
   if @store.needs_repair(file.start, file.end) { @store.repair() }
 }
 
@@ -434,6 +542,10 @@ pub fn Volume.open(edit self, name: Str) -> File fails Problem | CardError uses 
   }
 
   claim if succeeds {
+    not @store.needs_repair(result.run().start, result.run().end)
+  }
+
+  claim if succeeds {
     result.run().content is :finished(_, size) and result.size == size and result.position == 0
   }
 
@@ -452,6 +564,9 @@ pub fn Volume.read(edit self, edit file: File, edit into: [u8]) -> Size fails Pr
     result <= into.size
       and @store.agrees(file.run().start * block_size + old file.position, into[..result])
   }
+
+  // It never plays a block that a failed trim may have torn.
+  claim if succeeds { not @store.needs_repair(file.run().start, file.run().end) }
 
   // It only plays its own take, wherever that is now, and only if it's still there.
   claim file.run().is_same_file((old file).run())

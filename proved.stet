@@ -66,9 +66,16 @@ pub fn closed_retake_plays(edit volume: Volume, name: Str, retake: [u8], edit in
   var recording = volume.record(name)
   volume.append(edit recording, retake)
   volume.close(recording)
+  spec is_sound = (old volume).is_sound()
+  prove if is_sound and volume.is_faithful() { volume.holds(recording.run(), retake) }
   volume = Volume.mount_after(proof_only(volume))
+  prove if is_sound and volume.is_faithful() { volume.holds(recording.run(), retake) }
 
   var file = volume.open(name)
+  prove if is_sound and volume.is_faithful() {
+    file.size == retake.size and file.run().start == recording.run().start
+  }
+
   volume.read(edit file, edit into)
 }
 
@@ -103,6 +110,37 @@ proof fn take_is_in_one_place(volume: Volume, one: Run, other: Run) {
   require volume.is_sound(), volume.runs().has(one), volume.runs().has(other)
   require one.content is :finished(_, _), one.content == other.content
   claim one == other
+}
+
+// A trimmed take plays its first bytes, and no more.
+pub fn trimmed_take_plays(
+  edit volume: Volume,
+  name: Str,
+  whole: [u8],
+  size: Size,
+  edit into: [u8],
+) -> Size uses Card {
+  claim if succeeds
+      and (old volume).is_sound()
+      and volume.is_faithful()
+      and (old volume).can_undo_trim(size) {
+    size <= whole.size and result == min(into.size, size) and into[..result] == whole[..result]
+  }
+
+  volume.save(name, whole)
+  spec is_ready = (old volume).is_sound() and (old volume).can_undo_trim(size)
+  prove if is_ready and volume.is_faithful() { volume.can_undo_trim(size) }
+  kept = volume.trim(name, size)
+  prove if is_ready and volume.is_faithful() {
+    size <= whole.size and volume.holds(kept, whole[..size])
+  }
+
+  var file = volume.open(name)
+  prove if is_ready and volume.is_faithful() {
+    file.run() == kept and volume.holds(kept, whole[..size])
+  }
+
+  volume.read(edit file, edit into)
 }
 
 // A recording that has been discarded can't harm a take that may have been given its blocks.

@@ -34,6 +34,14 @@ pub spec fn start_of(store: Store, id: Int) -> Int { store.outline.starts.get(id
 
 // Returns where the run that follows `place` is stored.
 pub fn place_after(edit store: Store, place: Place) -> Place {
+  spec was = old store
+  spec at = index_of(was, place)
+
+  claim store.only_read(was)
+  claim if succeeds and store.is_faithful() and is_sound(was) and at >= 0 {
+    index_of(store, result) == at + 1
+  }
+
   store.load(place.segment)
   if place.index + 1 < segment.count(store.buffer) {
     return Place { ..place, index: place.index + 1 }

@@ -1,4 +1,4 @@
-// The directory's first rule, and the proof that its two edits keep it. None of this is built.
+// The directory's first rule, and the proof that its edits keep it. None of this is built.
 
 import ./root { Layout }
 import ./run { Run }
@@ -63,6 +63,17 @@ pub proof fn after_occupying(was: [Run], layout: Layout, at: Int, file: Run, now
   require not file.is_gap(), file.start == was[at].start, file.end <= end
   require now
     == was[..at] + [file] + (if file.end < end { [Run.gap(file.end, end)] } else { [] }) + was[to..]
+
+  claim covers(now, layout) and replaces(was, was[at], file, now)
+
+  runs_are_apart(was, layout)
+}
+
+// A file has taken just the blocks of the file at `at`.
+pub proof fn after_exchanging(was: [Run], layout: Layout, at: Int, file: Run, now: [Run]) {
+  require covers(was, layout), 0 <= at < was.size
+  require not file.is_gap(), file.start == was[at].start, file.end == was[at].end
+  require now == was.with_item_at(at, file)
 
   claim covers(now, layout) and replaces(was, was[at], file, now)
 

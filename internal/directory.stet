@@ -266,15 +266,32 @@ pub fn occupy(edit store: Store, site: Site, file: Run) {
 pub fn shorten(edit store: Store, site: Site, file: Run) {
   require file.start == site.run.start, file.end <= site.run.end, file.is_trimmed()
   proved require store.is_settled()
+  spec was = old store
+  spec is_ready = is_sound(was) and site.is_in(was) and not file.is_gap() and not site.run.is_gap()
 
+  // The runs still cover the data area, and every other file is left alone.
+  claim store.follows(was)
+  claim if succeeds and store.is_faithful() and is_ready {
+    is_sound(store) and coverage.replaces(was.outline.runs, site.run, file, store.outline.runs)
+  }
+
+  spec at = chain.index_of(was, site.place)
   _ = chain.exchange(edit store, site.place, file)
-  if file.end == site.run.end { return }
+  if file.end < site.run.end {
+    gap = Run.gap(file.end, site.end)
+    if site.end == site.run.end {
+      chain.insert_after(edit store, site.place, gap)
+    } else {
+      _ = chain.exchange(edit store, chain.place_after(edit store, site.place), gap)
+    }
+  }
 
-  gap = Run.gap(file.end, site.end)
-  if site.end == site.run.end {
-    chain.insert_after(edit store, site.place, gap)
-  } else {
-    _ = chain.exchange(edit store, chain.place_after(edit store, site.place), gap)
+  proof if store.is_faithful() and is_ready {
+    if file.end < site.run.end {
+      coverage.after_occupying(was.outline.runs, was.layout(), at, file, store.outline.runs)
+    } else {
+      coverage.after_exchanging(was.outline.runs, was.layout(), at, file, store.outline.runs)
+    }
   }
 }
 

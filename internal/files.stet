@@ -182,7 +182,26 @@ pub fn remove(edit store: Store, name: Name) {
 // Cuts a finished file down to `size` bytes and then zeros, and returns its new run.
 pub fn trim(edit store: Store, site: Site, size: Size) -> Run {
   require site.run.is_trimmed(), site.run.content is :finished(_, had) and size < had
-  proved require store.is_settled()
+  proved require store.is_settled() and store.is_repaired()
+  spec was = old store
+  spec is_ready = is_sound(was) and site.is_in(was) and was.saved.layout == was.draft.layout
+
+  claim store.keeps_saved(was)
+  claim if succeeds {
+    is_trimmed_as(site.run, size, result) and result == trimmed(site.run, size)
+  }
+
+  claim if store.is_faithful() and is_ready { store.only_wrote(was, site.run.start, site.run.end) }
+  claim if succeeds and store.is_faithful() and is_ready {
+    has_replaced(was, site.run, result, store)
+  }
+
+  // Only this file's last block can be left for a repair.
+  claim store.is_repaired() or store.needs_repair(site.run.start, site.run.start + blocks_for(size))
+  claim if can_undo_trim(was, size) { not store.has_drafted_repair() }
+  claim if succeeds and store.is_faithful() and is_ready and can_undo_trim(was, size) {
+    has_first_bytes(was, result, size, store)
+  }
 
   :finished(name, _) = site.run.content else never
   shorter = Run {

@@ -63,12 +63,22 @@ pub spec fn has_only_takes(was: [Run], now: [Run]) -> Bool {
   }
 }
 
-// Whether no block has been written of any file that the directory had, apart from one.
+// Whether no block has been written of any file that the directory had, apart from one, and
+// apart from any block that was waiting for a repair.
 pub spec fn keeps_others(was: Store, written: Run, now: Store) -> Bool {
   every file in was.outline.runs {
-    file.is_gap()
-      or file == written
-      or every block in file.start..file.end { now.data()[block] == was.data()[block] }
+    file.is_gap() or file == written or every block in file.start..file.end {
+      now.data()[block] == was.data()[block] or was.needs_repair(block, block + 1)
+    }
+  }
+}
+
+// The same, apart from the take of a name.
+pub spec fn keeps_all_but(was: Store, name: [u8], now: Store) -> Bool {
+  every file in was.outline.runs {
+    file.is_gap() or is_take(file, name) or every block in file.start..file.end {
+      now.data()[block] == was.data()[block] or was.needs_repair(block, block + 1)
+    }
   }
 }
 
@@ -108,5 +118,36 @@ pub spec fn has_moved(was: Store, file: Run, moved: Run, now: Store) -> Bool {
     and was.outline.runs.has(file)
     and moved.is_same_file(file)
     and has_replaced(was, file, moved, now)
-    and now.has_copy(was, file.start, moved.start, file.blocks())
+    and (now.has_copy(was, file.start, moved.start, file.blocks())
+      or was.needs_repair(file.start, file.end))
+}
+
+// Whether a run is what a take becomes when it's trimmed to `size` bytes.
+pub spec fn is_trimmed_as(file: Run, size: Int, run: Run) -> Bool {
+  file.content is :finished(name, had)
+    and run.content is :finished(found, bytes)
+    and found == name
+    and bytes == size
+    and size <= had
+    and run.start == file.start
+    and run.stamp == file.stamp
+    and run.is_trimmed()
+}
+
+// That run itself, if the take has that many bytes.
+pub spec fn trimmed(file: Run, size: Size) -> Run {
+  :finished(name, _) = file.content else return file
+  Run { ..file, end: min(file.start + blocks_for(size), file.end), content: :finished(name, size) }
+}
+
+// Whether a run's blocks have the first bytes that they had, and then only zeros.
+pub spec fn has_first_bytes(was: Store, run: Run, size: Int, now: Store) -> Bool {
+  start = run.start * block_size
+  now.keeps_bytes(was, start, start + size) and now.has_zeros(start + size, run.end * block_size)
+}
+
+// Whether a trim does all of its work before it's saved, as it does unless it has a block to pad on
+// a card for one or two files.
+pub spec fn can_undo_trim(store: Store, size: Int) -> Bool {
+  store.layout().max_files > 2 or (size > 0 and size % block_size == 0)
 }

@@ -107,13 +107,15 @@ pub fn Root.switch_copy(edit self, id: SegmentId) {
 // backup, which is the other copy of a segment.
 pub data Repair { block: u32, kept: u16, backup: SegmentId, checksum: u32 } where kept <= block_size
 
-// Whether a block can only be read as a root that has this one's layout and segments.
+// Whether a block can only be read as a root that has this one's layout and segments, and notes no
+// repair.
 pub spec fn leads_to(block: [u8]?, root: Root) -> Bool {
   opaque
 
   bytes = block else return false
   bytes.size == block_size
     and (if decode(bytes) is some(found) { found.has_segments_of(root) } else { true })
+    and bytes.load_le32(148) == 0
 }
 
 pub spec fn Root.has_segments_of(self, other: Root) -> Bool {
@@ -123,7 +125,7 @@ pub spec fn Root.has_segments_of(self, other: Root) -> Bool {
 }
 
 pub fn encode(root: Root, repair: Repair?, edit block: Block) {
-  claim leads_to(block[..], root)
+  claim if repair is none { leads_to(block[..], root) }
 
   block.fill(0)
   block[16..24].copy_from(magic)
@@ -164,6 +166,9 @@ pub fn decode(block: Block) -> Root? {
 
 // Returns the repair that's noted in a root's block, unless it's one that no trim could have noted.
 pub fn repair_in(block: Block, layout: Layout) -> Repair? {
+  claim if block.load_le32(148) == 0 { result is none }
+  claim if result is some(repair) { repair.backup < layout.segments() }
+
   number = block.load_le32(148)
   kept = block.load_le16(152)
   backup = try SegmentId.of(block.load_le16(154))

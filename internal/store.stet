@@ -50,6 +50,8 @@ pub unique type Store {
     root.leads_to(@medium.at(0), @saved) and root.leads_to(@medium.at(1), @saved)
   }
 
+  claim if @is_rooted { @pending is not :saved(_) }
+
   // The buffer is never taken for a block that it doesn't hold, even after a transfer has failed.
   claim if @medium.is_faithful {
     match @buffered {
@@ -67,6 +69,8 @@ pub unique type Store {
   claim @saved.used_segments <= @saved.layout.segments()
   claim @draft.used_segments <= @draft.layout.segments()
   claim if @buffered is :segment(id) | :unsaved(id) { id < @draft.used_segments }
+  claim if @pending is :saved(repair) { repair.backup < @saved.layout.segments() }
+  claim if @pending is :drafted(repair) { repair.backup == segment.first_segment }
 
 // Returns the store of a card that has no root yet.
 pub fn Store.blank(layout: Layout) -> Store {
@@ -84,6 +88,7 @@ pub fn Store.open_after(earlier: ProofOnly<Store>) -> Store {
     earlier.is_faithful()
       and result.is_idle()
       and result.is_rooted
+      and result.is_repaired()
       and result.layout() == earlier.layout()
       and result.segments() == earlier.segments()
       and result.outline == earlier.outline
@@ -141,7 +146,7 @@ pub fn Store.open_after(earlier: ProofOnly<Store>) -> Store {
     store.write_root_copy(if first is none { 0 } else { 1 })
   }
 
-  store.is_rooted = proof_only(earlier.is_rooted)
+  store.is_rooted = proof_only(earlier.is_rooted and repair is none)
   store
 }
 
@@ -224,9 +229,11 @@ fn Store.roll_back(edit self) {
 fn Store.commit(edit self, first: RootCopy) {
   claim @segments() == (old self).segments() and @draft.layout == old @draft.layout
   claim @data() == (old self).data() and @is_faithful() == (old self).is_faithful()
-  claim if succeeds { @is_idle() and @is_rooted and @is_synced() }
+  claim if succeeds { @is_idle() and @is_settled() and @is_synced() }
+  claim if succeeds { @pending == Pending.saved_with((old @pending).of_draft()) }
+  claim if succeeds and @is_repaired() { @is_rooted }
   claim if succeeds { @saved.version.generation >= old @draft.version.generation }
-  claim if fails { @follows(old self) }
+  claim if fails { @follows(old self) and @pending == old @pending }
 
   @flush()
   @medium.sync()
@@ -234,7 +241,7 @@ fn Store.commit(edit self, first: RootCopy) {
   @write_root(@draft, repair, first)
   @saved = @draft
   @pending = Pending.saved_with(repair)
-  @is_rooted = proof_only(true)
+  @is_rooted = proof_only(repair is none)
 }
 
 // Takes a failed change off the card, if it may have got there.
@@ -266,7 +273,7 @@ fn Store.restore_root(edit self) {
   // The copy that was just found good is written last.
   if not has_failed { @medium.sync() }
   @write_root(@saved, @pending.of_saved(), if second is none { 1 } else { 0 })
-  @is_rooted = proof_only(true)
+  @is_rooted = proof_only(@pending is not :saved(_))
 }
 
 // The part of that which only reads. It returns the second copy of the root.
@@ -348,7 +355,8 @@ fn Store.write_root(edit self, written: Root, repair: Repair?, first: RootCopy) 
   claim @follows(old self)
   claim if (old @buffered) is not :unsaved(_) { @keeps_segments(old self) }
 
-  claim if succeeds {
+  claim not @is_rooted
+  claim if succeeds and repair is none {
     root.leads_to(@medium.at(0), written) and root.leads_to(@medium.at(1), written)
   }
 

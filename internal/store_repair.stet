@@ -31,7 +31,22 @@ pub fn Store.needs_repair(self, first: Int, end: Int) -> Bool {
 // change isn't complete until `finish_repair`.
 pub fn Store.pad_block(edit self, block: Blocks, kept: Size) {
   require kept < block_size
-  proved require @is_settled()
+  proved require @is_settled() and @is_repaired()
+
+  spec is_ready = old @saved.layout == old @draft.layout
+  claim @keeps_saved(old self)
+  claim if is_ready {
+    @segments() == (old self).segments() and @only_wrote(old self, block, block + 1)
+  }
+
+  claim if succeeds { @is_settled() }
+  claim @is_repaired() or @needs_repair(block, block + 1)
+
+  spec start = block * block_size
+  claim if @layout().segments() > 1 { @pending is not :drafted(_) }
+  claim if succeeds and is_ready and @layout().segments() > 1 and @is_faithful() {
+    @keeps_bytes(old self, start, start + kept) and @has_zeros(start + kept, start + block_size)
+  }
 
   @check_is_data(block)
   @load_data(block)
@@ -47,6 +62,7 @@ pub fn Store.pad_block(edit self, block: Blocks, kept: Size) {
   // Otherwise the repair puts the whole block back, and saving the change calls it off.
   repair = @describe(block, block_size, @find_unedited() else fail Problem.damaged)
   @back_up(repair)
+  @is_rooted = proof_only(false)
   @pending = :saved(repair)
   @write_root(@saved, repair, 0)
   @write_part(block, kept, [])
@@ -61,7 +77,11 @@ fn Store.describe(self, block: Blocks, kept: Size, backup: SegmentId) -> Repair 
 
 // Returns a segment whose other copy the change in progress hasn't taken.
 fn Store.find_unedited(self) -> SegmentId? {
-  for id in 0..u16(@layout().segments()) {
+  claim if result is some(id) {
+    id < @saved.layout.segments() and @draft.block_of(id) == @saved.block_of(id)
+  }
+
+  for id in 0..u16(@saved.layout.segments()) {
     if @draft.block_of(id) == @saved.block_of(id) { return id }
   }
 
@@ -69,12 +89,27 @@ fn Store.find_unedited(self) -> SegmentId? {
 }
 
 fn Store.back_up(edit self, repair: Repair) {
+  proved require @is_settled() and @buffered is :nothing
+  proved require repair.backup < @saved.layout.segments()
+  claim @keeps_saved(old self)
+  claim if @saved.layout == @draft.layout { @data() == (old self).data() }
+  claim if @draft.block_of(repair.backup) == @saved.block_of(repair.backup) {
+    @keeps_segments(old self)
+  }
+
+  claim if succeeds { @is_synced() }
+
   @medium.write(@saved.other_block_of(repair.backup), @buffer)
   @medium.sync()
 }
 
 // Makes any repair that a failed change has left.
 pub fn Store.repair(edit self) {
+  claim @has_tried_repair(old self)
+  claim if succeeds { @is_repaired() and (@is_rooted or not old @is_rooted) }
+  claim if succeeds and (old @pending) is :saved(_) { @is_rooted and @is_synced() }
+  claim if (old self).is_repaired() { succeeds and identical(self, old self) }
+
   if @pending is :nothing { return }
   @restore_root()
   @finish_repair()
@@ -83,10 +118,23 @@ pub fn Store.repair(edit self) {
 // The same, for a store that has just been opened, or has just written its root.
 pub fn Store.finish_repair(edit self) {
   proved require @is_settled()
+  claim @has_tried_repair(old self)
+  claim if succeeds {
+    @is_repaired() and @is_settled() and (@is_rooted or not old @is_rooted)
+  }
+
+  claim if succeeds and (old @pending) is :saved(_) { @is_rooted and @is_synced() }
+  claim if fails { @pending == old @pending }
+  claim if (old @pending) is not :saved(_) {
+    succeeds and identical(self, Store { ..old self, pending: :nothing })
+  }
 
   if @pending is :saved(repair) {
     @rewrite(repair)
+    @medium.sync()
     @write_root(@saved, none, 1)
+    @pending = :nothing
+    @is_rooted = proof_only(true)
   }
 
   @pending = :nothing
@@ -95,6 +143,13 @@ pub fn Store.finish_repair(edit self) {
 // If the block is torn and its backup has worn out, it's left as it is. Failing would keep the card
 // from ever being mounted, and so cost all of its takes.
 fn Store.rewrite(edit self, repair: Repair) {
+  proved require @is_settled() and repair.backup < @saved.layout.segments()
+  claim @keeps_saved(old self)
+  claim if (old self).is_idle() {
+    @keeps_segments(old self) and @only_wrote(old self, repair.block, repair.block + 1)
+  }
+
+  @check_is_data(repair.block)
   @read_uncached(repair.block)
   is_padded = @buffer[repair.kept..].all(byte => byte == 0)
   if @pad_and_check(repair) {
@@ -105,22 +160,31 @@ fn Store.rewrite(edit self, repair: Repair) {
   }
 
   @write_data(repair.block)
-  @medium.sync()
 }
 
 // Whether the bytes that a repair needs are still on the card.
 fn Store.can_make(edit self, repair: Repair) -> Bool {
+  proved require @buffered is not :unsaved(_)
+  claim Card.write never called
+  claim @only_read(old self) and @only_looked(old self)
+
   @has_bytes_for(repair, repair.block)
     or @has_bytes_for(repair, @saved.other_block_of(repair.backup))
 }
 
 // Whether a block has them. If so, the buffer is left with what the repair has to write.
 fn Store.has_bytes_for(edit self, repair: Repair, block: Blocks) -> Bool {
+  proved require @buffered is not :unsaved(_)
+  claim Card.write never called
+  claim @only_read(old self) and @only_looked(old self) and @buffered is :nothing
+
   @read_uncached(block)
   @pad_and_check(repair)
 }
 
 fn Store.pad_and_check(edit self, repair: Repair) -> Bool {
+  proved require @buffered is :nothing
+
   @buffer[repair.kept..].fill(0)
   crc.crc32c(0, @buffer) == repair.checksum
 }

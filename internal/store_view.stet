@@ -130,6 +130,46 @@ pub spec fn Store.only_wrote(self, earlier: Store, first: Int, end: Int) -> Bool
   }
 }
 
+// Whether no block is waiting for a repair.
+pub spec fn Store.is_repaired(self) -> Bool { @pending is :nothing }
+
+// Whether any that is was waiting before.
+pub spec fn Store.adds_no_repair(self, earlier: Store) -> Bool {
+  @is_repaired() or @pending == earlier.pending
+}
+
+// Whether the change in progress will leave one once it's saved.
+pub spec fn Store.has_drafted_repair(self) -> Bool { @pending is :drafted(_) }
+
+// Whether the data area is as it was, apart from any block that was waiting for one.
+pub spec fn Store.only_repaired(self, earlier: Store) -> Bool {
+  if earlier.pending is :saved(repair) {
+    @only_wrote(earlier, repair.block, repair.block + 1)
+  } else {
+    @data() == earlier.data()
+  }
+}
+
+// The same, apart from the blocks `first..end` too.
+pub spec fn Store.only_wrote_or_repaired(self, earlier: Store, first: Int, end: Int) -> Bool {
+  every block in 0..1 << 32 {
+    first <= block < end
+      or earlier.needs_repair(block, block + 1)
+      or @data()[block] == earlier.data()[block]
+  }
+}
+
+// Whether some steps have done no more than to make the repair that was waiting, or to try to.
+pub spec fn Store.has_tried_repair(self, earlier: Store) -> Bool {
+  @keeps_saved(earlier)
+    and @adds_no_repair(earlier)
+    and (if earlier.is_idle() {
+      @keeps_segments(earlier) and @only_repaired(earlier)
+    } else {
+      true
+    })
+}
+
 // Whether no change is in progress.
 pub spec fn Store.is_idle(self) -> Bool { @draft == @saved and @buffered is not :unsaved(_) }
 

@@ -40,7 +40,7 @@ const bookkeeping: List<(Text, Int)> = [
   ("directory.find_again", 288),
   ("directory.find_from", 600),
   ("directory.overwrite", 248),
-  ("directory.shorten", 112),
+  ("directory.shorten", 120),
   ("files.begin", 312),
   ("files.extend", 296),
   ("files.finish", 440),
