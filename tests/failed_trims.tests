@@ -161,7 +161,6 @@ test "after a failed trim and then a failed mount, the old volume plays the take
   Card.fail_after(each(5..trim_calls), :flat_battery)
   { _ = volume.trim("a", 700) } catch CardError(_) {}
 
-  // Dropping the recording can write over the backup.
   Card.keeps_failed_writes = each(true, false)
   Card.fail_after(each(0..24), :glitch)
   {
@@ -178,6 +177,42 @@ test "after a failed trim and then a failed mount, the old volume plays the take
 
   { _ = checked_size(edit volume) } catch Problem.stale {}
   Card.cycle_power(each(0..2))
+  volume = Volume.mount()
+  expect checked_size(edit volume) is 700 | 1500
+}
+
+test "wherever the battery then dies, the old volume's repair is safe" {
+  set_time_limit(120s)
+  var volume = full_volume(each(2, 3))
+  tear_a(edit volume)
+  Card.fail_after(each(0..11), :glitch)
+  expect Volume.mount() fails CardError { .. }
+
+  Card.fail_after(each(0..17), :flat_battery)
+  { _ = volume.open("a") } catch CardError(_) {}
+  Card.cycle_power(each(0..6))
+  volume = Volume.mount()
+  expect checked_size(edit volume) is 700 | 1500
+}
+
+test "a failed trim isn't undone once a failed mount has written over its backup" {
+  // The take is in the second segment, so it's backed up where dropping the recording will write.
+  var volume = Volume.format(40)
+  _ = volume.create("open", 1)
+  for number in 0..11 { volume.save("{number}", "x") }
+  volume.save("a", audio(1, 1500))
+
+  Card.keeps_failed_writes = true
+  Card.fail_after(each(15..trim_calls + 4), :flat_battery)
+  { _ = volume.trim("a", 700) } catch CardError(_) {}
+  Card.fail_after(each(0..20), :glitch)
+  {
+    _ = Volume.mount()
+    return
+  } catch CardError(_) {}
+
+  Card.stop_failing()
+  { _ = checked_size(edit volume) } catch Problem.stale {}
   volume = Volume.mount()
   expect checked_size(edit volume) is 700 | 1500
 }
