@@ -1,7 +1,8 @@
 # Notes
 
 ## Open questions about the spec
-- May a trim that fails have been made all the same, on a card for one or two files? A trim that ends part way through a block has to write zeros into a block of the take, and a cut can tear that write. So the block is first copied to the directory. On those cards the only room for it is the old copy of the one segment, so the trim is saved first and can't be undone. The take is still whole, at one size or the other. The alternative is to refuse such trims there.
+- May a trim that fails have been made all the same, on a card for one or two files? A trim that ends part way through a block has to write zeros into a block of the take, and a cut can tear that write. So the block is first backed up in the directory. On those cards the only room for it is the old copy of the one segment, so the trim is saved first and can't be undone. The take is still whole, at one size or the other. The alternative is to refuse such trims there.
+- Does that backup count as in use, for rule 8? It's taken to, as a segment does once a change has written it. It's only needed from a torn write until the repair, and a full card has nowhere for a second one.
 
 ## Rules that always hold
 1. No block is lost or given out twice: the directory's runs cover the data area exactly, without overlap.
@@ -36,11 +37,11 @@
 - A file that's open goes stale when its take gets shorter. A retake that's open still replaces the trimmed take.
 - A change that the card fails is undone. But if the card is mounted again before another change has succeeded, the change may turn out to have been made, whole. So may a trim to part of a block, with `max_files` of 1 or 2, even with no mount.
 - A trim that the card fails tries at once to repair the block that it was writing. If that fails too, the next change, append or mount does it, or the next call that opens or reads that take. Such a call may write, and fails if the card does. Other takes play on.
-- If the copy of that block wears out before the repair, the Volume is `:stale`. A mount then keeps every take, and leaves that one block as it is.
+- If that block is torn or already padded, and its backup wears out before the repair, the Volume is `:stale`. A mount then keeps every take, and leaves that one block as it is.
 - Undoing a change that failed at its root may cost extra reads, even in an append that's within its loan, since rule 6 comes first. That one call syncs, reads one or both roots, and reads each segment that the failed change moved. If one of those is garbage, it reads the directory too.
 - After a mount or a format has failed, each call that would change the earlier Volume's directory does its usual job, or fails with `:stale` and writes nothing. It's only refused if the failed call tried to write to the card. An append that first has to undo a failed change counts as one of those calls, and so do a join or a trim, even with nothing to do, and a call that has to repair a block.
 - Listing, asking for the room, opening and playing with that Volume go by the directory that it knew. They fail with `:stale` if they need a segment that has since been reused.
-- Garbage in a block of the directory that lists no run never fails a call, whenever it got there, and the card still holds `max_files`. A mount doesn't look for it. A change that needs a spare segment passes over one that's garbled or can't be read, and may have to read the directory once more to find another. A garbled segment that's in use is `:damaged`.
+- Garbage in a block of the directory that lists no run, and isn't a backup that a repair needs, never fails a call, whenever it got there, and the card still holds `max_files`. A mount doesn't look for it. A change that needs a spare segment passes over one that's garbled or can't be read, and may have to read the directory once more to find another. A garbled segment that's in use is `:damaged`.
 - A change mends a copy of the root that has been torn or has worn out since the mount, or both. For the second copy, it first reads the other and writes both again.
 - A mount turns a take that was never closed back into a gap. The old take of that name stays.
 - A root that can't be read at all fails the call with the card's error, even if the other copy is good.

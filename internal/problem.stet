@@ -22,7 +22,8 @@ pub Problem is Shown {
       :too_many_files => "the card has as many files as it was formatted for"
       :no_room => "there aren't enough consecutive free blocks"
       :past_end => "that would go past the end of the file"
-      :stale => "that take has been closed, replaced or removed, or the card needs mounting again"
+      :stale =>
+        "that take has been closed, replaced, trimmed or removed, or the card needs mounting again"
     }
   }
 }
