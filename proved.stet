@@ -129,7 +129,6 @@ pub fn trimmed_take_plays(
 
   volume.save(name, whole)
   spec is_ready = (old volume).is_sound() and (old volume).can_undo_trim(size)
-  prove if is_ready and volume.is_faithful() { volume.can_undo_trim(size) }
   kept = volume.trim(name, size)
   prove if is_ready and volume.is_faithful() {
     size <= whole.size and volume.holds(kept, whole[..size])

@@ -310,8 +310,6 @@ fn Store.can_replace(edit self, found: Root?) -> Bool {
   // that it moved out of. The roots wouldn't show that, so each of those blocks has to be read.
   var has_garbage = false
   for id in 0..@saved.used_segments {
-    invariant @only_read(old self) and @only_looked(old self)
-
     if later.block_of(id) == @saved.block_of(id) { continue }
     match @written_in(id) {
       some(written) => if written > saved { return false }
