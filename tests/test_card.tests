@@ -21,6 +21,12 @@ pub shared type TestCard {
 
   // Whether it leaves the old bytes instead, which a power cut can still garble.
   pub drops_failed_writes: Bool = false,
+
+  // A card that's write-protected fails every write, and is left as it was.
+  pub is_protected: Bool = false,
+
+  // Every write to one of these blocks fails.
+  pub unwritable: Set<Int> = Set(),
   pub reads: Int = 0,
   pub writes: Int = 0,
   pub syncs: Int = 0,
@@ -62,6 +68,10 @@ fn TestCard.fails_now(edit self) -> Bool {
   true
 }
 
+fn touches(worn: Set<Int>, first: Int, bytes: Int) -> Bool {
+  worn.any(block => first <= block < first + bytes / 512)
+}
+
 fn TestCard.check_transfer(self, first: Int, bytes: Int) {
   if bytes == 0 or bytes % 512 != 0 or first + bytes / 512 > @size {
     panic("a transfer of {bytes} bytes at block {first} breaks the port's rules")
@@ -87,7 +97,8 @@ pub TestCard is Card {
   fn write(edit self, first: Blocks, bytes: [u8]) fails CardError {
     @check_transfer(first, bytes.size)
     @writes += 1
-    has_failed = @fails_now()
+    has_failed = @fails_now() or touches(@unwritable, first, bytes.size)
+    if @is_protected { fail CardError { code: 5 } }
     for i in 0..bytes.size / 512 {
       edit block = @blocks.get_or_insert(first + i, [0; 512])
       @unsynced.get_or_insert(first + i, []).push(block)

@@ -1,0 +1,142 @@
+// A card is write-protected, or one of its blocks fails every time.
+
+import ../card { Card, CardError }
+import ../onerun { Recording, Room, Run, Volume }
+import ./helpers { audio, contents, padded, picture, streamed }
+import ./test_card { TestCard }
+
+// With room for 100 files, the data area is blocks 84 to 183.
+with Card = TestCard.new(184)
+
+// They're at 84-96, 96-126, 126-146 and 146-156.
+const takes: List<(Text, Int)> = [("a", 12), ("b", 30), ("c", 20), ("d", 10)]
+
+fn sound(name: Str) -> List<u8> {
+  (_, blocks) = takes.first_where(found => found.0 == name) else panic("{name} isn't a take")
+  audio(name[0], blocks * 512)
+}
+
+fn four_takes() -> Volume {
+  var volume = Volume.format(100)
+  for (name, _) in takes { volume.save(name, sound(name)) }
+  volume
+}
+
+fn save_small_takes(edit volume: Volume, count: Int) {
+  for number in 0..count { volume.save("s{number}", "{number}") }
+}
+
+fn record_solo(edit volume: Volume) -> Recording {
+  var solo = volume.record("solo")
+  volume.append(edit solo, audio(1, 1024))
+  solo
+}
+
+fn span(run: Run) -> Text { "{run.start}-{run.end}" }
+
+fn plays(edit volume: Volume, name: Str, bytes: [u8]) -> Bool {
+  contents(edit volume, name) == bytes and streamed(edit volume, name) == padded(bytes)
+}
+
+fn play_whole(edit volume: Volume, names: Str) -> Bool {
+  for name in names.words() {
+    if not plays(edit volume, name, sound(name)) { return false }
+  }
+
+  true
+}
+
+// A write that fails may leave garbage, the old bytes or the new ones.
+fn wear_out(block: Int) {
+  (Card.keeps_failed_writes, Card.drops_failed_writes) =
+    each((false, false), (false, true), (true, false))
+  Card.unwritable.add(block)
+}
+
+test "a write-protected card plays, and its unfinished take is dropped once a mount can write" {
+  var volume = four_takes(), solo = record_solo(edit volume), buffer = [u8(0); 512]
+  Card.cycle_power(0)
+  Card.is_protected = true
+
+  volume = Volume.mount()
+  expect play_whole(edit volume, "a b c d")
+  expect volume.open("solo") fails :not_found
+  expect volume.dropped_takes == 1 and picture(edit volume) == "a:12 b:30 c:20 d:10 (solo):14 -:14"
+  expect volume.room() == Room { largest_gap: 7168, all_gaps: 7168, files: 95 }
+
+  // It takes a mount to notice that the protection has been lifted.
+  Card.is_protected = each(true, false)
+  writes = Card.writes
+  expect volume.save("x", "x") fails CardError { code: 5 }
+  expect volume.append(edit solo, "x") fails CardError { code: 5 }
+  expect volume.close(solo) fails CardError { code: 5 }
+  expect volume.trim("a", 1) fails CardError { code: 5 }
+  expect volume.join_gaps(edit buffer) fails CardError { code: 5 }
+  expect Card.writes == writes
+
+  Card.is_protected = false
+  volume = Volume.mount()
+  volume.save("x", "x")
+  expect volume.dropped_takes == 1 and span(volume.open("x").run()) == "156-157"
+  expect picture(edit volume) == "a:12 b:30 c:20 d:10 x:1 -:27"
+}
+
+test "so does a card whose unfinished take is in a segment that can't be written" {
+  wear_out(4)
+  var volume = four_takes()
+  save_small_takes(edit volume, 6)
+  _ = record_solo(edit volume)
+  Card.cycle_power(0)
+
+  volume = Volume.mount()
+  expect play_whole(edit volume, "a b c d")
+  for number in 0..6 { expect plays(edit volume, "s{number}", "{number}") }
+  expect volume.open("solo") fails :not_found
+}
+
+test "so does a card with a root that can't be written" {
+  var volume = four_takes()
+  wear_out(each(0, 1))
+  expect volume.remove("d") fails CardError { .. }
+  for _ in 0..2 {
+    volume = Volume.mount()
+    expect play_whole(edit volume, "a b c")
+    expect picture(edit volume) == "a:12 b:30 c:20 -:38" or play_whole(edit volume, "d")
+  }
+}
+
+test "a root that can't be written fails a trim, and doesn't stop its take from playing" {
+  var volume = Volume.format(each(2, 100))
+  volume.save("b", sound("b"))
+  wear_out(each(0, 1))
+  expect volume.trim("b", 5000) fails CardError { .. }
+  expect play_whole(edit volume, "b")
+
+  volume = Volume.mount()
+  found = contents(edit volume, "b")
+  expect found == sound("b") or found == sound("b")[..5000]
+}
+
+// Trims `b` to 5,000 bytes, with the battery dying just after it has written zeros to block 105.
+fn cut_trim_short(edit volume: Volume) {
+  Card.fail_after(14, :flat_battery)
+  expect volume.trim("b", 5000) fails CardError { .. }
+  expect Card.blocks[105][..] == padded(sound("b")[4608..5000])
+  Card.stop_failing()
+  Card.sync()
+}
+
+test "a torn block isn't played while the card is write-protected, and is repaired afterward" {
+  var volume = four_takes()
+  cut_trim_short(edit volume)
+  if each(true, false) { Card.flip_bit(105, 100) }
+  Card.is_protected = true
+
+  volume = Volume.mount()
+  expect play_whole(edit volume, "a c d")
+  expect volume.open("b") fails CardError { .. }
+
+  Card.is_protected = false
+  volume = Volume.mount()
+  expect play_whole(edit volume, "a b c d")
+}
