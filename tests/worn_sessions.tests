@@ -1,0 +1,109 @@
+// Drawn sessions, on a card that's write-protected or has one block that fails every time.
+
+import random
+import ../card { Card, CardError }
+import ../onerun { Volume }
+import ./helpers { contents, padded, runs_of }
+import ./model { Model }
+import ./session { Session, has_same_runs, random_step }
+import ./test_card { TestCard }
+
+with Card = TestCard.new(240)
+
+fn choose_how_writes_fail(edit rng: random.Rng) {
+  Card.keeps_failed_writes = rng.chance(0.3)
+  Card.drops_failed_writes = rng.chance(0.3)
+}
+
+// Returns a session on a new card, which has had some steps.
+fn used_session(edit rng: random.Rng) -> Session {
+  max_files = rng.choice([2, 4, 40]) else never
+  (Card.blocks, Card.unwritable) = (Map(), Set())
+  var session = Session.new(max_files)
+  for _ in 0..rng.below(3 * max_files) { session.perform(random_step(edit rng, true)) }
+  session
+}
+
+// Has the battery die in some step, often a trim. Returns the models that a mount may then find.
+fn cut_short(edit rng: random.Rng, edit session: Session) -> List<Model> {
+  choose_how_writes_fail(edit rng)
+  loop {
+    step = if rng.chance(0.5) {
+      random_step(edit rng, true)
+    } else {
+      :trim(u8(rng.below(256)), rng.below(1500))
+    }
+
+    before = session.model
+    Card.fail_after(rng.below(30), :flat_battery)
+    session.perform(step) catch CardError(_) {
+      Card.cycle_power(rng.below(1000))
+      var allowed: List<Model> = [before, session.model]
+      for edit model in allowed { model.forget_unfinished() }
+      return allowed
+    }
+  }
+}
+
+fn data_start(model: Model) -> Int { Card.block_count() - model.owners.size }
+
+fn has_bytes_on_card(first: Int, bytes: [u8]) -> Bool {
+  var found = padded(bytes)
+  Card.read(first, edit found)
+  found.starts_with(bytes)
+}
+
+// Whether the model's takes are the ones listed, and each plays if the card has its bytes. One that
+// it doesn't have has to fail.
+fn plays_sound_takes(edit volume: Volume, model: Model) -> Bool {
+  finished = runs_of(edit volume).filter(run => run.content is :finished(_, _))
+  if finished.size != model.takes.size { return false }
+  for id, kept in model.takes {
+    first = data_start(model) + model.start_of(id)
+    run = finished.first_where(run => run.start == first) else return false
+    if not (run.content is :finished(name, size)
+        and "{name}" == kept.name
+        and size == kept.bytes.size) {
+      return false
+    }
+
+    found: List<u8>? = contents(edit volume, kept.name) catch CardError(_) { none }
+    if found != if has_bytes_on_card(first, kept.bytes) { kept.bytes } else { none } {
+      return false
+    }
+  }
+
+  true
+}
+
+fn model_played_by(edit volume: Volume, allowed: [Model]) -> Model {
+  found = allowed.find_where(model => plays_sound_takes(edit volume, model))
+  allowed[found else panic("the card has none of those takes")]
+}
+
+test "whatever the battery cut short, a card that can't be written plays its sound takes" (
+  seed: u32,
+) {
+  set_time_limit(120s)
+  var rng = random.new(seed)
+  for _ in 0..60 {
+    var session = used_session(edit rng)
+    allowed = cut_short(edit rng, edit session)
+    Card.is_protected = rng.chance(0.3)
+    if not Card.is_protected {
+      Card.unwritable.add(rng.below(min(data_start(session.model), 8)))
+    }
+
+    // What one mount has shown, no later one may take back.
+    var volume = Volume.mount()
+    model = model_played_by(edit volume, allowed)
+    Card.cycle_power(rng.below(1000))
+    volume = Volume.mount()
+    expect plays_sound_takes(edit volume, model)
+
+    (Card.is_protected, Card.unwritable) = (false, Set())
+    volume = Volume.mount()
+    expect has_same_runs(edit volume, model)
+    for _, kept in model.takes { expect contents(edit volume, kept.name) == kept.bytes }
+  }
+}
