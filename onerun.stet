@@ -48,7 +48,7 @@ pub unique type Volume {
 
   // A mount will find this directory, unless a call has failed since the last change.
   claim every pub method {
-    if succeeds and old @store.is_rooted { @store.is_rooted }
+    if succeeds and old @store.is_rooted and (old @store).is_repaired() { @store.is_rooted }
   }
   claim every pub method except [each_run, room, append, trim, join_gaps, open, read] {
     if succeeds { @store.is_rooted and @store.is_synced() }
@@ -138,6 +138,7 @@ pub fn Volume.format(max_files: FileCount) -> Volume fails Problem | CardError u
 
   // Going on from the old root makes this one more change, which a power cut can't leave half done.
   var store = Store.open() catch Problem.not_formatted | Problem.damaged { Store.blank(layout) }
+  store.settle()
   if Card.block_count() >= store.layout().card_blocks { store.finish_repair() }
   store.take_over((edit draft) => directory.reset(edit draft, layout))
   Volume { store }
@@ -145,6 +146,9 @@ pub fn Volume.format(max_files: FileCount) -> Volume fails Problem | CardError u
 
 // Opens a card that has been formatted, and checks every run in its directory. Recordings that were
 // never closed become gaps, and their handles go stale.
+//
+// If it has to write and the card won't let it, the Volume is read-only. It plays the closed takes,
+// and still lists the unfinished ones. Its changes fail with the card's error.
 pub fn Volume.mount() -> Volume fails Problem | CardError uses Card {
   Volume.mount_after(proof_only(Volume { store: Store.blank(Layout.smallest()) }))
 }
@@ -152,25 +156,31 @@ pub fn Volume.mount() -> Volume fails Problem | CardError uses Card {
 // The same, for a proof that knows which volume last had the card. `earlier` is never built, so it
 // can't change what this does.
 internal fn Volume.mount_after(earlier: ProofOnly<Volume>) -> Volume {
-  claim if succeeds { result.store.is_synced() and result.store.is_repaired() }
+  claim if succeeds and not result.store.is_read_only() {
+    result.store.is_synced() and result.store.is_repaired()
+  }
 
-  // Every finished file stays, with its blocks untouched, and nothing else does.
+  // Every finished file stays, with its blocks untouched, and nothing else does if it can write.
   claim if succeeds and result.goes_on_from(earlier) and earlier.store.is_rooted {
     result.is_sound()
-      and result.store.is_rooted
-      and files.has_only_takes(earlier.runs(), result.runs())
+      and result.store.is_repaired()
       and result.store.data() == earlier.store.data()
+      and if result.store.is_read_only() {
+        result.runs() == earlier.runs()
+      } else {
+        result.store.is_rooted and files.has_only_takes(earlier.runs(), result.runs())
+      }
   }
 
   var store = Store.open_after(proof_only(earlier.store))
   if Card.block_count() < store.layout().card_blocks { fail Problem.card_too_small }
-  store.finish_repair()
-
-  dropped_takes = if files.has_unfinished(edit store) {
-    store.take_over((edit draft) => files.drop_unfinished(edit draft))
-  } else {
-    0
-  }
+  dropped_takes = files.count_unfinished(edit store)
+  store.insist((edit opened) => {
+    opened.finish_repair()
+    if dropped_takes > 0 {
+      opened.take_over((edit draft) => files.drop_unfinished(edit draft))
+    }
+  })
 
   Volume { store, dropped_takes }
 }
@@ -477,14 +487,20 @@ fn Volume.shorten(edit self, site: Site, size: Size) -> Run {
   shorter
 }
 
-// Makes a take's blocks fit to be played, if a failed trim has left one that may not be.
+// Makes a take's blocks fit to be played, if a failed trim has left one that may not be. If the
+// card fails that repair, they may be fit all the same.
 fn Volume.repair(edit self, file: Run) {
   claim @store.has_tried_repair(old @store)
-  claim if succeeds {
-    not @store.needs_repair(file.start, file.end) and (@store.is_rooted or not old @store.is_rooted)
+  claim if succeeds and @store.needs_repair(file.start, file.end) {
+    last Store.is_unharmed returned true
   }
 
-  if @store.needs_repair(file.start, file.end) { @store.repair() }
+  claim if (old @store).is_repaired() { identical(self, old self) }
+
+  if not @store.needs_repair(file.start, file.end) { return }
+  @store.repair() catch CardError(e) {
+    if not @store.is_unharmed() { fail e }
+  }
 }
 
 // Moves the one take that leaves the largest gap the largest, and returns its new run. If no move
@@ -541,8 +557,8 @@ pub fn Volume.open(edit self, name: Str) -> File fails Problem | CardError uses 
     has_file(@runs(), result.run()) and files.is_take(result.run(), name.bytes)
   }
 
-  claim if succeeds {
-    not @store.needs_repair(result.run().start, result.run().end)
+  claim if succeeds and @store.needs_repair(result.run().start, result.run().end) {
+    last Store.is_unharmed returned true
   }
 
   claim if succeeds {
@@ -565,8 +581,10 @@ pub fn Volume.read(edit self, edit file: File, edit into: [u8]) -> Size fails Pr
       and @store.agrees(file.run().start * block_size + old file.position, into[..result])
   }
 
-  // It never plays a block that a failed trim may have torn.
-  claim if succeeds { not @store.needs_repair(file.run().start, file.run().end) }
+  // It never plays a block that a failed trim may have torn, unless it has just checked it.
+  claim if succeeds and @store.needs_repair(file.run().start, file.run().end) {
+    last Store.is_unharmed returned true
+  }
 
   // It only plays its own take, wherever that is now, and only if it's still there.
   claim file.run().is_same_file((old file).run())

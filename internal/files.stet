@@ -262,33 +262,33 @@ pub fn move(edit store: Store, chosen: Move, edit buffer: [u8]) {
 }
 
 // This walks to the end of the directory, and so checks all of it.
-pub fn has_unfinished(edit store: Store) -> Bool {
+pub fn count_unfinished(edit store: Store) -> Int {
   spec was = old store
 
   claim if succeeds { last Cursor.next returned none }
   claim store.only_read(was)
-  claim if succeeds and store.is_faithful() and is_sound(was) and not result {
+  claim if succeeds and store.is_faithful() and is_sound(was) and result <= 0 {
     every run in was.outline.runs { run.content is not :unfinished(_) }
   }
 
-  var cursor = Cursor(store), is_found = false
+  var cursor = Cursor(store), count = 0
   while cursor.next(edit store) is some(run) {
-    invariant store.only_read(was)
+    invariant store.only_read(was) and 0 <= count <= cursor.position
     invariant if store.is_faithful() and is_sound(was) {
       0 <= cursor.passed(was) <= was.outline.runs.size
-        and (is_found or every at in 0..cursor.passed(was) {
+        and (count > 0 or every at in 0..cursor.passed(was) {
           was.outline.runs[at].content is not :unfinished(_)
         })
     }
 
-    if run.content is :unfinished(_) { is_found = true }
+    if run.content is :unfinished(_) { count += 1 }
   }
 
-  is_found
+  count
 }
 
-// Turns every unfinished file into a gap, and returns how many there were.
-pub fn drop_unfinished(edit store: Store) -> Int {
+// Turns every unfinished file into a gap.
+pub fn drop_unfinished(edit store: Store) {
   proved require store.is_settled()
   claim before directory.release(_, site) { site.run.content is :unfinished(_) }
 
@@ -315,8 +315,6 @@ pub fn drop_unfinished(edit store: Store) -> Int {
     directory.release(edit store, site)
     dropped += 1
   }
-
-  dropped
 }
 
 // Finds the finished file that has a name.

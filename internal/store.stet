@@ -25,6 +25,10 @@ type Buffered = nothing | segment(SegmentId) | unsaved(SegmentId) | data(u32)
 
 type RootCopy = u8 where it < root_copies
 
+// A failure is taken to be lasting once it has happened this many times in a row, and the rest of
+// the card has worked after each.
+const tries = 3
+
 pub unique type Store {
   pub readonly buffer: Block = [0; block_size],
   buffered: Buffered = :nothing,
@@ -36,6 +40,9 @@ pub unique type Store {
   // The copy of the root that was being written when the card failed. Until that's been settled,
   // the card may have the change that failed, and nothing else may be written.
   unsettled: RootCopy? = none,
+
+  // Why the card couldn't be written when it was opened. If that's so, the store only ever reads.
+  refusal: CardError? = none,
   pending: Pending = :nothing,
   pub readonly medium: Medium = Medium.new(),
 
@@ -77,17 +84,19 @@ pub fn Store.blank(layout: Layout) -> Store {
   Store { saved: Root { layout }, draft: Root { layout } }
 }
 
-// Finds the card's root. It only writes to the card if one copy of that needs mending. Call
-// `finish_repair` next, since a change could write over the backup that a repair needs.
+// Finds the card's root. It only writes to the card if one copy of that needs mending, and the
+// store is read-only if it can't. Call `finish_repair` next, since a change could write over the
+// backup that a repair needs.
 pub fn Store.open() -> Store { Store.open_after(proof_only(Store.blank(Layout.smallest()))) }
 
 // The same, for a proof that knows which store last had the card.
 pub fn Store.open_after(earlier: ProofOnly<Store>) -> Store {
-  claim if succeeds { result.is_idle() and result.is_synced() }
+  claim if succeeds { result.is_idle() }
+  claim if succeeds and not result.is_read_only() { result.is_settled() and result.is_synced() }
   claim if succeeds and result.is_faithful() and earlier.is_idle() and earlier.is_rooted {
     earlier.is_faithful()
       and result.is_idle()
-      and result.is_rooted
+      and (result.is_rooted or result.is_read_only())
       and result.is_repaired()
       and result.layout() == earlier.layout()
       and result.segments() == earlier.segments()
@@ -142,12 +151,45 @@ pub fn Store.open_after(earlier: ProofOnly<Store>) -> Store {
   prove if found.has_segments_of(earlier.saved) { store.segments() == earlier.saved_segments() }
 
   if first != second or first_repair != second_repair {
-    root.encode(found, repair, edit store.buffer)
-    store.write_root_copy(if first is none { 0 } else { 1 })
+    store.insist((edit opened) => {
+      root.encode(found, repair, edit opened.buffer)
+      opened.write_root_copy(if first is none { 0 } else { 1 })
+    })
   }
 
-  store.is_rooted = proof_only(earlier.is_rooted and repair is none)
+  store.is_rooted = proof_only(earlier.is_rooted and repair is none and not store.is_read_only())
   store
+}
+
+// Does some writing for a store that has only just been opened. If the card fails it every time,
+// and can still be read, the store becomes read-only.
+pub fn Store.insist(edit self, work: fn(edit Store) fails Problem | CardError) {
+  if @is_read_only() { return }
+  for attempt in 1..=tries {
+    {
+      if attempt > 1 { @take_back_failure() }
+      work(edit self)
+      return
+    } catch CardError(e) {
+      @check_card_reads()
+      if attempt == tries { @refusal = e }
+    }
+  }
+}
+
+// Like `restore_root`, but with nothing to check, since no other store has had the card meanwhile.
+fn Store.take_back_failure(edit self) {
+  @medium.sync()
+  if @unsettled is some(block) { @write_root(@saved, @pending.of_saved(), block) }
+}
+
+// Fails if the whole card has stopped working, which says nothing about any one block.
+fn Store.check_card_reads(edit self) { @read_uncached(1) }
+
+pub fn Store.is_read_only(self) -> Bool { @refusal is not none }
+
+fn Store.check_writable(self) {
+  if @refusal is some(e) { fail e }
 }
 
 // Whether either copy of the first segment is from after the card's first change, which was its
@@ -244,13 +286,14 @@ fn Store.commit(edit self, first: RootCopy) {
   @is_rooted = proof_only(repair is none)
 }
 
-// Takes a failed change off the card, if it may have got there.
+// Takes a failed change off the card, if it may have got there. It fails if the store is read-only.
 pub fn Store.settle(edit self) {
   claim if succeeds { @is_settled() }
   claim @follows(old self)
   claim if (old self).is_idle() { @keeps_segments(old self) }
   claim if succeeds and old @is_rooted { @is_rooted }
 
+  @check_writable()
   if @unsettled is not none { @restore_root() }
 }
 
@@ -282,6 +325,7 @@ pub fn Store.check_root(edit self) -> Root? {
   claim @follows(old self) and @only_looked(old self)
   claim if (old @buffered) is not :unsaved(_) { @only_read(old self) }
 
+  @check_writable()
   second = @read_root(1)
   if not @can_replace(second else @read_root(0)) { fail Problem.stale }
 
@@ -348,7 +392,7 @@ fn Store.read_uncached(edit self, block: Blocks) {
 }
 
 fn Store.write_root(edit self, written: Root, repair: Repair?, first: RootCopy) {
-  proved require @medium.may_write(first)
+  proved require @medium.may_write(first) and not @is_read_only()
   claim if succeeds { @is_settled() and @is_synced() }
   claim @follows(old self)
   claim if (old @buffered) is not :unsaved(_) { @keeps_segments(old self) }
@@ -367,6 +411,7 @@ fn Store.write_root(edit self, written: Root, repair: Repair?, first: RootCopy) 
 
 fn Store.write_root_copy(edit self, block: RootCopy) {
   proved require @buffered is :nothing and not @is_rooted and @medium.may_write(block)
+  proved require not @is_read_only()
   claim if succeeds { @is_settled() and @is_synced() }
   claim if succeeds {
     @medium.at(block) == @buffer[..] and @medium.at(1 - block) == (old @medium).at(1 - block)

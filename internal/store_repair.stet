@@ -151,7 +151,7 @@ fn Store.rewrite(edit self, repair: Repair) {
 
   @check_is_data(repair.block)
   @read_uncached(repair.block)
-  is_padded = @buffer[repair.kept..].all(byte => byte == 0)
+  is_padded = @is_padded_for(repair)
   if @pad_and_check(repair) {
     if is_padded { return }
     @back_up(repair)
@@ -160,6 +160,24 @@ fn Store.rewrite(edit self, repair: Repair) {
   }
 
   @write_data(repair.block)
+}
+
+// Whether the block that's waiting for a repair can be played as it is.
+pub fn Store.is_unharmed(edit self) -> Bool {
+  proved require @buffered is not :unsaved(_)
+  claim Card.write never called
+  claim @only_read(old self)
+
+  :saved(repair) = @pending else {
+    // Only a mount could have written it.
+    _ = @check_root()
+    return true
+  }
+
+  // A read-only store will never pad it, and the take is worth more than the zeros after it.
+  @read_uncached(repair.block)
+  is_padded = @is_padded_for(repair)
+  @pad_and_check(repair) and (is_padded or @is_read_only())
 }
 
 // Whether the bytes that a repair needs are still on the card.
@@ -180,6 +198,10 @@ fn Store.has_bytes_for(edit self, repair: Repair, block: Blocks) -> Bool {
 
   @read_uncached(block)
   @pad_and_check(repair)
+}
+
+fn Store.is_padded_for(self, repair: Repair) -> Bool {
+  @buffer[repair.kept..].all(byte => byte == 0)
 }
 
 fn Store.pad_and_check(edit self, repair: Repair) -> Bool {

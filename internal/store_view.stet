@@ -39,8 +39,8 @@ spec fn drafted(writes: [Write], root: Root, buffered: Buffered, buffer: Block) 
 
 pub spec fn Store.is_faithful(self) -> Bool { @medium.is_faithful }
 
-// Whether the card can't have a change that failed.
-pub spec fn Store.is_settled(self) -> Bool { @unsettled is none }
+// Whether the card may be written, and can't have a change that failed.
+pub spec fn Store.is_settled(self) -> Bool { @unsettled is none and not @is_read_only() }
 
 // Whether every write so far would survive a power cut.
 pub spec fn Store.is_synced(self) -> Bool { @medium.unsynced is :nowhere }

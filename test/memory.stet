@@ -36,18 +36,22 @@ const buffers: List<(Text, Int)> = [
 // They hold runs, sites, repairs and decoded roots, or the Volume while it's being made, and never
 // a buffer.
 const bookkeeping: List<(Text, Int)> = [
+  ("chain.insert_after", 8),
   ("chain.merge", 96),
+  ("chain.refill", 16),
   ("directory.find_again", 288),
   ("directory.find_from", 600),
   ("directory.overwrite", 248),
-  ("directory.shorten", 120),
+  ("directory.shorten", 136),
   ("files.begin", 312),
+  ("files.confirm", 8),
+  ("files.count_unfinished", 8),
   ("files.extend", 296),
   ("files.finish", 440),
   ("files.follow", 568),
   ("files.move", 280),
   ("files.save", 200),
-  ("files.trim", 8),
+  ("files.trim", 24),
   ("joining.choose_move", 1192),
   ("joining.next_candidate", 888),
   ("onerun.Volume.append", 360),
@@ -66,15 +70,20 @@ const bookkeeping: List<(Text, Int)> = [
   ("room.measure", 216),
   ("root.decode", 352),
   ("run.decode", 280),
+  ("store.Store.apply", 16),
   ("store.Store.blank", 936),
   ("store.Store.check_root", 512),
-  ("store.Store.commit", 32),
+  ("store.Store.commit", 48),
   ("store.Store.find_unlinked", 160),
+  ("store.Store.finish_repair", 16),
   ("store.Store.has_other_root", 512),
+  ("store.Store.is_unharmed", 32),
   ("store.Store.open", 832),
   ("store.Store.open_after", 1208),
-  ("store.Store.pad_block", 32),
+  ("store.Store.pad_block", 48),
+  ("store.Store.read_root", 8),
   ("store.Store.restore_root", 368),
+  ("store.Store.take_back_failure", 16),
 ]
 
 // The runtime rounds a size up, so this measures enough volumes for that not to show.

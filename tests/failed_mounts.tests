@@ -26,6 +26,13 @@ fn plays(edit volume: Volume, name: Str, start: Int, bytes: [u8]) -> Bool {
   file.run().start == start and contents(edit volume, name) == bytes
 }
 
+// A mount gets past a glitch in its writing, so the card has to stop working until it has failed.
+fn fail_mount_after(calls: Int) {
+  Card.fail_after(calls, :flat_battery)
+  expect Volume.mount() fails CardError { .. }
+  Card.stop_failing()
+}
+
 test "wherever a mount fails and the battery then dies, closing with the old volume is safe" {
   set_time_limit(120s)
   var volume = volume_with_a_and_b(), is_closed = true
@@ -33,8 +40,7 @@ test "wherever a mount fails and the battery then dies, closing with the old vol
 
   // The mount makes 10 calls, and the eighth is the sync after its first write of a root.
   Card.keeps_failed_writes = each(true, false)
-  Card.fail_after(each(0..10), :glitch)
-  expect Volume.mount() fails CardError { .. }
+  fail_mount_after(each(0..10))
 
   Card.fail_after(each(0..17), :flat_battery)
   volume.close(recording) catch CardError(_) | Problem.stale { is_closed = false }
@@ -84,8 +90,7 @@ test "a failed change isn't undone once a failed mount has written over the dire
   Card.fail_after(each(0..8), :glitch)
   volume.remove("a") catch CardError(_) {}
   Card.keeps_failed_writes = each(true, false)
-  Card.fail_after(each(0..10), :glitch)
-  expect Volume.mount() fails CardError { .. }
+  fail_mount_after(each(0..10))
 
   {
     if each(true, false) { volume.close(recording) } else { volume.append(edit recording, "more") }
@@ -99,10 +104,11 @@ test "an old volume is only refused if the failed call wrote, and a new mount th
   var volume = volume_with_a_and_b(), recording = record_c(edit volume)
   var writes = Card.writes
   Card.keeps_failed_writes = each(true, false)
-  Card.fail_after(each(0..9), :glitch)
+  calls = each(0..9)
   if each(true, false) {
-    expect Volume.mount() fails CardError { .. }
+    fail_mount_after(calls)
   } else {
+    Card.fail_after(calls, :glitch)
     expect Volume.format(50) fails CardError { .. }
   }
 
@@ -132,8 +138,7 @@ test "an old volume whose segments have been reused is stale, and the card isn't
   volume.remove("b")
 
   // The mount fails at its last sync, and the format once it has written its segment.
-  Card.fail_after(9, :glitch)
-  expect Volume.mount() fails CardError { .. }
+  fail_mount_after(9)
   Card.fail_after(each(3, 4), :glitch)
   expect Volume.format(100) fails CardError { .. }
 
@@ -177,10 +182,36 @@ test "looking out for a failed mount costs a change two reads at most, and a str
   expect transfers() == (2, 3, 3)
 
   var file = volume.open("a")
-  Card.fail_after(each(0..10), :glitch)
-  expect Volume.mount() fails CardError { .. }
+  fail_mount_after(each(0..10))
   (Card.reads, Card.writes, Card.syncs) = (0, 0, 0)
   volume.append(edit recording, piece)
   _ = volume.read(edit file, edit piece)
   expect transfers() == (1, 1, 0)
+}
+
+test "if two glitches don't fail a mount, it has done its writing and its volume can change" {
+  var volume = volume_with_a_and_b()
+  _ = record_c(edit volume)
+  if each(false, true) { Card.flip_bit(each(0, 1), 200) }
+  Card.keeps_failed_writes = each(true, false)
+  first = each(0..12)
+  Card.interrupt(first, 1)
+  Card.interrupt(first + each(1..16), 1)
+  volume = Volume.mount() catch CardError(_) { return }
+
+  Card.stop_failing()
+  expect volume.dropped_takes == 1 and picture(edit volume) == "a:2 b:2 -:2912"
+  expect Card.blocks[0] == Card.blocks[1]
+  expect volume.save("d", "new") succeeds
+}
+
+test "so it has if the card stops working for a while" {
+  var volume = volume_with_a_and_b()
+  _ = record_c(edit volume)
+  Card.interrupt(each(0..10), each(1..10))
+  volume = Volume.mount() catch CardError(_) { return }
+
+  Card.stop_failing()
+  expect volume.dropped_takes == 1 and picture(edit volume) == "a:2 b:2 -:2912"
+  expect volume.save("d", "new") succeeds
 }

@@ -162,7 +162,7 @@ test "after a failed trim and then a failed mount, the old volume plays the take
   { _ = volume.trim("a", 700) } catch CardError(_) {}
 
   Card.keeps_failed_writes = each(true, false)
-  Card.fail_after(each(0..24), :glitch)
+  Card.fail_after(each(0..24), :flat_battery)
   {
     _ = Volume.mount()
     return
@@ -185,7 +185,7 @@ test "wherever the battery then dies, the old volume's repair is safe" {
   set_time_limit(120s)
   var volume = full_volume(each(2, 3))
   tear_a(edit volume)
-  Card.fail_after(each(0..11), :glitch)
+  Card.fail_after(each(0..11), :flat_battery)
   expect Volume.mount() fails CardError { .. }
 
   Card.fail_after(each(0..17), :flat_battery)
@@ -205,7 +205,7 @@ test "a failed trim isn't undone once a failed mount has written over its backup
   Card.keeps_failed_writes = true
   Card.fail_after(each(15..trim_calls + 4), :flat_battery)
   { _ = volume.trim("a", 700) } catch CardError(_) {}
-  Card.fail_after(each(0..20), :glitch)
+  Card.fail_after(each(0..20), :flat_battery)
   {
     _ = Volume.mount()
     return

@@ -73,6 +73,7 @@ fn mount_despite_glitches(edit rng: random.Rng) -> Volume {
   loop {
     if rng.chance(0.3) { Card.cycle_power(rng.below(1000)) }
     maybe_glitch(edit rng)
+    if rng.chance(0.7) { Card.prolong_fault() }
     volume = Volume.mount() catch CardError(_) { continue }
     Card.stop_failing()
     return volume
@@ -172,6 +173,7 @@ test "going on after failed mounts and formats, a cut costs only the open takes"
         is_format = rng.chance(0.1)
         may_be_erased = may_be_erased or is_format
         glitch_within(edit rng, if max_files <= 4 or is_format { 11 } else { 30 })
+        if rng.chance(0.8) { Card.prolong_fault() }
         _ = (if is_format {
           Volume.format(rng.between(1, 60))
         } else {

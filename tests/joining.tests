@@ -267,13 +267,14 @@ test "after a failed mount or format, a join makes its move or is stale and writ
 
   var writes = Card.writes
   Card.keeps_failed_writes = each(true, false)
-  Card.fail_after(each(0..9), :glitch)
+  Card.fail_after(each(0..9), :flat_battery)
   if is_format {
     expect Volume.format(each(50, 100)) fails CardError { .. }
   } else {
     expect Volume.mount() fails CardError { .. }
   }
 
+  Card.stop_failing()
   has_written = Card.writes > writes
 
   writes = Card.writes

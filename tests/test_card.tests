@@ -7,6 +7,9 @@ import ../card { Blocks, Card, CardError }
 // A glitch fails one call. After a flat battery, every call fails until the power is cycled.
 pub type Fault = glitch | flat_battery
 
+// Once `after` calls have been made, the next `calls` fail.
+data Outage { after: Int, calls: Int }
+
 pub shared type TestCard {
   pub size: Blocks,
   pub blocks: Map<Int, [u8; 512]> = Map(),
@@ -15,6 +18,7 @@ pub shared type TestCard {
   unsynced: Map<Int, List<[u8; 512]>> = Map(),
   fault: Fault? = none,
   calls_before_fault: Int = 0,
+  outages: List<Outage> = [],
 
   // Whether a write that fails gets through after all, rather than leaving garbage.
   pub keeps_failed_writes: Bool = false,
@@ -39,7 +43,20 @@ pub fn TestCard.fail_after(edit self, calls: Int, fault: Fault) {
   @fault = fault
 }
 
-pub fn TestCard.stop_failing(edit self) { @fault = none }
+// Makes any glitch that's coming last until `stop_failing`.
+pub fn TestCard.prolong_fault(edit self) {
+  if @fault is not none { @fault = :flat_battery }
+}
+
+// Has the card stop working for a while. There can be several of these at once.
+pub fn TestCard.interrupt(edit self, after: Int, calls: Int) {
+  @outages.push(Outage { after, calls })
+}
+
+pub fn TestCard.stop_failing(edit self) {
+  @fault = none
+  @outages.clear()
+}
 
 pub fn TestCard.cycle_power(edit self, seed: Int) {
   var rng = random.new(seed)
@@ -53,7 +70,7 @@ pub fn TestCard.cycle_power(edit self, seed: Int) {
   }
 
   @unsynced = Map()
-  @fault = none
+  @stop_failing()
 }
 
 pub fn TestCard.flip_bit(edit self, block: Int, at: Int) {
@@ -61,9 +78,18 @@ pub fn TestCard.flip_bit(edit self, block: Int, at: Int) {
 }
 
 fn TestCard.fails_now(edit self) -> Bool {
-  fault = @fault else return false
+  var is_out = false
+  for edit outage in @outages {
+    outage.after -= 1
+    if outage.after < 0 and outage.calls > 0 {
+      outage.calls -= 1
+      is_out = true
+    }
+  }
+
+  fault = @fault else return is_out
   @calls_before_fault -= 1
-  if @calls_before_fault >= 0 { return false }
+  if @calls_before_fault >= 0 { return is_out }
   if fault is :glitch { @fault = none }
   true
 }
