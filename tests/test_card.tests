@@ -31,6 +31,9 @@ pub shared type TestCard {
 
   // Every write to one of these blocks fails.
   pub unwritable: Set<Int> = Set(),
+
+  // So does every read of one of these.
+  pub unreadable: Set<Int> = Set(),
   pub reads: Int = 0,
   pub writes: Int = 0,
   pub syncs: Int = 0,
@@ -110,7 +113,7 @@ pub TestCard is Card {
   fn read(edit self, first: Blocks, edit into: [u8]) fails CardError {
     @check_transfer(first, into.size)
     @reads += 1
-    if @fails_now() {
+    if @fails_now() or touches(@unreadable, first, into.size) {
       into.fill(0x5a)
       fail CardError { code: 5 }
     }

@@ -140,3 +140,57 @@ test "a torn block isn't played while the card is write-protected, and is repair
   volume = Volume.mount()
   expect play_whole(edit volume, "a b c d")
 }
+
+// Whether `b` is listed at one size or the other, and plays up to the block that its trim wrote.
+fn plays_most_of_b(edit volume: Volume) -> Bool {
+  var file = volume.open("b"), piece = [u8(0); 4608]
+  file.size is 5000 | 15_360
+    and volume.read(edit file, edit piece) == 4608
+    and piece[..] == sound("b")[..4608]
+}
+
+test "a trim that meets a block which can't be written costs just that block" {
+  var volume = four_takes(), solo = record_solo(edit volume)
+  Card.unwritable.add(105)
+  expect volume.trim("b", 5000) fails CardError { .. }
+  volume.append(edit solo, audio(2, 1024))
+  volume.close(solo)
+  volume.save("x", "x")
+
+  volume = Volume.mount()
+  expect span(volume.open("solo").run()) == "156-160"
+  expect plays(edit volume, "solo", audio(1, 1024) + audio(2, 1024))
+  expect play_whole(edit volume, "a c d") and plays_most_of_b(edit volume)
+  volume.remove("b")
+  expect picture(edit volume).starts_with("a:12 -:30 c:20")
+  expect Volume.format(100) succeeds
+}
+
+test "so it does on a card for two files, where the trim has been made by then" {
+  var volume = Volume.format(2)
+  for name in ["a", "b"] { volume.save(name, sound(name)) }
+  Card.unwritable.add(25)
+  Card.drops_failed_writes = each(true, false)
+  expect volume.trim("b", 5000) fails CardError { .. }
+
+  if each(true, false) { volume = Volume.mount() }
+  expect play_whole(edit volume, "a") and plays_most_of_b(edit volume)
+  volume.remove("b")
+  expect picture(edit volume) == "a:12 -:168"
+}
+
+test "a block that a cut trim has left unreadable is written from its backup" {
+  var volume = four_takes()
+  cut_trim_short(edit volume)
+  Card.unreadable.add(105)
+  if each(true, false) {
+    expect Volume.format(100) succeeds
+    return
+  }
+
+  volume = Volume.mount()
+  expect play_whole(edit volume, "a c d") and plays_most_of_b(edit volume)
+  volume.save("x", "x")
+  Card.unreadable.clear()
+  expect play_whole(edit volume, "b")
+}
