@@ -1,9 +1,10 @@
 // The card fails while a take is trimmed to part of a block, which means writing over that block.
 
+import random
 import ../card { Card, CardError }
 import ../onerun { Problem, Volume }
 import ./helpers { audio, contents, padded, picture, streamed, unused_blocks }
-import ./test_card { TestCard }
+import ./test_card { Call, TestCard }
 
 with Card = TestCard.new(100)
 
@@ -226,4 +227,82 @@ test "if a torn block's backup wears out too, a mount keeps every take, and all 
   volume = Volume.mount()
   expect contents(edit volume, "a")[..512] == audio(1, 1500)[..512] and keeps_b(edit volume)
   expect volume.remove("a") succeeds
+}
+
+// Checks that every kind of call works, and that all but the second block of "a" is as it was.
+fn has_lost_one_block_at_most(edit volume: Volume) -> Bool {
+  var file = volume.open("a"), piece = [u8(0); 512]
+  expect file.size is 700 | 1500
+  expect volume.read(edit file, edit piece) == 512 and piece[..] == audio(1, 1500)[..512]
+  expect keeps_b(edit volume)
+
+  volume.remove("a")
+  volume.save("c", "x")
+  volume = Volume.mount()
+  contents(edit volume, "c") == "x".bytes and keeps_b(edit volume)
+}
+
+test "whenever and however the block that's being padded wears out, only that block is lost" {
+  set_time_limit(120s)
+  var volume = full_volume(each(2, 3, 40))
+  block = volume.open("a").run().start + 1
+  (is_unwritable, is_unreadable) = each((true, false), (false, true), (true, true))
+  Card.drops_failed_writes = each(true, false)
+
+  // It wears out before the trim, or while the battery is flat.
+  calls = each(-1..=trim_calls)
+  if calls >= 0 {
+    Card.fail_after(calls, :flat_battery)
+    { _ = volume.trim("a", 700) } catch CardError(_) {}
+    Card.cycle_power(each(0..3))
+  }
+
+  if is_unwritable { Card.unwritable.add(block) }
+  if is_unreadable { Card.unreadable.add(block) }
+  if calls < 0 { expect volume.trim("a", 700) fails CardError { .. } }
+
+  match each("go on", "mount", "format") {
+    "go on" => if calls >= 0 { return }
+    "mount" => volume = Volume.mount()
+    else => {
+      expect Volume.format(10) succeeds
+      return
+    }
+  }
+
+  expect has_lost_one_block_at_most(edit volume)
+}
+
+test "two glitches, or a card that stops working for a while, never cost that block" (seed: u32) {
+  set_time_limit(120s)
+  var rng = random.new(seed)
+  for _ in 0..300 {
+    Card.blocks = Map()
+    var volume = full_volume(rng.choice([2, 40]) else never)
+    Card.drops_failed_writes = false
+    if rng.chance(0.5) { tear_a(edit volume) }
+    Card.drops_failed_writes = rng.chance(0.3)
+
+    // Each of the calls below may have to repair the block.
+    first = rng.below(25)
+    if rng.chance(0.5) {
+      Card.interrupt(first, 1)
+      Card.interrupt(first + rng.between(1, 16), 1)
+    } else {
+      only = if rng.chance(0.7) { rng.choice(Call.all) } else { none }
+      Card.interrupt(first, rng.between(1, 12), only)
+    }
+
+    if rng.chance(0.3) { Card.fail_after(rng.below(50), :flat_battery) }
+    if rng.chance(0.7) {
+      { _ = volume.trim("a", 700) } catch CardError(_) {}
+      { _ = volume.open("a") } catch CardError(_) {}
+    }
+
+    { _ = Volume.mount() } catch CardError(_) {}
+    Card.cycle_power(rng.below(1000))
+    volume = Volume.mount()
+    expect checked_size(edit volume) is 700 | 1500
+    expect keeps_b(edit volume)
+  }
 }

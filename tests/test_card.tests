@@ -7,8 +7,10 @@ import ../card { Blocks, Card, CardError }
 // A glitch fails one call. After a flat battery, every call fails until the power is cycled.
 pub type Fault = glitch | flat_battery
 
-// Once `after` calls have been made, the next `calls` fail.
-data Outage { after: Int, calls: Int }
+pub type Call = read | write | sync
+
+// Once `after` calls have been made, the next `calls` fail, or just those of one kind.
+data Outage { after: Int, calls: Int, only: Call? }
 
 pub shared type TestCard {
   pub size: Blocks,
@@ -52,8 +54,8 @@ pub fn TestCard.prolong_fault(edit self) {
 }
 
 // Has the card stop working for a while. There can be several of these at once.
-pub fn TestCard.interrupt(edit self, after: Int, calls: Int) {
-  @outages.push(Outage { after, calls })
+pub fn TestCard.interrupt(edit self, after: Int, calls: Int, only: Call? = none) {
+  @outages.push(Outage { after, calls, only })
 }
 
 pub fn TestCard.stop_failing(edit self) {
@@ -80,11 +82,11 @@ pub fn TestCard.flip_bit(edit self, block: Int, at: Int) {
   @blocks.get_or_insert(block, [0; 512])[at] ^= 1
 }
 
-fn TestCard.fails_now(edit self) -> Bool {
+fn TestCard.fails_now(edit self, call: Call) -> Bool {
   var is_out = false
   for edit outage in @outages {
     outage.after -= 1
-    if outage.after < 0 and outage.calls > 0 {
+    if outage.after < 0 and outage.calls > 0 and (outage.only else call) == call {
       outage.calls -= 1
       is_out = true
     }
@@ -113,7 +115,7 @@ pub TestCard is Card {
   fn read(edit self, first: Blocks, edit into: [u8]) fails CardError {
     @check_transfer(first, into.size)
     @reads += 1
-    if @fails_now() or touches(@unreadable, first, into.size) {
+    if @fails_now(:read) or touches(@unreadable, first, into.size) {
       into.fill(0x5a)
       fail CardError { code: 5 }
     }
@@ -126,7 +128,7 @@ pub TestCard is Card {
   fn write(edit self, first: Blocks, bytes: [u8]) fails CardError {
     @check_transfer(first, bytes.size)
     @writes += 1
-    has_failed = @fails_now() or touches(@unwritable, first, bytes.size)
+    has_failed = @fails_now(:write) or touches(@unwritable, first, bytes.size)
     if @is_protected { fail CardError { code: 5 } }
     for i in 0..bytes.size / 512 {
       edit block = @blocks.get_or_insert(first + i, [0; 512])
@@ -141,7 +143,7 @@ pub TestCard is Card {
 
   fn sync(edit self) fails CardError {
     @syncs += 1
-    if @fails_now() { fail CardError { code: 5 } }
+    if @fails_now(:sync) { fail CardError { code: 5 } }
     @unsynced = Map()
   }
 }
