@@ -194,3 +194,19 @@ test "a block that a cut trim has left unreadable is written from its backup" {
   Card.unreadable.clear()
   expect play_whole(edit volume, "b")
 }
+
+test "a backup that can't be read costs just the block that it was for" {
+  var volume = four_takes()
+  cut_trim_short(edit volume)
+  Card.unreadable.add(5)
+
+  // As with a garbled backup, it takes a mount to give the block up.
+  expect volume.open("b") fails :stale
+  if each(true, false) {
+    volume = Volume.mount()
+    expect play_whole(edit volume, "a c d") and plays_most_of_b(edit volume)
+    volume.save("x", "x")
+  }
+
+  expect Volume.format(100) succeeds
+}
