@@ -306,3 +306,34 @@ test "two glitches, or a card that stops working for a while, never cost that bl
     expect keeps_b(edit volume)
   }
 }
+
+// Shows what a mount finds, once a change has been made too.
+fn outcome_of_mounting() -> (Text, List<u8>) {
+  var volume = Volume.mount()
+  volume.remove("b")
+  (picture(edit volume), streamed(edit volume, "a"))
+}
+
+test "wherever a trim is cut, a backup that can't be read is no worse than a garbled one" {
+  set_time_limit(120s)
+  var volume = full_volume(each(2, 3, 40))
+  block = volume.open("a").run().start + 1
+  Card.keeps_failed_writes = true
+  Card.fail_after(each(0..trim_calls), :flat_battery)
+  { _ = volume.trim("a", 700) } catch CardError(_) {}
+  Card.stop_failing()
+  if each(true, false) { Card.flip_bit(block, 100) }
+
+  (cut, unused) = (copy Card.blocks, unused_blocks())
+  for number in unused { Card.flip_bit(number, 100) }
+  expected = outcome_of_mounting()
+
+  Card.blocks = cut
+  Card.unreadable.extend(unused)
+  Card.is_cured_by_writing = true
+  if each(true, false) {
+    expect outcome_of_mounting() == expected
+  } else {
+    expect Volume.format(10) succeeds
+  }
+}

@@ -34,8 +34,9 @@ pub shared type TestCard {
   // Every write to one of these blocks fails.
   pub unwritable: Set<Int> = Set(),
 
-  // So does every read of one of these.
+  // So does every read of one of these, either for good or until it has been written.
   pub unreadable: Set<Int> = Set(),
+  pub is_cured_by_writing: Bool = false,
   pub reads: Int = 0,
   pub writes: Int = 0,
   pub syncs: Int = 0,
@@ -133,6 +134,7 @@ pub TestCard is Card {
     for i in 0..bytes.size / 512 {
       edit block = @blocks.get_or_insert(first + i, [0; 512])
       @unsynced.get_or_insert(first + i, []).push(block)
+      if @is_cured_by_writing and not has_failed { @unreadable.swap_remove(first + i) }
       if has_failed and @drops_failed_writes { continue }
       block.copy_from(bytes[i * 512..(i + 1) * 512])
       if has_failed and not @keeps_failed_writes { block.fill(0xa5) }
