@@ -383,7 +383,8 @@ pub fn Volume.remove(edit self, name: Str) fails Problem | CardError uses Card {
 // and returns its run. If that's the size that it has, nothing is written.
 //
 // If the card fails, the take is whole at its old size. But on a card for one or two files, a trim
-// to part of a block may have been made all the same.
+// to part of a block may have been made all the same. If the block that it has to pad has worn out,
+// the take may lose that one block.
 pub fn Volume.trim(edit self, name: Str, size: Size) -> Run fails Problem | CardError uses Card {
   // Only the take of that name changes, and no other file's block is written.
   spec was = (old self).runs()
@@ -483,7 +484,8 @@ fn Volume.shorten(edit self, site: Site, size: Size) -> Run {
     fail e
   }
 
-  @store.finish_repair() catch _ { @store.repair() }
+  failure = @store.finish_repair() catch _ { @store.repair() }
+  if failure is some(e) { fail e }
   shorter
 }
 

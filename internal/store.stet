@@ -391,6 +391,25 @@ fn Store.read_uncached(edit self, block: Blocks) {
   @medium.read(block, edit @buffer)
 }
 
+// The same for a block that can be done without. It returns false if that has worn out.
+fn Store.read_unless_worn(edit self, block: Blocks) -> Bool {
+  proved require @buffered is not :unsaved(_)
+  claim Card.write never called
+  claim @only_read(old self) and @only_looked(old self) and @buffered is :nothing
+
+  @buffered = :nothing
+  for _ in 0..tries {
+    @read_uncached(block) catch _ {
+      @check_card_reads()
+      continue
+    }
+
+    return true
+  }
+
+  false
+}
+
 fn Store.write_root(edit self, written: Root, repair: Repair?, first: RootCopy) {
   proved require @medium.may_write(first) and not @is_read_only()
   claim if succeeds { @is_settled() and @is_synced() }

@@ -3,6 +3,7 @@
 // That write can be torn like any other, and the take's last bytes would go with it. So the block
 // is first backed up, to a copy of a segment that isn't in use, and the root notes a repair.
 // Whoever finds that note, be it this store or a mount, makes the repair before any other change.
+// If wear has made that impossible, the block is left as it is, rather than lock the whole card.
 
 part of store
 
@@ -103,20 +104,21 @@ fn Store.back_up(edit self, repair: Repair) {
   @medium.sync()
 }
 
-// Makes any repair that a failed change has left.
-pub fn Store.repair(edit self) {
+// Makes any repair that a failed change has left. If that's given up because a block can't be
+// written, this returns the card's error.
+pub fn Store.repair(edit self) -> ignorable CardError? {
   claim @has_tried_repair(old self)
   claim if succeeds { @is_repaired() and (@is_rooted or not old @is_rooted) }
   claim if succeeds and (old @pending) is :saved(_) { @is_rooted and @is_synced() }
-  claim if (old self).is_repaired() { succeeds and identical(self, old self) }
+  claim if (old self).is_repaired() { succeeds and result is none and identical(self, old self) }
 
-  if @pending is :nothing { return }
+  if @pending is :nothing { return none }
   @restore_root()
   @finish_repair()
 }
 
 // The same, for a store that has just been opened, or has just written its root.
-pub fn Store.finish_repair(edit self) {
+pub fn Store.finish_repair(edit self) -> ignorable CardError? {
   proved require @is_settled()
   claim @has_tried_repair(old self)
   claim if succeeds {
@@ -126,22 +128,50 @@ pub fn Store.finish_repair(edit self) {
   claim if succeeds and (old @pending) is :saved(_) { @is_rooted and @is_synced() }
   claim if fails { @pending == old @pending }
   claim if (old @pending) is not :saved(_) {
-    succeeds and identical(self, Store { ..old self, pending: :nothing })
+    succeeds and result is none and identical(self, Store { ..old self, pending: :nothing })
   }
 
+  var failure: CardError? = none
   if @pending is :saved(repair) {
-    @rewrite(repair)
-    @medium.sync()
+    failure = @rewrite_unless_worn(repair)
     @write_root(@saved, none, 1)
     @pending = :nothing
     @is_rooted = proof_only(true)
   }
 
   @pending = :nothing
+  failure
 }
 
-// If the block is torn and its backup has worn out, it's left as it is. Failing would keep the card
-// from ever being mounted, and so cost all of its takes.
+// Returns the card's error if it fails every try.
+fn Store.rewrite_unless_worn(edit self, repair: Repair) -> CardError? {
+  proved require @is_settled() and @pending == :saved(repair)
+  claim @keeps_saved(old self)
+  claim if succeeds { @is_settled() and @is_synced() }
+  claim if (old self).is_idle() {
+    @keeps_segments(old self) and @only_wrote(old self, repair.block, repair.block + 1)
+  }
+
+  var failure: CardError? = none
+  for _ in 0..tries {
+    {
+      @rewrite(repair)
+      @medium.sync()
+      return none
+    } catch CardError(e) {
+      failure = e
+    }
+
+    // A card that's write-protected, or has stopped working, fails here and keeps the repair.
+    @check_card_reads()
+    @medium.sync()
+    @write_root(@saved, repair, 1)
+  }
+
+  failure
+}
+
+// If the block is torn and its backup has worn out, it's left as it is.
 fn Store.rewrite(edit self, repair: Repair) {
   proved require @is_settled() and repair.backup < @saved.layout.segments()
   claim @keeps_saved(old self)
@@ -150,9 +180,9 @@ fn Store.rewrite(edit self, repair: Repair) {
   }
 
   @check_is_data(repair.block)
-  @read_uncached(repair.block)
+  is_read = @read_unless_worn(repair.block)
   is_padded = @is_padded_for(repair)
-  if @pad_and_check(repair) {
+  if is_read and @pad_and_check(repair) {
     if is_padded { return }
     @back_up(repair)
   } else if not @has_bytes_for(repair, @saved.other_block_of(repair.backup)) {
@@ -196,8 +226,7 @@ fn Store.has_bytes_for(edit self, repair: Repair, block: Blocks) -> Bool {
   claim Card.write never called
   claim @only_read(old self) and @only_looked(old self) and @buffered is :nothing
 
-  @read_uncached(block)
-  @pad_and_check(repair)
+  @read_unless_worn(block) and @pad_and_check(repair)
 }
 
 fn Store.is_padded_for(self, repair: Repair) -> Bool {

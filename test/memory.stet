@@ -64,6 +64,7 @@ const bookkeeping: List<(Text, Int)> = [
   ("onerun.Volume.open", 424),
   ("onerun.Volume.read", 200),
   ("onerun.Volume.record", 200),
+  ("onerun.Volume.shorten", 40),
   ("onerun.Volume.trim", 368),
   ("placement.choose_destination", 712),
   ("placement.choose_gap", 712),
@@ -75,7 +76,7 @@ const bookkeeping: List<(Text, Int)> = [
   ("store.Store.check_root", 512),
   ("store.Store.commit", 48),
   ("store.Store.find_unlinked", 160),
-  ("store.Store.finish_repair", 16),
+  ("store.Store.finish_repair", 48),
   ("store.Store.has_other_root", 512),
   ("store.Store.is_unharmed", 32),
   ("store.Store.open", 832),
@@ -83,6 +84,7 @@ const bookkeeping: List<(Text, Int)> = [
   ("store.Store.pad_block", 48),
   ("store.Store.read_root", 8),
   ("store.Store.restore_root", 368),
+  ("store.Store.rewrite_unless_worn", 72),
   ("store.Store.take_back_failure", 16),
 ]
 

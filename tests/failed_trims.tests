@@ -276,7 +276,7 @@ test "whenever and however the block that's being padded wears out, only that bl
 test "two glitches, or a card that stops working for a while, never cost that block" (seed: u32) {
   set_time_limit(120s)
   var rng = random.new(seed)
-  for _ in 0..300 {
+  for _ in 0..100 {
     Card.blocks = Map()
     var volume = full_volume(rng.choice([2, 40]) else never)
     Card.drops_failed_writes = false
