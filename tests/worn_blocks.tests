@@ -2,7 +2,7 @@
 
 import ../card { Card, CardError }
 import ../onerun { Recording, Room, Run, Volume }
-import ./helpers { audio, contents, padded, picture, streamed }
+import ./helpers { audio, contents, padded, picture, streamed, unused_blocks }
 import ./test_card { TestCard }
 
 // With room for 100 files, the data area is blocks 84 to 183.
@@ -209,4 +209,21 @@ test "a backup that can't be read costs just the block that it was for" {
   }
 
   expect Volume.format(100) succeeds
+}
+
+test "a spare that can't be read stops no open file or recording" {
+  _ = four_takes()
+  var volume = Volume.mount(), piece = [u8(0); 10]
+  save_small_takes(edit volume, 7)
+  var solo = record_solo(edit volume), file = volume.open("s6")
+  for name in ["b", "c", "d"] { volume.remove(name) }
+  expect unused_blocks().has(5)
+  Card.unreadable.add(5)
+
+  expect volume.read(edit file, edit piece) == 1 and piece[0] == '6'
+  volume.append(edit solo, "end")
+  volume.close(solo)
+  volume = Volume.mount()
+  expect volume.dropped_takes == 0 and span(volume.open("solo").run()) == "163-166"
+  expect plays(edit volume, "solo", audio(1, 1024) + "end".bytes)
 }
