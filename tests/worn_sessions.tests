@@ -3,9 +3,9 @@
 import random
 import ../card { Card, CardError }
 import ../onerun { Volume }
-import ./helpers { contents, padded, runs_of }
+import ./helpers { contents, padded, runs_of, unused_blocks }
 import ./model { Model }
-import ./session { Session, has_same_runs, random_step }
+import ./session { Session, Step, has_same_runs, has_same_takes, random_playback, random_step }
 import ./test_card { TestCard }
 
 with Card = TestCard.new(240)
@@ -106,4 +106,39 @@ test "whatever the battery cut short, a card that can't be written plays its sou
     expect has_same_runs(edit volume, model)
     for _, kept in model.takes { expect contents(edit volume, kept.name) == kept.bytes }
   }
+}
+
+// Mostly adds files for a while, and then mostly removes them, so that segments come and go.
+fn tidal_step(edit rng: random.Rng, round: Int) -> Step {
+  if rng.chance(0.3) { random_playback(edit rng) } else { random_step(edit rng, round % 300 < 150) }
+}
+
+test "no call fails because a block that lists no run can't be read" (seed: u32) {
+  set_time_limit(120s)
+  var rng = random.new(seed), session = Session.new(each(10, 40))
+  Card.is_cured_by_writing = true
+  for round in 0..900 {
+    step = tidal_step(edit rng, round)
+    Card.unreadable = Set.of(unused_blocks().filter(_ => rng.chance(0.8)))
+
+    // A change may also have to undo one that failed at its root, after it had taken a spare.
+    if step is :save(_, _) and rng.chance(0.5) {
+      Card.keeps_failed_writes = true
+      Card.unwritable.add(1)
+      _ = session.attempt(step)
+      Card.unwritable.clear()
+      expect session.volume.remove("nothing") fails :not_found
+    }
+
+    session.perform(step)
+  }
+
+  expect has_same_takes(edit session.volume, session.model)
+}
+
+test "nor does the first format of a card, and until then it isn't formatted" {
+  Card.unreadable.add(each(2, 3))
+  Card.is_cured_by_writing = true
+  expect Volume.mount() fails :not_formatted
+  expect Volume.format(10) succeeds
 }
