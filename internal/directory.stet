@@ -60,7 +60,10 @@ fn Cursor.near(edit store: Store, hint: SegmentId, block: Blocks) -> Cursor {
   claim if succeeds and store.is_faithful() and is_sound(old store) { result.passed(store) >= 0 }
 
   if hint >= store.draft.used_segments { return Cursor(store) }
-  if not store.try_load(hint) or segment.count(store.buffer) == 0 { return Cursor(store) }
+
+  // Even a passing failure only costs a longer walk, which reads the segment again if it's in use.
+  is_loaded = store.try_load(hint) catch _ { false }
+  if not is_loaded or segment.count(store.buffer) == 0 { return Cursor(store) }
   position = segment.get(store.buffer, 0).start
   if store.layout().data_start() <= position <= block {
     Cursor { segment: hint, position }

@@ -133,7 +133,7 @@ pub fn Store.open_after(earlier: ProofOnly<Store>) -> Store {
   // The copies only differ if a change was left half way, and then either one will do.
   found = first else second else {
     // The first copy's magic shows nothing, since a cut in the card's first format can leave it.
-    is_used = root.has_magic(store.buffer) or has_had_files(edit store.medium, edit store.buffer)
+    is_used = root.has_magic(store.buffer) or store.has_had_files()
     fail if is_used { Problem.damaged } else { :not_formatted }
   }
 
@@ -194,10 +194,12 @@ fn Store.check_writable(self) {
 
 // Whether either copy of the first segment is from after the card's first change, which was its
 // format. The first file is always listed there.
-fn has_had_files(edit medium: Medium, edit buffer: Block) -> Bool {
+fn Store.has_had_files(edit self) -> Bool {
+  proved require @buffered is :nothing
+
   for block in root_copies..min(root_copies + 2, Card.block_count()) {
-    medium.read(block, edit buffer)
-    if seal.generation_of(buffer, segment.first_segment) is some(generation) and generation > 1 {
+    if not @read_unless_worn(block) { continue }
+    if seal.generation_of(@buffer, segment.first_segment) is some(generation) and generation > 1 {
       return true
     }
   }
@@ -377,9 +379,11 @@ fn Store.read_root(edit self, block: RootCopy) -> Root? {
   root.decode(@buffer)
 }
 
-// Returns the generation that wrote the saved copy of a segment, or none if that's garbled.
+// Returns the generation that wrote the saved copy of a segment, or none if that has worn out.
 fn Store.written_in(edit self, id: SegmentId) -> u64? {
-  @read_uncached(@saved.block_of(id))
+  proved require @buffered is :nothing
+
+  if not @read_unless_worn(@saved.block_of(id)) { return none }
   seal.generation_of(@buffer, id)
 }
 
