@@ -227,3 +227,35 @@ test "a spare that can't be read stops no open file or recording" {
   expect volume.dropped_takes == 0 and span(volume.open("solo").run()) == "163-166"
   expect plays(edit volume, "solo", audio(1, 1024) + "end".bytes)
 }
+
+test "a block that was never used stops no recording from closing, and no trim" {
+  _ = four_takes()
+  if each(true, false) { wear_out(5) } else { Card.unreadable.add(5) }
+  var volume = Volume.mount()
+  save_small_takes(edit volume, 4)
+  var solo = volume.record("solo")
+  volume.save("mark", "m")
+  volume.append(edit solo, "end")
+  volume.close(solo)
+  expect span(volume.open("solo").run()) == "160-161" and span(volume.trim("a", 5000)) == "84-94"
+
+  volume = Volume.mount()
+  expect volume.dropped_takes == 0 and play_whole(edit volume, "b c d")
+  expect plays(edit volume, "a", sound("a")[..5000])
+  expect plays(edit volume, "solo", "end") and plays(edit volume, "mark", "m")
+  for number in 0..4 { expect plays(edit volume, "s{number}", "{number}") }
+}
+
+test "a trim's backup passes over a block that can't be written, if there's another" {
+  var volume = Volume.format(each(3, 100))
+  volume.save("b", sound("b"))
+  has_another = volume.room().files > 2
+  wear_out(5)
+  if has_another {
+    _ = volume.trim("b", 5000)
+    expect plays(edit volume, "b", sound("b")[..5000])
+  } else {
+    expect volume.trim("b", 5000) fails CardError { .. }
+    expect play_whole(edit volume, "b")
+  }
+}
