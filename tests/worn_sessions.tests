@@ -142,3 +142,61 @@ test "nor does the first format of a card, and until then it isn't formatted" {
   expect Volume.mount() fails :not_formatted
   expect Volume.format(10) succeeds
 }
+
+// Has one block fail of each of most segments that aren't in use, leaving at least two sound.
+fn wear_spares(edit rng: random.Rng) {
+  (Card.unwritable, Card.unreadable) = (Set(), Set())
+  unused = unused_blocks()
+  var spares = unused.filter(block => block % 2 == 0 and unused.has(block + 1))
+  rng.shuffle(edit spares)
+  for first in spares[min(spares.size, 2)..] {
+    block = first + rng.below(2)
+    match rng.below(5) {
+      0 => {}
+      1 | 2 => Card.unwritable.add(block)
+      else => Card.unreadable.add(block)
+    }
+  }
+}
+
+test "no call fails for a worn spare while the directory has a sound one" (seed: u32) {
+  set_time_limit(120s)
+  var rng = random.new(seed), session = Session.new(each(15, 40))
+  for round in 0..900 {
+    wear_spares(edit rng)
+    choose_how_writes_fail(edit rng)
+    session.perform(tidal_step(edit rng, round))
+    expect has_same_runs(edit session.volume, session.model)
+  }
+
+  expect has_same_takes(edit session.volume, session.model)
+}
+
+test "if it has none, a change fails and costs nothing, and is made once one works again" {
+  var session = Session.new(10)
+  for pick in 0..9 { session.perform(:save(u8(pick), 600)) }
+  session.perform(:remove(0))
+  session.perform(:save(0, 100))
+
+  // The first segment is full, and a new one's first write is to its second block.
+  for block in [5, 7, 9, 11] { Card.unwritable.add(block) }
+  expect session.attempt(:save(9, 600)) is not none
+  expect has_same_takes(edit session.volume, session.model)
+
+  Card.unwritable.swap_remove(each(5, 7, 9, 11))
+  session.perform(:save(9, 600))
+  session.perform(:mount)
+  expect has_same_takes(edit session.volume, session.model)
+}
+
+test "a spare that's passed over doesn't bring back a take from before a format" {
+  var volume = Volume.format(40), piece = [u8(0); 1]
+  for number in 0..14 { volume.save("{number}", "old") }
+  var file = volume.open("10")
+
+  volume = Volume.format(40)
+  Card.unwritable.add(5)
+  Card.drops_failed_writes = each(true, false)
+  for number in 0..14 { volume.save("{number}", "new") }
+  expect volume.read(edit file, edit piece) fails :stale
+}
