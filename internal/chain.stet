@@ -164,9 +164,7 @@ fn split(edit store: Store, id: SegmentId, kept: Int) -> SegmentId {
       and result != id
   }
 
-  upper = store.claim_segment()
-  store.duplicate(id, upper)
-  splice(edit store, upper, 0, kept, [])
+  upper = store.copy_to_spare(id, kept)
   splice(edit store, id, kept, max_runs, [])
   link(edit store, id, upper)
   store.outline = proof_only(store.outline.split(id, kept, upper))

@@ -31,12 +31,12 @@ pub fn SegmentSet.add(edit self, id: SegmentId) {
   @bits[id / 8] |= u8(1) << (id % 8)
 }
 
-// Returns the first segment before `end` that isn't in the set.
-pub fn SegmentSet.first_missing(self, end: u16) -> SegmentId? {
+// Returns the first segment in `start..end` that isn't in the set.
+pub fn SegmentSet.first_missing(self, start: u16, end: u16) -> SegmentId? {
   require end <= max_segments
-  claim if result is some(id) { id < end and not @has(id) }
+  claim if result is some(id) { start <= id < end and not @has(id) }
 
-  for id in 0..end {
+  for id in start..end {
     if not @has(id) { return id }
   }
 

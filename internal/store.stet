@@ -365,7 +365,7 @@ fn Store.can_replace(edit self, found: Root?) -> Bool {
 
   // Garbage is harmless if it's in a spare, and then the chain can still be followed.
   if has_garbage {
-    _ = @find_unlinked() catch Problem(_) { return false }
+    _ = @find_unlinked(0) catch Problem(_) { return false }
   }
 
   true
@@ -564,6 +564,57 @@ pub fn Store.count_move(edit self) {
   @draft.version.moves = @draft.version.moves +% 1
 }
 
+// Copies a segment's runs from `first` on to one that isn't in the directory, and returns that. A
+// spare that fails is passed over at once, since that loses nothing.
+pub fn Store.copy_to_spare(edit self, from: SegmentId, first: Int) -> SegmentId {
+  proved require @is_settled()
+  claim @follows(old self)
+
+  var id = @claim_segment(), untried: u16 = 0
+  loop {
+    @duplicate(from, id)
+    @update(id, (edit block) => segment.splice(edit block, 0, first, []))
+
+    // One that this change has released can't go back to its saved copy, which lists runs.
+    can_pass_over = @is_unedited(id)
+    @write_and_reload(id) catch e {
+      if not can_pass_over { fail e }
+      @pass_over(id)
+      id = @claim_from(untried) else fail e
+      untried = id + 1
+      continue
+    }
+
+    return id
+  }
+}
+
+// Whether the change in progress has yet to write a segment's other copy.
+fn Store.is_unedited(self, id: SegmentId) -> Bool { @draft.block_of(id) == @saved.block_of(id) }
+
+fn Store.write_and_reload(edit self, id: SegmentId) {
+  claim @only_read(old self)
+
+  @flush()
+  @buffered = :nothing
+  @load(id)
+}
+
+// Leaves a claimed segment out of the directory after all, with its saved copy as the current one.
+fn Store.pass_over(edit self, id: SegmentId) {
+  proved require id < @draft.used_segments and @is_settled()
+  claim @follows(old self)
+
+  @buffered = :nothing
+  if not @is_unedited(id) { @draft.switch_copy(id) }
+
+  // A new one may still list runs from before a format, which an old handle would believe.
+  if id >= @saved.used_segments {
+    @buffer.fill(0)
+    @medium.write(@draft.block_of(id), @buffer)
+  }
+}
+
 // Returns a segment that isn't in the directory. It has to be overwritten before it's loaded.
 pub fn Store.claim_segment(edit self) -> SegmentId {
   spec before = (old self).segments()
@@ -580,16 +631,25 @@ pub fn Store.claim_segment(edit self) -> SegmentId {
     @segments() == before and (before[result].runs.is_empty() or not @is_described(before))
   }
 
-  if @take_spare() is some(id) { return id }
-  id = @draft.used_segments
-  if id < @layout().segments() {
-    @draft.used_segments += 1
-    return id
-  }
+  if (@take_spare() else @take_new()) is some(id) { return id }
 
   // A sound directory can't run out, since it was sized for the most files that it may hold. So
   // what's left are the spares that were let go.
-  @find_unlinked() else fail Problem.damaged
+  @find_unlinked(0) else fail Problem.damaged
+}
+
+// The same for the first such segment from `first` on. That may be anywhere in the chain of spares,
+// so the chain is let go.
+fn Store.claim_from(edit self, first: u16) -> SegmentId? {
+  @draft.spare = none
+  @find_unlinked(first) else @take_new()
+}
+
+fn Store.take_new(edit self) -> SegmentId? {
+  id = @draft.used_segments
+  if id >= @layout().segments() { return none }
+  @draft.used_segments += 1
+  id
 }
 
 // Takes the first segment off the chain of spares. If that has worn out, the chain is let go.
@@ -614,8 +674,9 @@ fn Store.take_spare(edit self) -> SegmentId? {
   id
 }
 
-// Follows the directory's whole chain, and returns a segment that it doesn't pass through.
-fn Store.find_unlinked(edit self) -> SegmentId? {
+// Follows the directory's whole chain, and returns a segment from `first` on that it doesn't pass
+// through.
+fn Store.find_unlinked(edit self, first: u16) -> SegmentId? {
   spec parts = (old self).segments()
   spec is_flushed = (old @buffered) is not :unsaved(_)
 
@@ -623,7 +684,7 @@ fn Store.find_unlinked(edit self) -> SegmentId? {
   claim if is_flushed { @only_looked(old self) }
   claim @only_read(old self)
   claim if succeeds and result is some(id) {
-    id < parts.size and (parts[id].runs.is_empty() or not @is_described(parts))
+    first <= id < parts.size and (parts[id].runs.is_empty() or not @is_described(parts))
   }
 
   var linked = SegmentSet {}, id = segment.first_segment
@@ -640,7 +701,7 @@ fn Store.find_unlinked(edit self) -> SegmentId? {
 
     @load(id)
     linked.add(id)
-    id = segment.next(@buffer) else return linked.first_missing(@draft.used_segments)
+    id = segment.next(@buffer) else return linked.first_missing(first, @draft.used_segments)
   }
 
   fail Problem.damaged
@@ -675,7 +736,7 @@ fn Store.flush(edit self) {
 
   :unsaved(id) = @buffered else return
   spec before = self
-  if @draft.block_of(id) == @saved.block_of(id) { @draft.switch_copy(id) }
+  if @is_unedited(id) { @draft.switch_copy(id) }
   checksum = seal.apply(edit @buffer, id, @draft.version.generation)
   @draft.version.digest = (@draft.version.digest ^ checksum) *% 0x9e37_79b1
   prove @segments() == before.segments()

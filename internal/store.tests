@@ -232,8 +232,9 @@ test "wherever the battery dies, a block is padded along with its change or not 
 test "padding that fails is undone by a repair, or by the next change" {
   var store = store_with_sevens(10)
   Card.keeps_failed_writes = each(true, false)
-  Card.fail_after(each(0..17), :glitch)
+  Card.fail_after(each(0..17), :flat_battery)
   expect store.mark_and_pad() fails CardError { .. }
+  Card.stop_failing()
 
   if each(true, false) {
     store.repair()

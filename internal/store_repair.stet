@@ -61,8 +61,7 @@ pub fn Store.pad_block(edit self, block: Blocks, kept: Size) {
   }
 
   // Otherwise the repair puts the whole block back, and saving the change calls it off.
-  repair = @describe(block, block_size, @find_unedited() else fail Problem.damaged)
-  @back_up(repair)
+  repair = @describe(block, block_size, @back_up_anywhere())
   @is_rooted = proof_only(false)
   @pending = :saved(repair)
   @write_root(@saved, repair, 0)
@@ -76,31 +75,41 @@ fn Store.describe(self, block: Blocks, kept: Size, backup: SegmentId) -> Repair 
   Repair { block: u32(block), kept: u16(kept), backup, checksum: crc.crc32c(0, @buffer) }
 }
 
-// Returns a segment whose other copy the change in progress hasn't taken.
-fn Store.find_unedited(self) -> SegmentId? {
-  claim if result is some(id) {
-    id < @saved.layout.segments() and @draft.block_of(id) == @saved.block_of(id)
-  }
+// Backs the buffer up, and returns the segment whose other copy has it. That's the first which the
+// change in progress hasn't taken, and which the card doesn't fail to write.
+fn Store.back_up_anywhere(edit self) -> SegmentId {
+  proved require @is_settled() and @buffered is :nothing
+  claim @keeps_saved(old self) and @keeps_segments(old self)
+  claim if @saved.layout == @draft.layout { @data() == (old self).data() }
+  claim if succeeds { result < @saved.layout.segments() and @is_synced() }
 
+  var failure: CardError? = none
   for id in 0..u16(@saved.layout.segments()) {
-    if @draft.block_of(id) == @saved.block_of(id) { return id }
+    if not @is_unedited(id) { continue }
+    @back_up(id) catch e {
+      failure = e
+
+      // There's no use going on if the whole card has stopped working.
+      @medium.sync()
+      continue
+    }
+
+    return id
   }
 
-  none
+  if failure is some(e) { fail e }
+  fail Problem.damaged
 }
 
-fn Store.back_up(edit self, repair: Repair) {
+fn Store.back_up(edit self, id: SegmentId) {
   proved require @is_settled() and @buffered is :nothing
-  proved require repair.backup < @saved.layout.segments()
+  proved require id < @saved.layout.segments()
   claim @keeps_saved(old self)
   claim if @saved.layout == @draft.layout { @data() == (old self).data() }
-  claim if @draft.block_of(repair.backup) == @saved.block_of(repair.backup) {
-    @keeps_segments(old self)
-  }
-
+  claim if @is_unedited(id) { @keeps_segments(old self) }
   claim if succeeds { @is_synced() }
 
-  @medium.write(@saved.other_block_of(repair.backup), @buffer)
+  @medium.write(@saved.other_block_of(id), @buffer)
   @medium.sync()
 }
 
@@ -184,7 +193,7 @@ fn Store.rewrite(edit self, repair: Repair) {
   is_padded = @is_padded_for(repair)
   if is_read and @pad_and_check(repair) {
     if is_padded { return }
-    @back_up(repair)
+    @back_up(repair.backup)
   } else if not @has_bytes_for(repair, @saved.other_block_of(repair.backup)) {
     return
   }

@@ -75,13 +75,14 @@ const bookkeeping: List<(Text, Int)> = [
   ("store.Store.blank", 936),
   ("store.Store.check_root", 512),
   ("store.Store.commit", 48),
+  ("store.Store.copy_to_spare", 8),
   ("store.Store.find_unlinked", 160),
   ("store.Store.finish_repair", 48),
   ("store.Store.has_other_root", 512),
   ("store.Store.is_unharmed", 32),
   ("store.Store.open", 832),
   ("store.Store.open_after", 1208),
-  ("store.Store.pad_block", 48),
+  ("store.Store.pad_block", 80),
   ("store.Store.read_root", 8),
   ("store.Store.restore_root", 368),
   ("store.Store.rewrite_unless_worn", 72),
