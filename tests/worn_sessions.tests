@@ -76,6 +76,14 @@ fn plays_sound_takes(edit volume: Volume, model: Model) -> Bool {
   true
 }
 
+fn plays_all(edit volume: Volume, model: Model) -> Bool {
+  for _, kept in model.takes {
+    if contents(edit volume, kept.name) != kept.bytes { return false }
+  }
+
+  true
+}
+
 fn model_played_by(edit volume: Volume, allowed: [Model]) -> Model {
   found = allowed.find_where(model => plays_sound_takes(edit volume, model))
   allowed[found else panic("the card has none of those takes")]
@@ -103,8 +111,7 @@ test "whatever the battery cut short, a card that can't be written plays its sou
 
     (Card.is_protected, Card.unwritable) = (false, Set())
     volume = Volume.mount()
-    expect has_same_runs(edit volume, model)
-    for _, kept in model.takes { expect contents(edit volume, kept.name) == kept.bytes }
+    expect has_same_runs(edit volume, model) and plays_all(edit volume, model)
   }
 }
 
@@ -199,4 +206,35 @@ test "a spare that's passed over doesn't bring back a take from before a format"
   Card.drops_failed_writes = each(true, false)
   for number in 0..14 { volume.save("{number}", "new") }
   expect volume.read(edit file, edit piece) fails :stale
+}
+
+test "any one block of the directory that can't be written costs no closed take" (seed: u32) {
+  set_time_limit(120s)
+  var rng = random.new(seed)
+  for _ in 0..30 {
+    var session = used_session(edit rng), failed = List<Model>()
+    choose_how_writes_fail(edit rng)
+    Card.unwritable.add(rng.below(min(data_start(session.model), 12)))
+    for _ in 0..30 {
+      step = random_step(edit rng, true)
+      if step is :mount { continue }
+      before = session.model
+      if session.attempt(step) is some(done) {
+        failed.push(done)
+
+        // The smallest directory may have made the trim, and then the model is behind.
+        if step is :trim(_, _) and session.model.max_files == 2 { break }
+      } else if session.model != before {
+        failed.clear()
+      }
+    }
+
+    var allowed = [session.model] + failed
+    for edit model in allowed { model.forget_unfinished() }
+    expect plays_all(edit session.volume, model_played_by(edit session.volume, allowed))
+
+    Card.cycle_power(rng.below(1000))
+    var volume = Volume.mount()
+    expect plays_all(edit volume, model_played_by(edit volume, allowed))
+  }
 }
