@@ -19,7 +19,7 @@ import ./internal/problem
 import ./internal/room
 import ./internal/root { Layout, Version }
 import ./internal/run
-import ./internal/store { Store }
+import ./internal/store { Store, tries }
 import ./internal/transfer
 
 pub type Content = run.Content
@@ -175,14 +175,49 @@ internal fn Volume.mount_after(earlier: ProofOnly<Volume>) -> Volume {
   var store = Store.open_after(proof_only(earlier.store))
   if Card.block_count() < store.layout().card_blocks { fail Problem.card_too_small }
   dropped_takes = files.count_unfinished(edit store)
-  store.insist((edit opened) => {
-    opened.finish_repair()
-    if dropped_takes > 0 {
-      opened.take_over((edit draft) => files.drop_unfinished(edit draft))
-    }
-  })
-
+  if not store.is_read_only() { tidy(edit store, dropped_takes > 0) }
   Volume { store, dropped_takes }
+}
+
+// Does a mount's writing, or else leaves the store read-only.
+fn tidy(edit store: Store, has_unfinished: Bool) {
+  proved require store.is_settled() and store.is_synced() and store.is_idle()
+  spec was = old store
+  spec is_ready = files.is_sound(was) and was.is_rooted and was.is_repaired()
+
+  claim was.is_faithful() or not store.is_faithful()
+  claim if succeeds and not store.is_read_only() { store.is_synced() and store.is_repaired() }
+  claim if succeeds and store.is_faithful() and is_ready {
+    store.is_idle()
+      and files.is_sound(store)
+      and store.is_repaired()
+      and store.data() == was.data()
+      and (store.is_rooted or store.is_read_only())
+      and if has_unfinished and not store.is_read_only() {
+        files.has_only_takes(was.outline.runs, store.outline.runs)
+      } else {
+        store.outline.runs == was.outline.runs
+      }
+  }
+
+  for attempt in 0..tries {
+    invariant store.has_tried_repair(was) and store.outline == was.outline
+    invariant store.is_read_only() == (attempt == tries)
+    invariant if attempt == 0 { store.is_settled() and store.is_synced() }
+    invariant if is_ready and not has_unfinished { attempt == 0 and store.is_rooted }
+
+    {
+      if attempt > 0 { store.take_back_failure() }
+      store.finish_repair()
+      if has_unfinished {
+        store.take_over((edit draft) => files.drop_unfinished(edit draft))
+      }
+
+      return
+    } catch CardError(e) {
+      store.note_failure(e, attempt)
+    }
+  }
 }
 
 // Calls `visit` with every file and gap, in the order of their blocks.

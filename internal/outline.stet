@@ -65,6 +65,20 @@ pub spec fn is_filled(segments: [Segment], thin: Int) -> Bool {
   }
 }
 
+pub spec fn lists_runs(segments: [Segment], id: Int) -> Bool {
+  0 <= id < segments.size and segments[id].runs.size > 0
+}
+
+// Whether `claimed` listed no run, and apart from that one, only the spares have changed.
+pub spec fn has_claimed(was: [Segment], claimed: Int, now: [Segment]) -> Bool {
+  0 <= claimed < now.size
+    and not lists_runs(was, claimed)
+    and was.size <= now.size <= max_segments
+    and every id in 0..now.size {
+      id == claimed or if lists_runs(was, id) { now[id] == was[id] } else { now[id].is_spare() }
+    }
+}
+
 // The outline once a segment's runs `from..to` have been replaced.
 pub spec fn Outline.spliced(self, id: Int, from: Int, to: Int, added: [Run]) -> Outline {
   start = @starts.get(id) else return self
@@ -128,12 +142,15 @@ pub proof fn after_split(
   now: [Segment],
 ) {
   require outline.describes(was), 0 <= id < was.size, 0 < kept < was[id].runs.size
-  require 0 <= upper <= was.size, upper == was.size or was[upper].runs.is_empty()
-  require now.size == max(was.size, upper + 1), now.size <= max_segments
+  require was.size <= now.size, has_claimed(was, upper, now.with_item_at(id, was[id]))
   require now[id] == Segment { runs: was[id].runs[..kept], next: upper }
   require now[upper] == Segment { runs: was[id].runs[kept..], next: was[id].next }
-  require every other in 0..was.size { other == id or other == upper or now[other] == was[other] }
   claim outline.split(id, kept, upper).describes(now)
+}
+
+pub proof fn after_passing_over(outline: Outline, was: [Segment], id: Int, now: [Segment]) {
+  require outline.describes(was), has_claimed(was, id, now), now[id].is_spare()
+  claim outline.describes(now)
 }
 
 pub proof fn after_merge(

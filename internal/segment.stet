@@ -51,6 +51,8 @@ pub spec fn unknown() -> Segment { Segment { runs: [], next: -1 } }
 
 pub spec fn Segment.is_known(self) -> Bool { @next >= 0 }
 
+pub spec fn Segment.is_spare(self) -> Bool { @is_known() and @runs.is_empty() }
+
 spec fn run_at(block: Block, index: Int) -> Run {
   if 0 <= index < max_runs {
     run.stored_in(block[entries_at + index * entry_size..entries_at + (index + 1) * entry_size])

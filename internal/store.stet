@@ -27,7 +27,7 @@ type RootCopy = u8 where it < root_copies
 
 // A failure is taken to be lasting once it has happened this many times in a row, and the rest of
 // the card has worked after each.
-const tries = 3
+pub const tries = 3
 
 pub unique type Store {
   pub readonly buffer: Block = [0; block_size],
@@ -151,34 +151,61 @@ pub fn Store.open_after(earlier: ProofOnly<Store>) -> Store {
   prove if found.has_segments_of(earlier.saved) { store.segments() == earlier.saved_segments() }
 
   if first != second or first_repair != second_repair {
-    store.insist((edit opened) => {
-      root.encode(found, repair, edit opened.buffer)
-      opened.write_root_copy(if first is none { 0 } else { 1 })
-    })
+    store.mend_root(if first is none { 0 } else { 1 })
   }
 
   store.is_rooted = proof_only(earlier.is_rooted and repair is none and not store.is_read_only())
   store
 }
 
-// Does some writing for a store that has only just been opened. If the card fails it every time,
-// and can still be read, the store becomes read-only.
-pub fn Store.insist(edit self, work: fn(edit Store) fails Problem | CardError) {
-  if @is_read_only() { return }
-  for attempt in 1..=tries {
-    {
-      if attempt > 1 { @take_back_failure() }
-      work(edit self)
-      return
-    } catch CardError(e) {
-      @check_card_reads()
-      if attempt == tries { @refusal = e }
+// Writes the saved root over a copy that differs, or else leaves the store read-only.
+fn Store.mend_root(edit self, block: RootCopy) {
+  proved require @is_settled() and @is_synced() and @buffered is :nothing and not @is_rooted
+  claim @follows(old self) and @keeps_segments(old self)
+  claim if succeeds and not @is_read_only() { @is_settled() and @is_synced() }
+  claim if succeeds and not @is_read_only() and @pending is not :saved(_) {
+    root.leads_to(@medium.at(block), @saved)
+  }
+
+  claim @medium.at(1 - block) == (old @medium).at(1 - block)
+
+  for attempt in 0..tries {
+    invariant @follows(old self) and @keeps_segments(old self)
+    invariant @buffered is :nothing and @medium.may_write(block)
+    invariant @is_read_only() == (attempt == tries)
+    invariant @medium.at(1 - block) == (old @medium).at(1 - block)
+
+    root.encode(@saved, @pending.of_saved(), edit @buffer)
+    @write_root_copy(block) catch e {
+      @note_failure(e, attempt)
+      continue
     }
+
+    return
   }
 }
 
-// Like `restore_root`, but with nothing to check, since no other store has had the card meanwhile.
-fn Store.take_back_failure(edit self) {
+// For a store that has only just been opened, and whose card has failed an attempt at writing.
+// After the last attempt, the store is read-only.
+pub fn Store.note_failure(edit self, e: CardError, attempt: Int) {
+  claim @follows(old self) and @buffered is :nothing and @only_looked(old self)
+  claim if (old @buffered) is not :unsaved(_) { @only_read(old self) }
+  claim @medium.writes == old @medium.writes
+  claim if succeeds {
+    @is_read_only() == ((old self).is_read_only() or attempt == tries - 1)
+  }
+
+  @check_card_reads()
+  if attempt == tries - 1 { @refusal = e }
+}
+
+// Like `restore_root`, for such a store. There's nothing to check, since no other has had the card.
+pub fn Store.take_back_failure(edit self) {
+  proved require not @is_read_only()
+  claim @follows(old self)
+  claim if (old self).is_idle() { @keeps_segments(old self) }
+  claim if succeeds { @is_settled() and @is_synced() }
+
   @medium.sync()
   if @unsettled is some(block) { @write_root(@saved, @pending.of_saved(), block) }
 }
@@ -195,8 +222,6 @@ fn Store.check_writable(self) {
 // Whether either copy of the first segment is from after the card's first change, which was its
 // format. The first file is always listed there.
 fn Store.has_had_files(edit self) -> Bool {
-  proved require @buffered is :nothing
-
   for block in root_copies..min(root_copies + 2, Card.block_count()) {
     if not @read_unless_worn(block) { continue }
     if seal.generation_of(@buffer, segment.first_segment) is some(generation) and generation > 1 {
@@ -271,6 +296,7 @@ fn Store.roll_back(edit self) {
 }
 
 fn Store.commit(edit self, first: RootCopy) {
+  proved require not @is_read_only()
   claim @segments() == (old self).segments() and @draft.layout == old @draft.layout
   claim @data() == (old self).data() and @is_faithful() == (old self).is_faithful()
   claim if succeeds { @is_idle() and @is_settled() and @is_synced() }
@@ -326,9 +352,10 @@ pub fn Store.check_root(edit self) -> Root? {
   claim Card.write never called
   claim @follows(old self) and @only_looked(old self)
   claim if (old @buffered) is not :unsaved(_) { @only_read(old self) }
+  claim if succeeds { not @is_read_only() }
 
-  @check_writable()
   second = @read_root(1)
+  @check_writable()
   if not @can_replace(second else @read_root(0)) { fail Problem.stale }
 
   // A mount that believed a failed change may have reused the backup that would undo it.
@@ -381,8 +408,6 @@ fn Store.read_root(edit self, block: RootCopy) -> Root? {
 
 // Returns the generation that wrote the saved copy of a segment, or none if that has worn out.
 fn Store.written_in(edit self, id: SegmentId) -> u64? {
-  proved require @buffered is :nothing
-
   if not @read_unless_worn(@saved.block_of(id)) { return none }
   seal.generation_of(@buffer, id)
 }
@@ -397,12 +422,15 @@ fn Store.read_uncached(edit self, block: Blocks) {
 
 // The same for a block that can be done without. It returns false if that has worn out.
 fn Store.read_unless_worn(edit self, block: Blocks) -> Bool {
-  proved require @buffered is not :unsaved(_)
   claim Card.write never called
-  claim @only_read(old self) and @only_looked(old self) and @buffered is :nothing
+  claim @follows(old self) and @only_looked(old self) and @buffered is :nothing
+  claim if (old @buffered) is not :unsaved(_) { @only_read(old self) }
 
   @buffered = :nothing
   for _ in 0..tries {
+    invariant @follows(old self) and @only_looked(old self) and @buffered is :nothing
+    invariant if (old @buffered) is not :unsaved(_) { @only_read(old self) }
+
     @read_uncached(block) catch _ {
       @check_card_reads()
       continue
@@ -435,11 +463,11 @@ fn Store.write_root(edit self, written: Root, repair: Repair?, first: RootCopy) 
 fn Store.write_root_copy(edit self, block: RootCopy) {
   proved require @buffered is :nothing and not @is_rooted and @medium.may_write(block)
   proved require not @is_read_only()
-  claim if succeeds { @is_settled() and @is_synced() }
   claim if succeeds {
-    @medium.at(block) == @buffer[..] and @medium.at(1 - block) == (old @medium).at(1 - block)
+    @is_settled() and @is_synced() and @medium.at(block) == @buffer[..]
   }
 
+  claim @medium.at(1 - block) == (old @medium).at(1 - block) and @medium.may_write(block)
   claim @follows(old self) and @keeps_segments(old self)
 
   @unsettled = block
@@ -451,6 +479,7 @@ fn Store.write_root_copy(edit self, block: RootCopy) {
 // Puts a segment in the buffer.
 pub fn Store.load(edit self, id: SegmentId) {
   claim @only_read(old self)
+  claim if (old @buffered) is not :unsaved(_) { @only_looked(old self) }
   claim if succeeds {
     id < @segments().size and (@buffered == :segment(id) or @buffered == :unsaved(id))
   }
@@ -470,6 +499,7 @@ fn Store.has_other_root(edit self) -> Bool {
 // Like `load`, for a segment that may not be in use. It returns false if that has worn out.
 pub fn Store.try_load(edit self, id: SegmentId) -> Bool {
   claim @only_read(old self)
+  claim if (old @buffered) is not :unsaved(_) { @only_looked(old self) }
   claim if succeeds and not result { @buffered is :nothing }
   claim if succeeds and result {
     id < @segments().size and (@buffered == :segment(id) or @buffered == :unsaved(id))
@@ -568,18 +598,53 @@ pub fn Store.count_move(edit self) {
 // spare that fails is passed over at once, since that loses nothing.
 pub fn Store.copy_to_spare(edit self, from: SegmentId, first: Int) -> SegmentId {
   proved require @is_settled()
-  claim @follows(old self)
+  spec before = (old self).segments()
+  spec is_ready = (old self).outline.describes(before) and outline.lists_runs(before, from)
 
+  claim @follows(old self)
+  claim if succeeds and @is_faithful() and is_ready {
+    outline.has_claimed(before, result, @segments())
+      and segment.is_spliced(before[from], 0, first, [], @segments()[result])
+  }
+
+  is_format = @draft.layout != @saved.layout or @draft.used_segments < @saved.used_segments
   var id = @claim_segment(), untried: u16 = 0
   loop {
-    @duplicate(from, id)
-    @update(id, (edit block) => segment.splice(edit block, 0, first, []))
+    decreases segment.max_segments - untried
+    invariant @follows(old self) and @is_settled()
+    invariant id < @draft.used_segments and untried <= @draft.used_segments
+    invariant before.size <= @draft.used_segments
+    invariant if @is_faithful() and is_ready {
+      outline.has_claimed(before, id, @segments())
+        and (id >= before.size or @segments()[id].is_spare())
+    }
 
-    // One that this change has released can't go back to its saved copy, which lists runs.
-    can_pass_over = @is_unedited(id)
+    // It can't go back to a saved copy that may list runs, as it does if this change released it.
+    @flush()
+    can_pass_over = @is_unedited(id) and not is_format
+    proof if can_pass_over and id < @saved.used_segments { unedited_is_saved(self, id) }
+
+    prove if @is_faithful() and is_ready and can_pass_over and id < @saved.used_segments {
+      @saved_segments()[id].is_spare()
+    }
+
+    @copy_runs(from, first, id)
+    prove if @is_faithful() and is_ready {
+      outline.has_claimed(before, id, @segments())
+        and segment.is_spliced(before[from], 0, first, [], @segments()[id])
+    }
+
     @write_and_reload(id) catch e {
       if not can_pass_over { fail e }
       @pass_over(id)
+      prove if @is_faithful() and is_ready {
+        outline.has_claimed(before, id, @segments()) and @segments()[id].is_spare()
+      }
+
+      proof if @is_faithful() and is_ready {
+        outline.after_passing_over(@outline, before, id, @segments())
+      }
+
       id = @claim_from(untried) else fail e
       untried = id + 1
       continue
@@ -592,8 +657,28 @@ pub fn Store.copy_to_spare(edit self, from: SegmentId, first: Int) -> SegmentId 
 // Whether the change in progress has yet to write a segment's other copy.
 fn Store.is_unedited(self, id: SegmentId) -> Bool { @draft.block_of(id) == @saved.block_of(id) }
 
+fn Store.copy_runs(edit self, from: SegmentId, first: Int, to: SegmentId) {
+  proved require to < @draft.used_segments and @is_settled()
+  spec before = (old self).segments()
+
+  claim @follows(old self)
+  claim if succeeds {
+    @buffered == :unsaved(to)
+      and from < before.size
+      and @segments() == before.with_item_at(to, @segments()[to])
+  }
+
+  claim if succeeds and @trusts(before[from]) {
+    segment.is_spliced(before[from], 0, first, [], @segments()[to])
+  }
+
+  @duplicate(from, to)
+  @update(to, (edit block) => segment.splice(edit block, 0, first, []))
+}
+
 fn Store.write_and_reload(edit self, id: SegmentId) {
   claim @only_read(old self)
+  claim @buffered is not :unsaved(_) or @buffered == old @buffered
 
   @flush()
   @buffered = :nothing
@@ -603,7 +688,12 @@ fn Store.write_and_reload(edit self, id: SegmentId) {
 // Leaves a claimed segment out of the directory after all, with its saved copy as the current one.
 fn Store.pass_over(edit self, id: SegmentId) {
   proved require id < @draft.used_segments and @is_settled()
+  proved require @buffered is not :unsaved(_) or @buffered == :unsaved(id)
   claim @follows(old self)
+  claim if succeeds {
+    @segments() == (old self).segments()
+      .with_item_at(id, @saved_segments().get(id) else Segment { runs: [], next: 0 })
+  }
 
   @buffered = :nothing
   if not @is_unedited(id) { @draft.switch_copy(id) }
@@ -641,6 +731,19 @@ pub fn Store.claim_segment(edit self) -> SegmentId {
 // The same for the first such segment from `first` on. That may be anywhere in the chain of spares,
 // so the chain is let go.
 fn Store.claim_from(edit self, first: u16) -> SegmentId? {
+  proved require first <= @draft.used_segments
+  spec before = (old self).segments()
+
+  claim @follows(old self)
+  claim if succeeds and result is some(id) {
+    first <= id < @segments().size
+      and if id >= before.size {
+        id == before.size and @segments() == before + [@segments()[id]]
+      } else {
+        @segments() == before and (before[id].runs.is_empty() or not @is_described(before))
+      }
+  }
+
   @draft.spare = none
   @find_unlinked(first) else @take_new()
 }

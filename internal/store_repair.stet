@@ -203,9 +203,9 @@ fn Store.rewrite(edit self, repair: Repair) {
 
 // Whether the block that's waiting for a repair can be played as it is.
 pub fn Store.is_unharmed(edit self) -> Bool {
-  proved require @buffered is not :unsaved(_)
   claim Card.write never called
-  claim @only_read(old self)
+  claim @follows(old self)
+  claim if (old self).is_idle() { @only_read(old self) }
 
   :saved(repair) = @pending else {
     // Only a mount could have written it.

@@ -196,3 +196,9 @@ proof fn idle_has_saved_segments(store: Store) {
   about store.saved_segments()
   claim if store.is_idle() { store.segments() == store.saved_segments() }
 }
+
+proof fn unedited_is_saved(store: Store, id: SegmentId) {
+  require store.buffered is not :unsaved(_), store.is_unedited(id)
+  require id < store.saved.used_segments, id < store.draft.used_segments
+  claim store.segments()[id] == store.saved_segments()[id]
+}

@@ -75,7 +75,7 @@ const bookkeeping: List<(Text, Int)> = [
   ("store.Store.blank", 936),
   ("store.Store.check_root", 512),
   ("store.Store.commit", 48),
-  ("store.Store.copy_to_spare", 8),
+  ("store.Store.copy_to_spare", 24),
   ("store.Store.find_unlinked", 160),
   ("store.Store.finish_repair", 48),
   ("store.Store.has_other_root", 512),
