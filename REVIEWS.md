@@ -1,4 +1,5 @@
 # Reviews
+The five bugs below have since been fixed. The known gaps that can cost a take are in README.md's Limits.
 
 ## 2027-01-08, after trimming was added
 

@@ -18,7 +18,8 @@ CardError is Shown {
 //
 // If the power fails, each block that was written since the last sync may hold its old bytes, its
 // new bytes or garbage. It must still be readable, and other blocks must be unharmed. A read gives
-// what the next sync would keep, even after a write has failed.
+// what the next sync would keep, even after a write has failed. A card that's write-protected
+// should fail its writes, and still read and sync.
 pub port Card {
   block_count() readonly -> Blocks
   read(first: Blocks, edit into: [u8]) fails CardError
