@@ -138,7 +138,7 @@ pub fn Volume.format(max_files: FileCount) -> Volume fails Problem | CardError u
 
   // Going on from the old root makes this one more change, which a power cut can't leave half done.
   var store = Store.open() catch Problem.not_formatted | Problem.damaged { Store.blank(layout) }
-  store.settle()
+  store.check_writable()
   if Card.block_count() >= store.layout().card_blocks { store.finish_repair() }
   store.take_over((edit draft) => directory.reset(edit draft, layout))
   Volume { store }

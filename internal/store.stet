@@ -171,9 +171,7 @@ fn Store.mend_root(edit self, block: RootCopy) {
 
   for attempt in 0..tries {
     invariant @follows(old self) and @keeps_segments(old self)
-    invariant @buffered is :nothing and @medium.may_write(block)
     invariant @is_read_only() == (attempt == tries)
-    invariant @medium.at(1 - block) == (old @medium).at(1 - block)
 
     root.encode(@saved, @pending.of_saved(), edit @buffer)
     @write_root_copy(block) catch e {
@@ -215,7 +213,7 @@ fn Store.check_card_reads(edit self) { @read_uncached(1) }
 
 pub fn Store.is_read_only(self) -> Bool { @refusal is not none }
 
-fn Store.check_writable(self) {
+pub fn Store.check_writable(self) {
   if @refusal is some(e) { fail e }
 }
 
@@ -429,7 +427,6 @@ fn Store.read_unless_worn(edit self, block: Blocks) -> Bool {
   @buffered = :nothing
   for _ in 0..tries {
     invariant @follows(old self) and @only_looked(old self) and @buffered is :nothing
-    invariant if (old @buffered) is not :unsaved(_) { @only_read(old self) }
 
     @read_uncached(block) catch _ {
       @check_card_reads()
@@ -612,35 +609,21 @@ pub fn Store.copy_to_spare(edit self, from: SegmentId, first: Int) -> SegmentId 
   loop {
     decreases segment.max_segments - untried
     invariant @follows(old self) and @is_settled()
-    invariant id < @draft.used_segments and untried <= @draft.used_segments
-    invariant before.size <= @draft.used_segments
     invariant if @is_faithful() and is_ready {
       outline.has_claimed(before, id, @segments())
         and (id >= before.size or @segments()[id].is_spare())
     }
 
-    // It can't go back to a saved copy that may list runs, as it does if this change released it.
+    // It can't go back to a saved copy that may list runs, as one may if this change has released
+    // it, or is a format.
     @flush()
     can_pass_over = @is_unedited(id) and not is_format
     proof if can_pass_over and id < @saved.used_segments { unedited_is_saved(self, id) }
 
-    prove if @is_faithful() and is_ready and can_pass_over and id < @saved.used_segments {
-      @saved_segments()[id].is_spare()
-    }
-
     @copy_runs(from, first, id)
-    prove if @is_faithful() and is_ready {
-      outline.has_claimed(before, id, @segments())
-        and segment.is_spliced(before[from], 0, first, [], @segments()[id])
-    }
-
     @write_and_reload(id) catch e {
       if not can_pass_over { fail e }
       @pass_over(id)
-      prove if @is_faithful() and is_ready {
-        outline.has_claimed(before, id, @segments()) and @segments()[id].is_spare()
-      }
-
       proof if @is_faithful() and is_ready {
         outline.after_passing_over(@outline, before, id, @segments())
       }
