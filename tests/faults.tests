@@ -174,6 +174,15 @@ test "going on after failed mounts and formats, a cut costs only the open takes"
         may_be_erased = may_be_erased or is_format
         glitch_within(edit rng, if max_files <= 4 or is_format { 11 } else { 30 })
         if rng.chance(0.8) { Card.prolong_fault() }
+
+        // It may fail part way through trying again.
+        if rng.chance(0.3) {
+          Card.stop_failing()
+          first = rng.between(4, 14)
+          Card.interrupt(first, 1)
+          Card.fail_after(first + rng.between(2, 12), :flat_battery)
+        }
+
         _ = (if is_format {
           Volume.format(rng.between(1, 60))
         } else {
