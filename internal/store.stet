@@ -260,6 +260,10 @@ fn Store.apply<T: Owned>(
 
   {
     outcome = work(edit self)
+
+    // No `work` in the package makes the store read-only. But `stet add` proves this function for
+    // any closure, and can't know that.
+    @check_writable()
     @commit(first)
     outcome
   } catch e {

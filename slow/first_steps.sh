@@ -1,0 +1,12 @@
+#!/bin/sh
+# Does what README.md tells a newcomer to. `stet add` proves the store's generic functions for any
+# closure, and `stet prove` only for the package's own, so this can fail although the gate passes.
+set -eu
+
+package=$(cd "$(dirname "$0")/.." && pwd)
+project=$(mktemp -d)
+trap 'rm -rf "$project"' EXIT
+
+cd "$project"
+stet new . tool empty >/dev/null
+stet add "$package" dance/onerun
