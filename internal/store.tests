@@ -50,7 +50,7 @@ test "a change that fails part way leaves no trace" {
 
 test "wherever the battery dies, a change is saved whole or not at all" {
   var store = three_segments(), is_saved = true
-  Card.keeps_failed_writes = each(true, false)
+  Card.leftover = each(:new_bytes, :garbage)
   Card.fail_after(each(0..16), :flat_battery)
   store.change((edit draft) => draft.mark_all(2)) catch CardError(_) { is_saved = false }
   Card.cycle_power(each(0..12))
@@ -61,7 +61,7 @@ test "wherever the battery dies, a change is saved whole or not at all" {
 
 test "a change that fails while its root is written is undone, wherever the battery then dies" {
   var store = three_segments(), is_saved = true
-  Card.keeps_failed_writes = each(true, false)
+  Card.leftover = each(:new_bytes, :garbage)
 
   // A read of the root, three loads, three writes and a sync come before the root is written.
   Card.fail_after(each(8..12), :glitch)
@@ -148,7 +148,7 @@ test "a change that fails after claiming a worn segment is undone like any other
     for _ in 0..2 { _ = draft.claim_and_link() }
   })
 
-  Card.keeps_failed_writes = each(true, false)
+  Card.leftover = each(:new_bytes, :garbage)
   Card.fail_after(each(0..13), :glitch)
   expect store.change((edit draft) => draft.claim_and_link()) fails CardError { .. }
   expect store.change((edit draft) => draft.claim_and_link()) == 1
@@ -218,7 +218,7 @@ fn Store.checked_mark(edit self) -> u8 {
 test "wherever the battery dies, a block is padded along with its change or not at all" {
   var store = store_with_sevens(each(1, 10)), is_saved = true
   calls = each(0..20)
-  Card.keeps_failed_writes = each(true, false)
+  Card.leftover = each(:new_bytes, :garbage)
   Card.fail_after(calls, :flat_battery)
   store.mark_and_pad() catch CardError(_) { is_saved = false }
   expect is_saved or calls < 19
@@ -231,7 +231,7 @@ test "wherever the battery dies, a block is padded along with its change or not 
 
 test "padding that fails is undone by a repair, or by the next change" {
   var store = store_with_sevens(10)
-  Card.keeps_failed_writes = each(true, false)
+  Card.leftover = each(:new_bytes, :garbage)
   Card.fail_after(each(0..17), :flat_battery)
   expect store.mark_and_pad() fails CardError { .. }
   Card.stop_failing()

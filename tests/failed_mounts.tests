@@ -39,7 +39,7 @@ test "wherever a mount fails and the battery then dies, closing with the old vol
   recording = record_c(edit volume)
 
   // The mount makes 10 calls, and the eighth is the sync after its first write of a root.
-  Card.keeps_failed_writes = each(true, false)
+  Card.leftover = each(:new_bytes, :garbage)
   fail_mount_after(each(0..10))
 
   Card.fail_after(each(0..17), :flat_battery)
@@ -55,7 +55,7 @@ test "wherever a mount fails and the battery then dies, closing with the old vol
 test "wherever a format fails and the battery then dies, removing with the old volume is safe" {
   set_time_limit(120s)
   var volume = volume_with_a_and_b()
-  Card.keeps_failed_writes = each(true, false)
+  Card.leftover = each(:new_bytes, :garbage)
   Card.fail_after(each(0..9), :glitch)
   expect Volume.format(100) fails CardError { .. }
 
@@ -86,10 +86,10 @@ test "a failed change isn't undone once a failed mount has written over the dire
   var volume = volume_with_a_and_b(), recording = record_c(edit volume)
 
   // The removal may reach both roots, and the mount then drops c without touching either.
-  Card.keeps_failed_writes = true
+  Card.leftover = :new_bytes
   Card.fail_after(each(0..8), :glitch)
   volume.remove("a") catch CardError(_) {}
-  Card.keeps_failed_writes = each(true, false)
+  Card.leftover = each(:new_bytes, :garbage)
   fail_mount_after(each(0..10))
 
   {
@@ -103,7 +103,7 @@ test "a failed change isn't undone once a failed mount has written over the dire
 test "an old volume is only refused if the failed call wrote, and a new mount then works" {
   var volume = volume_with_a_and_b(), recording = record_c(edit volume)
   var writes = Card.writes
-  Card.keeps_failed_writes = each(true, false)
+  Card.leftover = each(:new_bytes, :garbage)
   calls = each(0..9)
   if each(true, false) {
     fail_mount_after(calls)
@@ -193,10 +193,10 @@ test "if two glitches don't fail a mount, it has done its writing and its volume
   var volume = volume_with_a_and_b()
   _ = record_c(edit volume)
   if each(false, true) { Card.flip_bit(each(0, 1), 200) }
-  Card.keeps_failed_writes = each(true, false)
+  Card.leftover = each(:new_bytes, :garbage)
   first = each(0..12)
-  Card.interrupt(first, 1)
-  Card.interrupt(first + each(1..16), 1)
+  Card.fail_after(first, :glitch)
+  Card.also_fail_after(first + each(1..16), :glitch)
   volume = Volume.mount() catch CardError(_) { return }
 
   Card.stop_failing()
@@ -208,7 +208,7 @@ test "if two glitches don't fail a mount, it has done its writing and its volume
 test "so it has if the card stops working for a while" {
   var volume = volume_with_a_and_b()
   _ = record_c(edit volume)
-  Card.interrupt(each(0..10), each(1..10))
+  Card.fail_after(each(0..10), :outage(each(1..10)))
   volume = Volume.mount() catch CardError(_) { return }
 
   Card.stop_failing()

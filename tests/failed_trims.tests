@@ -36,9 +36,7 @@ fn keeps_b(edit volume: Volume) -> Bool {
 // Tears the block of "a" that has its 700th byte, and has the card fail from then on.
 fn tear_a(edit volume: Volume) {
   block = volume.open("a").run().start + 1
-
-  // The smallest directory ends at block 4, and there a trim takes one more call to get that far.
-  Card.fail_after(if block == 5 { 14 } else { 13 }, :flat_battery)
+  Card.fail_at(:writing(block), :flat_battery)
   expect volume.trim("a", 700) fails CardError { .. }
   expect Card.blocks[block][0] == 0xa5 and Card.blocks[block][511] == 0xa5
   Card.stop_failing()
@@ -48,7 +46,7 @@ test "wherever the battery dies, the take is whole at its old size or its new on
   set_time_limit(120s)
   var volume = full_volume(each(2, 3, 40)), is_trimmed = true
   (size, calls) = (each(0, 700, 1024, 1400), each(0..=trim_calls))
-  Card.keeps_failed_writes = each(true, false)
+  Card.leftover = each(:new_bytes, :garbage)
   Card.fail_after(calls, :flat_battery)
   { _ = volume.trim("a", size) } catch CardError(_) { is_trimmed = false }
   expect is_trimmed or calls < trim_calls
@@ -67,7 +65,7 @@ test "so it is if the battery dies again in the mount or the format that follows
   Card.cycle_power(each(0..2))
 
   is_format = each(false, true)
-  Card.keeps_failed_writes = each(true, false)
+  Card.leftover = each(:new_bytes, :garbage)
   Card.fail_after(each(0..22), :flat_battery)
   {
     _ = if is_format { Volume.format(10) } else { Volume.mount() }
@@ -82,7 +80,7 @@ test "so it is if the battery dies again in the mount or the format that follows
 
 test "a trim that a glitch fails is undone at once, even for a player that's streaming the take" {
   var volume = full_volume(each(2, 3, 40)), file = volume.open("a"), blocks = [u8(0); 1536]
-  Card.keeps_failed_writes = each(true, false)
+  Card.leftover = each(:new_bytes, :garbage)
   Card.fail_after(each(0..trim_calls), :glitch)
   size = {
     _ = volume.trim("a", 700)
@@ -103,7 +101,7 @@ test "if the card goes on failing, the next call that needs the block repairs it
   set_time_limit(120s)
   max_files = each(2, 3, 40)
   var volume = full_volume(max_files), file = volume.open("a"), piece = [u8(0); 1536]
-  Card.keeps_failed_writes = each(true, false)
+  Card.leftover = each(:new_bytes, :garbage)
   Card.fail_after(each(0..trim_calls), :flat_battery)
   {
     _ = volume.trim("a", 700)
@@ -158,11 +156,11 @@ test "a repair never spoils a take that has since been given the block" {
 test "after a failed trim and then a failed mount, the old volume plays the take or is stale" {
   set_time_limit(120s)
   var volume = full_volume(each(2, 3), is_recording: true), file = volume.open("a")
-  Card.keeps_failed_writes = each(true, false)
+  Card.leftover = each(:new_bytes, :garbage)
   Card.fail_after(each(5..trim_calls), :flat_battery)
   { _ = volume.trim("a", 700) } catch CardError(_) {}
 
-  Card.keeps_failed_writes = each(true, false)
+  Card.leftover = each(:new_bytes, :garbage)
   Card.fail_after(each(0..24), :flat_battery)
   {
     _ = Volume.mount()
@@ -203,7 +201,7 @@ test "a failed trim isn't undone once a failed mount has written over its backup
   for number in 0..11 { volume.save("{number}", "x") }
   volume.save("a", audio(1, 1500))
 
-  Card.keeps_failed_writes = true
+  Card.leftover = :new_bytes
   Card.fail_after(each(15..trim_calls + 4), :flat_battery)
   { _ = volume.trim("a", 700) } catch CardError(_) {}
   Card.fail_after(each(0..20), :flat_battery)
@@ -247,7 +245,7 @@ test "whenever and however the block that's being padded wears out, only that bl
   var volume = full_volume(each(2, 3, 40))
   block = volume.open("a").run().start + 1
   (is_unwritable, is_unreadable) = each((true, false), (false, true), (true, true))
-  Card.drops_failed_writes = each(true, false)
+  Card.leftover = each(:old_bytes, :garbage)
 
   // It wears out before the trim, or while the battery is flat.
   calls = each(-1..=trim_calls)
@@ -279,21 +277,25 @@ test "two glitches, or a card that stops working for a while, never cost that bl
   for _ in 0..100 {
     Card.blocks = Map()
     var volume = full_volume(rng.choice([2, 40]) else never)
-    Card.drops_failed_writes = false
+    Card.leftover = :garbage
     if rng.chance(0.5) { tear_a(edit volume) }
-    Card.drops_failed_writes = rng.chance(0.3)
+    Card.draw_leftover(edit rng, old_odds: 0.3)
 
     // Each of the calls below may have to repair the block.
     first = rng.below(25)
     if rng.chance(0.5) {
-      Card.interrupt(first, 1)
-      Card.interrupt(first + rng.between(1, 16), 1)
+      Card.fail_after(first, :glitch)
+      Card.also_fail_after(first + rng.between(1, 16), :glitch)
     } else {
       only = if rng.chance(0.7) { rng.choice(Call.all) } else { none }
-      Card.interrupt(first, rng.between(1, 12), only)
+      calls = rng.between(1, 12)
+      Card.fail_after(
+        first,
+        if only is some(kind) { :outage_of(kind, calls) } else { :outage(calls) },
+      )
     }
 
-    if rng.chance(0.3) { Card.fail_after(rng.below(50), :flat_battery) }
+    if rng.chance(0.3) { Card.also_fail_after(rng.below(50), :flat_battery) }
     if rng.chance(0.7) {
       { _ = volume.trim("a", 700) } catch CardError(_) {}
       { _ = volume.open("a") } catch CardError(_) {}
@@ -318,7 +320,7 @@ test "wherever a trim is cut, a backup that can't be read is no worse than a gar
   set_time_limit(120s)
   var volume = full_volume(each(2, 3, 40))
   block = volume.open("a").run().start + 1
-  Card.keeps_failed_writes = true
+  Card.leftover = :new_bytes
   Card.fail_after(each(0..trim_calls), :flat_battery)
   { _ = volume.trim("a", 700) } catch CardError(_) {}
   Card.stop_failing()

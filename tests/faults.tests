@@ -39,7 +39,7 @@ test "wherever the battery dies, each step is done or undone and every closed ta
   var rng = random.new(seed), session = busy_session(edit rng)
   for round in 0..40 {
     var before = session.model
-    Card.keeps_failed_writes = rng.chance(0.5)
+    Card.draw_leftover(edit rng, new_odds: 0.5)
     Card.fail_after(rng.below(60), :flat_battery)
     loop {
       before = session.model
@@ -57,10 +57,10 @@ test "wherever the battery dies, each step is done or undone and every closed ta
 }
 
 // Makes one of the card's next few calls fail, more often than not.
-fn maybe_glitch(edit rng: random.Rng) {
+fn maybe_fail_soon(edit rng: random.Rng, fault: Fault) {
   Card.stop_failing()
-  Card.keeps_failed_writes = rng.chance(0.7)
-  if rng.chance(0.7) { Card.fail_after(rng.below(15), :glitch) }
+  Card.draw_leftover(edit rng, new_odds: 0.7)
+  if rng.chance(0.7) { Card.fail_after(rng.below(15), fault) }
 }
 
 // After one glitch, a trim repairs its block at once. So this may fail the rest of its calls too.
@@ -72,8 +72,8 @@ fn maybe_stop_repair(edit rng: random.Rng, step: Step) {
 fn mount_despite_glitches(edit rng: random.Rng) -> Volume {
   loop {
     if rng.chance(0.3) { Card.cycle_power(rng.below(1000)) }
-    maybe_glitch(edit rng)
-    if rng.chance(0.7) { Card.prolong_fault() }
+    fault: Fault = if rng.chance(0.7) { :flat_battery } else { :glitch }
+    maybe_fail_soon(edit rng, fault)
     volume = Volume.mount() catch CardError(_) { continue }
     Card.stop_failing()
     return volume
@@ -99,7 +99,7 @@ test "in any mix of glitches, mounts and cuts, a mount finds the last change or 
       continue
     }
 
-    maybe_glitch(edit rng)
+    maybe_fail_soon(edit rng, :glitch)
     maybe_stop_repair(edit rng, step)
     before = session.model
     if session.attempt(step) is some(done) {
@@ -111,10 +111,9 @@ test "in any mix of glitches, mounts and cuts, a mount finds the last change or 
 }
 
 // Makes one of the card's next calls fail, in any of the ways that it can.
-fn glitch_within(edit rng: random.Rng, calls: Int) {
-  Card.keeps_failed_writes = rng.chance(0.5)
-  Card.drops_failed_writes = rng.chance(0.2)
-  Card.fail_after(rng.below(calls), :glitch)
+fn fail_within(edit rng: random.Rng, calls: Int, fault: Fault) {
+  Card.draw_leftover(edit rng, new_odds: 0.5, old_odds: 0.2)
+  Card.fail_after(rng.below(calls), fault)
 }
 
 // Garbles one copy of the root, if the other is as good.
@@ -145,7 +144,7 @@ test "however the unused parts of the directory wear, a volume agrees with the m
     }
 
     if step is :mount and not is_settled { continue }
-    if step is not :mount and rng.chance(0.3) { glitch_within(edit rng, 30) }
+    if step is not :mount and rng.chance(0.3) { fail_within(edit rng, 30, :glitch) }
     maybe_stop_repair(edit rng, step)
 
     before = session.model
@@ -172,15 +171,14 @@ test "going on after failed mounts and formats, a cut costs only the open takes"
       if rng.chance(0.3) {
         is_format = rng.chance(0.1)
         may_be_erased = may_be_erased or is_format
-        glitch_within(edit rng, if max_files <= 4 or is_format { 11 } else { 30 })
-        if rng.chance(0.8) { Card.prolong_fault() }
+        fault: Fault = if rng.chance(0.8) { :flat_battery } else { :glitch }
+        fail_within(edit rng, if max_files <= 4 or is_format { 11 } else { 30 }, fault)
 
         // It may fail part way through trying again.
         if rng.chance(0.3) {
-          Card.stop_failing()
           first = rng.between(4, 14)
-          Card.interrupt(first, 1)
-          Card.fail_after(first + rng.between(2, 12), :flat_battery)
+          Card.fail_after(first, :glitch)
+          Card.also_fail_after(first + rng.between(2, 12), :flat_battery)
         }
 
         _ = (if is_format {
@@ -198,7 +196,7 @@ test "going on after failed mounts and formats, a cut costs only the open takes"
 
       step = if rng.chance(0.2) { random_playback(edit rng) } else { random_step(edit rng, true) }
       if step is :mount { continue }
-      if rng.chance(0.5) { glitch_within(edit rng, 20) }
+      if rng.chance(0.5) { fail_within(edit rng, 20, :glitch) }
       if max_files > 2 { maybe_stop_repair(edit rng, step) }
       undone = session.attempt(step) catch Refused(_) {
         expect Card.writes == writes
@@ -236,7 +234,7 @@ test "a cut at any point of closing a retake leaves the old take or the new one"
   volume.append(edit retake, audio(99, 1500))
 
   calls = each(0..30)
-  Card.keeps_failed_writes = each(true, false)
+  Card.leftover = each(:new_bytes, :garbage)
   Card.fail_after(calls, :flat_battery)
   volume.close(retake) catch CardError(_) { is_closed = false }
   expect is_closed or calls < 29
@@ -279,7 +277,7 @@ test "recording on after a failed close can't spoil a take that the card has as 
   volume.save("a", "old")
   var retake = volume.record("a")
   volume.append(edit retake, "new")
-  Card.keeps_failed_writes = true
+  Card.leftover = :new_bytes
   Card.fail_after(each(0..8), :glitch)
   expect volume.close(retake) fails CardError { .. }
 
@@ -313,7 +311,7 @@ test "a cut while mounting loses nothing, even if a failed close was only half u
 test "a cut while formatting leaves the old volume or the new one" {
   var volume = Volume.format(10), is_formatted = true
   volume.save("a", "old")
-  Card.keeps_failed_writes = each(true, false)
+  Card.leftover = each(:new_bytes, :garbage)
   Card.fail_after(each(0..11), :flat_battery)
   _ = Volume.format(20) catch CardError(_) {
     is_formatted = false
@@ -327,7 +325,7 @@ test "a cut while formatting leaves the old volume or the new one" {
 }
 
 test "a cut during a card's first format leaves it formatted, or free to be formatted" {
-  Card.keeps_failed_writes = true
+  Card.leftover = :new_bytes
   Card.fail_after(each(0..11), :flat_battery)
   expect Volume.format(10) fails CardError { .. }
   Card.cycle_power(each(0..12))
@@ -359,7 +357,7 @@ test "whatever a new card holds, no series of cuts while formatting makes it dam
   var rng = random.new(seed)
   for block in 0..8 { spoil(edit rng, block, 0) }
   for _ in 0..20 {
-    Card.keeps_failed_writes = rng.chance(0.7)
+    Card.draw_leftover(edit rng, new_odds: 0.7)
     Card.fail_after(rng.below(14), :flat_battery)
     { _ = Volume.format(rng.between(1, 40)) } catch CardError(_) {}
     Card.cycle_power(rng.below(1000))

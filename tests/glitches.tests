@@ -18,7 +18,7 @@ test "a volume agrees with the model through any number of glitches" (seed: u32)
 
     // A mount would be a new volume, which may find that a failed change was made after all.
     if step is :mount { continue }
-    Card.keeps_failed_writes = rng.chance(0.3)
+    Card.draw_leftover(edit rng, new_odds: 0.3)
     if rng.chance(0.4) {
       Card.fail_after(rng.below(if rng.chance(0.5) { 2 } else { 20 }), :glitch)
     }

@@ -219,7 +219,7 @@ test "wherever the battery dies in a join, the take is whole in its old place or
   set_time_limit(120s)
   var volume = scattered(), is_moved = true, buffer = List.filled(each(0, 2048), u8(0))
   calls = each(0..36)
-  Card.keeps_failed_writes = each(true, false)
+  Card.leftover = each(:new_bytes, :garbage)
   Card.fail_after(calls, :flat_battery)
   { _ = volume.join_gaps(edit buffer) } catch CardError(_) { is_moved = false }
   expect is_moved or calls < 35
@@ -235,7 +235,7 @@ test "wherever the battery dies in a join, the take is whole in its old place or
 test "a join that the card fails is undone, and the next one makes the move" {
   var volume = scattered(), file = volume.open("d"), buffer = List.filled(each(0, 2048), u8(0))
   calls = each(0..36)
-  Card.keeps_failed_writes = each(true, false)
+  Card.leftover = each(:new_bytes, :garbage)
   Card.fail_after(calls, :glitch)
   {
     _ = volume.join_gaps(edit buffer)
@@ -266,7 +266,7 @@ test "after a failed mount or format, a join makes its move or is stale and writ
   }
 
   var writes = Card.writes
-  Card.keeps_failed_writes = each(true, false)
+  Card.leftover = each(:new_bytes, :garbage)
   Card.fail_after(each(0..9), :flat_battery)
   if is_format {
     expect Volume.format(each(50, 100)) fails CardError { .. }

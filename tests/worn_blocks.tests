@@ -3,7 +3,7 @@
 import ../card { Card, CardError }
 import ../onerun { Recording, Room, Run, Volume }
 import ./helpers { audio, contents, padded, picture, streamed, unused_blocks }
-import ./test_card { TestCard }
+import ./test_card { Leftover, TestCard }
 
 // With room for 100 files, the data area is blocks 84 to 183.
 with Card = TestCard.new(184)
@@ -46,10 +46,8 @@ fn play_whole(edit volume: Volume, names: Str) -> Bool {
   true
 }
 
-// A write that fails may leave garbage, the old bytes or the new ones.
 fn wear_out(block: Int) {
-  (Card.keeps_failed_writes, Card.drops_failed_writes) =
-    each((false, false), (false, true), (true, false))
+  Card.leftover = each(Leftover.all)
   Card.unwritable.add(block)
 }
 
@@ -119,7 +117,7 @@ test "a root that can't be written fails a trim, and doesn't stop its take from 
 
 // Trims `b` to 5,000 bytes, with the battery dying just after it has written zeros to block 105.
 fn cut_trim_short(edit volume: Volume) {
-  Card.fail_after(14, :flat_battery)
+  Card.fail_at(:after_writing(105), :flat_battery)
   expect volume.trim("b", 5000) fails CardError { .. }
   expect Card.blocks[105][..] == padded(sound("b")[4608..5000])
   Card.stop_failing()
@@ -170,7 +168,7 @@ test "so it does on a card for two files, where the trim has been made by then" 
   var volume = Volume.format(2)
   for name in ["a", "b"] { volume.save(name, sound(name)) }
   Card.unwritable.add(25)
-  Card.drops_failed_writes = each(true, false)
+  Card.leftover = each(:old_bytes, :garbage)
   expect volume.trim("b", 5000) fails CardError { .. }
 
   if each(true, false) { volume = Volume.mount() }

@@ -11,8 +11,7 @@ import ./test_card { TestCard }
 with Card = TestCard.new(240)
 
 fn choose_how_writes_fail(edit rng: random.Rng) {
-  Card.keeps_failed_writes = rng.chance(0.3)
-  Card.drops_failed_writes = rng.chance(0.3)
+  Card.draw_leftover(edit rng, new_odds: 0.3, old_odds: 0.3)
 }
 
 // Returns a session on a new card, which has had some steps.
@@ -130,7 +129,7 @@ test "no call fails because a block that lists no run can't be read" (seed: u32)
 
     // A change may also have to undo one that failed at its root, after it had taken a spare.
     if step is :save(_, _) and rng.chance(0.5) {
-      Card.keeps_failed_writes = true
+      Card.leftover = :new_bytes
       Card.unwritable.add(1)
       _ = session.attempt(step)
       Card.unwritable.clear()
@@ -203,7 +202,7 @@ test "a spare that's passed over doesn't bring back a take from before a format"
 
   volume = Volume.format(40)
   Card.unwritable.add(5)
-  Card.drops_failed_writes = each(true, false)
+  Card.leftover = each(:old_bytes, :garbage)
   for number in 0..14 { volume.save("{number}", "new") }
   expect volume.read(edit file, edit piece) fails :stale
 }
