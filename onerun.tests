@@ -1,4 +1,4 @@
-import ./tests/helpers { audio, contents, padded, picture, runs_of, streamed }
+import ./tests/helpers { audio, contents, padded, picture, runs_of, sound, streamed, volume_with }
 import ./tests/test_card { TestCard }
 
 // With room for 10 files, the directory takes 12 blocks and leaves 100.
@@ -33,20 +33,7 @@ test "a card has to be large enough" {
   expect Volume.mount() fails :card_too_small
 }
 
-// Lays out files of the given numbers of blocks, and then removes those whose names begin with "-".
-fn volume_with(layout: [(Str, Int)]) -> Volume {
-  var volume = Volume.format(10)
-  for (name, blocks) in layout { volume.save(name, audio(blocks, blocks * 512)) }
-  for (name, _) in layout {
-    if name.starts_with("-") { volume.remove(name) }
-  }
-
-  volume
-}
-
-fn four_gaps() -> Volume {
-  volume_with([("-1", 30), ("a", 1), ("-2", 10), ("b", 1), ("-3", 10), ("c", 1)])
-}
+fn four_gaps() -> Volume { volume_with("-:30 a:1 -:10 b:1 -:10 c:1", max_files: 10) }
 
 test "a file takes the smallest gap that holds it, and the first of two that are equal" {
   var volume = four_gaps()
@@ -76,7 +63,7 @@ test "a removed file joins the gaps beside it" {
 }
 
 test "saving over a name never uses the old take's blocks" {
-  var volume = volume_with([("a", 40)])
+  var volume = volume_with("a:40", max_files: 10)
   expect volume.save("a", audio(1, 61 * 512)) fails :no_room
   volume.save("a", audio(1, 20 * 512))
   expect picture(edit volume) == "-:40 a:20 -:40"
@@ -112,7 +99,7 @@ test "a file reads back after a mount, and lies in consecutive blocks of the car
 }
 
 test "a file's blocks hold nothing of the directory, or of the take that was there before" {
-  var volume = volume_with([("-1", 100)])
+  var volume = volume_with("-:100", max_files: 10)
   bytes = audio(1, each(0, 1, 511, 512, 700))
   if each(true, false) {
     volume.save("a", bytes)
@@ -140,7 +127,7 @@ test "reading goes on from where it was, and stops at the end" {
 }
 
 test "an open file outlives other changes, but never plays a take that took its place" {
-  var volume = volume_with([("a", 2)]), file = volume.open("a"), piece = [u8(0); 10]
+  var volume = volume_with("a:2", max_files: 10), file = volume.open("a"), piece = [u8(0); 10]
   volume.save("b", [])
   expect volume.read(edit file, edit piece) == 10
 
@@ -171,10 +158,10 @@ test "a file that's created with its size takes the tightest fit, and no more by
 }
 
 test "the old take stays until the new one is closed" {
-  var volume = volume_with([("a", 4)]), retake = volume.record("a")
+  var volume = volume_with("a:4", max_files: 10), retake = volume.record("a")
   volume.append(edit retake, audio(9, 700))
   expect picture(edit volume) == "a:4 (a):48 -:48"
-  expect contents(edit volume, "a") == audio(4, 4 * 512)
+  expect contents(edit volume, "a") == sound("a", 4)
 
   volume.close(retake)
   expect picture(edit volume) == "-:4 a:2 -:94"
@@ -182,7 +169,7 @@ test "the old take stays until the new one is closed" {
 }
 
 test "the old take stays for good if the new one is discarded or never closed" {
-  var volume = volume_with([("a", 4)]), retake = volume.record("a")
+  var volume = volume_with("a:4", max_files: 10), retake = volume.record("a")
   volume.append(edit retake, audio(9, 700))
   if each(true, false) {
     volume.discard(retake)
@@ -192,7 +179,7 @@ test "the old take stays for good if the new one is discarded or never closed" {
   }
 
   expect picture(edit volume) == "a:4 -:96"
-  expect contents(edit volume, "a") == audio(4, 4 * 512)
+  expect contents(edit volume, "a") == sound("a", 4)
 }
 
 test "of two recordings of one name, the last to be closed wins" {
@@ -294,7 +281,7 @@ test "a stream isn't stalled by a walk through a long directory" {
 }
 
 test "a stream only looks for its file once after a change" {
-  var volume = volume_with([("a", 10), ("b", 1)]), piece = [u8(0); 100]
+  var volume = volume_with("a:10 b:1", max_files: 10), piece = [u8(0); 100]
   var file = volume.open("a"), recording = volume.record("c")
   volume.remove("b")
 

@@ -2,7 +2,7 @@
 
 import ../card { Card, CardError }
 import ../onerun { Problem, Recording, Volume }
-import ./helpers { audio, contents, picture }
+import ./helpers { audio, contents, picture, plays_at }
 import ./test_card { TestCard }
 
 // With room for 100 files, the data area is blocks 84 to 2999.
@@ -19,11 +19,6 @@ fn record_c(edit volume: Volume) -> Recording {
   var recording = volume.record("c")
   volume.append(edit recording, audio(3, 1000))
   recording
-}
-
-fn plays(edit volume: Volume, name: Str, start: Int, bytes: [u8]) -> Bool {
-  file = volume.open(name) catch :not_found { return false }
-  file.run().start == start and contents(edit volume, name) == bytes
 }
 
 // A mount gets past a glitch in its writing, so the card has to stop working until it has failed.
@@ -47,8 +42,9 @@ test "wherever a mount fails and the battery then dies, closing with the old vol
   Card.cycle_power(each(0..6))
 
   volume = Volume.mount()
-  expect plays(edit volume, "a", 84, audio(1, 600)) and plays(edit volume, "b", 86, audio(2, 600))
-  expect plays(edit volume, "c", 88, audio(3, 1000))
+  expect plays_at(edit volume, "a", 84, audio(1, 600))
+    and plays_at(edit volume, "b", 86, audio(2, 600))
+  expect plays_at(edit volume, "c", 88, audio(3, 1000))
     or (not is_closed and picture(edit volume) == "a:2 b:2 -:2912")
 }
 
@@ -66,8 +62,8 @@ test "wherever a format fails and the battery then dies, removing with the old v
   volume = Volume.mount()
   found = picture(edit volume)
   expect found is "a:2 b:2 -:2912" | "-:2 b:2 -:2912" | "-:2916"
-  expect not found.contains("a:") or plays(edit volume, "a", 84, audio(1, 600))
-  expect not found.contains("b:") or plays(edit volume, "b", 86, audio(2, 600))
+  expect not found.contains("a:") or plays_at(edit volume, "a", 84, audio(1, 600))
+  expect not found.contains("b:") or plays_at(edit volume, "b", 86, audio(2, 600))
 }
 
 test "a mount that fails at its first read doesn't stop the old volume from closing its take" {
@@ -78,7 +74,7 @@ test "a mount that fails at its first read doesn't stop the old volume from clos
 
   volume.close(recording)
   expect picture(edit volume) == "a:2 b:2 c:2 -:2910"
-  expect plays(edit volume, "c", 88, audio(3, 1000))
+  expect plays_at(edit volume, "c", 88, audio(3, 1000))
 }
 
 test "a failed change isn't undone once a failed mount has written over the directory before it" {
@@ -97,7 +93,7 @@ test "a failed change isn't undone once a failed mount has written over the dire
   } catch :stale {}
 
   volume = Volume.mount()
-  expect plays(edit volume, "b", 86, audio(2, 600))
+  expect plays_at(edit volume, "b", 86, audio(2, 600))
 }
 
 test "an old volume is only refused if the failed call wrote, and a new mount then works" {
@@ -145,7 +141,7 @@ test "an old volume whose segments have been reused is stale, and the card isn't
   expect volume.read(edit file, edit piece) fails :stale
   expect volume.append(edit recording, List.filled(1500 * 512, u8(1))) fails :stale
   volume = Volume.mount()
-  expect plays(edit volume, "a", 84, audio(1, 600))
+  expect plays_at(edit volume, "a", 84, audio(1, 600))
 }
 
 test "an old volume mends roots that have both worn out, unless a format has erased its files" {
@@ -167,7 +163,7 @@ test "an old volume mends roots that have both worn out, unless a format has era
   }
 
   volume = Volume.mount()
-  expect plays(edit volume, "a", 84, audio(1, 600)) and contents(edit volume, "d") == "new".bytes
+  expect plays_at(edit volume, "a", 84, audio(1, 600)) and contents(edit volume, "d") == "new".bytes
 }
 
 fn transfers() -> (Int, Int, Int) { (Card.reads, Card.writes, Card.syncs) }

@@ -3,7 +3,7 @@
 import random
 import ../card { Card, CardError }
 import ../onerun { Problem, Volume }
-import ./helpers { audio, contents, padded, picture, streamed, unused_blocks }
+import ./helpers { audio, contents, padded, picture, plays, streamed, unused_blocks }
 import ./test_card { Call, TestCard }
 
 with Card = TestCard.new(100)
@@ -23,8 +23,7 @@ fn full_volume(max_files: Int, is_recording: Bool = false) -> Volume {
 // Returns the size of "a", and checks that it plays and streams as if it was recorded at that size.
 fn checked_size(edit volume: Volume) -> Size {
   size = volume.open("a").size
-  expect streamed(edit volume, "a") == padded(audio(1, 1500)[..size])
-  expect contents(edit volume, "a") == audio(1, 1500)[..size]
+  expect plays(edit volume, "a", audio(1, 1500)[..size])
   size
 }
 

@@ -2,7 +2,7 @@ import random
 import ../card { Card }
 import ../internal/root
 import ../internal/segment
-import ../onerun { Run, Volume }
+import ../onerun { FileCount, Run, Volume }
 
 pub fn runs_of(edit volume: Volume) -> List<Run> {
   var runs = List<Run>()
@@ -26,6 +26,55 @@ pub fn picture(edit volume: Volume) -> Text {
 pub fn audio(seed: Int, size: Size) -> List<u8> {
   var rng = random.new(seed)
   rng.bytes(size)
+}
+
+// Returns the bytes of a take, which differ for each first letter of its name.
+pub fn sound(name: Str, blocks: Int) -> List<u8> { audio(name[0], blocks * 512) }
+
+// Returns the name and the blocks of each run of a picture.
+fn runs_in(shown: Str) -> List<(Text, Int)> {
+  shown.words().map(word => {
+    (name, blocks) = word.cut(':')
+    ("{name}", blocks?.to_int() else panic("{word} isn't a run"))
+  })
+}
+
+// Formats the card, and saves the takes of a picture such as "-:12 b:30". Its gaps are files that
+// have been removed, so their blocks aren't blank.
+pub fn volume_with(shown: Str, max_files: FileCount = 100) -> Volume {
+  var volume = Volume.format(max_files), removed = List<Text>()
+  for index, (name, blocks) in runs_in(shown) {
+    if name == "-" { removed.push("-{index}") }
+    volume.save(if name == "-" { "-{index}" } else { name }, sound(name, blocks))
+  }
+
+  for name in removed { volume.remove(name) }
+  volume
+}
+
+// They're at 84-96, 96-126, 126-146 and 146-156.
+pub fn four_takes() -> Volume { volume_with("a:12 b:30 c:20 d:10") }
+
+pub fn span(run: Run) -> Text { "{run.start}-{run.end}" }
+
+// Whether a take reads as some bytes, and streams as those and then zeros.
+pub fn plays(edit volume: Volume, name: Str, bytes: [u8]) -> Bool {
+  contents(edit volume, name) == bytes and streamed(edit volume, name) == padded(bytes)
+}
+
+// Whether there's such a take, and it begins at a given block.
+pub fn plays_at(edit volume: Volume, name: Str, start: Int, bytes: [u8]) -> Bool {
+  file = volume.open(name) catch :not_found { return false }
+  file.run().start == start and plays(edit volume, name, bytes)
+}
+
+// Whether each take of a picture such as "b:30 d:10" plays as `volume_with` saved it.
+pub fn plays_whole(edit volume: Volume, shown: Str) -> Bool {
+  for (name, blocks) in runs_in(shown) {
+    if not plays(edit volume, name, sound(name, blocks)) { return false }
+  }
+
+  true
 }
 
 pub fn contents(edit volume: Volume, name: Str) -> List<u8> {

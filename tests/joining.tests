@@ -2,26 +2,14 @@
 
 import ../card { Card, CardError }
 import ../onerun { Problem, Room, Volume }
-import ./helpers { audio, contents, padded, picture, streamed }
+import ./helpers { audio, contents, picture, plays, plays_whole, sound, volume_with }
 import ./test_card { TestCard }
 
 // With room for 100 files, the data area is blocks 84 to 183.
 with Card = TestCard.new(184)
 
-// Returns the bytes of a take, which differ for each name.
-fn sound(name: Str, blocks: Int) -> List<u8> { audio(name[0], blocks * 512) }
-
-fn volume_with(takes: [(Str, Int)], removed: [Str]) -> Volume {
-  var volume = Volume.format(100)
-  for (name, blocks) in takes { volume.save(name, sound(name, blocks)) }
-  for name in removed { volume.remove(name) }
-  volume
-}
-
-// The runs are "-:12 b:30 -:20 d:10 e:13 -:15".
-fn scattered() -> Volume {
-  volume_with([("a", 12), ("b", 30), ("c", 20), ("d", 10), ("e", 13)], ["a", "c"])
-}
+// The last 15 blocks are a gap too.
+fn scattered() -> Volume { volume_with("-:12 b:30 -:20 d:10 e:13") }
 
 // Joins once, and shows the take that moved as in "d 84-94".
 fn join(edit volume: Volume, buffer_size: Size = 2048) -> Text {
@@ -32,14 +20,6 @@ fn join(edit volume: Volume, buffer_size: Size = 2048) -> Text {
   "{name} {moved.start}-{moved.end}"
 }
 
-fn plays_whole(edit volume: Volume, takes: [(Str, Int)]) -> Bool {
-  for (name, blocks) in takes {
-    if contents(edit volume, name) != sound(name, blocks) { return false }
-  }
-
-  true
-}
-
 test "the room is the largest gap, all of the gaps and the files that are left" {
   var volume = scattered()
   (writes, syncs) = (Card.writes, Card.syncs)
@@ -48,7 +28,7 @@ test "the room is the largest gap, all of the gaps and the files that are left" 
 }
 
 test "a full card has no gaps" {
-  var volume = volume_with([("a", 100)], [])
+  var volume = volume_with("a:100")
   expect volume.room() == Room { largest_gap: 0, all_gaps: 0, files: 99 }
 }
 
@@ -76,21 +56,17 @@ test "joining gaps makes room for a take that didn't fit" {
   volume.save("x", sound("x", 40))
   expect volume.open("x").run().start == 139 and volume.open("x").run().end == 179
   if each(false, true) { volume = Volume.mount() }
-  expect plays_whole(edit volume, [("b", 30), ("d", 10), ("e", 13), ("x", 40)])
+  expect plays_whole(edit volume, "b:30 d:10 e:13 x:40")
 }
 
 test "of moves that tie, the first take's is made" {
-  var volume = volume_with([("a", 10), ("b", 20), ("c", 20), ("d", 10), ("e", 40)], ["a", "c"])
+  var volume = volume_with("-:10 b:20 -:20 d:10 e:40")
   expect join(edit volume) == "b 114-134"
   expect join(edit volume) == "nothing"
 }
 
 test "if no move would make the largest gap larger, nothing is written" {
-  var volume = if each(true, false) {
-    volume_with([("a", 10), ("b", 40)], ["a"])
-  } else {
-    volume_with([("a", 100)], [])
-  }
+  var volume = if each(true, false) { volume_with("-:10 b:40") } else { volume_with("a:100") }
 
   // Not even a worn root is mended.
   if each(false, true) { Card.flip_bit(1, 200) }
@@ -100,12 +76,12 @@ test "if no move would make the largest gap larger, nothing is written" {
 }
 
 test "a take never slides over its own blocks" {
-  var volume = volume_with([("a", 20), ("b", 60)], ["a"])
+  var volume = volume_with("-:20 b:60")
   expect join(edit volume) == "nothing"
 }
 
 test "the gap behind a recording is left for it to grow into" {
-  var volume = volume_with([("a", 20), ("b", 35), ("c", 12), ("d", 8), ("e", 10), ("f", 15)], ["a"])
+  var volume = volume_with("-:20 b:35 c:12 d:8 e:10 f:15")
   var solo = volume.record("solo")
   expect solo.run().start == 84 and solo.run().end == 94
   for name in ["c", "e"] { volume.remove(name) }
@@ -118,7 +94,7 @@ test "the gap behind a recording is left for it to grow into" {
 }
 
 test "a file of known size that's still open doesn't move, and keeps the gap behind it too" {
-  var volume = volume_with([("a", 20), ("b", 20), ("c", 20), ("d", 10), ("e", 20)], ["b"])
+  var volume = volume_with("a:20 -:20 c:20 d:10 e:20")
   song = volume.create("song", 15 * 512)
   for name in ["a", "c"] { volume.remove(name) }
   expect picture(edit volume) == "-:20 (song):15 -:25 d:10 e:20 -:10"
@@ -127,7 +103,7 @@ test "a file of known size that's still open doesn't move, and keeps the gap beh
 }
 
 test "a take keeps its size and its zeros, and its retake still replaces it" {
-  var volume = volume_with([("a", 2), ("b", 28), ("c", 30)], [])
+  var volume = volume_with("a:2 b:28 c:30")
   bytes = audio(1, each(0, 1, 700, 1024))
   volume.save("d", bytes)
   volume.save("e", sound("e", 5))
@@ -135,7 +111,7 @@ test "a take keeps its size and its zeros, and its retake still replaces it" {
   for name in ["a", "c"] { volume.remove(name) }
 
   expect join(edit volume, each(0, 2048)).starts_with("d 84-")
-  expect contents(edit volume, "d") == bytes and streamed(edit volume, "d") == padded(bytes)
+  expect plays(edit volume, "d", bytes)
   volume.append(edit retake, "new")
   volume.close(retake)
   expect contents(edit volume, "d") == "new".bytes and picture(edit volume).starts_with("-:2 b:28")
@@ -156,14 +132,12 @@ test "each transfer of a take but the last is as many whole blocks as the buffer
   data_writes = Card.write.calls[writes..].filter(call => call.args.first >= 84)
   expect data_reads.size == blocks.size
   expect data_writes.map(call => call.args.bytes.size / 512) == blocks
-  expect plays_whole(edit volume, [("d", 10)])
+  expect plays_whole(edit volume, "d:10")
 }
 
 test "a full directory doesn't stop a move" {
   Card.size = 104
-  var volume = Volume.format(3)
-  for (name, blocks) in [("a", 10), ("b", 10), ("c", 5)] { volume.save(name, sound(name, blocks)) }
-  for name in ["a", "b"] { volume.remove(name) }
+  var volume = volume_with("-:10 -:10 c:5", max_files: 3)
   for name in ["d", "e"] { volume.save(name, sound(name, 6)) }
   expect volume.room().files == 0
   expect join(edit volume) == "c 18-23"
@@ -229,7 +203,7 @@ test "wherever the battery dies in a join, the take is whole in its old place or
   found = picture(edit volume)
   expect found == "d:10 -:2 b:30 -:30 e:13 -:15"
     or (not is_moved and found == "-:12 b:30 -:20 d:10 e:13 -:15")
-  expect volume.dropped_takes == 0 and plays_whole(edit volume, [("b", 30), ("d", 10), ("e", 13)])
+  expect volume.dropped_takes == 0 and plays_whole(edit volume, "b:30 d:10 e:13")
 }
 
 test "a join that the card fails is undone, and the next one makes the move" {
@@ -249,7 +223,7 @@ test "a join that the card fails is undone, and the next one makes the move" {
 
   Card.cycle_power(0)
   volume = Volume.mount()
-  expect plays_whole(edit volume, [("b", 30), ("d", 10), ("e", 13)])
+  expect plays_whole(edit volume, "b:30 d:10 e:13")
 }
 
 test "after a failed mount or format, a join makes its move or is stale and writes nothing" {
@@ -285,5 +259,5 @@ test "after a failed mount or format, a join makes its move or is stale and writ
 
   expect moved == "d 84-94"
   volume = Volume.mount()
-  expect plays_whole(edit volume, [("b", 30), ("d", 10), ("e", 13)])
+  expect plays_whole(edit volume, "b:30 d:10 e:13")
 }

@@ -3,7 +3,7 @@
 import random
 import ../card { Card, CardError }
 import ../onerun { File, FileCount, Problem, Recording, Volume }
-import ./helpers { audio, contents, padded, picture, runs_of, streamed }
+import ./helpers { audio, picture, plays, runs_of }
 import ./model { Model }
 
 pub type Length = Int where 0 <= it <= 3000
@@ -261,9 +261,7 @@ pub fn has_same_runs(edit volume: Volume, model: Model) -> Bool {
 pub fn has_same_takes(edit volume: Volume, model: Model) -> Bool {
   if not has_same_runs(edit volume, model) or volume.room() != model.room() { return false }
   for _, kept in model.takes {
-    if not kept.is_finished { continue }
-    if contents(edit volume, kept.name) != kept.bytes { return false }
-    if streamed(edit volume, kept.name) != padded(kept.bytes) { return false }
+    if kept.is_finished and not plays(edit volume, kept.name, kept.bytes) { return false }
   }
 
   true

@@ -1,32 +1,12 @@
 // Trimming the end off a take.
 
 import ../card { Card }
-import ../onerun { Room, Run, Volume }
-import ./helpers { audio, contents, padded, picture, streamed }
+import ../onerun { Room, Volume }
+import ./helpers { audio, four_takes, picture, plays, plays_whole, sound, span, volume_with }
 import ./test_card { TestCard }
 
 // With room for 100 files, the data area is blocks 84 to 183.
 with Card = TestCard.new(184)
-
-// Returns the bytes of a take, which differ for each name.
-fn sound(name: Str, blocks: Int) -> List<u8> { audio(name[0], blocks * 512) }
-
-fn volume_with(max_files: Int, takes: [(Str, Int)]) -> Volume {
-  var volume = Volume.format(max_files)
-  for (name, blocks) in takes { volume.save(name, sound(name, blocks)) }
-  volume
-}
-
-// They're at 84-96, 96-126, 126-146 and 146-156.
-fn four_takes() -> Volume {
-  volume_with(100, [("a", 12), ("b", 30), ("c", 20), ("d", 10)])
-}
-
-fn span(run: Run) -> Text { "{run.start}-{run.end}" }
-
-fn plays(edit volume: Volume, name: Str, bytes: [u8]) -> Bool {
-  contents(edit volume, name) == bytes and streamed(edit volume, name) == padded(bytes)
-}
 
 test "a trimmed take keeps its first bytes, and the rest of its blocks are free at once" {
   var volume = four_takes()
@@ -35,9 +15,7 @@ test "a trimmed take keeps its first bytes, and the rest of its blocks are free 
 
   if each(false, true) { volume = Volume.mount() }
   expect plays(edit volume, "b", sound("b", 30)[..5120])
-  for (name, blocks) in [("a", 12), ("c", 20), ("d", 10)] {
-    expect plays(edit volume, name, sound(name, blocks))
-  }
+  expect plays_whole(edit volume, "a:12 c:20 d:10")
 
   volume.save("x", sound("x", 15))
   expect span(volume.open("x").run()) == "106-121"
@@ -98,7 +76,7 @@ test "it's the old take that's trimmed, and its retake still replaces it" {
 
 test "a full directory doesn't stop a trim, and a trimmed take can be moved" {
   Card.size = 104
-  var volume = volume_with(3, [("a", 40), ("b", 40), ("c", 18)]), buffer = [u8(0); 2048]
+  var volume = volume_with("a:40 b:40 c:18", max_files: 3), buffer = [u8(0); 2048]
   expect volume.room() == Room { largest_gap: 0, all_gaps: 0, files: 0 }
   _ = volume.trim("a", 4096)
   _ = volume.trim("c", 1024)
@@ -110,7 +88,7 @@ test "a full directory doesn't stop a trim, and a trimmed take can be moved" {
 test "any size will do, with zeros after it, even if the card hasn't a free block" {
   (max_files, data_start) = each((1, 4), (2, 4), (3, 6), (100, 84))
   Card.size = data_start + 3
-  var volume = volume_with(max_files, [("a", 3)])
+  var volume = volume_with("a:3", max_files)
   size = each(0, 1, 511, 512, 513, 1024, 1025, 1535)
   run = volume.trim("a", size)
   expect run.start == data_start and run.blocks() == max(size.ceil_div(512), 1)

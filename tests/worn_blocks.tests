@@ -1,26 +1,15 @@
 // A card is write-protected, or one of its blocks fails every time.
 
 import ../card { Card, CardError }
-import ../onerun { Recording, Room, Run, Volume }
-import ./helpers { audio, contents, padded, picture, streamed, unused_blocks }
+import ../onerun { Recording, Room, Volume }
+import ./helpers {
+  audio, contents, four_takes, padded, picture, plays, plays_whole, sound, span, unused_blocks,
+  volume_with,
+}
 import ./test_card { Leftover, TestCard }
 
 // With room for 100 files, the data area is blocks 84 to 183.
 with Card = TestCard.new(184)
-
-// They're at 84-96, 96-126, 126-146 and 146-156.
-const takes: List<(Text, Int)> = [("a", 12), ("b", 30), ("c", 20), ("d", 10)]
-
-fn sound(name: Str) -> List<u8> {
-  (_, blocks) = takes.first_where(found => found.0 == name) else panic("{name} isn't a take")
-  audio(name[0], blocks * 512)
-}
-
-fn four_takes() -> Volume {
-  var volume = Volume.format(100)
-  for (name, _) in takes { volume.save(name, sound(name)) }
-  volume
-}
 
 fn save_small_takes(edit volume: Volume, count: Int) {
   for number in 0..count { volume.save("s{number}", "{number}") }
@@ -30,20 +19,6 @@ fn record_solo(edit volume: Volume) -> Recording {
   var solo = volume.record("solo")
   volume.append(edit solo, audio(1, 1024))
   solo
-}
-
-fn span(run: Run) -> Text { "{run.start}-{run.end}" }
-
-fn plays(edit volume: Volume, name: Str, bytes: [u8]) -> Bool {
-  contents(edit volume, name) == bytes and streamed(edit volume, name) == padded(bytes)
-}
-
-fn play_whole(edit volume: Volume, names: Str) -> Bool {
-  for name in names.words() {
-    if not plays(edit volume, name, sound(name)) { return false }
-  }
-
-  true
 }
 
 fn wear_out(block: Int) {
@@ -57,7 +32,7 @@ test "a write-protected card plays, and its unfinished take is dropped once a mo
   Card.is_protected = true
 
   volume = Volume.mount()
-  expect play_whole(edit volume, "a b c d")
+  expect plays_whole(edit volume, "a:12 b:30 c:20 d:10")
   expect volume.open("solo") fails :not_found
   expect volume.dropped_takes == 1 and picture(edit volume) == "a:12 b:30 c:20 d:10 (solo):14 -:14"
   expect volume.room() == Room { largest_gap: 7168, all_gaps: 7168, files: 95 }
@@ -87,7 +62,7 @@ test "so does a card whose unfinished take is in a segment that can't be written
   Card.cycle_power(0)
 
   volume = Volume.mount()
-  expect play_whole(edit volume, "a b c d")
+  expect plays_whole(edit volume, "a:12 b:30 c:20 d:10")
   for number in 0..6 { expect plays(edit volume, "s{number}", "{number}") }
   expect volume.open("solo") fails :not_found
 }
@@ -98,28 +73,27 @@ test "so does a card with a root that can't be written" {
   expect volume.remove("d") fails CardError { .. }
   for _ in 0..2 {
     volume = Volume.mount()
-    expect play_whole(edit volume, "a b c")
-    expect picture(edit volume) == "a:12 b:30 c:20 -:38" or play_whole(edit volume, "d")
+    expect plays_whole(edit volume, "a:12 b:30 c:20")
+    expect picture(edit volume) == "a:12 b:30 c:20 -:38" or plays_whole(edit volume, "d:10")
   }
 }
 
 test "a root that can't be written fails a trim, and doesn't stop its take from playing" {
-  var volume = Volume.format(each(2, 100))
-  volume.save("b", sound("b"))
+  var volume = volume_with("b:30", max_files: each(2, 100))
   wear_out(each(0, 1))
   expect volume.trim("b", 5000) fails CardError { .. }
-  expect play_whole(edit volume, "b")
+  expect plays_whole(edit volume, "b:30")
 
   volume = Volume.mount()
   found = contents(edit volume, "b")
-  expect found == sound("b") or found == sound("b")[..5000]
+  expect found == sound("b", 30) or found == sound("b", 30)[..5000]
 }
 
 // Trims `b` to 5,000 bytes, with the battery dying just after it has written zeros to block 105.
 fn cut_trim_short(edit volume: Volume) {
   Card.fail_at(:after_writing(105), :flat_battery)
   expect volume.trim("b", 5000) fails CardError { .. }
-  expect Card.blocks[105][..] == padded(sound("b")[4608..5000])
+  expect Card.blocks[105][..] == padded(sound("b", 30)[4608..5000])
   Card.stop_failing()
   Card.sync()
 }
@@ -131,12 +105,12 @@ test "a torn block isn't played while the card is write-protected, and is repair
   Card.is_protected = true
 
   volume = Volume.mount()
-  expect play_whole(edit volume, "a c d")
+  expect plays_whole(edit volume, "a:12 c:20 d:10")
   expect volume.open("b") fails CardError { .. }
 
   Card.is_protected = false
   volume = Volume.mount()
-  expect play_whole(edit volume, "a b c d")
+  expect plays_whole(edit volume, "a:12 b:30 c:20 d:10")
 }
 
 // Whether `b` is listed at one size or the other, and plays up to the block that its trim wrote.
@@ -144,7 +118,7 @@ fn plays_most_of_b(edit volume: Volume) -> Bool {
   var file = volume.open("b"), piece = [u8(0); 4608]
   file.size is 5000 | 15_360
     and volume.read(edit file, edit piece) == 4608
-    and piece[..] == sound("b")[..4608]
+    and piece[..] == sound("b", 30)[..4608]
 }
 
 test "a trim that meets a block which can't be written costs just that block" {
@@ -158,21 +132,20 @@ test "a trim that meets a block which can't be written costs just that block" {
   volume = Volume.mount()
   expect span(volume.open("solo").run()) == "156-160"
   expect plays(edit volume, "solo", audio(1, 1024) + audio(2, 1024))
-  expect play_whole(edit volume, "a c d") and plays_most_of_b(edit volume)
+  expect plays_whole(edit volume, "a:12 c:20 d:10") and plays_most_of_b(edit volume)
   volume.remove("b")
   expect picture(edit volume).starts_with("a:12 -:30 c:20")
   expect Volume.format(100) succeeds
 }
 
 test "so it does on a card for two files, where the trim has been made by then" {
-  var volume = Volume.format(2)
-  for name in ["a", "b"] { volume.save(name, sound(name)) }
+  var volume = volume_with("a:12 b:30", max_files: 2)
   Card.unwritable.add(25)
   Card.leftover = each(:old_bytes, :garbage)
   expect volume.trim("b", 5000) fails CardError { .. }
 
   if each(true, false) { volume = Volume.mount() }
-  expect play_whole(edit volume, "a") and plays_most_of_b(edit volume)
+  expect plays_whole(edit volume, "a:12") and plays_most_of_b(edit volume)
   volume.remove("b")
   expect picture(edit volume) == "a:12 -:168"
 }
@@ -187,10 +160,10 @@ test "a block that a cut trim has left unreadable is written from its backup" {
   }
 
   volume = Volume.mount()
-  expect play_whole(edit volume, "a c d") and plays_most_of_b(edit volume)
+  expect plays_whole(edit volume, "a:12 c:20 d:10") and plays_most_of_b(edit volume)
   volume.save("x", "x")
   Card.unreadable.clear()
-  expect play_whole(edit volume, "b")
+  expect plays_whole(edit volume, "b:30")
 }
 
 test "a backup that can't be read costs just the block that it was for" {
@@ -202,7 +175,7 @@ test "a backup that can't be read costs just the block that it was for" {
   expect volume.open("b") fails :stale
   if each(true, false) {
     volume = Volume.mount()
-    expect play_whole(edit volume, "a c d") and plays_most_of_b(edit volume)
+    expect plays_whole(edit volume, "a:12 c:20 d:10") and plays_most_of_b(edit volume)
     volume.save("x", "x")
   }
 
@@ -238,22 +211,21 @@ test "a block that was never used stops no recording from closing, and no trim" 
   expect span(volume.open("solo").run()) == "160-161" and span(volume.trim("a", 5000)) == "84-94"
 
   volume = Volume.mount()
-  expect volume.dropped_takes == 0 and play_whole(edit volume, "b c d")
-  expect plays(edit volume, "a", sound("a")[..5000])
+  expect volume.dropped_takes == 0 and plays_whole(edit volume, "b:30 c:20 d:10")
+  expect plays(edit volume, "a", sound("a", 12)[..5000])
   expect plays(edit volume, "solo", "end") and plays(edit volume, "mark", "m")
   for number in 0..4 { expect plays(edit volume, "s{number}", "{number}") }
 }
 
 test "a trim's backup passes over a block that can't be written, if there's another" {
-  var volume = Volume.format(each(3, 100))
-  volume.save("b", sound("b"))
+  var volume = volume_with("b:30", max_files: each(3, 100))
   has_another = volume.room().files > 2
   wear_out(5)
   if has_another {
     _ = volume.trim("b", 5000)
-    expect plays(edit volume, "b", sound("b")[..5000])
+    expect plays(edit volume, "b", sound("b", 30)[..5000])
   } else {
     expect volume.trim("b", 5000) fails CardError { .. }
-    expect play_whole(edit volume, "b")
+    expect plays_whole(edit volume, "b:30")
   }
 }
