@@ -3,7 +3,6 @@ import ../card { Card, CardError }
 import ../internal/seal
 import ../onerun { Problem, Volume }
 import ./helpers { audio, contents, picture, runs_of, unused_blocks }
-import ./model { Model }
 import ./session { Refused, Session, Step, has_same_takes, random_playback, random_step }
 import ./test_card { Fault, TestCard }
 
@@ -38,21 +37,11 @@ test "wherever the battery dies, each step is done or undone and every closed ta
   set_time_limit(120s)
   var rng = random.new(seed), session = busy_session(edit rng)
   for round in 0..40 {
-    var before = session.model
     Card.draw_leftover(edit rng, new_odds: 0.5)
     Card.fail_after(rng.below(60), :flat_battery)
-    loop {
-      before = session.model
-      session.perform(random_step(edit rng, round % 10 < 8)) catch CardError(_) { break }
-    }
-
+    while session.attempt(random_step(edit rng, round % 10 < 8)) {}
     Card.cycle_power(rng.below(1000))
-    var volume = mount_despite_cuts(rng.below(1000)), after = session.model
-    before.forget_unfinished()
-    after.forget_unfinished()
-    var survivor = if has_same_takes(edit volume, after) { after } else { before }
-    expect has_same_takes(edit volume, survivor)
-    session.restart(volume, survivor)
+    session.restart(mount_despite_cuts(rng.below(1000)))
   }
 }
 
@@ -85,28 +74,17 @@ test "in any mix of glitches, mounts and cuts, a mount finds the last change or 
 ) {
   set_time_limit(120s)
   Card.size = 40
-  var rng = random.new(seed), session = Session.new(4), failed = List<Model>()
+  var rng = random.new(seed), session = Session.new(4)
   for _ in 0..2000 {
     step = random_step(edit rng, true)
     if step is :mount or rng.chance(0.3) {
-      var volume = mount_despite_glitches(edit rng), allowed = [session.model] + failed
-      for edit model in allowed { model.forget_unfinished() }
-      found = allowed.find_where(model => has_same_takes(edit volume, model))
-      session.restart(volume, allowed[found else panic("the card has none of those takes")])
-
-      // What one mount has shown, no later one may take back.
-      failed.clear()
+      session.restart(mount_despite_glitches(edit rng))
       continue
     }
 
     maybe_fail_soon(edit rng, :glitch)
     maybe_stop_repair(edit rng, step)
-    before = session.model
-    if session.attempt(step) is some(done) {
-      failed.push(done)
-    } else if session.model != before {
-      failed.clear()
-    }
+    session.attempt(step)
   }
 }
 
@@ -132,10 +110,10 @@ fn wear_unused_blocks(edit rng: random.Rng) {
 
 test "however the unused parts of the directory wear, a volume agrees with the model" (seed: u32) {
   set_time_limit(120s)
-  var rng = random.new(seed), session = Session.new(each(10, 40)), is_settled = true
+  var rng = random.new(seed), session = Session.new(each(10, 40))
   for round in 0..900 {
     // While the card may have a failed change, two directories are in use.
-    if is_settled and rng.chance(0.2) { wear_unused_blocks(edit rng) }
+    if not session.has_failed_change() and rng.chance(0.2) { wear_unused_blocks(edit rng) }
     is_filling = round % 300 < 150
     step = if rng.chance(0.2) {
       random_playback(edit rng)
@@ -143,12 +121,10 @@ test "however the unused parts of the directory wear, a volume agrees with the m
       random_step(edit rng, is_filling)
     }
 
-    if step is :mount and not is_settled { continue }
+    if step is :mount and session.has_failed_change() { continue }
     if step is not :mount and rng.chance(0.3) { fail_within(edit rng, 30, :glitch) }
     maybe_stop_repair(edit rng, step)
-
-    before = session.model
-    is_settled = session.attempt(step) is none and (is_settled or session.model != before)
+    session.attempt(step)
     Card.stop_failing()
   }
 
@@ -162,8 +138,7 @@ test "going on after failed mounts and formats, a cut costs only the open takes"
   for _ in 0..150 {
     if rng.chance(0.3) { wear_unused_blocks(edit rng) }
 
-    // The next mount may find one of these in place of the last change that succeeded.
-    var failed = List<Model>(), may_be_erased = false
+    var may_be_erased = false
     for _ in 0..rng.below(20) {
       Card.stop_failing()
       if rng.chance(0.03) { wear_a_root(edit rng) }
@@ -198,30 +173,25 @@ test "going on after failed mounts and formats, a cut costs only the open takes"
       if step is :mount { continue }
       if rng.chance(0.5) { fail_within(edit rng, 20, :glitch) }
       if max_files > 2 { maybe_stop_repair(edit rng, step) }
-      undone = session.attempt(step) catch Refused(_) {
+      is_done = session.attempt(step) catch Refused(_) {
         expect Card.writes == writes
         continue
       }
 
-      if undone is some(done) {
-        failed.push(done)
-      } else if session.model != before {
-        failed.clear()
+      if is_done and session.model != before {
         may_be_erased = may_be_erased and step is :append(_, _)
       }
     }
 
     Card.stop_failing()
     if rng.chance(0.8) { Card.cycle_power(rng.below(1000)) }
-    var volume = Volume.mount(), allowed = [session.model] + failed
+    var volume = Volume.mount()
     if may_be_erased and runs_of(edit volume).all(run => run.is_gap()) {
       session = Session.new(max_files)
       continue
     }
 
-    for edit model in allowed { model.forget_unfinished() }
-    found = allowed.find_where(model => has_same_takes(edit volume, model))
-    session.restart(volume, allowed[found else panic("the card has none of those takes")])
+    session.restart(volume)
   }
 }
 

@@ -23,7 +23,7 @@ test "a volume agrees with the model through any number of glitches" (seed: u32)
       Card.fail_after(rng.below(if rng.chance(0.5) { 2 } else { 20 }), :glitch)
     }
 
-    if session.attempt(step) is not none { glitches += 1 }
+    if not session.attempt(step) { glitches += 1 }
     Card.stop_failing()
 
     // This reads through the buffer, so doing it after every step would hide what's left there.

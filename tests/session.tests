@@ -43,6 +43,9 @@ pub unique type Session {
   // The take that the model's last join moved.
   moved: Int? = none,
 
+  // How each step that has failed since the last change would have ended.
+  failed: List<Model> = [],
+
   // Whether a mount or a format that failed has tried to write to the card.
   pub may_be_refused: Bool = false,
 }
@@ -56,8 +59,12 @@ pub fn Session.new(max_files: FileCount) -> Session {
   Session { volume, model: Model { owners: List.filled(data_blocks, none), max_files } }
 }
 
-// Carries on after a power cut.
-pub fn Session.restart(edit self, take volume: Volume, take model: Model) {
+// Carries on with a new mount. What that has shown, no later one may take back.
+pub fn Session.restart(edit self, take mounted: Volume) {
+  var volume = mounted
+  allowed = @allowed_models()
+  found = allowed.find_where(model => has_same_takes(edit volume, model))
+  model = allowed[found else panic("the card has none of those takes")]
   self = Session { volume, model, steps_taken: @steps_taken }
 }
 
@@ -136,10 +143,9 @@ pub fn Session.perform(edit self, step: Step) {
   }
 }
 
-// Takes a step that the card may fail. If it does, this returns how the step would have ended. The
-// step has to be undone, except that an append may keep a longer loan, and any bytes up to a
-// block's end.
-pub fn Session.attempt(edit self, step: Step) -> Model? {
+// Takes a step that the card may fail, and returns false if it does. The step then has to be
+// undone, except that an append may keep a longer loan, and any bytes up to a block's end.
+pub fn Session.attempt(edit self, step: Step) -> ignorable Bool {
   var undone = @model
   @perform(step) catch CardError(_) {
     if step is :append(pick, _) and @slot_of(pick) is some(slot) {
@@ -153,10 +159,23 @@ pub fn Session.attempt(edit self, step: Step) -> Model? {
       }
     }
 
-    return replace(edit @model, undone)
+    @failed.push(replace(edit @model, undone))
+    return false
   }
 
-  none
+  if not @failed.is_empty() and @model != undone { @failed.clear() }
+  true
+}
+
+// Whether the card may still have a change that failed.
+pub fn Session.has_failed_change(self) -> Bool { not @failed.is_empty() }
+
+// Returns the models that a mount may find. They have the closed takes of the last change that
+// succeeded, or of one that has failed since.
+pub fn Session.allowed_models(self) -> List<Model> {
+  var allowed = [@model] + @failed
+  for edit model in allowed { model.forget_unfinished() }
+  allowed
 }
 
 fn Session.step_model(edit self, step: Step) {

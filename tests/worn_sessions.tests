@@ -23,8 +23,8 @@ fn used_session(edit rng: random.Rng) -> Session {
   session
 }
 
-// Has the battery die in some step, often a trim. Returns the models that a mount may then find.
-fn cut_short(edit rng: random.Rng, edit session: Session) -> List<Model> {
+// Has the battery die in some step, often a trim.
+fn cut_short(edit rng: random.Rng, edit session: Session) {
   choose_how_writes_fail(edit rng)
   loop {
     step = if rng.chance(0.5) {
@@ -33,15 +33,11 @@ fn cut_short(edit rng: random.Rng, edit session: Session) -> List<Model> {
       :trim(u8(rng.below(256)), rng.below(1500))
     }
 
-    before = session.model
     Card.fail_after(rng.below(30), :flat_battery)
-    session.perform(step) catch CardError(_) {
-      Card.cycle_power(rng.below(1000))
-      var allowed: List<Model> = [before, session.model]
-      for edit model in allowed { model.forget_unfinished() }
-      return allowed
-    }
+    if not session.attempt(step) { break }
   }
+
+  Card.cycle_power(rng.below(1000))
 }
 
 fn data_start(model: Model) -> Int { Card.block_count() - model.owners.size }
@@ -95,7 +91,7 @@ test "whatever the battery cut short, a card that can't be written plays its sou
   var rng = random.new(seed)
   for _ in 0..60 {
     var session = used_session(edit rng)
-    allowed = cut_short(edit rng, edit session)
+    cut_short(edit rng, edit session)
     Card.is_protected = rng.chance(0.3)
     if not Card.is_protected {
       Card.unwritable.add(rng.below(min(data_start(session.model), 8)))
@@ -103,7 +99,7 @@ test "whatever the battery cut short, a card that can't be written plays its sou
 
     // What one mount has shown, no later one may take back.
     var volume = Volume.mount()
-    model = model_played_by(edit volume, allowed)
+    model = model_played_by(edit volume, session.allowed_models())
     Card.cycle_power(rng.below(1000))
     volume = Volume.mount()
     expect plays_sound_takes(edit volume, model)
@@ -131,7 +127,7 @@ test "no call fails because a block that lists no run can't be read" (seed: u32)
     if step is :save(_, _) and rng.chance(0.5) {
       Card.leftover = :new_bytes
       Card.unwritable.add(1)
-      _ = session.attempt(step)
+      session.attempt(step)
       Card.unwritable.clear()
       expect session.volume.remove("nothing") fails :not_found
     }
@@ -186,7 +182,7 @@ test "if it has none, a change fails and costs nothing, and is made once one wor
 
   // The first segment is full, and a new one's first write is to its second block.
   for block in [5, 7, 9, 11] { Card.unwritable.add(block) }
-  expect session.attempt(:save(9, 600)) is not none
+  expect not session.attempt(:save(9, 600))
   expect has_same_takes(edit session.volume, session.model)
 
   Card.unwritable.swap_remove(each(5, 7, 9, 11))
@@ -211,25 +207,19 @@ test "any one block of the directory that can't be written costs no closed take"
   set_time_limit(120s)
   var rng = random.new(seed)
   for _ in 0..30 {
-    var session = used_session(edit rng), failed = List<Model>()
+    var session = used_session(edit rng)
     choose_how_writes_fail(edit rng)
     Card.unwritable.add(rng.below(min(data_start(session.model), 12)))
     for _ in 0..30 {
       step = random_step(edit rng, true)
       if step is :mount { continue }
-      before = session.model
-      if session.attempt(step) is some(done) {
-        failed.push(done)
+      is_done = session.attempt(step)
 
-        // The smallest directory may have made the trim, and then the model is behind.
-        if step is :trim(_, _) and session.model.max_files == 2 { break }
-      } else if session.model != before {
-        failed.clear()
-      }
+      // The smallest directory may have made the trim, and then the model is behind.
+      if not is_done and step is :trim(_, _) and session.model.max_files == 2 { break }
     }
 
-    var allowed = [session.model] + failed
-    for edit model in allowed { model.forget_unfinished() }
+    allowed = session.allowed_models()
     expect plays_all(edit session.volume, model_played_by(edit session.volume, allowed))
 
     Card.cycle_power(rng.below(1000))
