@@ -1,9 +1,14 @@
 // The card fails while a take is trimmed to part of a block, which means writing over that block.
+// Or it goes on to fail the repair, by being write-protected or by a worn or garbled block.
 
 import random
 import ../card { Card, CardError }
 import ../onerun { Problem, Volume }
-import ./helpers { audio, contents, padded, picture, plays, streamed, unused_blocks }
+import ./helpers {
+  audio, contents, four_takes, padded, picture, plays, plays_whole, record_solo, sound, span,
+  streamed, unused_blocks, volume_with,
+}
+import ./mishaps { wear_out }
 import ./test_card { Call, TestCard }
 
 with Card = TestCard.new(100)
@@ -41,7 +46,7 @@ fn tear_a(edit volume: Volume) {
   Card.stop_failing()
 }
 
-test "wherever the battery dies, the take is whole at its old size or its new one" {
+test "wherever the battery dies in a trim, the take is whole at its old size or its new one" {
   set_time_limit(120s)
   var volume = full_volume(each(2, 3, 40)), is_trimmed = true
   (size, calls) = (each(0, 700, 1024, 1400), each(0..=trim_calls))
@@ -57,7 +62,7 @@ test "wherever the battery dies, the take is whole at its old size or its new on
   expect keeps_b(edit volume)
 }
 
-test "so it is if the battery dies again in the mount or the format that follows" {
+test "a torn take is whole at one size if the battery dies again in the next mount or format" {
   set_time_limit(120s)
   var volume = full_volume(each(2, 40), is_recording: true)
   tear_a(edit volume)
@@ -96,7 +101,7 @@ test "a trim that a glitch fails is undone at once, even for a player that's str
   expect checked_size(edit volume) == size
 }
 
-test "if the card goes on failing, the next call that needs the block repairs it" {
+test "if the card goes on failing a trim, the next call that needs the block repairs it" {
   set_time_limit(120s)
   max_files = each(2, 3, 40)
   var volume = full_volume(max_files), file = volume.open("a"), piece = [u8(0); 1536]
@@ -130,7 +135,7 @@ test "if the card goes on failing, the next call that needs the block repairs it
   expect piece.starts_with(padded(audio(1, 1500)[..size]))
 }
 
-test "so does an append to another take, and then the backup is free to wear out" {
+test "an append to another take repairs a torn block, and its backup may then be garbled" {
   var volume = Volume.format(10)
   volume.save("a", audio(1, 1500))
   var solo = volume.record("solo")
@@ -179,7 +184,7 @@ test "after a failed trim and then a failed mount, the old volume plays the take
   expect checked_size(edit volume) is 700 | 1500
 }
 
-test "wherever the battery then dies, the old volume's repair is safe" {
+test "after a failed trim and a failed mount, the old volume's repair is safe from a flat battery" {
   set_time_limit(120s)
   var volume = full_volume(each(2, 3))
   tear_a(edit volume)
@@ -270,7 +275,9 @@ test "whenever and however the block that's being padded wears out, only that bl
   expect has_lost_one_block_at_most(edit volume)
 }
 
-test "two glitches, or a card that stops working for a while, never cost that block" (seed: u32) {
+test "two glitches, or a card that stops working for a while, never cost a trim's block" (
+  seed: u32,
+) {
   set_time_limit(120s)
   var rng = random.new(seed)
   for _ in 0..100 {
@@ -336,5 +343,129 @@ test "wherever a trim is cut, a backup that can't be read is no worse than a gar
     expect outcome_of_mounting() == expected
   } else {
     expect Volume.format(10) succeeds
+  }
+}
+
+test "a root that can't be written fails a trim, and doesn't stop its take from playing" {
+  Card.size = 184
+  var volume = volume_with("b:30", max_files: each(2, 100))
+  wear_out(each(0, 1))
+  expect volume.trim("b", 5000) fails CardError { .. }
+  expect plays_whole(edit volume, "b:30")
+
+  volume = Volume.mount()
+  found = contents(edit volume, "b")
+  expect found == sound("b", 30) or found == sound("b", 30)[..5000]
+}
+
+// Trims `b` to 5,000 bytes, with the battery dying just after it has written zeros to block 105.
+fn cut_trim_short(edit volume: Volume) {
+  Card.fail_at(:after_writing(105), :flat_battery)
+  expect volume.trim("b", 5000) fails CardError { .. }
+  expect Card.blocks[105][..] == padded(sound("b", 30)[4608..5000])
+  Card.stop_failing()
+  Card.sync()
+}
+
+test "a torn block isn't played while the card is write-protected, and is repaired afterward" {
+  Card.size = 184
+  var volume = four_takes()
+  cut_trim_short(edit volume)
+  if each(true, false) { Card.flip_bit(105, 100) }
+  Card.is_protected = true
+
+  volume = Volume.mount()
+  expect plays_whole(edit volume, "a:12 c:20 d:10")
+  expect volume.open("b") fails CardError { .. }
+
+  Card.is_protected = false
+  volume = Volume.mount()
+  expect plays_whole(edit volume, "a:12 b:30 c:20 d:10")
+}
+
+// Whether `b` is listed at one size or the other, and plays up to the block that its trim wrote.
+fn plays_most_of_b(edit volume: Volume) -> Bool {
+  var file = volume.open("b"), piece = [u8(0); 4608]
+  file.size is 5000 | 15_360
+    and volume.read(edit file, edit piece) == 4608
+    and piece[..] == sound("b", 30)[..4608]
+}
+
+test "a trim that meets a block which can't be written costs just that block" {
+  Card.size = 184
+  var volume = four_takes(), solo = record_solo(edit volume)
+  Card.unwritable.add(105)
+  expect volume.trim("b", 5000) fails CardError { .. }
+  volume.append(edit solo, audio(2, 1024))
+  volume.close(solo)
+  volume.save("x", "x")
+
+  volume = Volume.mount()
+  expect span(volume.open("solo").run()) == "156-160"
+  expect plays(edit volume, "solo", audio(1, 1024) + audio(2, 1024))
+  expect plays_whole(edit volume, "a:12 c:20 d:10") and plays_most_of_b(edit volume)
+  volume.remove("b")
+  expect picture(edit volume).starts_with("a:12 -:30 c:20")
+  expect Volume.format(100) succeeds
+}
+
+test "on a card for two files, a trim that meets a block which can't be written costs just that" {
+  Card.size = 184
+  var volume = volume_with("a:12 b:30", max_files: 2)
+  Card.unwritable.add(25)
+  Card.leftover = each(:old_bytes, :garbage)
+  expect volume.trim("b", 5000) fails CardError { .. }
+
+  if each(true, false) { volume = Volume.mount() }
+  expect plays_whole(edit volume, "a:12") and plays_most_of_b(edit volume)
+  volume.remove("b")
+  expect picture(edit volume) == "a:12 -:168"
+}
+
+test "a block that a cut trim has left unreadable is written from its backup" {
+  Card.size = 184
+  var volume = four_takes()
+  cut_trim_short(edit volume)
+  Card.unreadable.add(105)
+  if each(true, false) {
+    expect Volume.format(100) succeeds
+    return
+  }
+
+  volume = Volume.mount()
+  expect plays_whole(edit volume, "a:12 c:20 d:10") and plays_most_of_b(edit volume)
+  volume.save("x", "x")
+  Card.unreadable.clear()
+  expect plays_whole(edit volume, "b:30")
+}
+
+test "a backup that can't be read costs just the block that it was for" {
+  Card.size = 184
+  var volume = four_takes()
+  cut_trim_short(edit volume)
+  Card.unreadable.add(5)
+
+  // As with a garbled backup, it takes a mount to give the block up.
+  expect volume.open("b") fails :stale
+  if each(true, false) {
+    volume = Volume.mount()
+    expect plays_whole(edit volume, "a:12 c:20 d:10") and plays_most_of_b(edit volume)
+    volume.save("x", "x")
+  }
+
+  expect Volume.format(100) succeeds
+}
+
+test "a trim's backup passes over a block that can't be written, if there's another" {
+  Card.size = 184
+  var volume = volume_with("b:30", max_files: each(3, 100))
+  has_another = volume.room().files > 2
+  wear_out(5)
+  if has_another {
+    _ = volume.trim("b", 5000)
+    expect plays(edit volume, "b", sound("b", 30)[..5000])
+  } else {
+    expect volume.trim("b", 5000) fails CardError { .. }
+    expect plays_whole(edit volume, "b:30")
   }
 }

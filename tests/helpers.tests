@@ -2,7 +2,7 @@ import random
 import ../card { Card }
 import ../internal/root
 import ../internal/segment
-import ../onerun { FileCount, Run, Volume }
+import ../onerun { FileCount, Recording, Run, Volume }
 
 pub fn runs_of(edit volume: Volume) -> List<Run> {
   var runs = List<Run>()
@@ -111,4 +111,26 @@ pub fn unused_blocks() -> List<Int> {
   }
 
   unused
+}
+
+pub fn save_small_takes(edit volume: Volume, count: Int) {
+  for number in 0..count { volume.save("s{number}", "{number}") }
+}
+
+pub fn record_solo(edit volume: Volume) -> Recording {
+  var solo = volume.record("solo")
+  volume.append(edit solo, audio(1, 1024))
+  solo
+}
+
+// On a card of 184 blocks, the last 15 are a gap too.
+pub fn scattered() -> Volume { volume_with("-:12 b:30 -:20 d:10 e:13") }
+
+// Joins once, and shows the take that moved as in "d 84-94".
+pub fn join(edit volume: Volume, buffer_size: Size = 2048) -> Text {
+  var buffer = List.filled(buffer_size, u8(0))
+  moved = volume.join_gaps(edit buffer) else return "nothing"
+  :finished(name, _) = moved.content else panic("only a finished file moves")
+  expect volume.open("{name}").run() == moved
+  "{name} {moved.start}-{moved.end}"
 }
