@@ -110,3 +110,39 @@ test "a take whose only block was torn is closed empty, with no garbage in that 
   volume.close(recording)
   expect recording.size == 0 and streamed(edit volume, "a") == padded([])
 }
+
+test "a glitch at any point of growing or closing a recording costs nothing" {
+  var volume = Volume.format(40)
+  for number in 0..21 { volume.save("{number}", "old") }
+  var retake = volume.record("2")
+  bytes = audio(1, retake.run().blocks() * 512 + 700)
+
+  Card.fail_after(each(0..40), :glitch)
+  volume.append(edit retake, bytes) catch CardError(_) {
+    volume.append(edit retake, bytes[retake.size..])
+  }
+
+  volume.close(retake) catch CardError(_) {
+    expect contents(edit volume, "2") == "old".bytes
+    volume.close(retake)
+  }
+
+  Card.cycle_power(0)
+  volume = Volume.mount()
+  expect contents(edit volume, "2") == bytes
+}
+
+test "recording on after a failed close can't spoil a take that the card has as closed" {
+  var volume = Volume.format(10)
+  volume.save("a", "old")
+  var retake = volume.record("a")
+  volume.append(edit retake, "new")
+  Card.leftover = :new_bytes
+  Card.fail_after(each(0..8), :glitch)
+  expect volume.close(retake) fails CardError { .. }
+
+  volume.append(edit retake, " and more")
+  Card.cycle_power(each(0..6))
+  volume = Volume.mount()
+  expect contents(edit volume, "a") == "old".bytes
+}

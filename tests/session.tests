@@ -3,7 +3,7 @@
 import random
 import ../card { Card, CardError }
 import ../onerun { File, FileCount, Problem, Recording, Volume }
-import ./helpers { audio, picture, plays, runs_of }
+import ./helpers { audio, join, picture, plays, runs_of }
 import ./model { Model }
 
 pub type Length = Int where 0 <= it <= 3000
@@ -284,4 +284,11 @@ pub fn has_same_takes(edit volume: Volume, model: Model) -> Bool {
   }
 
   true
+}
+
+// Returns a session whose directory takes several segments.
+pub fn busy_session(edit rng: random.Rng) -> Session {
+  var session = Session.new(40)
+  for _ in 0..100 { session.perform(random_step(edit rng, true)) }
+  session
 }
