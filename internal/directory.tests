@@ -49,7 +49,7 @@ test "runs that don't cover the data area exactly are damage" {
   expect runs_of(forged([[file(12, 50), file(51, 100)]])) fails :damaged
 }
 
-test "so are gaps that touch, a thin segment, and a chain that loops or leads nowhere" {
+test "gaps that touch, a thin segment, and a chain that loops or leads nowhere are damage" {
   expect runs_of(forged([[Run.gap(12, 50), Run.gap(50, 100)]])) fails :damaged
   expect runs_of(forged([[file(12, 50)], [file(50, 100)]])) fails :damaged
   expect runs_of(forged([five_files(12), five_files(17)], 1)) fails :damaged

@@ -26,7 +26,7 @@ test "a root reads back as it was written" (switched: List<SegmentId>) {
   expect repair_in(block, sample(switched).layout) is none
 }
 
-test "so does a repair that it notes, unless that's outside the data area or the directory" {
+test "a root's repair reads back, unless it's outside the data area or the directory" {
   root = Root { layout: Layout.of(100, 10) else panic("that's room enough") }
   (number, backup, is_sound) =
     each((12, 0, true), (99, 4, true), (11, 0, false), (100, 0, false), (12, 5, false))

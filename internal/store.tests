@@ -97,7 +97,7 @@ test "a rotten segment is noticed" {
   expect marks_on_card() fails :damaged
 }
 
-test "so is a sound segment that's in another's place" {
+test "a sound segment that's in another's place is noticed" {
   var store = three_segments()
   Card.blocks[store.saved.block_of(1)] = Card.blocks[store.saved.block_of(2)]
   expect marks_on_card() fails :damaged

@@ -12,7 +12,7 @@ test "a cramped card agrees with the model after every step" (steps: List<Step>)
   }
 }
 
-test "so does a directory of many segments, as it fills and empties" (seed: u32)
+test "a directory of many segments agrees with the model as it fills and empties" (seed: u32)
     with Card = TestCard.new(240) {
   set_time_limit(120s)
   var session = Session.new(40), rng = random.new(seed)

@@ -220,7 +220,7 @@ test "a failed trim isn't undone once a failed mount has written over its backup
   expect checked_size(edit volume) is 700 | 1500
 }
 
-test "if a torn block's backup wears out too, a mount keeps every take, and all of the other blocks" {
+test "if a torn block's backup is garbled too, a mount keeps every take and all other blocks" {
   var volume = full_volume(each(2, 40))
   tear_a(edit volume)
   for block in unused_blocks() { Card.flip_bit(block, 100) }

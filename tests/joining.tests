@@ -58,7 +58,7 @@ test "of moves that tie, the first take's is made" {
 test "if no move would make the largest gap larger, nothing is written" {
   var volume = if each(true, false) { volume_with("-:10 b:40") } else { volume_with("a:100") }
 
-  // Not even a worn root is mended.
+  // Not even a garbled root is mended.
   if each(false, true) { Card.flip_bit(1, 200) }
   (writes, syncs) = (Card.writes, Card.syncs)
   expect join(edit volume) == "nothing"
@@ -148,7 +148,7 @@ test "an open file follows its take, and is stale once another has taken its pla
   expect volume.read(edit file, edit piece) fails :stale
 }
 
-test "it follows any number of moves, though its old blocks have been reused" {
+test "an open file follows any number of moves, though its old blocks have been reused" {
   var volume = scattered(), file = volume.open("e"), piece = [u8(0); 100]
   _ = volume.read(edit file, edit piece)
   for _ in 0..3 { _ = join(edit volume) }
@@ -157,7 +157,7 @@ test "it follows any number of moves, though its old blocks have been reused" {
   expect volume.read(edit file, edit piece) == 100 and piece[..] == sound("e", 13)[100..200]
 }
 
-test "it doesn't follow a retake that has moved" {
+test "an open file doesn't follow a retake that has moved" {
   var volume = scattered(), file = volume.open("e"), piece = [u8(0); 100]
   volume.save("e", sound("e", 13))
   for expected in ["d 84-94", "e 126-139"] { expect join(edit volume) == expected }

@@ -3,7 +3,7 @@
 import random
 import ../card { Card }
 import ./helpers { unused_blocks }
-import ./session { Step }
+import ./session { Session, Step, random_step }
 import ./test_card { Fault, Leftover, TestCard }
 
 // This only tells the helpers what the card is. They act on that of the test that calls them.
@@ -43,4 +43,17 @@ pub fn garble_unused_blocks(edit rng: random.Rng) {
   for block in unused_blocks() {
     if rng.chance(share) { garble_from(edit rng, block, rng.below(512)) }
   }
+}
+
+pub fn choose_how_writes_fail(edit rng: random.Rng) {
+  Card.draw_leftover(edit rng, new_odds: 0.3, old_odds: 0.3)
+}
+
+// Returns a session on a new card, which has had some steps.
+pub fn used_session(edit rng: random.Rng) -> Session {
+  max_files = rng.choice([2, 4, 40]) else never
+  (Card.blocks, Card.unwritable) = (Map(), Set())
+  var session = Session.new(max_files)
+  for _ in 0..rng.below(3 * max_files) { session.perform(random_step(edit rng, true)) }
+  session
 }

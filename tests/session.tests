@@ -3,7 +3,7 @@
 import random
 import ../card { Card, CardError }
 import ../onerun { File, FileCount, Problem, Recording, Volume }
-import ./helpers { audio, join, picture, plays, runs_of }
+import ./helpers { audio, contents, join, padded, picture, plays, runs_of }
 import ./model { Model }
 
 pub type Length = Int where 0 <= it <= 3000
@@ -291,4 +291,49 @@ pub fn busy_session(edit rng: random.Rng) -> Session {
   var session = Session.new(40)
   for _ in 0..100 { session.perform(random_step(edit rng, true)) }
   session
+}
+
+pub fn data_start(model: Model) -> Int { Card.block_count() - model.owners.size }
+
+fn has_bytes_on_card(first: Int, bytes: [u8]) -> Bool {
+  var found = padded(bytes)
+  Card.read(first, edit found)
+  found.starts_with(bytes)
+}
+
+// Whether the model's takes are the ones listed, and each plays if the card has its bytes. One that
+// it doesn't have has to fail.
+pub fn plays_sound_takes(edit volume: Volume, model: Model) -> Bool {
+  finished = runs_of(edit volume).filter(run => run.content is :finished(_, _))
+  if finished.size != model.takes.size { return false }
+  for id, kept in model.takes {
+    first = data_start(model) + model.start_of(id)
+    run = finished.first_where(run => run.start == first) else return false
+    if not (run.content is :finished(name, size)
+        and "{name}" == kept.name
+        and size == kept.bytes.size) {
+      return false
+    }
+
+    found: List<u8>? = contents(edit volume, kept.name) catch CardError(_) { none }
+    if found != if has_bytes_on_card(first, kept.bytes) { kept.bytes } else { none } {
+      return false
+    }
+  }
+
+  true
+}
+
+// Unlike `has_same_takes`, this allows for a trim whose padding couldn't be written.
+pub fn reads_all_takes(edit volume: Volume, model: Model) -> Bool {
+  for _, kept in model.takes {
+    if contents(edit volume, kept.name) != kept.bytes { return false }
+  }
+
+  true
+}
+
+pub fn model_played_by(edit volume: Volume, allowed: [Model]) -> Model {
+  found = allowed.find_where(model => plays_sound_takes(edit volume, model))
+  allowed[found else panic("the card has none of those takes")]
 }

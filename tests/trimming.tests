@@ -21,7 +21,7 @@ test "a trimmed take keeps its first bytes, and the rest of its blocks are free 
   expect span(volume.open("x").run()) == "106-121"
 }
 
-test "they make one gap with the gap behind them" {
+test "the blocks that a trim frees make one gap with the gap behind them" {
   var volume = four_takes()
   volume.remove("c")
   expect span(volume.trim("b", 5120)) == "96-106" and span(volume.trim("d", 2048)) == "146-150"
@@ -34,7 +34,7 @@ test "a trim that's refused, or that keeps every byte, writes nothing" {
   var volume = four_takes()
   volume.save("e", audio(1, 1000))
 
-  // Not even a worn root is mended.
+  // Not even a garbled root is mended.
   if each(false, true) { Card.flip_bit(1, 200) }
   (writes, syncs) = (Card.writes, Card.syncs)
   expect span(volume.trim("b", 15_360)) == "96-126"
