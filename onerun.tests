@@ -1,4 +1,7 @@
-import ./tests/helpers { audio, contents, padded, picture, runs_of, sound, streamed, volume_with }
+import ./tests/helpers {
+  audio, contents, four_takes, padded, picture, plays_at, plays_whole, runs_of, sound, span,
+  streamed, volume_with,
+}
 import ./tests/test_card { TestCard }
 
 // With room for 10 files, the directory takes 12 blocks and leaves 100.
@@ -84,6 +87,17 @@ test "a name that's empty or too long is refused" {
   expect volume.remove(name) fails :bad_name
 }
 
+test "a name's case matters, and its limit is in bytes" {
+  Card.size = 184
+  var volume = four_takes()
+  volume.save("A", "1")
+  expect span(volume.open("A").run()) == "156-157" and plays_whole(edit volume, "a:12")
+
+  volume.save("é".repeat(12), "2")
+  expect span(volume.open("é".repeat(12)).run()) == "157-158"
+  expect volume.save("é".repeat(13), "3") fails :bad_name
+}
+
 test "a file reads back after a mount, and lies in consecutive blocks of the card" {
   bytes = audio(1, each(0, 1, 512, 5000))
   var volume = four_gaps()
@@ -155,6 +169,17 @@ test "a file that's created with its size takes the tightest fit, and no more by
   volume.append(edit song, audio(1, 11 * 512 - 1))
   volume.close(song)
   expect contents(edit volume, "x") == audio(1, 11 * 512 - 1)
+}
+
+test "a file that's created with its size can be closed with fewer bytes, and frees the rest" {
+  Card.size = 184
+  var volume = four_takes(), song = volume.create("song", 5000)
+  expect span(song.run()) == "156-166" and picture(edit volume).ends_with("d:10 (song):10 -:18")
+
+  volume.append(edit song, audio(1, 1000))
+  volume.close(song)
+  expect plays_at(edit volume, "song", 156, audio(1, 1000))
+  expect picture(edit volume) == "a:12 b:30 c:20 d:10 song:2 -:26"
 }
 
 test "the old take stays until the new one is closed" {

@@ -5,8 +5,8 @@ import random
 import ../card { Card, CardError }
 import ../onerun { Problem, Volume }
 import ./helpers {
-  audio, contents, four_takes, padded, picture, plays, plays_whole, record_solo, sound, span,
-  streamed, unused_blocks, volume_with,
+  audio, contents, four_takes, padded, picture, plays, plays_whole, record_solo, runs_of, sound,
+  span, streamed, unused_blocks, volume_with,
 }
 import ./mishaps { wear_out }
 import ./test_card { Call, TestCard }
@@ -381,6 +381,28 @@ test "a torn block isn't played while the card is write-protected, and is repair
   Card.is_protected = false
   volume = Volume.mount()
   expect plays_whole(edit volume, "a:12 b:30 c:20 d:10")
+}
+
+test "a trimmed take whose block isn't padded yet is only played by a read-only volume" {
+  Card.size = 184
+  var volume = volume_with("a:12 b:30", max_files: 2)
+  kept = copy sound("b", 30)[..5000]
+
+  // A change writes the second root last. With so small a directory, the padding comes after that.
+  Card.fail_at(:after_syncing(1), :flat_battery)
+  expect volume.trim("b", 5000) fails CardError { code: 5 }
+  Card.stop_failing()
+  Card.is_protected = true
+  expect span(runs_of(edit volume)[1]) == "16-26" and picture(edit volume) == "a:12 b:10 -:158"
+  expect volume.open("b") fails CardError { code: 5 }
+
+  volume = Volume.mount()
+  expect contents(edit volume, "b") == kept
+  expect Card.blocks[25][..] == sound("b", 30)[4608..5120]
+
+  Card.is_protected = false
+  volume = Volume.mount()
+  expect Card.blocks[25][..] == padded(kept[4608..]) and plays(edit volume, "b", kept)
 }
 
 // Whether `b` is listed at one size or the other, and plays up to the block that its trim wrote.

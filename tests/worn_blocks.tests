@@ -4,8 +4,8 @@ import random
 import ../card { Card, CardError }
 import ../onerun { Volume }
 import ./helpers {
-  audio, four_takes, picture, plays, plays_whole, record_solo, save_small_takes, sound, span,
-  unused_blocks,
+  audio, four_takes, picture, plays, plays_whole, record_solo, runs_of, save_small_takes, sound,
+  span, unused_blocks,
 }
 import ./mishaps { choose_how_writes_fail, used_session, wear_out }
 import ./session {
@@ -39,6 +39,33 @@ test "a card plays although one of its roots can't be written" {
     expect plays_whole(edit volume, "a:12 b:30 c:20")
     expect picture(edit volume) == "a:12 b:30 c:20 -:38" or plays_whole(edit volume, "d:10")
   }
+}
+
+test "a second root that can't be read stops mounts, formats and changes, but not playing" {
+  var volume = four_takes()
+  Card.unreadable.add(1)
+  expect Volume.mount() fails CardError { code: 5 }
+  expect Volume.format(100) fails CardError { code: 5 }
+  expect volume.remove("d") fails CardError { code: 5 }
+  expect plays_whole(edit volume, "a:12 b:30 c:20 d:10")
+
+  Card.unreadable.clear()
+  volume.remove("d")
+  expect picture(edit volume) == "a:12 b:30 c:20 -:38"
+}
+
+test "a save that lands on a worn data block fails each time, until it has a tighter gap" {
+  var volume = four_takes()
+  runs = runs_of(edit volume)
+  wear_out(156)
+  for _ in 0..2 {
+    expect volume.save("x", "x") fails CardError { code: 5 }
+    expect runs_of(edit volume) == runs
+  }
+
+  volume.remove("a")
+  volume.save("x", "x")
+  expect span(volume.open("x").run()) == "84-85" and plays(edit volume, "x", "x")
 }
 
 test "a spare that can't be read stops no open file or recording" {

@@ -3,7 +3,7 @@
 import random
 import ../card { Card, CardError }
 import ../onerun { Room, Volume }
-import ./helpers { four_takes, picture, plays_whole, record_solo, span }
+import ./helpers { four_takes, picture, plays, plays_whole, record_solo, runs_of, span }
 import ./mishaps { choose_how_writes_fail, used_session }
 import ./session {
   Session, data_start, has_same_runs, model_played_by, plays_sound_takes, random_step,
@@ -40,6 +40,40 @@ test "a write-protected card plays, and its unfinished take is dropped once a mo
   volume.save("x", "x")
   expect volume.dropped_takes == 1 and span(volume.open("x").run()) == "156-157"
   expect picture(edit volume) == "a:12 b:30 c:20 d:10 x:1 -:27"
+}
+
+test "a read-only volume counts each unfinished take, and no change of it tries to write" {
+  var volume = four_takes()
+  p = volume.record("p")
+  _ = volume.record("q")
+  Card.cycle_power(0)
+  Card.is_protected = true
+
+  volume = Volume.mount()
+  expect volume.dropped_takes == 2
+  expect picture(edit volume) == "a:12 b:30 c:20 d:10 (p):14 (q):7 -:7"
+  expect runs_of(edit volume)[4..6].map(run => span(run)) == ["156-170", "170-177"]
+  expect volume.room() == Room { largest_gap: 3584, all_gaps: 3584, files: 94 }
+
+  Card.is_protected = false
+  writes = Card.writes
+  expect volume.record("r") fails CardError { code: 5 }
+  expect volume.create("r", 1) fails CardError { code: 5 }
+  expect volume.discard(p) fails CardError { code: 5 }
+  expect volume.remove("a") fails CardError { code: 5 }
+  expect volume.trim("a", 6144) fails CardError { code: 5 }
+  expect Card.writes == writes
+}
+
+test "a mount that had nothing to write isn't read-only, so it saves once protection is lifted" {
+  _ = four_takes()
+  Card.is_protected = true
+  var volume = Volume.mount()
+  expect volume.save("x", "x") fails CardError { code: 5 }
+
+  Card.is_protected = false
+  volume.save("x", "x")
+  expect span(volume.open("x").run()) == "156-157" and plays(edit volume, "x", "x")
 }
 
 // Has the battery die in some step, often a trim.
