@@ -1,0 +1,140 @@
+// Finds the root of a card that's being mounted or formatted, and mends it if it has to.
+
+part of store
+
+// Finds the card's root. It only writes to the card if one copy of that needs mending, and the
+// store is read-only if it can't. Call `finish_repair` next, since a change could write over the
+// backup that a repair needs.
+pub fn Store.open() -> Store { Store.open_after(proof_only(Store.blank(Layout.smallest()))) }
+
+// The same, for a proof that knows which store last had the card.
+pub fn Store.open_after(earlier: ProofOnly<Store>) -> Store {
+  claim if succeeds { result.is_idle() }
+  claim if succeeds and not result.is_read_only() { result.is_settled() and result.is_synced() }
+  claim if succeeds and result.is_faithful() and earlier.is_idle() and earlier.is_rooted {
+    earlier.is_faithful()
+      and result.is_idle()
+      and (result.is_rooted or result.is_read_only())
+      and result.is_repaired()
+      and result.layout() == earlier.layout()
+      and result.segments() == earlier.segments()
+      and result.outline == earlier.outline
+      and result.data() == earlier.data()
+  }
+
+  if Card.block_count() < root_copies { fail Problem.not_formatted }
+
+  // A call that failed may have left a root in the card's cache, and a power cut could take that
+  // back after it had been believed.
+  var medium = Medium.after(proof_only(earlier.medium))
+  medium.sync()
+
+  // There's no room for a second buffer, so the store is made before its layout is known.
+  var store = Store.blank(Layout.smallest())
+  store.medium = medium
+  store.medium.read(0, edit store.buffer)
+  first = root.decode(store.buffer)
+  first_repair = if first is some(found) {
+    root.repair_in(store.buffer, found.layout)
+  } else {
+    none
+  }
+
+  store.medium.read(1, edit store.buffer)
+  second = root.decode(store.buffer)
+  second_repair = if second is some(found) {
+    root.repair_in(store.buffer, found.layout)
+  } else {
+    none
+  }
+
+  // The copies only differ if a change was left half way, and then either one will do.
+  found = first else second else {
+    // The first copy's magic shows nothing, since a cut in the card's first format can leave it.
+    is_used = root.has_magic(store.buffer) or store.has_had_files()
+    fail if is_used { Problem.damaged } else { :not_formatted }
+  }
+
+  store.saved = found
+  store.draft = found
+  repair = if first is none { second_repair } else { first_repair }
+  store.pending = Pending.saved_with(repair)
+  store.outline = proof_only(earlier.outline)
+  prove if store.is_faithful() and earlier.is_idle() and earlier.is_rooted {
+    found.has_segments_of(earlier.saved)
+      and root.leads_to(store.medium.at(0), found)
+      and root.leads_to(store.medium.at(1), found)
+  }
+
+  prove if found.has_segments_of(earlier.saved) { store.segments() == earlier.saved_segments() }
+
+  if first != second or first_repair != second_repair {
+    store.mend_root(if first is none { 0 } else { 1 })
+  }
+
+  store.is_rooted = proof_only(earlier.is_rooted and repair is none and not store.is_read_only())
+  store
+}
+
+// Whether either copy of the first segment is from after the card's first change, which was its
+// format. The first file is always listed there.
+fn Store.has_had_files(edit self) -> Bool {
+  for block in root_copies..min(root_copies + 2, Card.block_count()) {
+    if not @read_unless_worn(block) { continue }
+    if seal.generation_of(@buffer, segment.first_segment) is some(generation) and generation > 1 {
+      return true
+    }
+  }
+
+  false
+}
+
+// Writes the saved root over a copy that differs, or else leaves the store read-only.
+fn Store.mend_root(edit self, block: RootCopy) {
+  proved require @is_settled() and @is_synced() and @buffered is :nothing and not @is_rooted
+  claim @follows(old self) and @keeps_segments(old self)
+  claim if succeeds and not @is_read_only() { @is_settled() and @is_synced() }
+  claim if succeeds and not @is_read_only() and @pending is not :saved(_) {
+    root.leads_to(@medium.at(block), @saved)
+  }
+
+  claim @medium.at(1 - block) == (old @medium).at(1 - block)
+
+  for attempt in 0..tries {
+    invariant @follows(old self) and @keeps_segments(old self)
+    invariant @is_read_only() == (attempt == tries)
+
+    root.encode(@saved, @pending.of_saved(), edit @buffer)
+    @write_root_copy(block) catch e {
+      @note_failure(e, attempt)
+      continue
+    }
+
+    return
+  }
+}
+
+// For a store that has only just been opened, and whose card has failed an attempt at writing.
+// After the last attempt, the store is read-only.
+pub fn Store.note_failure(edit self, e: CardError, attempt: Int) {
+  claim @follows(old self) and @buffered is :nothing and @only_looked(old self)
+  claim if (old @buffered) is not :unsaved(_) { @only_read(old self) }
+  claim @medium.writes == old @medium.writes
+  claim if succeeds {
+    @is_read_only() == ((old self).is_read_only() or attempt == tries - 1)
+  }
+
+  @check_card_reads()
+  if attempt == tries - 1 { @refusal = e }
+}
+
+// Like `restore_root`, for such a store. There's nothing to check, since no other has had the card.
+pub fn Store.take_back_failure(edit self) {
+  proved require not @is_read_only()
+  claim @follows(old self)
+  claim if (old self).is_idle() { @keeps_segments(old self) }
+  claim if succeeds { @is_settled() and @is_synced() }
+
+  @medium.sync()
+  if @unsettled is some(block) { @write_root(@saved, @pending.of_saved(), block) }
+}

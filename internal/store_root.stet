@@ -1,0 +1,150 @@
+// Reads and writes the root, and puts the saved one back after a failure.
+//
+// The root is written twice, one copy after the other, so that nothing else is lost if either copy
+// is garbled.
+//
+// A mount or a format that fails may have begun a change of its own, behind the back of a store
+// that's still in use. So those write the second copy of the root first, and a store that finds its
+// own root there knows from that one read that its directory is as it left it.
+
+part of store
+
+type RootCopy = u8 where it < root_copies
+
+fn Store.read_root(edit self, block: RootCopy) -> Root? {
+  claim @follows(old self) and @only_looked(old self) and @buffered is :nothing
+  claim if (old @buffered) is not :unsaved(_) { @only_read(old self) }
+
+  @read_uncached(block)
+  root.decode(@buffer)
+}
+
+fn Store.write_root(edit self, written: Root, repair: Repair?, first: RootCopy) {
+  proved require @medium.may_write(first) and not @is_read_only()
+  claim if succeeds { @is_settled() and @is_synced() }
+  claim @follows(old self)
+  claim if (old @buffered) is not :unsaved(_) { @keeps_segments(old self) }
+
+  claim not @is_rooted
+  claim if succeeds and repair is none {
+    root.leads_to(@medium.at(0), written) and root.leads_to(@medium.at(1), written)
+  }
+
+  @is_rooted = proof_only(false)
+  @buffered = :nothing
+  root.encode(written, repair, edit @buffer)
+  @write_root_copy(first)
+  @write_root_copy(1 - first)
+}
+
+fn Store.write_root_copy(edit self, block: RootCopy) {
+  proved require @buffered is :nothing and not @is_rooted and @medium.may_write(block)
+  proved require not @is_read_only()
+  claim if succeeds {
+    @is_settled() and @is_synced() and @medium.at(block) == @buffer[..]
+  }
+
+  claim @medium.at(1 - block) == (old @medium).at(1 - block) and @medium.may_write(block)
+  claim @follows(old self) and @keeps_segments(old self)
+
+  @unsettled = block
+  @medium.write(block, @buffer)
+  @medium.sync()
+  @unsettled = none
+}
+
+// Takes a failed change off the card, if it may have got there. It fails if the store is read-only.
+pub fn Store.settle(edit self) {
+  claim if succeeds { @is_settled() }
+  claim @follows(old self)
+  claim if (old self).is_idle() { @keeps_segments(old self) }
+  claim if succeeds and old @is_rooted { @is_rooted }
+
+  @check_writable()
+  if @unsettled is not none { @restore_root() }
+}
+
+// Makes sure that a mount would find the saved directory, even if the first copy of the root were
+// torn. If a failed mount or format has put that out of reach, this fails with `:stale`.
+fn Store.restore_root(edit self) {
+  claim if fails Problem.stale { Card.write never called }
+  claim if succeeds { @is_settled() }
+  claim @follows(old self)
+  claim if (old self).is_idle() { @keeps_segments(old self) }
+  claim if succeeds and old @is_rooted { @is_rooted }
+
+  // What a failed write has left can't be relied on until it's synced. A failed mount may have
+  // taken a repair off the root, and it has to be there while the block is written.
+  has_failed = @unsettled is not none or @pending is not :nothing
+  if has_failed { @medium.sync() }
+  second = @check_root()
+  if second == @saved and not has_failed { return }
+
+  // The copy that was just found good is written last.
+  if not has_failed { @medium.sync() }
+  @write_root(@saved, @pending.of_saved(), if second is none { 1 } else { 0 })
+  @is_rooted = proof_only(@pending is not :saved(_))
+}
+
+// The part of that which only reads. It returns the second copy of the root.
+pub fn Store.check_root(edit self) -> Root? {
+  claim Card.write never called
+  claim @follows(old self) and @only_looked(old self)
+  claim if (old @buffered) is not :unsaved(_) { @only_read(old self) }
+  claim if succeeds { not @is_read_only() }
+
+  second = @read_root(1)
+  @check_writable()
+  if not @can_replace(second else @read_root(0)) { fail Problem.stale }
+
+  // A mount that believed a failed change may have reused the backup that would undo it.
+  if @pending is :saved(repair) and not @can_make(repair) { fail Problem.stale }
+  second
+}
+
+// Whether the saved root can be put back in place of the one that's on the card.
+fn Store.can_replace(edit self, found: Root?) -> Bool {
+  proved require @buffered is :nothing
+  claim Card.write never called
+  claim @only_read(old self) and @only_looked(old self)
+
+  saved = @saved.version.generation
+  later = found else {
+    // Both copies have worn out, so a format would have begun again from generation 1.
+    written = @written_in(segment.first_segment) else return false
+    return written > 1 or saved == 1
+  }
+
+  if later == @saved { return true }
+  if @unsettled is none or later.version.generation.checked_sub(saved) != 1 { return false }
+
+  // This can be the change that failed. A mount may have believed it since, and reused the blocks
+  // that it moved out of. The roots wouldn't show that, so each of those blocks has to be read.
+  var has_garbage = false
+  for id in 0..@saved.used_segments {
+    if later.block_of(id) == @saved.block_of(id) { continue }
+    match @written_in(id) {
+      some(written) => if written > saved { return false }
+      none => has_garbage = true
+    }
+  }
+
+  // Garbage is harmless if it's in a spare, and then the chain can still be followed.
+  if has_garbage {
+    _ = @find_unlinked(0) catch Problem(_) { return false }
+  }
+
+  true
+}
+
+// Returns the generation that wrote the saved copy of a segment, or none if that has worn out.
+fn Store.written_in(edit self, id: SegmentId) -> u64? {
+  if not @read_unless_worn(@saved.block_of(id)) { return none }
+  seal.generation_of(@buffer, id)
+}
+
+// Whether a mount or a format has moved on from the saved directory, and may have reused its
+// blocks.
+fn Store.has_other_root(edit self) -> Bool {
+  (@read_root(1) else @read_root(0)) is some(found) and found != @saved
+}
