@@ -418,7 +418,7 @@ pub fn Volume.remove(edit self, name: Str) fails Problem | CardError uses Card {
 // and returns its run. If that's the size that it has, nothing is written.
 //
 // If the card fails, the take is whole at its old size. But on a card for one or two files, a trim
-// to part of a block may have been made all the same. If the block that it has to pad has worn out,
+// to part of a block may have been made all the same. If the block that it has to pad is worn,
 // the take may lose that one block.
 pub fn Volume.trim(edit self, name: Str, size: Size) -> Run fails Problem | CardError uses Card {
   // Only the take of that name changes, and no other file's block is written.
@@ -477,7 +477,7 @@ pub fn Volume.trim(edit self, name: Str, size: Size) -> Run fails Problem | Card
 }
 
 fn Volume.shorten(edit self, site: Site, size: Size) -> Run {
-  require site.run.is_trimmed(), site.run.content is :finished(_, had) and size < had
+  require site.run.is_storable(), site.run.content is :finished(_, had) and size < had
   spec was = old @store
   spec is_ready = (old self).is_sound() and site.is_in(was)
 

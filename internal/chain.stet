@@ -52,7 +52,7 @@ pub fn place_after(edit store: Store, place: Place) -> Place {
 
 // Replaces a run, and returns the one that was there.
 pub fn exchange(edit store: Store, place: Place, run: Run) -> Run {
-  require run.is_trimmed()
+  require run.is_storable()
   proved require store.is_settled()
   spec was = old store
   spec at = index_of(was, place)
@@ -73,7 +73,7 @@ pub fn exchange(edit store: Store, place: Place, run: Run) -> Run {
 
 // Replaces a segment's runs `from..to` with one run.
 fn put(edit store: Store, id: SegmentId, from: Int, to: Int, run: Run) {
-  require run.is_trimmed()
+  require run.is_storable()
   proved require store.is_settled()
   spec was = old store
 
@@ -95,7 +95,7 @@ fn cut(edit store: Store, id: SegmentId, index: Int) -> Run {
   proved require store.is_settled()
   spec was = old store
 
-  claim if succeeds { result.is_trimmed() }
+  claim if succeeds { result.is_storable() }
   claim store.follows(was)
   claim if succeeds and store.is_faithful() and was.outline.describes(was.segments()) {
     has_spliced(was, id, index, index + 1, [], store)
@@ -127,7 +127,7 @@ spec fn has_spliced(was: Store, id: Int, from: Int, to: Int, added: [Run], now: 
 
 // This may move the run at `place` to another segment.
 pub fn insert_after(edit store: Store, place: Place, run: Run) {
-  require run.is_trimmed()
+  require run.is_storable()
   proved require store.is_settled()
   spec was = old store
   spec at = index_of(was, place)

@@ -54,7 +54,7 @@ pub fn Cursor.new(store: Store) -> Cursor {
 }
 
 // Starts at the segment `hint` if the chain still leads from there to a given block, and otherwise
-// at the beginning. A segment that has left the chain has no runs, or has worn out.
+// at the beginning. A segment that has left the chain has no runs, or is garbled or worn.
 fn Cursor.near(edit store: Store, hint: SegmentId, block: Blocks) -> Cursor {
   claim store.only_read(old store)
   claim if succeeds and store.is_faithful() and is_sound(old store) { result.passed(store) >= 0 }
@@ -82,7 +82,7 @@ pub fn Cursor.next(edit self, edit store: Store) -> Run? {
     }
   }
 
-  claim if succeeds and result is some(run) { run.is_trimmed() }
+  claim if succeeds and result is some(run) { run.is_storable() }
 
   // It gives each of the directory's runs in turn.
   spec passed = (old self).passed(old store)
@@ -187,7 +187,7 @@ pub fn find_again(edit store: Store, run: Run, hint: SegmentId) -> Site? {
 }
 
 fn find_from(edit store: Store, from: Cursor, matches: pure fn(Run) -> Bool) -> Site? {
-  claim if succeeds and result is some(site) { matches(site.run) and site.run.is_trimmed() }
+  claim if succeeds and result is some(site) { matches(site.run) and site.run.is_storable() }
 
   spec was = old store
   spec runs = was.outline.runs
@@ -240,7 +240,7 @@ fn find_from(edit store: Store, from: Cursor, matches: pure fn(Run) -> Bool) -> 
 // Replaces the site's run with a file that starts at the same block. The file may reach into the
 // gap behind it, and whatever it doesn't take becomes a gap.
 pub fn occupy(edit store: Store, site: Site, file: Run) {
-  require file.start == site.run.start, file.end <= site.end, file.is_trimmed()
+  require file.start == site.run.start, file.end <= site.end, file.is_storable()
   proved require store.is_settled()
   spec was = old store
   spec is_ready = is_sound(was) and site.is_in(was) and not file.is_gap()
@@ -267,7 +267,7 @@ pub fn occupy(edit store: Store, site: Site, file: Run) {
 // never removes a run. So a directory always has a copy of a segment left for `Store.pad_block`:
 // one with room for only two segments has too few runs to use the second.
 pub fn shorten(edit store: Store, site: Site, file: Run) {
-  require file.start == site.run.start, file.end <= site.run.end, file.is_trimmed()
+  require file.start == site.run.start, file.end <= site.run.end, file.is_storable()
   proved require store.is_settled()
   spec was = old store
   spec is_ready = is_sound(was) and site.is_in(was) and not file.is_gap() and not site.run.is_gap()
@@ -331,7 +331,7 @@ pub fn release(edit store: Store, site: Site) {
 
 // Replaces the runs from `place` up to the block `end` with one run.
 fn overwrite(edit store: Store, place: Place, run: Run, end: Blocks) {
-  require run.is_trimmed()
+  require run.is_storable()
   proved require store.is_settled()
   spec was = old store
   spec runs = was.outline.runs

@@ -181,7 +181,7 @@ pub fn remove(edit store: Store, name: Name) {
 
 // Cuts a finished file down to `size` bytes and then zeros, and returns its new run.
 pub fn trim(edit store: Store, site: Site, size: Size) -> Run {
-  require site.run.is_trimmed(), site.run.content is :finished(_, had) and size < had
+  require site.run.is_storable(), site.run.content is :finished(_, had) and size < had
   proved require store.is_settled() and store.is_repaired()
   spec was = old store
   spec is_ready = is_sound(was) and site.is_in(was) and was.saved.layout == was.draft.layout
@@ -232,7 +232,7 @@ pub fn discard(edit store: Store, file: Bookmark) {
 
 // Copies a finished file to the front of a gap, and frees its old blocks.
 pub fn move(edit store: Store, chosen: Move, edit buffer: [u8]) {
-  require chosen.file.is_trimmed()
+  require chosen.file.is_storable()
   proved require store.is_settled()
   spec was = old store
   spec is_ready = is_sound(was) and chosen.is_allowed(was)
@@ -320,7 +320,7 @@ pub fn drop_unfinished(edit store: Store) {
 // Finds the finished file that has a name.
 pub fn named(edit store: Store, name: Name) -> Site? {
   claim if succeeds and result is some(site) {
-    site.run.content is :finished(found, _) and found == name and site.run.is_trimmed()
+    site.run.content is :finished(found, _) and found == name and site.run.is_storable()
   }
 
   claim store.only_read(old store)

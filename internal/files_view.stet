@@ -43,7 +43,7 @@ pub spec fn is_finished_as(file: Run, size: Int, run: Run) -> Bool {
     and bytes == size
     and run.start == file.start
     and run.stamp == file.stamp
-    and run.is_trimmed()
+    and run.is_storable()
 }
 
 // Whether the only difference in the files is that one has been finished, and its old take has
@@ -131,7 +131,7 @@ pub spec fn is_trimmed_as(file: Run, size: Int, run: Run) -> Bool {
     and size <= had
     and run.start == file.start
     and run.stamp == file.stamp
-    and run.is_trimmed()
+    and run.is_storable()
 }
 
 // That run itself, if the take has that many bytes.

@@ -65,13 +65,13 @@ pub fn choose_move(edit store: Store) -> Move? {
   spec was = old store
 
   claim store.only_read(was)
-  claim if succeeds and result is some(move) { move.file.is_trimmed() }
+  claim if succeeds and result is some(move) { move.file.is_storable() }
   claim if succeeds and store.is_faithful() and directory.is_sound(was) and result is some(move) {
     move.is_allowed(was)
   }
 
   // A take that's longer than this has nowhere to go.
-  longest = (try placement.choose_destination(edit store, :unknown)).run.blocks()
+  longest = (try placement.choose_destination(edit store, :largest)).run.blocks()
 
   // No take starts at block 0, so only a larger gap beats `to_beat`, and no move beats `tried`.
   var to_beat = Merit { blocks: room.measure(edit store).largest_gap / block_size, start: 0 }
@@ -83,7 +83,7 @@ pub fn choose_move(edit store: Store) -> Move? {
       move.is_allowed(was)
     }
 
-    gap = placement.choose_destination(edit store, :known(candidate.file.blocks() * block_size))
+    gap = placement.choose_destination(edit store, :tightest(candidate.file.blocks()))
       else fail Problem.damaged
     merit = candidate.merit(gap.run)
     if merit.beats(to_beat) {
@@ -106,7 +106,7 @@ fn next_candidate(edit store: Store, longest: Blocks, to_beat: Merit, tried: Mer
   claim store.only_read(was)
   claim if succeeds and result is some(found) {
     found.file.content is :finished(_, _)
-      and found.file.is_trimmed()
+      and found.file.is_storable()
       and tried.beats(found.promise())
   }
 
@@ -120,7 +120,7 @@ fn next_candidate(edit store: Store, longest: Blocks, to_beat: Merit, tried: Mer
     decreases if following is none { 0 } else { 0x1_0000_0000 - cursor.position }
     invariant store.only_read(was)
     invariant if following is some(ahead) {
-      start <= ahead.start and ahead.end == cursor.position and ahead.is_trimmed()
+      start <= ahead.start and ahead.end == cursor.position and ahead.is_storable()
     }
 
     invariant if store.is_faithful() and directory.is_sound(was) {

@@ -10,6 +10,16 @@ import ./store { Store }
 // How many bytes a new file will have.
 pub type Length = known(Size) | unknown
 
+// Which gap a search is for: the smallest that has some number of blocks, or the largest.
+pub type Fit = tightest(Int) | largest
+
+fn Length.fit(self) -> Fit {
+  match self {
+    :known(size) => :tightest(blocks_for(size))
+    :unknown => :largest
+  }
+}
+
 // Whether a gap is one that the spec allows for a new file.
 pub spec fn is_best(runs: [Run], gap: Run, length: Length) -> Bool {
   gap.is_gap() and runs.has(gap) and match length {
@@ -89,12 +99,13 @@ pub fn choose_gap(edit store: Store, length: Length) -> Site {
     not has_room(runs, length)
   }
 
+  fit = length.fit()
   var cursor = Cursor(store), best: Site? = none, files = 0
   while cursor.next(edit store) is some(run) {
     spec passed = cursor.passed(was)
 
     invariant every Cursor.next returned found {
-      if found is some(gap) and gap.is_gap() { not is_better(gap, best?.run, length) }
+      if found is some(gap) and gap.is_gap() { not is_better(gap, best?.run, fit) }
     }
 
     invariant store.only_read(was)
@@ -106,13 +117,13 @@ pub fn choose_gap(edit store: Store, length: Length) -> Site {
           true
         })
         and every at in 0..passed {
-          not runs[at].is_gap() or not is_better(runs[at], best?.run, length)
+          not runs[at].is_gap() or not is_better(runs[at], best?.run, fit)
         }
     }
 
     if not run.is_gap() {
       files += 1
-    } else if is_better(run, best?.run, length) {
+    } else if is_better(run, best?.run, fit) {
       best = Site.alone(run, cursor.place())
     }
   }
@@ -140,12 +151,12 @@ pub spec fn is_destination(runs: [Run], at: Int, blocks: Int) -> Bool {
 }
 
 // Like `choose_gap`, for a take that's moving. It leaves the gap behind a recording for that to
-// grow into. With an unknown length, it returns the largest gap that any take could go to.
-pub fn choose_destination(edit store: Store, length: Length) -> Site? {
+// grow into.
+pub fn choose_destination(edit store: Store, fit: Fit) -> Site? {
   spec was = old store
   spec runs = was.outline.runs
-  spec is_ready = directory.is_sound(was) and length is :known(_)
-  spec blocks = if length is :known(size) { blocks_for(size) } else { 0 }
+  spec is_ready = directory.is_sound(was) and fit is :tightest(_)
+  spec blocks = if fit is :tightest(needed) { needed } else { 0 }
 
   claim store.only_read(was)
   claim if succeeds and result is some(site) { blocks <= site.run.blocks() }
@@ -169,7 +180,7 @@ pub fn choose_destination(edit store: Store, length: Length) -> Site? {
         }
     }
 
-    if run.is_gap() and not follows_recording and is_better(run, best?.run, length) {
+    if run.is_gap() and not follows_recording and is_better(run, best?.run, fit) {
       best = Site.alone(run, cursor.place())
     }
 
@@ -179,12 +190,12 @@ pub fn choose_destination(edit store: Store, length: Length) -> Site? {
   best
 }
 
-fn is_better(gap: Run, best: Run?, length: Length) -> Bool {
-  if length is :known(size) and gap.blocks() < blocks_for(size) { return false }
+fn is_better(gap: Run, best: Run?, fit: Fit) -> Bool {
+  if fit is :tightest(blocks) and gap.blocks() < blocks { return false }
   rival = best else return true
-  match length {
-    :known(_) => gap.blocks() < rival.blocks()
-    :unknown => gap.blocks() > rival.blocks()
+  match fit {
+    :tightest(_) => gap.blocks() < rival.blocks()
+    :largest => gap.blocks() > rival.blocks()
   }
 }
 

@@ -66,7 +66,7 @@ pub fn blocks_for(size: Size) -> Int {
 }
 
 // Whether the run can be stored, which a finished file can only if it has no block to spare.
-pub fn Run.is_trimmed(self) -> Bool {
+pub fn Run.is_storable(self) -> Bool {
   if @content is :finished(_, size) { blocks_for(size) == @blocks() } else { true }
 }
 
@@ -78,7 +78,7 @@ pub spec fn stored_in(entry: [u8]) -> Run {
 }
 
 pub fn encode(run: Run, edit entry: [u8]) {
-  require entry.size == entry_size, run.is_trimmed()
+  require entry.size == entry_size, run.is_storable()
   claim decode(entry) == run
 
   entry.fill(0)
@@ -103,7 +103,7 @@ fn encode_file(kind: u8, name: Name, unused: u16, edit entry: [u8]) {
 
 pub fn decode(entry: [u8]) -> Run? {
   require entry.size == entry_size
-  claim if result is some(run) { run.is_trimmed() }
+  claim if result is some(run) { run.is_storable() }
 
   start = Int(entry.load_le32(0))
   blocks = Int(entry.load_le32(4))
@@ -118,7 +118,7 @@ pub fn decode(entry: [u8]) -> Run? {
   }
 
   run = Run { start, end, content, stamp: entry.load_le64(8) }
-  if run.is_trimmed() { run } else { none }
+  if run.is_storable() { run } else { none }
 }
 
 fn decode_name(entry: [u8]) -> Name? {

@@ -152,7 +152,7 @@ pub fn splice(edit block: Block, from: Int, to: Int, added: [u8]) fails Problem 
 
 // Replaces the runs in `from..to` with one run.
 pub fn put(edit block: Block, from: Int, to: Int, added: Run) fails Problem {
-  require added.is_trimmed()
+  require added.is_storable()
   claim if succeeds {
     is_spliced(stored_in(old block), from, to, [added], stored_in(block))
   }

@@ -22,8 +22,8 @@ import ./segment { Block, Segment, SegmentId, SegmentSet }
 // What the buffer has in it. An unsaved segment is written out before the buffer is reused.
 type Buffered = nothing | segment(SegmentId) | unsaved(SegmentId) | data(u32)
 
-// A failure is taken to be lasting once it has happened this many times in a row, and the rest of
-// the card has worked after each.
+// A block is worn once it has failed this many times in a row, and the rest of the card has worked
+// after each. One that can be read, but doesn't have the bytes that were written, is garbled.
 pub const tries = 3
 
 pub unique type Store {
@@ -99,7 +99,7 @@ fn Store.read_uncached(edit self, block: Blocks) {
   @medium.read(block, edit @buffer)
 }
 
-// The same for a block that can be done without. It returns false if that has worn out.
+// The same for a block that can be done without. It returns false if that's worn.
 fn Store.read_unless_worn(edit self, block: Blocks) -> Bool {
   claim Card.write never called
   claim @follows(old self) and @only_looked(old self) and @buffered is :nothing

@@ -80,7 +80,7 @@ test "a change that fails while its root is written is undone, wherever the batt
     or (calls < 10 and marks == [2, 2, 2])
 }
 
-test "either copy of the root can rot, and is mended from the other" {
+test "either copy of the root can be garbled, and is mended from the other" {
   _ = three_segments()
   for block in [0, 1, 0] {
     Card.flip_bit(block, 100)
@@ -91,7 +91,7 @@ test "either copy of the root can rot, and is mended from the other" {
   expect Store.open() fails :damaged
 }
 
-test "a rotten segment is noticed" {
+test "a garbled segment is noticed" {
   var store = three_segments()
   Card.flip_bit(store.saved.block_of(1), 300)
   expect marks_on_card() fails :damaged
@@ -123,7 +123,7 @@ fn Store.claim_and_link(edit self) -> SegmentId {
   id
 }
 
-test "the spares behind a worn one are claimed again once the new segments have run out" {
+test "the spares behind a garbled or unread one are claimed again once the new segments have run out" {
   var store = three_segments()
   store.change((edit draft) => {
     draft.release_segment(1)
@@ -140,7 +140,7 @@ test "the spares behind a worn one are claimed again once the new segments have 
   expect store.claim_segment() fails :damaged
 }
 
-test "a change that fails after claiming a worn segment is undone like any other" {
+test "a change that fails after claiming a garbled segment is undone like any other" {
   var store = three_segments()
   store.change((edit draft) => draft.release_segment(1))
   Card.flip_bit(store.saved.block_of(1), 300)

@@ -3,7 +3,7 @@
 // That write can be torn like any other, and the take's last bytes would go with it. So the block
 // is first backed up, to a copy of a segment that isn't in use, and the root notes a repair.
 // Whoever finds that note, be it this store or a mount, makes the repair before any other change.
-// If wear has made that impossible, the block is left as it is, rather than lock the whole card.
+// If a worn or garbled block makes that impossible, it's given up, rather than lock the whole card.
 
 part of store
 
@@ -180,7 +180,7 @@ fn Store.rewrite_unless_worn(edit self, repair: Repair) -> CardError? {
   failure
 }
 
-// If the block is torn and its backup has worn out, it's left as it is.
+// If the block is torn and its backup is garbled or worn, it's left as it is.
 fn Store.rewrite(edit self, repair: Repair) {
   proved require @is_settled() and repair.backup < @saved.layout.segments()
   claim @keeps_saved(old self)

@@ -110,7 +110,7 @@ fn Store.can_replace(edit self, found: Root?) -> Bool {
 
   saved = @saved.version.generation
   later = found else {
-    // Both copies have worn out, so a format would have begun again from generation 1.
+    // Both copies are garbled, so a format would have begun again from generation 1.
     written = @written_in(segment.first_segment) else return false
     return written > 1 or saved == 1
   }
@@ -137,7 +137,7 @@ fn Store.can_replace(edit self, found: Root?) -> Bool {
   true
 }
 
-// Returns the generation that wrote the saved copy of a segment, or none if that has worn out.
+// Returns the generation that wrote the saved copy of a segment, or none if that's garbled or worn.
 fn Store.written_in(edit self, id: SegmentId) -> u64? {
   if not @read_unless_worn(@saved.block_of(id)) { return none }
   seal.generation_of(@buffer, id)

@@ -16,7 +16,7 @@ pub fn Store.load(edit self, id: SegmentId) {
   fail if @has_other_root() { Problem.stale } else { :damaged }
 }
 
-// Like `load`, for a segment that may not be in use. It returns false if that has worn out.
+// Like `load`, for a segment that may not be in use. It returns false if that's garbled.
 pub fn Store.try_load(edit self, id: SegmentId) -> Bool {
   claim @only_read(old self)
   claim if (old @buffered) is not :unsaved(_) { @only_looked(old self) }

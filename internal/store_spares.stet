@@ -146,7 +146,8 @@ fn Store.take_new(edit self) -> SegmentId? {
   id
 }
 
-// Takes the first segment off the chain of spares. If that has worn out, the chain is let go.
+// Takes the first segment off the chain of spares. If that's garbled or fails a read, the chain is
+// let go.
 fn Store.take_spare(edit self) -> SegmentId? {
   claim @follows(old self) and @segments() == (old self).segments()
   claim if succeeds and result is some(id) {

@@ -1,5 +1,5 @@
 // Fills the largest directory with files that have gaps between them, and then empties it. Then it
-// does that again, once all of the spare segments have worn out.
+// does that again, once all of the spare segments are garbled.
 
 import onerun { Volume }
 import ../card { Card }
