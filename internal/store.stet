@@ -66,7 +66,7 @@ pub unique type Store {
   }
 
   // A copy of the root is only unsynced while it's unsettled, and then nothing else is.
-  claim @medium.may_write(@unsettled else root_copies)
+  claim @medium.may_write(@unsettled?.block else root_copies)
   claim if @buffered is :unsaved(_) { @unsettled is none }
 
   // Every segment lies before the data area.
@@ -121,4 +121,4 @@ fn Store.read_unless_worn(edit self, block: Blocks) -> Bool {
 }
 
 // Fails if the whole card has stopped working, which says nothing about any one block.
-fn Store.check_card_reads(edit self) { @read_uncached(1) }
+fn Store.check_card_reads(edit self) { @read_uncached(RootCopy.second.block) }

@@ -9,7 +9,7 @@ part of store
 pub fn Store.change<T: Owned>(edit self, work: fn(edit Store) -> T fails Problem | CardError) -> T {
   @restore_root()
   @finish_repair()
-  @apply(0, work)
+  @apply(change_starts_at, work)
 }
 
 // The same for a store that has only just been opened, or is blank.
@@ -18,12 +18,12 @@ pub fn Store.take_over<T: Owned>(
   work: fn(edit Store) -> T fails Problem | CardError,
 ) -> T {
   // A torn second copy would make a blank card look damaged, unless the first was there.
-  @apply(if @saved.version.generation == 0 { 0 } else { 1 }, work)
+  @apply(if @saved.version.generation == 0 { :first } else { mount_starts_at }, work)
 }
 
 fn Store.apply<T: Owned>(
   edit self,
-  first: RootCopy,
+  start: RootCopy,
   work: fn(edit Store) -> T fails Problem | CardError,
 ) -> T {
   @begin()
@@ -35,7 +35,7 @@ fn Store.apply<T: Owned>(
     // No `work` in the package makes the store read-only. But `stet add` proves this function for
     // any closure, and can't know that.
     @check_writable()
-    @commit(first)
+    @commit(start)
     outcome
   } catch e {
     @roll_back()
@@ -68,7 +68,7 @@ fn Store.roll_back(edit self) {
   @buffered = :nothing
 }
 
-fn Store.commit(edit self, first: RootCopy) {
+fn Store.commit(edit self, start: RootCopy) {
   proved require not @is_read_only()
   claim @segments() == (old self).segments() and @draft.layout == old @draft.layout
   claim @data() == (old self).data() and @is_faithful() == (old self).is_faithful()
@@ -81,7 +81,7 @@ fn Store.commit(edit self, first: RootCopy) {
   @flush()
   @medium.sync()
   repair = @pending.of_draft()
-  @write_root(@draft, repair, first)
+  @write_root(@draft, repair, start)
   @saved = @draft
   @pending = Pending.saved_with(repair)
   @is_rooted = proof_only(repair is none)

@@ -32,24 +32,11 @@ pub fn Store.open_after(earlier: ProofOnly<Store>) -> Store {
   // There's no room for a second buffer, so the store is made before its layout is known.
   var store = Store.blank(Layout.smallest())
   store.medium = medium
-  store.medium.read(0, edit store.buffer)
-  first = root.decode(store.buffer)
-  first_repair = if first is some(found) {
-    root.repair_in(store.buffer, found.layout)
-  } else {
-    none
-  }
-
-  store.medium.read(1, edit store.buffer)
-  second = root.decode(store.buffer)
-  second_repair = if second is some(found) {
-    root.repair_in(store.buffer, found.layout)
-  } else {
-    none
-  }
+  first = store.read_root_and_repair(:first)
+  second = store.read_root_and_repair(:second)
 
   // The copies only differ if a change was left half way, and then either one will do.
-  found = first else second else {
+  (found, repair) = first else second else {
     // The first copy's magic shows nothing, since a cut in the card's first format can leave it.
     is_used = root.has_magic(store.buffer) or store.has_had_files()
     fail if is_used { Problem.damaged } else { :not_formatted }
@@ -57,7 +44,6 @@ pub fn Store.open_after(earlier: ProofOnly<Store>) -> Store {
 
   store.saved = found
   store.draft = found
-  repair = if first is none { second_repair } else { first_repair }
   store.pending = Pending.saved_with(repair)
   store.outline = proof_only(earlier.outline)
   prove if store.is_faithful() and earlier.is_idle() and earlier.is_rooted {
@@ -68,12 +54,18 @@ pub fn Store.open_after(earlier: ProofOnly<Store>) -> Store {
 
   prove if found.has_segments_of(earlier.saved) { store.segments() == earlier.saved_segments() }
 
-  if first != second or first_repair != second_repair {
-    store.mend_root(if first is none { 0 } else { 1 })
+  if first != second {
+    store.mend_root(if first is none { :first } else { :second })
   }
 
   store.is_rooted = proof_only(earlier.is_rooted and repair is none and not store.is_read_only())
   store
+}
+
+// Returns a copy of the root and the repair that it notes, or none if it's garbled.
+fn Store.read_root_and_repair(edit self, which: RootCopy) -> (Root, Repair?)? {
+  found = try @read_root(which)
+  (found, root.repair_in(@buffer, found.layout))
 }
 
 // Whether either copy of the first segment is from after the card's first change, which was its
@@ -90,22 +82,22 @@ fn Store.has_had_files(edit self) -> Bool {
 }
 
 // Writes the saved root over a copy that differs, or else leaves the store read-only.
-fn Store.mend_root(edit self, block: RootCopy) {
+fn Store.mend_root(edit self, which: RootCopy) {
   proved require @is_settled() and @is_synced() and @buffered is :nothing and not @is_rooted
   claim @follows(old self) and @keeps_segments(old self)
   claim if succeeds and not @is_read_only() { @is_settled() and @is_synced() }
   claim if succeeds and not @is_read_only() and @pending is not :saved(_) {
-    root.leads_to(@medium.at(block), @saved)
+    root.leads_to(@medium.at(which.block), @saved)
   }
 
-  claim @medium.at(1 - block) == (old @medium).at(1 - block)
+  claim @medium.at(which.other().block) == (old @medium).at(which.other().block)
 
   for attempt in 0..tries {
     invariant @follows(old self) and @keeps_segments(old self)
     invariant @is_read_only() == (attempt == tries)
 
     root.encode(@saved, @pending.of_saved(), edit @buffer)
-    @write_root_copy(block) catch e {
+    @write_root_copy(which) catch e {
       @note_failure(e, attempt)
       continue
     }
@@ -136,5 +128,7 @@ pub fn Store.take_back_failure(edit self) {
   claim if succeeds { @is_settled() and @is_synced() }
 
   @medium.sync()
-  if @unsettled is some(block) { @write_root(@saved, @pending.of_saved(), block) }
+
+  // The copy that failed may be torn, so the other is written last.
+  if @unsettled is some(failed) { @write_root(@saved, @pending.of_saved(), failed) }
 }

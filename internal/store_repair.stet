@@ -64,7 +64,7 @@ pub fn Store.pad_block(edit self, block: Blocks, kept: Size) {
   repair = @describe(block, block_size, @back_up_anywhere())
   @is_rooted = proof_only(false)
   @pending = :saved(repair)
-  @write_root(@saved, repair, 0)
+  @write_root(@saved, repair, change_starts_at)
   @write_part(block, kept, [])
 }
 
@@ -143,7 +143,10 @@ pub fn Store.finish_repair(edit self) -> ignorable CardError? {
   var failure: CardError? = none
   if @pending is :saved(repair) {
     failure = @rewrite_unless_worn(repair)
-    @write_root(@saved, none, 1)
+
+    // It may be a mount or a format that's making the repair. A store that's in use can start there
+    // too, since it has just written both copies.
+    @write_root(@saved, none, mount_starts_at)
     @pending = :nothing
     @is_rooted = proof_only(true)
   }
@@ -174,7 +177,7 @@ fn Store.rewrite_unless_worn(edit self, repair: Repair) -> CardError? {
     // A card that's write-protected, or has stopped working, fails here and keeps the repair.
     @check_card_reads()
     @medium.sync()
-    @write_root(@saved, repair, 1)
+    @write_root(@saved, repair, mount_starts_at)
   }
 
   failure

@@ -1,26 +1,38 @@
 // Reads and writes the root, and puts the saved one back after a failure.
 //
-// The root is written twice, one copy after the other, so that nothing else is lost if either copy
-// is garbled.
-//
-// A mount or a format that fails may have begun a change of its own, behind the back of a store
-// that's still in use. So those write the second copy of the root first, and a store that finds its
-// own root there knows from that one read that its directory is as it left it.
+// The root is written twice, and one copy is synced before the other is touched. A write can be
+// torn, so the copy that's written last has to be known to be good, or both could be lost.
 
 part of store
 
-type RootCopy = u8 where it < root_copies
+table RootCopy | block: Blocks {
+  first        | 0
+  second       | 1
+}
 
-fn Store.read_root(edit self, block: RootCopy) -> Root? {
+fn RootCopy.other(self) -> RootCopy {
+  if self is :first { :second } else { :first }
+}
+
+// A change has only read the second copy, so that's the one that it knows to be good.
+const change_starts_at = RootCopy.first
+
+// A mount or a format that fails may have begun a change of its own, behind the back of a store
+// that's still in use. They start at the second copy, so that a store which finds its own root
+// there knows from that one read that its directory is as it left it. They've found both copies
+// good.
+const mount_starts_at = RootCopy.second
+
+fn Store.read_root(edit self, which: RootCopy) -> Root? {
   claim @follows(old self) and @only_looked(old self) and @buffered is :nothing
   claim if (old @buffered) is not :unsaved(_) { @only_read(old self) }
 
-  @read_uncached(block)
+  @read_uncached(which.block)
   root.decode(@buffer)
 }
 
-fn Store.write_root(edit self, written: Root, repair: Repair?, first: RootCopy) {
-  proved require @medium.may_write(first) and not @is_read_only()
+fn Store.write_root(edit self, written: Root, repair: Repair?, start: RootCopy) {
+  proved require @medium.may_write(start.block) and not @is_read_only()
   claim if succeeds { @is_settled() and @is_synced() }
   claim @follows(old self)
   claim if (old @buffered) is not :unsaved(_) { @keeps_segments(old self) }
@@ -33,22 +45,23 @@ fn Store.write_root(edit self, written: Root, repair: Repair?, first: RootCopy) 
   @is_rooted = proof_only(false)
   @buffered = :nothing
   root.encode(written, repair, edit @buffer)
-  @write_root_copy(first)
-  @write_root_copy(1 - first)
+  @write_root_copy(start)
+  @write_root_copy(start.other())
 }
 
-fn Store.write_root_copy(edit self, block: RootCopy) {
-  proved require @buffered is :nothing and not @is_rooted and @medium.may_write(block)
+fn Store.write_root_copy(edit self, which: RootCopy) {
+  proved require @buffered is :nothing and not @is_rooted and @medium.may_write(which.block)
   proved require not @is_read_only()
   claim if succeeds {
-    @is_settled() and @is_synced() and @medium.at(block) == @buffer[..]
+    @is_settled() and @is_synced() and @medium.at(which.block) == @buffer[..]
   }
 
-  claim @medium.at(1 - block) == (old @medium).at(1 - block) and @medium.may_write(block)
+  claim @medium.at(which.other().block) == (old @medium).at(which.other().block)
+    and @medium.may_write(which.block)
   claim @follows(old self) and @keeps_segments(old self)
 
-  @unsettled = block
-  @medium.write(block, @buffer)
+  @unsettled = which
+  @medium.write(which.block, @buffer)
   @medium.sync()
   @unsettled = none
 }
@@ -82,7 +95,7 @@ fn Store.restore_root(edit self) {
 
   // The copy that was just found good is written last.
   if not has_failed { @medium.sync() }
-  @write_root(@saved, @pending.of_saved(), if second is none { 1 } else { 0 })
+  @write_root(@saved, @pending.of_saved(), if second is none { :second } else { :first })
   @is_rooted = proof_only(@pending is not :saved(_))
 }
 
@@ -93,9 +106,9 @@ pub fn Store.check_root(edit self) -> Root? {
   claim if (old @buffered) is not :unsaved(_) { @only_read(old self) }
   claim if succeeds { not @is_read_only() }
 
-  second = @read_root(1)
+  second = @read_root(:second)
   @check_writable()
-  if not @can_replace(second else @read_root(0)) { fail Problem.stale }
+  if not @can_replace(second else @read_root(:first)) { fail Problem.stale }
 
   // A mount that believed a failed change may have reused the backup that would undo it.
   if @pending is :saved(repair) and not @can_make(repair) { fail Problem.stale }
@@ -146,5 +159,5 @@ fn Store.written_in(edit self, id: SegmentId) -> u64? {
 // Whether a mount or a format has moved on from the saved directory, and may have reused its
 // blocks.
 fn Store.has_other_root(edit self) -> Bool {
-  (@read_root(1) else @read_root(0)) is some(found) and found != @saved
+  (@read_root(:second) else @read_root(:first)) is some(found) and found != @saved
 }

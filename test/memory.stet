@@ -83,7 +83,7 @@ const bookkeeping: List<(Text, Int)> = [
   ("store.Store.open", 832),
   ("store.Store.open_after", 1208),
   ("store.Store.pad_block", 80),
-  ("store.Store.read_root", 8),
+  ("store.Store.read_root_and_repair", 352),
   ("store.Store.restore_root", 368),
   ("store.Store.rewrite_unless_worn", 72),
   ("store.Store.take_back_failure", 16),
