@@ -14,7 +14,7 @@ fn forged(segments: [List<Run>], last_link: SegmentId? = none) -> Store {
   var store = Store.blank(layout)
   store.take_over((edit draft) => {
     draft.reset(layout)
-    for _ in 1..segments.size { draft.duplicate(0, draft.claim_segment()) }
+    for _ in 1..segments.size { draft.duplicate(0, draft.claim_cheapest_spare()) }
     for id, runs in segments {
       draft.update(u16(id), (edit block) => {
         for index, run in runs { segment.put(edit block, index, index, run) }

@@ -8,7 +8,7 @@ fn three_segments() -> Store {
   var store = Store.blank(layout)
   store.take_over((edit draft) => {
     draft.reset(layout)
-    for _ in 0..2 { draft.duplicate(0, draft.claim_segment()) }
+    for _ in 0..2 { draft.duplicate(0, draft.claim_cheapest_spare()) }
     draft.mark_all(1)
   })
 
@@ -112,12 +112,12 @@ test "a released segment is the next to be claimed" {
 
   store = Store.open()
   for id in [2, 1, 3, 4] { expect store.claim_and_link() == id }
-  expect store.claim_segment() fails :damaged
+  expect store.claim_cheapest_spare() fails :damaged
 }
 
 // Puts a claimed segment in the chain, right after the first.
 fn Store.claim_and_link(edit self) -> SegmentId {
-  id = @claim_segment()
+  id = @claim_cheapest_spare()
   @duplicate(0, id)
   @update(0, (edit block) => segment.set_next(edit block, id))
   id
@@ -137,7 +137,7 @@ test "the spares behind a garbled or unread one are claimed again once the new s
   }
 
   for id in [3, 4, 1, 2] { expect store.claim_and_link() == id }
-  expect store.claim_segment() fails :damaged
+  expect store.claim_cheapest_spare() fails :damaged
 }
 
 test "a change that fails after claiming a garbled segment is undone like any other" {

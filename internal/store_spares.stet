@@ -1,4 +1,8 @@
 // Hands out the segments that aren't in the directory, and takes them back.
+//
+// There are three places to find one: the chain of spares that starts at the root, the segments
+// that have never been used, and a walk of the directory, which shows any other that it doesn't
+// link.
 
 part of store
 
@@ -16,7 +20,7 @@ pub fn Store.copy_to_spare(edit self, from: SegmentId, first: Int) -> SegmentId 
   }
 
   is_format = @draft.layout != @saved.layout or @draft.used_segments < @saved.used_segments
-  var id = @claim_segment(), untried: u16 = 0
+  var id = @claim_cheapest_spare(), untried: u16 = 0
   loop {
     decreases segment.max_segments - untried
     invariant @follows(old self) and @is_settled()
@@ -39,7 +43,7 @@ pub fn Store.copy_to_spare(edit self, from: SegmentId, first: Int) -> SegmentId 
         outline.after_passing_over(@outline, before, id, @segments())
       }
 
-      id = @claim_from(untried) else fail e
+      id = @claim_lowest_spare(untried) else fail e
       untried = id + 1
       continue
     }
@@ -96,50 +100,32 @@ fn Store.pass_over(edit self, id: SegmentId) {
   }
 }
 
-// Returns a segment that isn't in the directory. It has to be overwritten before it's loaded.
-pub fn Store.claim_segment(edit self) -> SegmentId {
-  spec before = (old self).segments()
-
+// Returns a spare, which has to be overwritten before it's loaded. The walk comes last, since it
+// reads the whole directory.
+pub fn Store.claim_cheapest_spare(edit self) -> SegmentId {
   claim @follows(old self)
-  claim if succeeds { result < @segments().size }
+  claim if succeeds { @has_handed_out(old self, result) }
 
-  // It's either a new one, or one that has no runs.
-  claim if succeeds and result >= before.size {
-    result == before.size and @segments() == before + [@segments()[result]]
-  }
-
-  claim if succeeds and result < before.size {
-    @segments() == before and (before[result].runs.is_empty() or not @is_described(before))
-  }
-
-  if (@take_spare() else @take_new()) is some(id) { return id }
+  if (@take_chained() else @take_never_used()) is some(id) { return id }
 
   // A sound directory can't run out, since it was sized for the most files that it may hold. So
   // what's left are the spares that were let go.
   @find_unlinked(0) else fail Problem.damaged
 }
 
-// The same for the first such segment from `first` on. That may be anywhere in the chain of spares,
-// so the chain is let go.
-fn Store.claim_from(edit self, first: u16) -> SegmentId? {
+// Returns the lowest spare from `first` on, once one has failed. There's no memory for a list of
+// those that were tried, so they go in order of their ids, and the never-used ones come last. The
+// spare may be anywhere in the chain, so the chain is let go.
+fn Store.claim_lowest_spare(edit self, first: u16) -> SegmentId? {
   proved require first <= @draft.used_segments
-  spec before = (old self).segments()
-
   claim @follows(old self)
-  claim if succeeds and result is some(id) {
-    first <= id < @segments().size
-      and if id >= before.size {
-        id == before.size and @segments() == before + [@segments()[id]]
-      } else {
-        @segments() == before and (before[id].runs.is_empty() or not @is_described(before))
-      }
-  }
+  claim if succeeds and result is some(id) { first <= id and @has_handed_out(old self, id) }
 
   @draft.spare = none
-  @find_unlinked(first) else @take_new()
+  @find_unlinked(first) else @take_never_used()
 }
 
-fn Store.take_new(edit self) -> SegmentId? {
+fn Store.take_never_used(edit self) -> SegmentId? {
   id = @draft.used_segments
   if id >= @layout().segments() { return none }
   @draft.used_segments += 1
@@ -148,7 +134,7 @@ fn Store.take_new(edit self) -> SegmentId? {
 
 // Takes the first segment off the chain of spares. If that's garbled or fails a read, the chain is
 // let go.
-fn Store.take_spare(edit self) -> SegmentId? {
+fn Store.take_chained(edit self) -> SegmentId? {
   claim @follows(old self) and @segments() == (old self).segments()
   claim if succeeds and result is some(id) {
     id < @segments().size and (@segments()[id].runs.is_empty() or not @trusts(@segments()[id]))

@@ -192,6 +192,17 @@ spec fn Store.only_looked(self, earlier: Store) -> Bool {
     and @unsettled == earlier.unsettled
 }
 
+// Whether a segment that was handed out is either a new one, or one that has no runs.
+spec fn Store.has_handed_out(self, earlier: Store, id: Int) -> Bool {
+  before = earlier.segments()
+  0 <= id < @segments().size
+    and if id >= before.size {
+      id == before.size and @segments() == before + [@segments()[id]]
+    } else {
+      @segments() == before and (before[id].runs.is_empty() or not @is_described(before))
+    }
+}
+
 proof fn idle_has_saved_segments(store: Store) {
   about store.saved_segments()
   claim if store.is_idle() { store.segments() == store.saved_segments() }
