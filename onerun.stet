@@ -207,7 +207,7 @@ fn tidy(edit store: Store, has_unfinished: Bool) {
     invariant if is_ready and not has_unfinished { attempt == 0 and store.is_rooted }
 
     {
-      if attempt > 0 { store.take_back_failure() }
+      if attempt > 0 { store.restore_root_unchecked() }
       store.finish_repair()
       if has_unfinished {
         store.take_over((edit draft) => files.drop_unfinished(edit draft))
@@ -337,7 +337,7 @@ pub fn Volume.append(edit self, edit recording: Recording, bytes: [u8]) fails Pr
   }
 
   @store.repair()
-  @store.settle()
+  @store.prepare_to_write()
   recording.bookmark.segment = files.confirm(edit @store, recording.bookmark, recording.seen)
   recording.seen = @store.version()
   total = Size.of(recording.size + bytes.size) else fail Problem.no_room
@@ -463,7 +463,7 @@ pub fn Volume.trim(edit self, name: Str, size: Size) -> Run fails Problem | Card
 
   // As in a join, the directory is read before a change begins, since that can write.
   checked = check_name(name)
-  _ = @store.check_root()
+  @store.check_can_change()
   site = files.named(edit @store, checked) else fail Problem.not_found
   :finished(_, had) = site.run.content else never
   if size > had { fail Problem.past_end }
@@ -561,7 +561,7 @@ pub fn Volume.join_gaps(edit self, edit buffer: [u8]) -> Run? fails Problem | Ca
 
   // A change can write as soon as it begins, so the move is chosen first. That mustn't go by
   // segments which a failed mount or format has reused.
-  _ = @store.check_root()
+  @store.check_can_change()
   chosen = try joining.choose_move(edit @store)
   @store.change((edit draft) => files.move(edit draft, chosen, edit buffer))
   prove if @goes_on_from(old self) {

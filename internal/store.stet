@@ -34,7 +34,7 @@ pub unique type Store {
   pub readonly saved: Root,
   pub readonly draft: Root,
 
-  // The copy of the root that was being written when the card failed. Until that's been settled,
+  // The copy of the root that was being written when the card failed. Until the root is restored,
   // the card may have the change that failed, and nothing else may be written.
   unsettled: RootCopy? = none,
 

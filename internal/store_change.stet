@@ -7,7 +7,7 @@ part of store
 
 // Runs `work` and saves what it did. If it fails, the store carries on as if it had never begun.
 pub fn Store.change<T: Owned>(edit self, work: fn(edit Store) -> T fails Problem | CardError) -> T {
-  @restore_root()
+  @check_and_restore_root()
   @finish_repair()
   @apply(change_starts_at, work)
 }
@@ -54,7 +54,7 @@ fn Store.begin(edit self) {
     @segments() == (old self).segments() and (succeeds or @is_idle())
   }
 
-  @settle()
+  @prepare_to_write()
   @draft.version.generation += 1
 }
 

@@ -119,16 +119,3 @@ pub fn Store.note_failure(edit self, e: CardError, attempt: Int) {
   @check_card_reads()
   if attempt == tries - 1 { @refusal = e }
 }
-
-// Like `restore_root`, for such a store. There's nothing to check, since no other has had the card.
-pub fn Store.take_back_failure(edit self) {
-  proved require not @is_read_only()
-  claim @follows(old self)
-  claim if (old self).is_idle() { @keeps_segments(old self) }
-  claim if succeeds { @is_settled() and @is_synced() }
-
-  @medium.sync()
-
-  // The copy that failed may be torn, so the other is written last.
-  if @unsettled is some(failed) { @write_root(@saved, @pending.of_saved(), failed) }
-}

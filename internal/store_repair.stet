@@ -122,7 +122,7 @@ pub fn Store.repair(edit self) -> ignorable CardError? {
   claim if (old self).is_repaired() { succeeds and result is none and identical(self, old self) }
 
   if @pending is :nothing { return none }
-  @restore_root()
+  @check_and_restore_root()
   @finish_repair()
 }
 
@@ -212,7 +212,7 @@ pub fn Store.is_unharmed(edit self) -> Bool {
 
   :saved(repair) = @pending else {
     // Only a mount could have written it.
-    _ = @check_root()
+    @check_can_change()
     return true
   }
 

@@ -66,20 +66,21 @@ fn Store.write_root_copy(edit self, which: RootCopy) {
   @unsettled = none
 }
 
-// Takes a failed change off the card, if it may have got there. It fails if the store is read-only.
-pub fn Store.settle(edit self) {
+// Comes before any write. It fails if the store is read-only, and takes a failed change off the
+// card if that may have got there. Otherwise it makes no transfer.
+pub fn Store.prepare_to_write(edit self) {
   claim if succeeds { @is_settled() }
   claim @follows(old self)
   claim if (old self).is_idle() { @keeps_segments(old self) }
   claim if succeeds and old @is_rooted { @is_rooted }
 
   @check_writable()
-  if @unsettled is not none { @restore_root() }
+  if @unsettled is not none { @check_and_restore_root() }
 }
 
-// Makes sure that a mount would find the saved directory, even if the first copy of the root were
-// torn. If a failed mount or format has put that out of reach, this fails with `:stale`.
-fn Store.restore_root(edit self) {
+// Comes before any change. It fails as `check_can_change` does, and otherwise makes sure that a
+// mount would find the saved directory, even if the first copy of the root were torn.
+fn Store.check_and_restore_root(edit self) {
   claim if fails Problem.stale { Card.write never called }
   claim if succeeds { @is_settled() }
   claim @follows(old self)
@@ -90,7 +91,7 @@ fn Store.restore_root(edit self) {
   // taken a repair off the root, and it has to be there while the block is written.
   has_failed = @unsettled is not none or @pending is not :nothing
   if has_failed { @medium.sync() }
-  second = @check_root()
+  second = @check_can_change()
   if second == @saved and not has_failed { return }
 
   // The copy that was just found good is written last.
@@ -99,8 +100,24 @@ fn Store.restore_root(edit self) {
   @is_rooted = proof_only(@pending is not :saved(_))
 }
 
-// The part of that which only reads. It returns the second copy of the root.
-pub fn Store.check_root(edit self) -> Root? {
+// Takes a mount's failed try off the card. There's nothing to check, since the store has only just
+// been opened, and no other has had the card since.
+pub fn Store.restore_root_unchecked(edit self) {
+  proved require not @is_read_only()
+  claim @follows(old self)
+  claim if (old self).is_idle() { @keeps_segments(old self) }
+  claim if succeeds { @is_settled() and @is_synced() }
+
+  @medium.sync()
+
+  // The copy that failed may be torn, so the other is written last.
+  if @unsettled is some(failed) { @write_root(@saved, @pending.of_saved(), failed) }
+}
+
+// Fails with the card's error if the store is read-only, or with `:stale` if a failed mount or
+// format has put the saved directory out of reach. It only reads, and returns the second copy of
+// the root.
+pub fn Store.check_can_change(edit self) -> ignorable Root? {
   claim Card.write never called
   claim @follows(old self) and @only_looked(old self)
   claim if (old @buffered) is not :unsaved(_) { @only_read(old self) }

@@ -73,7 +73,7 @@ const bookkeeping: List<(Text, Int)> = [
   ("run.decode", 280),
   ("store.Store.apply", 16),
   ("store.Store.blank", 936),
-  ("store.Store.check_root", 512),
+  ("store.Store.check_can_change", 512),
   ("store.Store.commit", 48),
   ("store.Store.copy_to_spare", 24),
   ("store.Store.find_unlinked", 160),
@@ -84,9 +84,9 @@ const bookkeeping: List<(Text, Int)> = [
   ("store.Store.open_after", 1208),
   ("store.Store.pad_block", 80),
   ("store.Store.read_root_and_repair", 352),
-  ("store.Store.restore_root", 368),
+  ("store.Store.check_and_restore_root", 368),
   ("store.Store.rewrite_unless_worn", 72),
-  ("store.Store.take_back_failure", 16),
+  ("store.Store.restore_root_unchecked", 16),
 ]
 
 // The runtime rounds a size up, so this measures enough volumes for that not to show.
