@@ -200,24 +200,18 @@ fn tidy(edit store: Store, has_unfinished: Bool) {
       }
   }
 
-  for attempt in 0..tries {
+  store.write_or_become_read_only((edit opened, attempt) => {
     invariant store.has_tried_repair(was) and store.outline == was.outline
     invariant store.is_read_only() == (attempt == tries)
     invariant if attempt == 0 { store.is_settled() and store.is_synced() }
     invariant if is_ready and not has_unfinished { attempt == 0 and store.is_rooted }
 
-    {
-      if attempt > 0 { store.restore_root_unchecked() }
-      store.finish_repair()
-      if has_unfinished {
-        store.take_over((edit draft) => files.drop_unfinished(edit draft))
-      }
-
-      return
-    } catch CardError(e) {
-      store.note_failure(e, attempt)
+    if attempt > 0 { opened.restore_root_unchecked() }
+    opened.finish_repair()
+    if has_unfinished {
+      opened.take_over((edit draft) => files.drop_unfinished(edit draft))
     }
-  }
+  })
 }
 
 // Calls `visit` with every file and gap, in the order of their blocks.

@@ -84,7 +84,9 @@ fn Store.has_had_files(edit self) -> Bool {
 // Writes the saved root over a copy that differs, or else leaves the store read-only.
 fn Store.mend_root(edit self, which: RootCopy) {
   proved require @is_settled() and @is_synced() and @buffered is :nothing and not @is_rooted
-  claim @follows(old self) and @keeps_segments(old self)
+  spec was = old self
+
+  claim @follows(was) and @keeps_segments(was)
   claim if succeeds and not @is_read_only() { @is_settled() and @is_synced() }
   claim if succeeds and not @is_read_only() and @pending is not :saved(_) {
     root.leads_to(@medium.at(which.block), @saved)
@@ -92,30 +94,28 @@ fn Store.mend_root(edit self, which: RootCopy) {
 
   claim @medium.at(which.other().block) == (old @medium).at(which.other().block)
 
-  for attempt in 0..tries {
-    invariant @follows(old self) and @keeps_segments(old self)
+  @write_or_become_read_only((edit store, attempt) => {
+    invariant @follows(was) and @keeps_segments(was)
     invariant @is_read_only() == (attempt == tries)
 
-    root.encode(@saved, @pending.of_saved(), edit @buffer)
-    @write_root_copy(which) catch e {
-      @note_failure(e, attempt)
+    root.encode(store.saved, store.pending.of_saved(), edit store.buffer)
+    store.write_root_copy(which)
+  })
+}
+
+// Does a mount's writing, and tells `write` how many tries have failed so far. If the card fails
+// every try, and can still be read after each, the store is left read-only.
+pub fn Store.write_or_become_read_only(
+  edit self,
+  write: fn(edit Store, Int) fails Problem | CardError,
+) {
+  for attempt in 0..tries {
+    write(edit self, attempt) catch CardError(e) {
+      @check_card_reads()
+      if attempt == tries - 1 { @refusal = e }
       continue
     }
 
     return
   }
-}
-
-// For a store that has only just been opened, and whose card has failed an attempt at writing.
-// After the last attempt, the store is read-only.
-pub fn Store.note_failure(edit self, e: CardError, attempt: Int) {
-  claim @follows(old self) and @buffered is :nothing and @only_looked(old self)
-  claim if (old @buffered) is not :unsaved(_) { @only_read(old self) }
-  claim @medium.writes == old @medium.writes
-  claim if succeeds {
-    @is_read_only() == ((old self).is_read_only() or attempt == tries - 1)
-  }
-
-  @check_card_reads()
-  if attempt == tries - 1 { @refusal = e }
 }
