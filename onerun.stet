@@ -139,7 +139,7 @@ pub fn Volume.format(max_files: FileCount) -> Volume fails Problem | CardError u
   // Going on from the old root makes this one more change, which a power cut can't leave half done.
   var store = Store.open() catch Problem.not_formatted | Problem.damaged { Store.blank(layout) }
   store.check_writable()
-  if Card.block_count() >= store.layout().card_blocks { store.finish_repair() }
+  if Card.block_count() >= store.layout().card_blocks { store.repair_block() }
   store.take_over((edit draft) => directory.reset(edit draft, layout))
   Volume { store }
 }
@@ -207,7 +207,7 @@ fn tidy(edit store: Store, has_unfinished: Bool) {
     invariant if is_ready and not has_unfinished { attempt == 0 and store.is_rooted }
 
     if attempt > 0 { opened.restore_root_unchecked() }
-    opened.finish_repair()
+    opened.repair_block()
     if has_unfinished {
       opened.take_over((edit draft) => files.drop_unfinished(edit draft))
     }
@@ -330,7 +330,7 @@ pub fn Volume.append(edit self, edit recording: Recording, bytes: [u8]) fails Pr
     transfer.has_appended(old @store, began, old recording.size, bytes, recording.size, @store)
   }
 
-  @store.repair()
+  @store.restore_root_and_repair()
   @store.prepare_to_write()
   recording.bookmark.segment = files.confirm(edit @store, recording.bookmark, recording.seen)
   recording.seen = @store.version()
@@ -463,7 +463,7 @@ pub fn Volume.trim(edit self, name: Str, size: Size) -> Run fails Problem | Card
   if size > had { fail Problem.past_end }
   proof if (old self).is_sound() { coverage.runs_are_apart(was, (old @store).layout()) }
   if size == had {
-    @repair(site.run)
+    @make_playable(site.run)
     return site.run
   }
 
@@ -509,18 +509,17 @@ fn Volume.shorten(edit self, site: Site, size: Size) -> Run {
 
   // A player may be streaming the take's blocks, so a torn one isn't left for the next call.
   shorter = @store.change((edit draft) => files.trim(edit draft, site, size)) catch e {
-    @repair(site.run) catch _ {}
+    @make_playable(site.run) catch _ {}
     fail e
   }
 
-  failure = @store.finish_repair() catch _ { @store.repair() }
-  if failure is some(e) { fail e }
+  @store.finish_padding()
   shorter
 }
 
 // Makes a take's blocks fit to be played, if a failed trim has left one that may not be. If the
 // card fails that repair, they may be fit all the same.
-fn Volume.repair(edit self, file: Run) {
+fn Volume.make_playable(edit self, file: Run) {
   claim @store.has_tried_repair(old @store)
   claim if succeeds and @store.needs_repair(file.start, file.end) {
     last Store.is_unharmed returned true
@@ -529,7 +528,7 @@ fn Volume.repair(edit self, file: Run) {
   claim if (old @store).is_repaired() { identical(self, old self) }
 
   if not @store.needs_repair(file.start, file.end) { return }
-  @store.repair() catch CardError(e) {
+  @store.restore_root_and_repair() catch CardError(e) {
     if not @store.is_unharmed() { fail e }
   }
 }
@@ -598,7 +597,7 @@ pub fn Volume.open(edit self, name: Str) -> File fails Problem | CardError uses 
 
   site = files.named(edit @store, check_name(name)) else fail Problem.not_found
   :finished(_, size) = site.run.content else never
-  @repair(site.run)
+  @make_playable(site.run)
   File { bookmark: Bookmark.at(site), size, seen: @store.version() }
 }
 
@@ -629,7 +628,7 @@ pub fn Volume.read(edit self, edit file: File, edit into: [u8]) -> Size fails Pr
 
   file.bookmark = files.follow(edit @store, file.bookmark, file.seen)
   file.seen = @store.version()
-  @repair(file.run())
+  @make_playable(file.run())
   count = min(into.size, file.size - file.position)
   transfer.read(edit @store, file.run(), file.position, edit into[..count])
   file.position += count

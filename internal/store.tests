@@ -203,7 +203,7 @@ fn Store.mark_and_pad(edit self) {
     draft.pad_block(40, 100)
   })
 
-  @finish_repair()
+  @repair_block()
 }
 
 // Returns the segment's mark, and checks that the block is as that change left it.
@@ -225,7 +225,7 @@ test "wherever the battery dies, a block is padded along with its change or not 
   Card.cycle_power(each(0..12))
 
   store = Store.open()
-  store.finish_repair()
+  store.repair_block()
   expect store.checked_mark() == 2 or not is_saved
 }
 
@@ -237,7 +237,7 @@ test "padding that fails is undone by a repair, or by the next change" {
   Card.stop_failing()
 
   if each(true, false) {
-    store.repair()
+    store.restore_root_and_repair()
   } else {
     store.change((edit _) => {})
   }

@@ -8,7 +8,7 @@ part of store
 // Runs `work` and saves what it did. If it fails, the store carries on as if it had never begun.
 pub fn Store.change<T: Owned>(edit self, work: fn(edit Store) -> T fails Problem | CardError) -> T {
   @check_and_restore_root()
-  @finish_repair()
+  @repair_block()
   @apply(change_starts_at, work)
 }
 

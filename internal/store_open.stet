@@ -3,7 +3,7 @@
 part of store
 
 // Finds the card's root. It only writes to the card if one copy of that needs mending, and the
-// store is read-only if it can't. Call `finish_repair` next, since a change could write over the
+// store is read-only if it can't. Call `repair_block` next, since a change could write over the
 // backup that a repair needs.
 pub fn Store.open() -> Store { Store.open_after(proof_only(Store.blank(Layout.smallest()))) }
 

@@ -29,7 +29,7 @@ pub fn Store.needs_repair(self, first: Int, end: Int) -> Bool {
 }
 
 // Keeps a data block's first bytes and makes the rest zeros, as the last step of a change. The
-// change isn't complete until `finish_repair`.
+// change isn't complete until `finish_padding`.
 pub fn Store.pad_block(edit self, block: Blocks, kept: Size) {
   require kept < block_size
   proved require @is_settled() and @is_repaired()
@@ -113,21 +113,34 @@ fn Store.back_up(edit self, id: SegmentId) {
   @medium.sync()
 }
 
-// Makes any repair that a failed change has left. If that's given up because a block can't be
-// written, this returns the card's error.
-pub fn Store.repair(edit self) -> ignorable CardError? {
+// How a repair has ended. It's given up, with that block's error, if a worn block can't be written.
+// If the whole card fails instead, so does the call, and the repair is still waiting.
+pub type Outcome = done | given_up(CardError)
+
+// Pads the block, if the change that has just been saved had to leave that for a repair. This is
+// the one call that fails if a repair is given up, since its own work is then incomplete.
+pub fn Store.finish_padding(edit self) {
+  proved require @is_settled()
+
+  // A player may be streaming the block, so it's worth a second go before the call returns.
+  outcome = @repair_block() catch _ { @restore_root_and_repair() }
+  if outcome is :given_up(e) { fail e }
+}
+
+// Makes any repair that's waiting, whatever has failed since it was noted.
+pub fn Store.restore_root_and_repair(edit self) -> ignorable Outcome {
   claim @has_tried_repair(old self)
   claim if succeeds { @is_repaired() and (@is_rooted or not old @is_rooted) }
   claim if succeeds and (old @pending) is :saved(_) { @is_rooted and @is_synced() }
-  claim if (old self).is_repaired() { succeeds and result is none and identical(self, old self) }
+  claim if (old self).is_repaired() { succeeds and result is :done and identical(self, old self) }
 
-  if @pending is :nothing { return none }
+  if @pending is :nothing { return :done }
   @check_and_restore_root()
-  @finish_repair()
+  @repair_block()
 }
 
-// The same, for a store that has just been opened, or has just written its root.
-pub fn Store.finish_repair(edit self) -> ignorable CardError? {
+// The second half of that, for a store that has just been opened, or has just written its root.
+pub fn Store.repair_block(edit self) -> ignorable Outcome {
   proved require @is_settled()
   claim @has_tried_repair(old self)
   claim if succeeds {
@@ -137,12 +150,12 @@ pub fn Store.finish_repair(edit self) -> ignorable CardError? {
   claim if succeeds and (old @pending) is :saved(_) { @is_rooted and @is_synced() }
   claim if fails { @pending == old @pending }
   claim if (old @pending) is not :saved(_) {
-    succeeds and result is none and identical(self, Store { ..old self, pending: :nothing })
+    succeeds and result is :done and identical(self, Store { ..old self, pending: :nothing })
   }
 
-  var failure: CardError? = none
+  var outcome = Outcome.done
   if @pending is :saved(repair) {
-    failure = @rewrite_unless_worn(repair)
+    outcome = @rewrite_unless_worn(repair)
 
     // It may be a mount or a format that's making the repair. A store that's in use can start there
     // too, since it has just written both copies.
@@ -152,11 +165,10 @@ pub fn Store.finish_repair(edit self) -> ignorable CardError? {
   }
 
   @pending = :nothing
-  failure
+  outcome
 }
 
-// Returns the card's error if it fails every try.
-fn Store.rewrite_unless_worn(edit self, repair: Repair) -> CardError? {
+fn Store.rewrite_unless_worn(edit self, repair: Repair) -> Outcome {
   proved require @is_settled() and @pending == :saved(repair)
   claim @keeps_saved(old self)
   claim if succeeds { @is_settled() and @is_synced() }
@@ -164,14 +176,14 @@ fn Store.rewrite_unless_worn(edit self, repair: Repair) -> CardError? {
     @keeps_segments(old self) and @only_wrote(old self, repair.block, repair.block + 1)
   }
 
-  var failure: CardError? = none
+  var outcome = Outcome.done
   for _ in 0..tries {
     {
       @rewrite(repair)
       @medium.sync()
-      return none
+      return :done
     } catch CardError(e) {
-      failure = e
+      outcome = :given_up(e)
     }
 
     // A card that's write-protected, or has stopped working, fails here and keeps the repair.
@@ -180,7 +192,7 @@ fn Store.rewrite_unless_worn(edit self, repair: Repair) -> CardError? {
     @write_root(@saved, repair, mount_starts_at)
   }
 
-  failure
+  outcome
 }
 
 // If the block is torn and its backup is garbled or worn, it's left as it is.
@@ -197,7 +209,7 @@ fn Store.rewrite(edit self, repair: Repair) {
   if is_read and @pad_and_check(repair) {
     if is_padded { return }
     @back_up(repair.backup)
-  } else if not @has_bytes_for(repair, @saved.other_block_of(repair.backup)) {
+  } else if not @try_load_repair(repair, @saved.other_block_of(repair.backup)) {
     return
   }
 
@@ -228,12 +240,12 @@ fn Store.can_make(edit self, repair: Repair) -> Bool {
   claim Card.write never called
   claim @only_read(old self) and @only_looked(old self)
 
-  @has_bytes_for(repair, repair.block)
-    or @has_bytes_for(repair, @saved.other_block_of(repair.backup))
+  @try_load_repair(repair, repair.block)
+    or @try_load_repair(repair, @saved.other_block_of(repair.backup))
 }
 
-// Whether a block has them. If so, the buffer is left with what the repair has to write.
-fn Store.has_bytes_for(edit self, repair: Repair, block: Blocks) -> Bool {
+// Fills the buffer with what a repair has to write, and returns false if `block` doesn't have that.
+fn Store.try_load_repair(edit self, repair: Repair, block: Blocks) -> Bool {
   proved require @buffered is not :unsaved(_)
   claim Card.write never called
   claim @only_read(old self) and @only_looked(old self) and @buffered is :nothing

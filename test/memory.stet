@@ -64,7 +64,6 @@ const bookkeeping: List<(Text, Int)> = [
   ("onerun.Volume.open", 424),
   ("onerun.Volume.read", 200),
   ("onerun.Volume.record", 200),
-  ("onerun.Volume.shorten", 40),
   ("onerun.Volume.trim", 368),
   ("placement.choose_destination", 712),
   ("placement.choose_gap", 712),
@@ -73,20 +72,20 @@ const bookkeeping: List<(Text, Int)> = [
   ("run.decode", 280),
   ("store.Store.apply", 16),
   ("store.Store.blank", 936),
+  ("store.Store.check_and_restore_root", 368),
   ("store.Store.check_can_change", 512),
   ("store.Store.commit", 48),
   ("store.Store.copy_to_spare", 24),
   ("store.Store.find_unlinked", 160),
-  ("store.Store.finish_repair", 48),
   ("store.Store.has_other_root", 512),
   ("store.Store.is_unharmed", 32),
   ("store.Store.open", 832),
   ("store.Store.open_after", 1208),
   ("store.Store.pad_block", 80),
   ("store.Store.read_root_and_repair", 352),
-  ("store.Store.check_and_restore_root", 368),
-  ("store.Store.rewrite_unless_worn", 72),
+  ("store.Store.repair_block", 48),
   ("store.Store.restore_root_unchecked", 16),
+  ("store.Store.rewrite_unless_worn", 72),
 ]
 
 // The runtime rounds a size up, so this measures enough volumes for that not to show.
