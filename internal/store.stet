@@ -121,4 +121,10 @@ fn Store.read_unless_worn(edit self, block: Blocks) -> Bool {
 }
 
 // Fails if the whole card has stopped working, which says nothing about any one block.
-fn Store.check_card_reads(edit self) { @read_uncached(RootCopy.second.block) }
+fn Store.check_card_reads(edit self) {
+  claim @follows(old self) and @buffered is :nothing and @only_looked(old self)
+  claim if (old @buffered) is not :unsaved(_) { @only_read(old self) }
+  claim @medium.writes == old @medium.writes
+
+  @read_uncached(RootCopy.second.block)
+}

@@ -9,7 +9,7 @@ pub fn Store.open() -> Store { Store.open_after(proof_only(Store.blank(Layout.sm
 
 // The same, for a proof that knows which store last had the card.
 pub fn Store.open_after(earlier: ProofOnly<Store>) -> Store {
-  claim if succeeds { result.is_idle() }
+  claim if succeeds { result.is_idle() and not result.has_drafted_repair() }
   claim if succeeds and not result.is_read_only() { result.is_settled() and result.is_synced() }
   claim if succeeds and result.is_faithful() and earlier.is_idle() and earlier.is_rooted {
     earlier.is_faithful()
