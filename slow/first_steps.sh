@@ -10,3 +10,10 @@ trap 'rm -rf "$project"' EXIT
 cd "$project"
 stet new . tool empty >/dev/null
 stet add "$package" dance/onerun
+
+# Prints README.md's one block of code in a language.
+block() { sed -n "/^\`\`\`$1\$/,/^\`\`\`\$/p" "$package/README.md" | sed '1d;$d'; }
+
+block stet >src/main.stet
+stet run >printed.txt
+block text | diff - printed.txt
