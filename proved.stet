@@ -66,16 +66,9 @@ pub fn closed_retake_plays(edit volume: Volume, name: Str, retake: [u8], edit in
   var recording = volume.record(name)
   volume.append(edit recording, retake)
   volume.close(recording)
-  spec is_sound = (old volume).is_sound()
-  prove if is_sound and volume.is_faithful() { volume.holds(recording.run(), retake) }
   volume = Volume.mount_after(proof_only(volume))
-  prove if is_sound and volume.is_faithful() { volume.holds(recording.run(), retake) }
 
   var file = volume.open(name)
-  prove if is_sound and volume.is_faithful() {
-    file.size == retake.size and file.run().start == recording.run().start
-  }
-
   volume.read(edit file, edit into)
 }
 

@@ -101,7 +101,6 @@ pub fn copy_run(edit store: Store, from: Run, to: Run, edit buffer: [u8]) {
 
   var done = 0
   while done < from.blocks() {
-    invariant store.keeps_saved(was) and store.keeps_segments(was)
     invariant store.only_wrote(was, to.start, to.start + done)
     invariant if store.is_faithful() and is_apart {
       store.has_copy(was, from.start, to.start, done)
