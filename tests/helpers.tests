@@ -34,8 +34,10 @@ pub fn sound(name: Str, blocks: Int) -> List<u8> { audio(name[0], blocks * 512) 
 // Returns the name and the blocks of each run of a picture.
 fn runs_in(shown: Str) -> List<(Text, Int)> {
   shown.words().map(word => {
-    (name, blocks) = word.cut(':')
-    ("{name}", blocks?.to_int() else panic("{word} isn't a run"))
+    (name, count) = word.cut(':')
+    blocks = count?.to_int() else panic("{word} isn't a run")
+    if blocks > Card.block_count() { panic("{word} is larger than the card") }
+    ("{name}", blocks)
   })
 }
 
